@@ -1,0 +1,20 @@
+// Steps for the tests that run the real server on a simulated network, disk and clock.
+import json
+import server/scenarios { Reply, TestClient, anonymous, as_user }
+import ./main
+
+pub fn with_server(scene: fn()) {
+  settings = ["MANAGER_NAME=manager", "MANAGER_PASSWORD=manager password"]
+  scenarios.run(main.main, settings: settings, scene)
+}
+
+pub fn credentials(name: Str) -> Text {
+  json.object().put("name", name).put("password", "{name} password").finish()
+}
+
+pub fn log_in(name: Str) -> TestClient {
+  as_user(name).with_login(anonymous().post("/login", credentials(name)))
+}
+
+// Sums up a refusal, as in "409 duplicate".
+pub fn refusal(reply: Reply) -> Text { "{reply.status()} {reply.text_at("error")}" }

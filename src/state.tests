@@ -1,0 +1,37 @@
+// These break each rule in `State.rules` on purpose. The routes never do, so nothing else would
+// notice if a rule were weakened.
+import ./samples { chenin }
+
+fn sample_state() -> State {
+  var state = State {}
+  state.wines.insert("chenin", chenin)
+  state
+}
+
+// Returns the rule that refuses this user's edit of the sample state, or "" if none does.
+fn refusal(user_id: Str, make_edit: fn(edit State)) -> Text {
+  before = sample_state()
+  role = if user_id == "manager" { manager_role } else { 0 }
+  var after = copy before, tx = saved_state.fake_tx(user_id, Moment.epoch(), role)
+  make_edit(edit after)
+  saved_state.run_rules(before, after, edit tx)
+  if tx.broken_rule is some(broken) { "{broken.text()}" } else { "" }
+}
+
+fn add_wines(edit state: State, count: Int) {
+  for i in 0..count {
+    state.wines.insert("{i}", Wine { ..chenin, name: "Wine {i}" })
+  }
+}
+
+test "only the manager changes wines, and none is removed" {
+  rule = "only the manager changes wines, and none is removed"
+  expect refusal("manager", state => add_wines(edit state, 1)) == ""
+  expect refusal("ann", state => add_wines(edit state, 1)) == rule
+  expect refusal("manager", state => state.wines.remove("chenin")) == rule
+}
+
+test "there are at most 500 wines" {
+  expect refusal("manager", state => add_wines(edit state, 499)) == ""
+  expect refusal("manager", state => add_wines(edit state, 500)) == "There are too many wines."
+}
