@@ -2,6 +2,7 @@
 import json
 import server/scenarios { Reply, TestClient, anonymous, as_user }
 import ./main
+import ./wine { KeepingHours, Vintage, Wine }
 
 pub fn with_server(scene: fn()) {
   settings = ["MANAGER_NAME=manager", "MANAGER_PASSWORD=manager password"]
@@ -18,3 +19,15 @@ pub fn log_in(name: Str) -> TestClient {
 
 // Sums up a refusal, as in "409 duplicate".
 pub fn refusal(reply: Reply) -> Text { "{reply.status()} {reply.text_at("error")}" }
+
+// Returns the id of the record that a request made.
+pub fn created(reply: Reply) -> Text {
+  expect reply.status() == 201
+  reply.text_at("id")
+}
+
+// Adds a wine whose one vintage is 2025, at R100 a bottle.
+pub fn add_wine(manager: TestClient, name: Str, keeps_hours: KeepingHours = 48) -> Text {
+  wine = Wine { name, keeps_hours, vintages: [Vintage { year: 2025, bottle_cost: 100 }] }
+  created(manager.post("/wines", json.encode(wine)))
+}

@@ -2,12 +2,16 @@
 import error
 import format
 import json { Json }
-import server/http { Created, Reply, Request, Response, Staff }
+import server/http { Created, Reply, Request, Response, SignedIn, Staff }
 import server/verbs { Verbs }
 import ../state { database, State }
 import ../wine { Wine }
+import ./paging { Listing, Paging, listing }
 
 pub fn add_routes(edit router: http.Router<Text>) {
+  router.read("GET /wines", list)
+  router.write("PATCH /wines/:id", change)
+
   // allow(mass-assignment): the manager sets every field of a wine.
   router.write("POST /wines", create)
 }
@@ -29,5 +33,21 @@ fn create(manager: Staff<Text>, request: Request, wine: Wine) -> Response {
     id = tx.new_id()
     save(edit state, id, wine)
     Created(view(id, wine)).respond()
+  })
+}
+
+fn change(manager: Staff<Text>, request: Request, id: Str, patch: http.Patch<Wine>) -> Response {
+  database.write(request, manager, (state, _) => {
+    // allow(mass-assignment): the manager sets every field of a wine.
+    wine = patch.applied_to(error.found(state.wines.get(id)))
+    save(edit state, id, wine)
+    http.json_of(200, view(id, wine))
+  })
+}
+
+fn list(_: SignedIn<Text>, request: Request, paging: Paging) -> Listing<WineView> {
+  database.read(request, state => {
+    by_name = state.wines.all_by(it => it.name)
+    listing(by_name.page(paging.cursor, paging.limit, (id, wine) => view(id, wine)))
   })
 }
