@@ -10,11 +10,13 @@ import server/http
 import server/members
 import server/saved_state
 import ./routes/accounts
+import ./routes/reps
 import ./routes/wines
 import ./state { database, manager_role }
 
 fn add_routes(edit router: http.Router<Text>) {
   accounts.add_routes(edit router)
+  reps.add_routes(edit router)
   wines.add_routes(edit router)
   router.health("/healthz", () => true)
 }

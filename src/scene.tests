@@ -31,3 +31,8 @@ pub fn add_wine(manager: TestClient, name: Str, keeps_hours: KeepingHours = 48) 
   wine = Wine { name, keeps_hours, vintages: [Vintage { year: 2025, bottle_cost: 100 }] }
   created(manager.post("/wines", json.encode(wine)))
 }
+
+pub fn add_rep(manager: TestClient, name: Str) -> TestClient {
+  _ = created(manager.post("/reps", credentials(name)))
+  log_in(name)
+}

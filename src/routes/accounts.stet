@@ -1,4 +1,7 @@
-// Logging in and out. Nobody signs up: the manager comes from the server's settings.
+// Logging in and out. Nobody signs up: the manager comes from the server's settings, and adds
+// the representatives.
+import json { Json }
+import server/account { Password }
 import server/http { Anyone, NoLimit, Request, Response, SignedIn }
 import server/members
 import server/verbs { Verbs }
@@ -8,7 +11,10 @@ pub fn add_routes(edit router: http.Router<Text>) {
   router.write("POST /logout", log_out)
 
   // These hash a password, so they get a longer time limit.
-  router.with(members.slow, group => { group.write("POST /login", log_in) })
+  router.with(members.slow, group => {
+    group.write("POST /login", log_in)
+    group.write("PUT /me/password", change_password)
+  })
 }
 
 // server/members limits guessing itself.
@@ -18,4 +24,18 @@ fn log_in(_: Anyone<NoLimit>, request: Request) -> Response {
 
 fn log_out(caller: SignedIn<Text>, request: Request) -> Response {
   members.log_out(request, caller, database)
+}
+
+data PasswordChange is Json { old_password: Password, password: Password }
+
+// This ends the caller's sessions, and the reply has the token of a new one.
+fn change_password(caller: SignedIn<Text>, request: Request, change: PasswordChange) -> Response {
+  members.new_password(
+    request,
+    caller,
+    change.old_password,
+    change.password,
+    database,
+    (_, member) => member.to_response(),
+  )
 }

@@ -1,0 +1,34 @@
+// Tests of the server as a whole. They find each route by themselves, including any that's added.
+import server/access_test { Customer }
+import server/request_search
+import server/scenarios
+import ./scene { add_rep, add_wine, created, credentials, log_in, with_server }
+
+with scenarios
+
+// To these tests, each representative is a customer, and the manager is staff.
+fn set_up_rep(name: Str) -> Customer {
+  manager = log_in("manager")
+  rep = add_rep(manager, name)
+  spare_id = created(manager.post("/reps", credentials("{name}-spare")))
+  _ = add_wine(manager, "Wine of {name}")
+
+  Customer {
+    people: [rep],
+    staff: [manager],
+    staff_only: ["/reps/*", "POST PATCH /wines/*"],
+    leavers: [
+      (log_in("{name}-spare"), manager.new_request("POST", "/reps/{spare_id}/disable", "")),
+    ],
+  }
+}
+
+test "each route keeps representatives apart, and the manager's routes refuse them" {
+  set_time_limit(5m)
+  access_test.run(with_server, set_up_rep, [:shared("GET /wines")])
+}
+
+// This fails if a request breaks a rule in state.stet, causes a panic or gets a 500.
+test "no sequence of requests breaks a rule" (seed: request_search.Seed) {
+  request_search.run(with_server, seed, set_up_rep)
+}

@@ -1,0 +1,67 @@
+// The manager's representatives. One who leaves is disabled and not removed, since their bottles
+// and visits stay in the records.
+import json { Json }
+import server/http { Created, Reply, Request, Response, Staff }
+import server/members { Member }
+import server/verbs { Verbs }
+import ../state { database, manager_role }
+import ./paging { Listing, Paging }
+
+pub fn add_routes(edit router: http.Router<Text>) {
+  router.read("GET /reps", list)
+  router.write("POST /reps/:id/disable", disable)
+  router.write("POST /reps/:id/enable", enable)
+  router.with(members.slow, group => {
+    group.write("POST /reps", create)
+    group.write("PUT /reps/:id/password", reset_password)
+  })
+}
+
+data RepView is Json { id: Text, name: Text, is_manager: Bool, is_disabled: Bool }
+
+fn view(member: Member) -> RepView {
+  RepView {
+    id: member.id,
+    name: member.name,
+    is_manager: member.role >= manager_role,
+    is_disabled: member.disabled,
+  }
+}
+
+fn list(_: Staff<Text>, paging: Paging) -> Listing<RepView> {
+  page = database.members().list(paging.cursor, paging.limit)
+  Listing { items: page.items.map(view), next: page.next }
+}
+
+data NewRep is Json { name: Text, password: Text }
+
+fn create(manager: Staff<Text>, request: Request, new: NewRep) -> Response {
+  hash = members.hash_password(new.password, database)
+  database.write(request, manager, (_, tx) => {
+    Created(view(members.add_account(edit tx, new.name, hash, database).to_member())).respond()
+  })
+}
+
+data Reset is Json { password: Text }
+
+fn reset_password(manager: Staff<Text>, request: Request, id: Str, reset: Reset) -> Response {
+  hash = members.hash_password(reset.password, database)
+  database.write(request, manager, (_, tx) => {
+    members.set_password(edit tx, id, hash, members.as_staff(manager), database)
+    http.empty(204)
+  })
+}
+
+fn disable(manager: Staff<Text>, request: Request, id: Str) -> Response {
+  database.write(request, manager, (_, tx) => {
+    members.disable(edit tx, id, members.as_staff(manager), database)
+    http.empty(204)
+  })
+}
+
+fn enable(manager: Staff<Text>, request: Request, id: Str) -> Response {
+  database.write(request, manager, (_, tx) => {
+    members.enable(edit tx, id, members.as_staff(manager), database)
+    http.empty(204)
+  })
+}
