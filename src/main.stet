@@ -11,6 +11,7 @@ import server/members
 import server/saved_state
 import ./routes/accounts
 import ./routes/reps
+import ./routes/restaurants
 import ./routes/wines
 import ./state { database, manager_role }
 
@@ -18,6 +19,7 @@ fn add_routes(edit router: http.Router<Text>) {
   accounts.add_routes(edit router)
   reps.add_routes(edit router)
   wines.add_routes(edit router)
+  restaurants.add_routes(edit router)
   router.health("/healthz", () => true)
 }
 

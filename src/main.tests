@@ -2,7 +2,7 @@
 import server/access_test { Customer }
 import server/request_search
 import server/scenarios
-import ./scene { add_rep, add_wine, created, credentials, log_in, with_server }
+import ./scene { add_rep, add_restaurant, add_wine, created, credentials, log_in, with_server }
 
 with scenarios
 
@@ -11,12 +11,15 @@ fn set_up_rep(name: Str) -> Customer {
   manager = log_in("manager")
   rep = add_rep(manager, name)
   spare_id = created(manager.post("/reps", credentials("{name}-spare")))
-  _ = add_wine(manager, "Wine of {name}")
+  wines = ["Red", "White"].map(color => add_wine(manager, "{color} of {name}"))
+  vintages = `{"vintages":[{"year":2024,"bottle_cost":90},{"year":2025,"bottle_cost":100}]}`
+  expect manager.patch("/wines/{wines[0]}", vintages).status() == 200
+  _ = add_restaurant(manager, "Bistro of {name}", wines)
 
   Customer {
     people: [rep],
     staff: [manager],
-    staff_only: ["/reps/*", "POST PATCH /wines/*"],
+    staff_only: ["/reps/*", "POST PATCH /wines/*", "POST PATCH /restaurants/*"],
     leavers: [
       (log_in("{name}-spare"), manager.new_request("POST", "/reps/{spare_id}/disable", "")),
     ],
@@ -25,7 +28,7 @@ fn set_up_rep(name: Str) -> Customer {
 
 test "each route keeps representatives apart, and the manager's routes refuse them" {
   set_time_limit(5m)
-  access_test.run(with_server, set_up_rep, [:shared("GET /wines")])
+  access_test.run(with_server, set_up_rep, [:shared("GET /wines"), :shared("GET /restaurants/*")])
 }
 
 // This fails if a request breaks a rule in state.stet, causes a panic or gets a 500.

@@ -36,3 +36,9 @@ pub fn add_rep(manager: TestClient, name: Str) -> TestClient {
   _ = created(manager.post("/reps", credentials(name)))
   log_in(name)
 }
+
+pub fn add_restaurant(manager: TestClient, name: Str, wines: [Text]) -> Text {
+  created(
+    manager.post("/restaurants", json.object().put("name", name).put("wines", wines).finish())
+  )
+}

@@ -1,10 +1,11 @@
 // These break each rule in `State.rules` on purpose. The routes never do, so nothing else would
 // notice if a rule were weakened.
-import ./samples { chenin }
+import ./samples { buyer_of, chenin }
 
 fn sample_state() -> State {
   var state = State {}
   state.wines.insert("chenin", chenin)
+  state.restaurants.insert("oak", buyer_of(["chenin"]))
   state
 }
 
@@ -34,4 +35,24 @@ test "only the manager changes wines, and none is removed" {
 test "there are at most 500 wines" {
   expect refusal("manager", state => add_wines(edit state, 499)) == ""
   expect refusal("manager", state => add_wines(edit state, 500)) == "There are too many wines."
+}
+
+fn add_restaurants(edit state: State, count: Int) {
+  for i in 0..count {
+    state.restaurants.insert("{i}", buyer_of([], "Restaurant {i}"))
+  }
+}
+
+test "only the manager describes restaurants, and none is removed" {
+  rule = "only the manager describes restaurants, and none is removed"
+  expect refusal("manager", state => state.restaurants.put("oak", buyer_of([]))) == ""
+  expect refusal("ann", state => state.restaurants.put("oak", buyer_of([]))) == rule
+  expect refusal("ann", state => add_restaurants(edit state, 1)) == rule
+  expect refusal("manager", state => state.restaurants.remove("oak")) == rule
+}
+
+test "there are at most 5,000 restaurants" {
+  expect refusal("manager", state => add_restaurants(edit state, 4_999)) == ""
+  expect refusal("manager", state => add_restaurants(edit state, 5_000))
+    == "There are too many restaurants."
 }

@@ -1,0 +1,23 @@
+// A restaurant, as the manager describes it and as the visits to it have left it.
+import json { Json }
+import ./fields { Name }
+
+pub type Address = Text where it.size <= 500
+pub type LineupSize = Int where 1 <= it <= 8
+
+pub type WineIds = List<Text>
+  where it.size <= 30 and it.all(id => it.count(other => other == id) == 1),
+    "must have at most 30 wines, and none twice"
+
+// The part that the manager sets.
+pub data Profile {
+  name: Name,
+  address: Address = "",
+  wines: WineIds,  // what it might buy, with the likeliest first
+  lineup_size: LineupSize = 3,
+  is_active: Bool = true,
+}
+
+pub Profile is Json
+
+pub data Restaurant { profile: Profile }

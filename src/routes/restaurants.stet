@@ -1,0 +1,66 @@
+// The manager's list of restaurants.
+import error
+import format
+import json { Json }
+import server/http { Created, Reply, Request, Response, SignedIn, Staff }
+import server/verbs { Verbs }
+import ../restaurant { Profile, Restaurant }
+import ../state { database, State }
+import ./paging { Listing, Paging, listing }
+
+pub fn add_routes(edit router: http.Router<Text>) {
+  router.read("GET /restaurants", list)
+  router.read("GET /restaurants/:id", show)
+  router.write("PATCH /restaurants/:id", change)
+
+  // allow(mass-assignment): the manager sets every field of a profile.
+  router.write("POST /restaurants", create)
+}
+
+data RestaurantView is Json { id: Text, profile: format.Flat<Profile> }
+
+fn view(id: Str, restaurant: Restaurant) -> RestaurantView {
+  RestaurantView { id, profile: format.Flat(restaurant.profile) }
+}
+
+fn save(edit state: State, id: Str, restaurant: Restaurant) {
+  if not restaurant.profile.wines.all(wine => state.wines.has(wine)) {
+    fail error.with_field(error.bad_request("there's no such wine", code: "unknown_wine"), "wines")
+  }
+
+  if state.restaurants.has_conflict(id, restaurant) {
+    fail error.conflict("another restaurant has that name and address", code: "duplicate")
+  }
+
+  state.restaurants.put(id, restaurant)
+}
+
+fn create(manager: Staff<Text>, request: Request, profile: Profile) -> Response {
+  database.write(request, manager, (state, tx) => {
+    (id, restaurant) = (tx.new_id(), Restaurant { profile })
+    save(edit state, id, restaurant)
+    Created(view(id, restaurant)).respond()
+  })
+}
+
+fn change(manager: Staff<Text>, request: Request, id: Str, patch: http.Patch<Profile>) -> Response {
+  database.write(request, manager, (state, _) => {
+    var restaurant = error.found(state.restaurants.get(id))
+
+    // allow(mass-assignment): the manager sets every field of a profile.
+    restaurant.profile = patch.applied_to(restaurant.profile)
+    save(edit state, id, restaurant)
+    http.json_of(200, view(id, restaurant))
+  })
+}
+
+fn show(_: SignedIn<Text>, id: Str) -> RestaurantView {
+  view(id, error.found(database.state().restaurants.get(id)))
+}
+
+fn list(_: SignedIn<Text>, request: Request, paging: Paging) -> Listing<RestaurantView> {
+  database.read(request, state => {
+    by_name = state.restaurants.all_by(it => it.name)
+    listing(by_name.page(paging.cursor, paging.limit, (id, restaurant) => view(id, restaurant)))
+  })
+}
