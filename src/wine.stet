@@ -24,3 +24,7 @@ pub data Wine {
 } where tasting_ml <= bottle_ml, "a tasting can't be larger than a bottle"
 
 pub Wine is Json
+
+// One vintage of one wine, which is named by its id.
+pub data WineYear { wine: Text, year: Year }
+pub WineYear is Json

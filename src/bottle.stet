@@ -1,0 +1,78 @@
+// A sample bottle that has been opened. Sealed ones aren't tracked.
+import server/store
+import ./fields { Milliliters, Price }
+import ./wine { Vintage, Wine, WineYear }
+
+// The size and the cost are as they were when it was opened.
+pub type Bottle {
+  pub readonly rep: Text,
+  pub readonly label: WineYear,
+  pub readonly cost: Price,
+  pub readonly opened_at: Moment,
+  pub readonly size_ml: Milliliters,
+  pub readonly poured_ml: Level,
+  pub readonly remaining_ml: Level,
+  pub readonly discarded_ml: Level,
+}
+  // Every milliliter is poured, remaining or discarded.
+  claim @poured_ml + @remaining_ml + @discarded_ml == @size_ml
+
+pub Bottle is store.Row
+pub Bottle is Equal
+
+pub type Level = Int where 0 <= it <= 3_000
+
+pub fn open(rep: Str, wine_id: Str, wine: Wine, vintage: Vintage, at: Moment) -> Bottle {
+  claim result.remaining_ml == result.size_ml == wine.bottle_ml
+
+  Bottle {
+    rep,
+    label: WineYear { wine: wine_id, year: vintage.year },
+    cost: vintage.bottle_cost,
+    opened_at: at,
+    size_ml: wine.bottle_ml,
+    poured_ml: 0,
+    remaining_ml: wine.bottle_ml,
+    discarded_ml: 0,
+  }
+}
+
+// This isn't stored, so that a correction to the wine's keeping time reaches its open bottles.
+pub fn Bottle.spoils_at(self, wine: Wine) -> Moment {
+  claim result == @opened_at + 1h * wine.keeps_hours
+
+  @opened_at + 1h * wine.keeps_hours
+}
+
+// Returns false if there isn't that much left.
+pub fn Bottle.pour(edit self, ml: Milliliters) -> Bool {
+  claim result == (ml <= old @remaining_ml)
+  claim @poured_ml == old @poured_ml + if result { ml } else { 0 }
+  claim @discarded_ml == old @discarded_ml and @size_ml == old @size_ml
+
+  if ml > @remaining_ml { return false }
+  @remaining_ml -= ml
+  @poured_ml += ml
+  true
+}
+
+// Returns false if there isn't that much left.
+pub fn Bottle.discard(edit self, ml: Milliliters) -> Bool {
+  claim result == (ml <= old @remaining_ml)
+  claim @discarded_ml == old @discarded_ml + if result { ml } else { 0 }
+  claim @poured_ml == old @poured_ml and @size_ml == old @size_ml
+
+  if ml > @remaining_ml { return false }
+  @remaining_ml -= ml
+  @discarded_ml += ml
+  true
+}
+
+// A bottle that's `low` has less than a tasting left.
+pub type Condition = open | low | spoiled | empty
+
+pub fn Bottle.condition(self, wine: Wine, at: Moment) -> Condition {
+  if @remaining_ml == 0 { return :empty }
+  if at >= @spoils_at(wine) { return :spoiled }
+  if @remaining_ml < wine.tasting_ml { :low } else { :open }
+}
