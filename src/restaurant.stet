@@ -1,6 +1,7 @@
 // A restaurant, as the manager describes it and as the visits to it have left it.
 import json { Json }
 import ./fields { Name }
+import ./wine { WineYear }
 
 pub type Address = Text where it.size <= 500
 pub type LineupSize = Int where 1 <= it <= 8
@@ -20,4 +21,13 @@ pub data Profile {
 
 pub Profile is Json
 
-pub data Restaurant { profile: Profile }
+pub data Restaurant {
+  profile: Profile,
+  declined: Set<WineYear> = Set(),
+  ordered: Set<WineYear> = Set(),
+}
+
+// Samples aren't spent on a vintage that it has already declined or ordered.
+pub fn Restaurant.is_undecided(self, label: WineYear) -> Bool {
+  not @declined.has(label) and not @ordered.has(label)
+}

@@ -1,8 +1,9 @@
 // Values that several files of tests share.
 import ./bottle { Bottle }
-import ./fields { Name }
+import ./fields { Milliliters, Name }
+import ./lineup { Bag, Sample, Shelf }
 import ./restaurant { Profile, Restaurant }
-import ./wine { Vintage, Wine }
+import ./wine { Vintage, Wine, WineYear, Year }
 
 pub const chenin = Wine {
   name: "Chenin Blanc",
@@ -19,4 +20,29 @@ pub const noon = Moment.from_seconds(1_800_000_000)
 // Ann's bottle of the 2025, which she opened at noon.
 pub fn chenin_bottle() -> Bottle {
   bottle.open("ann", "chenin", chenin, chenin.vintages[1], noon)
+}
+
+pub fn label(wine: Str, year: Year = 2025) -> WineYear { WineYear { wine, year } }
+
+// A bottle that has been open for `age` at noon.
+pub fn sample(
+  id: Str,
+  wine: Str,
+  year: Year = 2025,
+  age: Duration = 0s,
+  left: Milliliters = 750,
+) -> Sample {
+  var opened = bottle.open("ann", wine, chenin, Vintage { year, bottle_cost: 90 }, noon - age)
+  if left < 750 { expect opened.pour(750 - left) }
+  Sample { id, bottle: opened }
+}
+
+// The winery's wines are "a" to "d", and each is like `chenin`.
+pub fn bag_of(samples: [Sample]) -> Bag {
+  var bag = Bag()
+  for id in ["a", "b", "c", "d"] {
+    bag[id] = Shelf { wine: chenin, samples: samples.filter(each => each.bottle.label.wine == id) }
+  }
+
+  bag
 }

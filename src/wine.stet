@@ -25,6 +25,11 @@ pub data Wine {
 
 pub Wine is Json
 
+// Returns none if that year isn't on sale.
+pub fn Wine.vintage(self, year: Year) -> Vintage? {
+  @vintages.first_where(each => each.year == year)
+}
+
 // One vintage of one wine, which is named by its id.
 pub data WineYear { wine: Text, year: Year }
 pub WineYear is Json
