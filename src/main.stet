@@ -12,6 +12,7 @@ import server/saved_state
 import ./routes/accounts
 import ./routes/reps
 import ./routes/restaurants
+import ./routes/visits
 import ./routes/wines
 import ./state { database, manager_role }
 
@@ -20,6 +21,7 @@ fn add_routes(edit router: http.Router<Text>) {
   reps.add_routes(edit router)
   wines.add_routes(edit router)
   restaurants.add_routes(edit router)
+  visits.add_routes(edit router)
   router.health("/healthz", () => true)
 }
 

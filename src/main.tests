@@ -2,7 +2,9 @@
 import server/access_test { Customer }
 import server/request_search
 import server/scenarios
-import ./scene { add_rep, add_restaurant, add_wine, created, credentials, log_in, with_server }
+import ./scene {
+  add_rep, add_restaurant, add_wine, book_visit, created, credentials, log_in, with_server,
+}
 
 with scenarios
 
@@ -14,12 +16,13 @@ fn set_up_rep(name: Str) -> Customer {
   wines = ["Red", "White"].map(color => add_wine(manager, "{color} of {name}"))
   vintages = `{"vintages":[{"year":2024,"bottle_cost":90},{"year":2025,"bottle_cost":100}]}`
   expect manager.patch("/wines/{wines[0]}", vintages).status() == 200
-  _ = add_restaurant(manager, "Bistro of {name}", wines)
+  _ = book_visit(rep, add_restaurant(manager, "Bistro of {name}", wines))
+  _ = add_restaurant(manager, "Cafe of {name}", wines)
 
   Customer {
     people: [rep],
     staff: [manager],
-    staff_only: ["/reps/*", "POST PATCH /wines/*", "POST PATCH /restaurants/*"],
+    staff_only: ["/reps/*", "POST PATCH /wines/*", "POST /restaurants", "PATCH /restaurants/:id"],
     leavers: [
       (log_in("{name}-spare"), manager.new_request("POST", "/reps/{spare_id}/disable", "")),
     ],
@@ -28,7 +31,11 @@ fn set_up_rep(name: Str) -> Customer {
 
 test "each route keeps representatives apart, and the manager's routes refuse them" {
   set_time_limit(5m)
-  access_test.run(with_server, set_up_rep, [:shared("GET /wines"), :shared("GET /restaurants/*")])
+  access_test.run(with_server, set_up_rep, [
+    :shared("GET /wines"),
+    :shared("GET /restaurants/*"),
+    :shared_input("POST /restaurants/:id/visits", "id"),
+  ])
 }
 
 // This fails if a request breaks a rule in state.stet, causes a panic or gets a 500.

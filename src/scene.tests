@@ -42,3 +42,19 @@ pub fn add_restaurant(manager: TestClient, name: Str, wines: [Text]) -> Text {
     manager.post("/restaurants", json.object().put("name", name).put("wines", wines).finish())
   )
 }
+
+// Books a visit, and returns its path.
+pub fn book_visit(rep: TestClient, restaurant: Str) -> Text {
+  "/visits/{created(rep.post("/restaurants/{restaurant}/visits", ""))}"
+}
+
+// Ann is a representative. The Shiraz keeps for 72 hours, and the Rosé for 24.
+pub data Winery { manager: TestClient, ann: TestClient, shiraz: Text, rose: Text }
+
+pub fn with_winery(scene: fn(Winery)) {
+  with_server(() => {
+    manager = log_in("manager")
+    (shiraz, rose) = (add_wine(manager, "Shiraz", 72), add_wine(manager, "Rosé", 24))
+    scene(Winery { manager, ann: add_rep(manager, "ann"), shiraz, rose })
+  })
+}

@@ -3,6 +3,7 @@ import unicode
 import server/saved_state { Tx }
 import server/store
 import ./restaurant { Restaurant }
+import ./visit { Visit }
 import ./wine { Wine }
 
 pub const manager_role = 1
@@ -26,12 +27,43 @@ pub RestaurantIndexes is store.Indexes<Text, Restaurant> {
   }
 }
 
+// A list is narrowed by a representative, a status, both or neither.
+pub type ListKey = (Text, Text)
+
+pub fn list_key(rep: Str?, status: Str?) -> ListKey { (rep else "", status else "") }
+
+fn add_list_keys(edit index: store.Index<ListKey>, rep: Str, status: Str) {
+  index.add(list_key(rep, status))
+  index.add(list_key(rep, none))
+  index.add(list_key(none, status))
+  index.add(list_key(none, none))
+}
+
+pub data VisitIndexes { list: store.Index<ListKey>, booked_restaurant: store.Index<Text> }
+
+pub VisitIndexes is store.Indexes<Text, Visit> {
+  fn add_keys(edit self, _id: Text, visit: Visit) {
+    add_list_keys(edit @list, visit.rep, visit.status().name)
+
+    // A restaurant has at most one booked visit.
+    if visit.ending is none { @booked_restaurant.add_unique(visit.restaurant) }
+  }
+}
+
 pub type State {
   pub wines: store.Table<Text, Wine, store.InMemory, WineIndexes> = store.Table(),
   pub restaurants: store.Table<Text, Restaurant, store.InMemory, RestaurantIndexes> = store.Table(),
+  pub visits: store.Table<Text, Visit, store.InMemory, VisitIndexes> = store.Table(),
 }
 
 pub State is store.Tables
+
+// These two are for an id that's stored in another row.
+pub fn State.wine(self, id: Str) -> Wine { @wines.get(id) else panic("no wine is ever removed") }
+
+pub fn State.restaurant(self, id: Str) -> Restaurant {
+  @restaurants.get(id) else panic("no restaurant is ever removed")
+}
 
 pub const database = saved_state.Database<State>.new()
 
@@ -39,7 +71,8 @@ pub State is saved_state.Stored {
   keeps_members = true
 
   fn rules(before: State, after: State, edit tx: Tx) {
-    State { wines, restaurants } = after  // A new table won't compile until it's listed here.
+    // A new table won't compile until it's listed here.
+    State { wines, restaurants, visits } = after
 
     is_manager = tx.role >= manager_role
     wines_kept = wines.all_changes(before.wines, (_, _, wine) => is_manager and wine is not none)
@@ -60,5 +93,15 @@ pub State is saved_state.Stored {
       restaurants.size() <= max_restaurants,
       message: "There are too many restaurants.",
     )
+
+    own_visits = visits.all_changes(before.visits, (_, earlier, later) => {
+      later is some(visit)
+        and (is_manager or visit.rep == tx.user_id)
+        and (earlier is none or earlier?.rep == visit.rep)
+    })
+
+    tx.guard_rule("a visit is changed only by its representative or the manager", own_visits)
+    endings_kept = visits.all_old_rows(before.visits, visit => visit.ending is none)
+    tx.guard_rule("a visit that has ended stays as it is", endings_kept)
   }
 }

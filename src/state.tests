@@ -1,11 +1,17 @@
 // These break each rule in `State.rules` on purpose. The routes never do, so nothing else would
 // notice if a rule were weakened.
-import ./samples { buyer_of, chenin }
+import ./samples { buyer_of, chenin, noon }
+import ./visit { Ending }
+
+const booked = Visit { rep: "ann", restaurant: "oak", booked_at: noon }
+const canceled = Visit { ..booked, ending: Ending { at: noon } }
 
 fn sample_state() -> State {
   var state = State {}
   state.wines.insert("chenin", chenin)
   state.restaurants.insert("oak", buyer_of(["chenin"]))
+  state.visits.insert("earlier", canceled)
+  state.visits.insert("today", booked)
   state
 }
 
@@ -55,4 +61,18 @@ test "there are at most 5,000 restaurants" {
   expect refusal("manager", state => add_restaurants(edit state, 4_999)) == ""
   expect refusal("manager", state => add_restaurants(edit state, 5_000))
     == "There are too many restaurants."
+}
+
+test "a visit is changed only by its representative or the manager" {
+  rule = "a visit is changed only by its representative or the manager"
+  expect refusal(each("ann", "manager"), state => state.visits.put("today", canceled)) == ""
+  expect refusal("bo", state => state.visits.put("today", canceled)) == rule
+  expect refusal("bo", state => state.visits.put("today", Visit { ..booked, rep: "bo" })) == rule
+  expect refusal("ann", state => state.visits.remove("today")) == rule
+}
+
+test "a visit that has ended stays as it is" {
+  moved = Visit { ..canceled, booked_at: noon - 1h }
+  expect refusal("ann", state => state.visits.put("earlier", moved))
+    == "a visit that has ended stays as it is"
 }

@@ -4,6 +4,7 @@ import json { Json }
 import server/http { Created, Reply, Request, Response, Staff }
 import server/members { Member }
 import server/verbs { Verbs }
+import ../board
 import ../state { database, manager_role }
 import ./paging { Listing, Paging }
 
@@ -53,8 +54,12 @@ fn reset_password(manager: Staff<Text>, request: Request, id: Str, reset: Reset)
 }
 
 fn disable(manager: Staff<Text>, request: Request, id: Str) -> Response {
-  database.write(request, manager, (_, tx) => {
+  database.write(request, manager, (state, tx) => {
     members.disable(edit tx, id, members.as_staff(manager), database)
+    for (visit_id, visit) in board.booked(state, id) {
+      board.cancel(edit state, visit_id, visit, tx.now)
+    }
+
     http.empty(204)
   })
 }

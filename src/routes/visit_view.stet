@@ -1,0 +1,72 @@
+// A visit as it's sent to clients.
+import json { Json }
+import ../board
+import ../lineup { Lineup }
+import ../state { State }
+import ../visit { Status, Visit }
+import ../wine { WineYear }
+
+pub data VisitView {
+  id: Text,
+  rep: Text,
+  restaurant: Place,
+  status: Status,
+  booked_at: Moment,
+  ended_at: Moment?,
+  lineup: List<Tasting>,
+}
+
+pub VisitView is Json
+
+pub data Place { id: Text, name: Text, address: Text }
+
+pub data Tasting {
+  wine: Text,
+  name: Text,
+  year: Int,
+  ml: Int,
+  source: Source,
+  bottle: Text? = none,
+  spoils_at: Moment? = none,
+}
+
+pub type Source = open | new
+
+fn tasting(state: State, label: WineYear, source: Source) -> Tasting {
+  wine = state.wine(label.wine)
+  Tasting { wine: label.wine, name: wine.name, year: label.year, ml: wine.tasting_ml, source }
+}
+
+fn tastings(state: State, lineup: Lineup) -> List<Tasting> {
+  from_open = lineup.from_open.map(pick => Tasting {
+    ..tasting(state, pick.sample.bottle.label, :open),
+    bottle: pick.sample.id,
+    spoils_at: pick.spoils_at,
+  })
+
+  from_open + lineup.to_open.map(label => tasting(state, label, :new))
+}
+
+pub fn with_lineup(state: State, id: Str, visit: Visit, lineup: Lineup) -> VisitView {
+  profile = state.restaurant(visit.restaurant).profile
+  VisitView {
+    id,
+    rep: visit.rep,
+    restaurant: Place { id: visit.restaurant, name: profile.name, address: profile.address },
+    status: visit.status(),
+    booked_at: visit.booked_at,
+    ended_at: visit.ending?.at,
+    lineup: tastings(state, lineup),
+  }
+}
+
+// A booked visit is shown with the lineup that it would have now, and one that has ended with none.
+pub fn view(state: State, id: Str, visit: Visit, now: Moment) -> VisitView {
+  lineup = if visit.ending is none {
+    board.lineup_for(state, visit, now)
+  } else {
+    Lineup { from_open: [], to_open: [] }
+  }
+
+  with_lineup(state, id, visit, lineup)
+}
