@@ -3,6 +3,7 @@
 import error
 import server/http { SignedIn }
 import server/saved_state { Tx }
+import ./bottle { Bottle }
 import ./state { manager_role, State }
 import ./visit { Visit }
 
@@ -39,5 +40,21 @@ pub fn booked_visit(state: State, viewer: Viewer, id: Str) -> Visit {
     fail error.conflict("that visit has ended", code: "visit_ended")
   }
 
+  found
+}
+
+// Only whoever makes a visit records what happens at it, so the manager is refused here.
+pub fn own_booked_visit(state: State, viewer: Viewer, id: Str) -> Visit {
+  found = booked_visit(state, viewer, id)
+  if found.rep != viewer.id {
+    fail error.forbidden("that's someone else's visit", code: "not_yours")
+  }
+
+  found
+}
+
+pub fn bottle(state: State, viewer: Viewer, id: Str) -> Bottle {
+  found = error.found(state.bottles.get(id))
+  if not viewer.sees(found.rep) { fail error.not_found() }
   found
 }

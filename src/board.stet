@@ -1,19 +1,24 @@
 // Booking visits, and gathering what their lineups depend on from the stored rows.
 import error
 import server/saved_state { Tx }
-import ./lineup { Bag, Lineup, Shelf }
+import ./lineup { Bag, Lineup, Sample, Shelf }
 import ./state { list_key, State }
 import ./visit { max_booked, Ending, Visit }
 
-pub fn bag(state: State) -> Bag {
+pub fn bag(state: State, rep: Str) -> Bag {
   var shelves = Bag()
   for row in state.wines.all() { shelves[row.key()] = Shelf { wine: row.value() } }
+  for row in state.bottles.all_with_key(it => it.list, list_key(rep, "unfinished")) {
+    bottle = row.value()
+    shelves[bottle.label.wine].samples.push(Sample { id: row.key(), bottle })
+  }
+
   shelves
 }
 
 // What's left to pour at a booked visit, if it's made at that time.
 pub fn lineup_for(state: State, visit: Visit, at: Moment) -> Lineup {
-  lineup.choose(bag(state), state.restaurant(visit.restaurant), [], at)
+  lineup.choose(bag(state, visit.rep), state.restaurant(visit.restaurant), [], at)
 }
 
 // A representative's booked visits, in the order that they were booked.

@@ -1,7 +1,11 @@
 // A sample bottle that has been opened. Sealed ones aren't tracked.
+import json { Json }
 import server/store
 import ./fields { Milliliters, Price }
 import ./wine { Vintage, Wine, WineYear }
+
+// The most bottles with any wine left in them that one representative can have.
+pub const max_unfinished = 200
 
 // The size and the cost are as they were when it was opened.
 pub type Bottle {
@@ -37,6 +41,11 @@ pub fn open(rep: Str, wine_id: Str, wine: Wine, vintage: Vintage, at: Moment) ->
   }
 }
 
+// All that's settled when it's opened.
+pub fn Bottle.origin(self) -> (Text, WineYear, Price, Moment, Milliliters) {
+  (@rep, @label, @cost, @opened_at, @size_ml)
+}
+
 // This isn't stored, so that a correction to the wine's keeping time reaches its open bottles.
 pub fn Bottle.spoils_at(self, wine: Wine) -> Moment {
   claim result == @opened_at + 1h * wine.keeps_hours
@@ -66,6 +75,13 @@ pub fn Bottle.discard(edit self, ml: Milliliters) -> Bool {
   @remaining_ml -= ml
   @discarded_ml += ml
   true
+}
+
+pub type Status = unfinished | empty
+pub Status is Json
+
+pub fn Bottle.status(self) -> Status {
+  if @remaining_ml > 0 { :unfinished } else { :empty }
 }
 
 // A bottle that's `low` has less than a tasting left.

@@ -10,6 +10,7 @@ import server/http
 import server/members
 import server/saved_state
 import ./routes/accounts
+import ./routes/bottles
 import ./routes/reps
 import ./routes/restaurants
 import ./routes/visits
@@ -22,6 +23,7 @@ fn add_routes(edit router: http.Router<Text>) {
   wines.add_routes(edit router)
   restaurants.add_routes(edit router)
   visits.add_routes(edit router)
+  bottles.add_routes(edit router)
   router.health("/healthz", () => true)
 }
 

@@ -3,7 +3,8 @@ import server/access_test { Customer }
 import server/request_search
 import server/scenarios
 import ./scene {
-  add_rep, add_restaurant, add_wine, book_visit, created, credentials, log_in, with_server,
+  add_rep, add_restaurant, add_wine, book_visit, created, credentials, log_in, open_bottle,
+  with_server,
 }
 
 with scenarios
@@ -16,7 +17,8 @@ fn set_up_rep(name: Str) -> Customer {
   wines = ["Red", "White"].map(color => add_wine(manager, "{color} of {name}"))
   vintages = `{"vintages":[{"year":2024,"bottle_cost":90},{"year":2025,"bottle_cost":100}]}`
   expect manager.patch("/wines/{wines[0]}", vintages).status() == 200
-  _ = book_visit(rep, add_restaurant(manager, "Bistro of {name}", wines))
+  visit = book_visit(rep, add_restaurant(manager, "Bistro of {name}", wines))
+  _ = created(open_bottle(rep, visit, wines[0]))
   _ = add_restaurant(manager, "Cafe of {name}", wines)
 
   Customer {

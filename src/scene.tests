@@ -48,6 +48,10 @@ pub fn book_visit(rep: TestClient, restaurant: Str) -> Text {
   "/visits/{created(rep.post("/restaurants/{restaurant}/visits", ""))}"
 }
 
+pub fn open_bottle(rep: TestClient, visit: Str, wine: Str, year: Int = 2025) -> Reply {
+  rep.post("{visit}/bottles", json.object().put("wine", wine).put("year", year).finish())
+}
+
 // Ann is a representative. The Shiraz keeps for 72 hours, and the Rosé for 24.
 pub data Winery { manager: TestClient, ann: TestClient, shiraz: Text, rose: Text }
 

@@ -2,6 +2,7 @@
 import unicode
 import server/saved_state { Tx }
 import server/store
+import ./bottle { Bottle }
 import ./restaurant { Restaurant }
 import ./visit { Visit }
 import ./wine { Wine }
@@ -50,10 +51,19 @@ pub VisitIndexes is store.Indexes<Text, Visit> {
   }
 }
 
+pub data BottleIndexes { list: store.Index<ListKey> }
+
+pub BottleIndexes is store.Indexes<Text, Bottle> {
+  fn add_keys(edit self, _id: Text, bottle: Bottle) {
+    add_list_keys(edit @list, bottle.rep, bottle.status().name)
+  }
+}
+
 pub type State {
   pub wines: store.Table<Text, Wine, store.InMemory, WineIndexes> = store.Table(),
   pub restaurants: store.Table<Text, Restaurant, store.InMemory, RestaurantIndexes> = store.Table(),
   pub visits: store.Table<Text, Visit, store.InMemory, VisitIndexes> = store.Table(),
+  pub bottles: store.Table<Text, Bottle, store.InMemory, BottleIndexes> = store.Table(),
 }
 
 pub State is store.Tables
@@ -72,7 +82,7 @@ pub State is saved_state.Stored {
 
   fn rules(before: State, after: State, edit tx: Tx) {
     // A new table won't compile until it's listed here.
-    State { wines, restaurants, visits } = after
+    State { wines, restaurants, visits, bottles } = after
 
     is_manager = tx.role >= manager_role
     wines_kept = wines.all_changes(before.wines, (_, _, wine) => is_manager and wine is not none)
@@ -103,5 +113,18 @@ pub State is saved_state.Stored {
     tx.guard_rule("a visit is changed only by its representative or the manager", own_visits)
     endings_kept = visits.all_old_rows(before.visits, visit => visit.ending is none)
     tx.guard_rule("a visit that has ended stays as it is", endings_kept)
+
+    own_bottles = bottles.all_changes(before.bottles, (_, _, later) => {
+      later is some(bottle) and (is_manager or bottle.rep == tx.user_id)
+    })
+
+    tx.guard_rule("a bottle is changed only by its representative or the manager", own_bottles)
+
+    bottles_kept = bottles.all_changes(before.bottles, (_, earlier, later) => {
+      earlier is none or earlier?.origin() == later?.origin()
+    })
+
+    kept = tx.keeps_rule("a bottle is never removed, and its origin never changes", bottles_kept)
+    proved require kept
   }
 }

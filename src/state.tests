@@ -1,6 +1,6 @@
 // These break each rule in `State.rules` on purpose. The routes never do, so nothing else would
 // notice if a rule were weakened.
-import ./samples { buyer_of, chenin, noon }
+import ./samples { buyer_of, chenin, chenin_bottle, noon, sample }
 import ./visit { Ending }
 
 const booked = Visit { rep: "ann", restaurant: "oak", booked_at: noon }
@@ -12,6 +12,7 @@ fn sample_state() -> State {
   state.restaurants.insert("oak", buyer_of(["chenin"]))
   state.visits.insert("earlier", canceled)
   state.visits.insert("today", booked)
+  state.bottles.insert("first", chenin_bottle())
   state
 }
 
@@ -75,4 +76,17 @@ test "a visit that has ended stays as it is" {
   moved = Visit { ..canceled, booked_at: noon - 1h }
   expect refusal("ann", state => state.visits.put("earlier", moved))
     == "a visit that has ended stays as it is"
+}
+
+test "a bottle is changed only by its representative or the manager" {
+  expect refusal("ann", state => state.bottles.insert("second", chenin_bottle())) == ""
+  expect refusal("bo", state => state.bottles.insert("second", chenin_bottle()))
+    == "a bottle is changed only by its representative or the manager"
+}
+
+test "a bottle can't be removed, or made out to be fresher" {
+  fresher = sample("", "chenin", age: -1h).bottle
+  expect refusal("ann", state => state.bottles.put("first", fresher))
+    == "a bottle is never removed, and its origin never changes"
+  expect refusal("manager", state => state.bottles.remove("first")) != ""
 }

@@ -1,0 +1,93 @@
+// Sample bottles, and what becomes of their wine.
+import json { Json }
+import server/http { Created, Reply, Request, Response, SignedIn }
+import server/verbs { Verbs }
+import ../access
+import ../bottle { Bottle, Condition, Status }
+import ../fields { Rand }
+import ../state { database, list_key, State }
+import ../tasting
+import ../wine { WineYear, Year }
+import ./paging { Listing, Paging, listing }
+
+pub fn add_routes(edit router: http.Router<Text>) {
+  router.read("GET /bottles", list)
+  router.read("GET /bottles/:id", show)
+  router.write("POST /visits/:id/bottles", open)
+}
+
+pub data BottleView {
+  id: Text,
+  rep: Text,
+  wine: Text,
+  name: Text,
+  year: Int,
+  cost: Rand,
+  opened_at: Moment,
+  spoils_at: Moment,
+  condition: Condition,
+  size_ml: Int,
+  poured_ml: Int,
+  remaining_ml: Int,
+  discarded_ml: Int,
+}
+
+pub BottleView is Json
+
+pub fn view(state: State, id: Str, bottle: Bottle, now: Moment) -> BottleView {
+  wine = state.wine(bottle.label.wine)
+  BottleView {
+    id,
+    rep: bottle.rep,
+    wine: bottle.label.wine,
+    name: wine.name,
+    year: bottle.label.year,
+    cost: bottle.cost,
+    opened_at: bottle.opened_at,
+    spoils_at: bottle.spoils_at(wine),
+    condition: bottle.condition(wine, now),
+    size_ml: bottle.size_ml,
+    poured_ml: bottle.poured_ml,
+    remaining_ml: bottle.remaining_ml,
+    discarded_ml: bottle.discarded_ml,
+  }
+}
+
+data Opening is Json { wine: Text, year: Year, at: Moment? }
+
+fn open(caller: SignedIn<Text>, request: Request, id: Str, opening: Opening) -> Response {
+  database.write(request, caller, (state, tx) => {
+    viewer = access.writer_for(tx)
+    visit = access.own_booked_visit(state, viewer, id)
+    at = tasting.time_of(opening.at, visit, tx.now)
+    label = WineYear { wine: opening.wine, year: opening.year }
+    bottle_id = tasting.open_bottle(edit state, edit tx, visit, label, at)
+    Created(view(state, bottle_id, access.bottle(state, viewer, bottle_id), tx.now)).respond()
+  })
+}
+
+fn show(caller: SignedIn<Text>, request: Request, id: Str) -> BottleView {
+  now = Clock.now()
+  database.read(
+    request,
+    state => view(state, id, access.bottle(state, access.viewer_for(caller), id), now),
+  )
+}
+
+data Filter is http.Query { rep: Text?, status: Status? }
+
+fn list(
+  caller: SignedIn<Text>,
+  request: Request,
+  filter: Filter,
+  paging: Paging,
+) -> Listing<BottleView> {
+  now = Clock.now()
+  key = list_key(access.viewer_for(caller).listed_rep(filter.rep), filter.status?.name)
+  database.read(request, state => {
+    newest_first = state.bottles.all_with_key(it => it.list, key).reversed()
+    listing(
+      newest_first.page(paging.cursor, paging.limit, (id, bottle) => view(state, id, bottle, now))
+    )
+  })
+}
