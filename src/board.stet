@@ -1,9 +1,11 @@
 // Booking visits, and gathering what their lineups depend on from the stored rows.
 import error
 import server/saved_state { Tx }
+import ./bottle { Pour }
 import ./lineup { Bag, Lineup, Sample, Shelf }
 import ./state { list_key, State }
 import ./visit { max_booked, Ending, Visit }
+import ./wine { WineYear }
 
 pub fn bag(state: State, rep: Str) -> Bag {
   var shelves = Bag()
@@ -16,9 +18,27 @@ pub fn bag(state: State, rep: Str) -> Bag {
   shelves
 }
 
+pub fn pours_at(state: State, visit_id: Str) -> List<Pour> {
+  state.pours.all_with_key(it => it.visit, visit_id).values()
+}
+
+// The vintages that have been poured at a visit.
+pub fn tasted_at(state: State, visit_id: Str) -> List<WineYear> {
+  Set.of(pours_at(state, visit_id).map(pour => state.bottle(pour.bottle).label)).keys()
+}
+
+pub fn wines_poured_at(state: State, visit_id: Str) -> List<Text> {
+  Set.of(tasted_at(state, visit_id).map<Text>(label => label.wine)).keys()
+}
+
 // What's left to pour at a booked visit, if it's made at that time.
-pub fn lineup_for(state: State, visit: Visit, at: Moment) -> Lineup {
-  lineup.choose(bag(state, visit.rep), state.restaurant(visit.restaurant), [], at)
+pub fn lineup_for(state: State, id: Str, visit: Visit, at: Moment) -> Lineup {
+  lineup.choose(
+    bag(state, visit.rep),
+    state.restaurant(visit.restaurant),
+    wines_poured_at(state, id),
+    at,
+  )
 }
 
 // A representative's booked visits, in the order that they were booked.

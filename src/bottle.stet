@@ -26,6 +26,9 @@ pub Bottle is Equal
 
 pub type Level = Int where 0 <= it <= 3_000
 
+// The record of wine that left a bottle at a visit.
+pub data Pour { bottle: Text, visit: Text, ml: Milliliters, at: Moment }
+
 pub fn open(rep: Str, wine_id: Str, wine: Wine, vintage: Vintage, at: Moment) -> Bottle {
   claim result.remaining_ml == result.size_ml == wine.bottle_ml
 

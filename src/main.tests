@@ -4,7 +4,7 @@ import server/request_search
 import server/scenarios
 import ./scene {
   add_rep, add_restaurant, add_wine, book_visit, created, credentials, log_in, open_bottle,
-  with_server,
+  pour_from, with_server,
 }
 
 with scenarios
@@ -18,7 +18,8 @@ fn set_up_rep(name: Str) -> Customer {
   vintages = `{"vintages":[{"year":2024,"bottle_cost":90},{"year":2025,"bottle_cost":100}]}`
   expect manager.patch("/wines/{wines[0]}", vintages).status() == 200
   visit = book_visit(rep, add_restaurant(manager, "Bistro of {name}", wines))
-  _ = created(open_bottle(rep, visit, wines[0]))
+  bottle = created(open_bottle(rep, visit, wines[0]))
+  expect pour_from(rep, visit, bottle).status() == 200
   _ = add_restaurant(manager, "Cafe of {name}", wines)
 
   Customer {

@@ -52,6 +52,10 @@ pub fn open_bottle(rep: TestClient, visit: Str, wine: Str, year: Int = 2025) -> 
   rep.post("{visit}/bottles", json.object().put("wine", wine).put("year", year).finish())
 }
 
+pub fn pour_from(rep: TestClient, visit: Str, bottle: Str, ml: Int = 60) -> Reply {
+  rep.post("{visit}/pours", json.object().put("bottle", bottle).put("ml", ml).finish())
+}
+
 // Ann is a representative. The Shiraz keeps for 72 hours, and the Rosé for 24.
 pub data Winery { manager: TestClient, ann: TestClient, shiraz: Text, rose: Text }
 

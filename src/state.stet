@@ -2,7 +2,7 @@
 import unicode
 import server/saved_state { Tx }
 import server/store
-import ./bottle { Bottle }
+import ./bottle { Bottle, Pour }
 import ./restaurant { Restaurant }
 import ./visit { Visit }
 import ./wine { Wine }
@@ -59,20 +59,34 @@ pub BottleIndexes is store.Indexes<Text, Bottle> {
   }
 }
 
+pub data PourIndexes { bottle: store.Index<Text>, visit: store.Index<Text> }
+
+pub PourIndexes is store.Indexes<Text, Pour> {
+  fn add_keys(edit self, _id: Text, pour: Pour) {
+    @bottle.add(pour.bottle)
+    @visit.add(pour.visit)
+  }
+}
+
 pub type State {
   pub wines: store.Table<Text, Wine, store.InMemory, WineIndexes> = store.Table(),
   pub restaurants: store.Table<Text, Restaurant, store.InMemory, RestaurantIndexes> = store.Table(),
   pub visits: store.Table<Text, Visit, store.InMemory, VisitIndexes> = store.Table(),
   pub bottles: store.Table<Text, Bottle, store.InMemory, BottleIndexes> = store.Table(),
+  pub pours: store.Table<Text, Pour, store.InMemory, PourIndexes> = store.Table(),
 }
 
 pub State is store.Tables
 
-// These two are for an id that's stored in another row.
+// These are for an id that's stored in another row.
 pub fn State.wine(self, id: Str) -> Wine { @wines.get(id) else panic("no wine is ever removed") }
 
 pub fn State.restaurant(self, id: Str) -> Restaurant {
   @restaurants.get(id) else panic("no restaurant is ever removed")
+}
+
+pub fn State.bottle(self, id: Str) -> Bottle {
+  @bottles.get(id) else panic("no bottle is ever removed")
 }
 
 pub const database = saved_state.Database<State>.new()
@@ -82,7 +96,7 @@ pub State is saved_state.Stored {
 
   fn rules(before: State, after: State, edit tx: Tx) {
     // A new table won't compile until it's listed here.
-    State { wines, restaurants, visits, bottles } = after
+    State { wines, restaurants, visits, bottles, pours } = after
 
     is_manager = tx.role >= manager_role
     wines_kept = wines.all_changes(before.wines, (_, _, wine) => is_manager and wine is not none)
@@ -124,7 +138,24 @@ pub State is saved_state.Stored {
       earlier is none or earlier?.origin() == later?.origin()
     })
 
-    kept = tx.keeps_rule("a bottle is never removed, and its origin never changes", bottles_kept)
-    proved require kept
+    origin_kept =
+      tx.keeps_rule("a bottle is never removed, and its origin never changes", bottles_kept)
+    proved require origin_kept
+
+    pours_match = pours.totals_match(
+      before.pours,
+      key: pour => pour.bottle,
+      amount: pour => pour.ml,
+      totals: bottles,
+      totals_before: before.bottles,
+      total: bottle => bottle.poured_ml,
+    )
+    pours_add_up =
+      tx.keeps_rule("a bottle's pours add up to what's been poured from it", pours_match)
+    proved require pours_add_up
+
+    records_kept =
+      tx.keeps_rule("a record of wine is final", pours.all_old_rows(before.pours, _ => false))
+    proved require records_kept
   }
 }

@@ -1,10 +1,17 @@
 // These break each rule in `State.rules` on purpose. The routes never do, so nothing else would
 // notice if a rule were weakened.
+import ./fields { Milliliters }
 import ./samples { buyer_of, chenin, chenin_bottle, noon, sample }
 import ./visit { Ending }
 
 const booked = Visit { rep: "ann", restaurant: "oak", booked_at: noon }
 const canceled = Visit { ..booked, ending: Ending { at: noon } }
+
+// Takes wine out of the first bottle, and records a pour that needn't match.
+fn add_pour(edit state: State, id: Str, taken: Milliliters, recorded: Milliliters) {
+  expect state.bottles.update("first", bottle => { expect bottle.pour(taken) })
+  state.pours.put(id, Pour { bottle: "first", visit: "today", ml: recorded, at: noon })
+}
 
 fn sample_state() -> State {
   var state = State {}
@@ -13,6 +20,7 @@ fn sample_state() -> State {
   state.visits.insert("earlier", canceled)
   state.visits.insert("today", booked)
   state.bottles.insert("first", chenin_bottle())
+  add_pour(edit state, "taste", 60, 60)
   state
 }
 
@@ -89,4 +97,16 @@ test "a bottle can't be removed, or made out to be fresher" {
   expect refusal("ann", state => state.bottles.put("first", fresher))
     == "a bottle is never removed, and its origin never changes"
   expect refusal("manager", state => state.bottles.remove("first")) != ""
+}
+
+test "a bottle's pours add up" {
+  rule = "a bottle's pours add up to what's been poured from it"
+  expect refusal("ann", state => add_pour(edit state, "more", 50, 50)) == ""
+  expect refusal("ann", state => add_pour(edit state, "more", 50, each(49, 51))) == rule
+  expect refusal("ann", state => state.bottles.put("first", chenin_bottle())) == rule
+}
+
+test "a pour can't be changed, even with its bottle" {
+  expect refusal("ann", state => add_pour(edit state, "taste", 10, 70))
+    == "a record of wine is final"
 }

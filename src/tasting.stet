@@ -2,9 +2,9 @@
 import error
 import server/saved_state { Tx }
 import ./board
-import ./bottle { max_unfinished }
+import ./bottle { max_unfinished, Pour }
 import ./state { list_key, State }
-import ./visit { Visit }
+import ./visit { max_pours, Visit }
 import ./wine { WineYear }
 
 // Something can be recorded after the fact, with the time when it happened.
@@ -23,6 +23,7 @@ pub fn time_of(reported: Moment?, visit: Visit, now: Moment) -> Moment {
 pub fn open_bottle(
   edit state: State,
   edit tx: Tx,
+  visit_id: Str,
   visit: Visit,
   label: WineYear,
   at: Moment,
@@ -35,7 +36,7 @@ pub fn open_bottle(
     fail error.conflict("the restaurant has declined or ordered that vintage", code: "decided")
   }
 
-  lineup = board.lineup_for(state, visit, at)
+  lineup = board.lineup_for(state, visit_id, visit, at)
   if not lineup.to_open.any(wanted => wanted.wine == label.wine) {
     fail error.conflict("the lineup doesn't need a new bottle of that wine", code: "not_needed")
   }
@@ -47,4 +48,33 @@ pub fn open_bottle(
   id = tx.new_id()
   state.bottles.insert(id, bottle.open(visit.rep, label.wine, wine, vintage, at))
   id
+}
+
+fn more_than_is_left() -> error.Error {
+  error.conflict("the bottle doesn't have that much left", code: "too_much")
+}
+
+// A pour needn't be in the lineup, since wine that's open is better tasted than wasted.
+pub fn pour(edit state: State, edit tx: Tx, visit: Visit, pour: Pour) {
+  var bottle = error.found(state.bottles.get(pour.bottle))
+  if bottle.rep != visit.rep { fail error.not_found() }
+  if pour.at < bottle.opened_at {
+    fail error.with_field(error.bad_request("the bottle wasn't open yet", code: "bad_time"), "at")
+  }
+
+  if pour.at >= bottle.spoils_at(state.wine(bottle.label.wine)) {
+    fail error.conflict("the bottle is past its keeping time", code: "spoiled")
+  }
+
+  if state.restaurant(visit.restaurant).declined.has(bottle.label) {
+    fail error.conflict("the restaurant has declined that vintage", code: "declined")
+  }
+
+  if state.pours.count_by(it => it.visit, pour.visit) >= max_pours {
+    fail error.conflict("that visit has too many pours", code: "too_many_pours")
+  }
+
+  if not bottle.pour(pour.ml) { fail more_than_is_left() }
+  state.bottles.put(pour.bottle, bottle)
+  state.pours.insert(tx.new_id(), pour)
 }

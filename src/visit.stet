@@ -5,6 +5,8 @@ import json { Json }
 // The most visits that one representative can have booked.
 pub const max_booked = 8
 
+pub const max_pours = 100
+
 pub type Status = booked | canceled
 pub Status is Json
 

@@ -3,8 +3,8 @@ import json { Json }
 import server/http { Created, Reply, Request, Response, SignedIn }
 import server/verbs { Verbs }
 import ../access
-import ../bottle { Bottle, Condition, Status }
-import ../fields { Rand }
+import ../bottle { Bottle, Condition, Pour, Status }
+import ../fields { Milliliters, Rand }
 import ../state { database, list_key, State }
 import ../tasting
 import ../wine { WineYear, Year }
@@ -14,6 +14,7 @@ pub fn add_routes(edit router: http.Router<Text>) {
   router.read("GET /bottles", list)
   router.read("GET /bottles/:id", show)
   router.write("POST /visits/:id/bottles", open)
+  router.write("POST /visits/:id/pours", pour)
 }
 
 pub data BottleView {
@@ -61,8 +62,26 @@ fn open(caller: SignedIn<Text>, request: Request, id: Str, opening: Opening) -> 
     visit = access.own_booked_visit(state, viewer, id)
     at = tasting.time_of(opening.at, visit, tx.now)
     label = WineYear { wine: opening.wine, year: opening.year }
-    bottle_id = tasting.open_bottle(edit state, edit tx, visit, label, at)
+    bottle_id = tasting.open_bottle(edit state, edit tx, id, visit, label, at)
     Created(view(state, bottle_id, access.bottle(state, viewer, bottle_id), tx.now)).respond()
+  })
+}
+
+data Pouring is Json { bottle: Text, ml: Milliliters, at: Moment? }
+
+// The reply is the bottle, with what's left in it.
+fn pour(caller: SignedIn<Text>, request: Request, id: Str, pouring: Pouring) -> Response {
+  database.write(request, caller, (state, tx) => {
+    visit = access.own_booked_visit(state, access.writer_for(tx), id)
+    at = tasting.time_of(pouring.at, visit, tx.now)
+    tasting.pour(edit state, edit tx, visit, Pour {
+      bottle: pouring.bottle,
+      visit: id,
+      ml: pouring.ml,
+      at,
+    })
+
+    http.json_of(200, view(state, pouring.bottle, state.bottle(pouring.bottle), tx.now))
   })
 }
 

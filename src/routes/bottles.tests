@@ -1,6 +1,8 @@
 import tasks
 import server/scenarios { move_clock }
-import ../scene { add_rep, add_restaurant, book_visit, created, open_bottle, refusal, with_winery }
+import ../scene {
+  add_rep, add_restaurant, book_visit, created, open_bottle, pour_from, refusal, with_winery,
+}
 
 with scenarios
 
@@ -84,8 +86,68 @@ test "a bottle is only its representative's" {
 
     bottle = created(open_bottle(w.ann, oak, w.rose))
     expect bo.get(fig).text_at("lineup.0.source") == "new"
+    expect pour_from(bo, fig, bottle).status() == 404
     expect bo.get("/bottles/{bottle}").status() == 404
     expect bo.get("/bottles").int_at("items.size") == 0
     expect w.manager.get("/bottles?status=unfinished").text_at("items.0.id") == bottle
+  })
+}
+
+test "a pour comes out of the bottle, and takes its wine off the lineup" {
+  with_winery(w => {
+    oak = book_visit(w.ann, add_restaurant(w.manager, "Oak", [w.rose, w.shiraz]))
+    bottle = created(open_bottle(w.ann, oak, w.rose))
+    poured = pour_from(w.ann, oak, bottle, 720)
+    expect poured.int_at("poured_ml") == 720 and poured.int_at("remaining_ml") == 30
+    expect refusal(pour_from(w.ann, oak, bottle, 31)) == "409 too_much"
+    expect pour_from(w.ann, oak, bottle, 0).status() == 400
+
+    visit = w.ann.get(oak)
+    expect visit.int_at("pours.size") == 1 and visit.int_at("pours.0.ml") == 720
+    expect visit.int_at("lineup.size") == 1 and visit.text_at("lineup.0.wine") == w.shiraz
+    expect refusal(open_bottle(w.ann, oak, w.rose)) == "409 not_needed"
+  })
+}
+
+test "pours at the same time never overdraw a bottle" {
+  with_winery(w => {
+    oak = book_visit(w.ann, add_restaurant(w.manager, "Oak", [w.rose]))
+    bottle = created(open_bottle(w.ann, oak, w.rose))
+    statuses =
+      simulate(only: [], () => tasks.map_index(3, _ => pour_from(w.ann, oak, bottle, 300).status()))
+    expect statuses.sorted() == [200, 200, 409]
+    expect w.ann.get("/bottles/{bottle}").int_at("remaining_ml") == 150
+  })
+}
+
+test "a spoiled bottle can't be poured, but a pour from before it spoiled can be recorded late" {
+  with_winery(w => {
+    oak = book_visit(w.ann, add_restaurant(w.manager, "Oak", [w.rose]))
+    move_clock(2h)
+    bottle = created(w.ann.post("{oak}/bottles", opening_at(w.rose, "10:00")))
+    move_clock(30h)
+    expect refusal(pour_from(w.ann, oak, bottle)) == "409 spoiled"
+
+    late = `{"bottle":"ID","ml":60,"at":"2027-03-WHEN+02:00"}`.replace("ID", bottle)
+    expect refusal(w.ann.post("{oak}/pours", late.replace("WHEN", "01T11:59:59"))) == "400 bad_time"
+    expect refusal(w.ann.post("{oak}/pours", late.replace("WHEN", "02T12:00:00"))) == "409 spoiled"
+    expect w.ann.post("{oak}/pours", late.replace("WHEN", "02T11:59:59")).int_at("poured_ml") == 60
+  })
+}
+
+test "whatever fails, an acknowledged pour is kept and a retry isn't counted twice" {
+  with_winery(w => {
+    oak = book_visit(w.ann, add_restaurant(w.manager, "Oak", [w.rose]))
+    bottle = created(open_bottle(w.ann, oak, w.rose))
+    phones = [w.ann.with_header("idempotency-key", "a"), w.ann.with_header("idempotency-key", "b")]
+    replies = simulate(() => tasks.map_index(2, i => pour_from(phones[i], oak, bottle, 50 + i)))
+
+    saved = w.ann.get(oak)
+    for i, reply in replies {
+      if reply.end is :status(200) { expect saved.contains(`"ml":` + "{50 + i}") }
+    }
+
+    for i, phone in phones { expect pour_from(phone, oak, bottle, 50 + i).status() == 200 }
+    expect w.ann.get("/bottles/{bottle}").int_at("poured_ml") == 101
   })
 }

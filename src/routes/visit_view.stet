@@ -1,6 +1,7 @@
 // A visit as it's sent to clients.
 import json { Json }
 import ../board
+import ../bottle { Pour }
 import ../lineup { Lineup }
 import ../state { State }
 import ../visit { Status, Visit }
@@ -14,6 +15,7 @@ pub data VisitView {
   booked_at: Moment,
   ended_at: Moment?,
   lineup: List<Tasting>,
+  pours: List<PourView>,
 }
 
 pub VisitView is Json
@@ -47,6 +49,13 @@ fn tastings(state: State, lineup: Lineup) -> List<Tasting> {
   from_open + lineup.to_open.map(label => tasting(state, label, :new))
 }
 
+pub data PourView { bottle: Text, wine: Text, year: Int, ml: Int, at: Moment }
+
+fn pour_view(state: State, pour: Pour) -> PourView {
+  label = state.bottle(pour.bottle).label
+  PourView { bottle: pour.bottle, wine: label.wine, year: label.year, ml: pour.ml, at: pour.at }
+}
+
 pub fn with_lineup(state: State, id: Str, visit: Visit, lineup: Lineup) -> VisitView {
   profile = state.restaurant(visit.restaurant).profile
   VisitView {
@@ -57,13 +66,14 @@ pub fn with_lineup(state: State, id: Str, visit: Visit, lineup: Lineup) -> Visit
     booked_at: visit.booked_at,
     ended_at: visit.ending?.at,
     lineup: tastings(state, lineup),
+    pours: board.pours_at(state, id).map(pour => pour_view(state, pour)),
   }
 }
 
 // A booked visit is shown with the lineup that it would have now, and one that has ended with none.
 pub fn view(state: State, id: Str, visit: Visit, now: Moment) -> VisitView {
   lineup = if visit.ending is none {
-    board.lineup_for(state, visit, now)
+    board.lineup_for(state, id, visit, now)
   } else {
     Lineup { from_open: [], to_open: [] }
   }
