@@ -29,6 +29,12 @@ pub type Level = Int where 0 <= it <= 3_000
 // The record of wine that left a bottle at a visit.
 pub data Pour { bottle: Text, visit: Text, ml: Milliliters, at: Moment }
 
+pub type DiscardReason = spoiled | faulty | spilled | leftover
+pub DiscardReason is Json
+
+// The record of wine that was poured away, and of who recorded that.
+pub data Discard { bottle: Text, ml: Milliliters, reason: DiscardReason, by: Text, at: Moment }
+
 pub fn open(rep: Str, wine_id: Str, wine: Wine, vintage: Vintage, at: Moment) -> Bottle {
   claim result.remaining_ml == result.size_ml == wine.bottle_ml
 

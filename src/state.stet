@@ -2,7 +2,7 @@
 import unicode
 import server/saved_state { Tx }
 import server/store
-import ./bottle { Bottle, Pour }
+import ./bottle { Bottle, Discard, Pour }
 import ./restaurant { Restaurant }
 import ./visit { Visit }
 import ./wine { Wine }
@@ -68,12 +68,19 @@ pub PourIndexes is store.Indexes<Text, Pour> {
   }
 }
 
+pub data DiscardIndexes { bottle: store.Index<Text> }
+
+pub DiscardIndexes is store.Indexes<Text, Discard> {
+  fn add_keys(edit self, _id: Text, discard: Discard) { @bottle.add(discard.bottle) }
+}
+
 pub type State {
   pub wines: store.Table<Text, Wine, store.InMemory, WineIndexes> = store.Table(),
   pub restaurants: store.Table<Text, Restaurant, store.InMemory, RestaurantIndexes> = store.Table(),
   pub visits: store.Table<Text, Visit, store.InMemory, VisitIndexes> = store.Table(),
   pub bottles: store.Table<Text, Bottle, store.InMemory, BottleIndexes> = store.Table(),
   pub pours: store.Table<Text, Pour, store.InMemory, PourIndexes> = store.Table(),
+  pub discards: store.Table<Text, Discard, store.InMemory, DiscardIndexes> = store.Table(),
 }
 
 pub State is store.Tables
@@ -96,7 +103,7 @@ pub State is saved_state.Stored {
 
   fn rules(before: State, after: State, edit tx: Tx) {
     // A new table won't compile until it's listed here.
-    State { wines, restaurants, visits, bottles, pours } = after
+    State { wines, restaurants, visits, bottles, pours, discards } = after
 
     is_manager = tx.role >= manager_role
     wines_kept = wines.all_changes(before.wines, (_, _, wine) => is_manager and wine is not none)
@@ -154,8 +161,21 @@ pub State is saved_state.Stored {
       tx.keeps_rule("a bottle's pours add up to what's been poured from it", pours_match)
     proved require pours_add_up
 
-    records_kept =
-      tx.keeps_rule("a record of wine is final", pours.all_old_rows(before.pours, _ => false))
+    discards_match = discards.totals_match(
+      before.discards,
+      key: discard => discard.bottle,
+      amount: discard => discard.ml,
+      totals: bottles,
+      totals_before: before.bottles,
+      total: bottle => bottle.discarded_ml,
+    )
+    discards_add_up =
+      tx.keeps_rule("a bottle's discards add up to what's been discarded", discards_match)
+    proved require discards_add_up
+
+    only_added = pours.all_old_rows(before.pours, _ => false)
+      and discards.all_old_rows(before.discards, _ => false)
+    records_kept = tx.keeps_rule("a record of wine is final", only_added)
     proved require records_kept
   }
 }

@@ -13,6 +13,17 @@ fn add_pour(edit state: State, id: Str, taken: Milliliters, recorded: Milliliter
   state.pours.put(id, Pour { bottle: "first", visit: "today", ml: recorded, at: noon })
 }
 
+fn add_discard(edit state: State, id: Str, taken: Milliliters, recorded: Milliliters) {
+  expect state.bottles.update("first", bottle => { expect bottle.discard(taken) })
+  state.discards.put(id, Discard {
+    bottle: "first",
+    ml: recorded,
+    reason: :spilled,
+    by: "ann",
+    at: noon,
+  })
+}
+
 fn sample_state() -> State {
   var state = State {}
   state.wines.insert("chenin", chenin)
@@ -21,6 +32,7 @@ fn sample_state() -> State {
   state.visits.insert("today", booked)
   state.bottles.insert("first", chenin_bottle())
   add_pour(edit state, "taste", 60, 60)
+  add_discard(edit state, "spill", 5, 5)
   state
 }
 
@@ -108,5 +120,13 @@ test "a bottle's pours add up" {
 
 test "a pour can't be changed, even with its bottle" {
   expect refusal("ann", state => add_pour(edit state, "taste", 10, 70))
+    == "a record of wine is final"
+}
+
+test "a bottle's discards add up, and can't be changed" {
+  rule = "a bottle's discards add up to what's been discarded"
+  expect refusal("ann", state => add_discard(edit state, "more", 50, 50)) == ""
+  expect refusal("ann", state => add_discard(edit state, "more", 50, each(49, 51))) == rule
+  expect refusal("ann", state => add_discard(edit state, "spill", 10, 15))
     == "a record of wine is final"
 }

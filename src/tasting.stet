@@ -2,7 +2,8 @@
 import error
 import server/saved_state { Tx }
 import ./board
-import ./bottle { max_unfinished, Pour }
+import ./bottle { max_unfinished, Discard, DiscardReason, Pour }
+import ./fields { Milliliters }
 import ./state { list_key, State }
 import ./visit { max_pours, Visit }
 import ./wine { WineYear }
@@ -77,4 +78,27 @@ pub fn pour(edit state: State, edit tx: Tx, visit: Visit, pour: Pour) {
   if not bottle.pour(pour.ml) { fail more_than_is_left() }
   state.bottles.put(pour.bottle, bottle)
   state.pours.insert(tx.new_id(), pour)
+}
+
+// With no amount, this discards all that's left.
+pub fn discard(
+  edit state: State,
+  edit tx: Tx,
+  bottle_id: Str,
+  amount: Milliliters?,
+  reason: DiscardReason,
+) {
+  var bottle = state.bottle(bottle_id)
+  left = Milliliters.of(bottle.remaining_ml)
+    else fail error.conflict("the bottle is empty", code: "empty")
+  ml = amount else left
+  if not bottle.discard(ml) { fail more_than_is_left() }
+  state.bottles.put(bottle_id, bottle)
+  state.discards.insert(tx.new_id(), Discard {
+    bottle: bottle_id,
+    ml,
+    reason,
+    by: tx.user_id,
+    at: tx.now,
+  })
 }

@@ -1,9 +1,10 @@
 // Sample bottles, and what becomes of their wine.
+import format
 import json { Json }
 import server/http { Created, Reply, Request, Response, SignedIn }
 import server/verbs { Verbs }
 import ../access
-import ../bottle { Bottle, Condition, Pour, Status }
+import ../bottle { Bottle, Condition, DiscardReason, Pour, Status }
 import ../fields { Milliliters, Rand }
 import ../state { database, list_key, State }
 import ../tasting
@@ -15,6 +16,7 @@ pub fn add_routes(edit router: http.Router<Text>) {
   router.read("GET /bottles/:id", show)
   router.write("POST /visits/:id/bottles", open)
   router.write("POST /visits/:id/pours", pour)
+  router.write("POST /bottles/:id/discards", discard)
 }
 
 pub data BottleView {
@@ -85,12 +87,43 @@ fn pour(caller: SignedIn<Text>, request: Request, id: Str, pouring: Pouring) -> 
   })
 }
 
-fn show(caller: SignedIn<Text>, request: Request, id: Str) -> BottleView {
+data Discarding is Json { reason: DiscardReason, ml: Milliliters? }
+
+// The manager may do this too, as for the bottles of someone who has left.
+fn discard(caller: SignedIn<Text>, request: Request, id: Str, discarding: Discarding) -> Response {
+  database.write(request, caller, (state, tx) => {
+    _ = access.bottle(state, access.writer_for(tx), id)
+    tasting.discard(edit state, edit tx, id, discarding.ml, discarding.reason)
+    http.json_of(200, view(state, id, state.bottle(id), tx.now))
+  })
+}
+
+data PourEntry { visit: Text, ml: Int, at: Moment }
+data DiscardEntry { reason: DiscardReason, by: Text, ml: Int, at: Moment }
+
+data History is Json {
+  bottle: format.Flat<BottleView>,
+  pours: List<PourEntry>,
+  discards: List<DiscardEntry>,
+}
+
+fn show(caller: SignedIn<Text>, request: Request, id: Str) -> History {
   now = Clock.now()
-  database.read(
-    request,
-    state => view(state, id, access.bottle(state, access.viewer_for(caller), id), now),
-  )
+  database.read(request, state => {
+    bottle = access.bottle(state, access.viewer_for(caller), id)
+    pours = state.pours.all_with_key(it => it.bottle, id).values()
+    discards = state.discards.all_with_key(it => it.bottle, id).values()
+    History {
+      bottle: format.Flat(view(state, id, bottle, now)),
+      pours: pours.map(row => PourEntry { visit: row.visit, ml: row.ml, at: row.at }),
+      discards: discards.map(row => DiscardEntry {
+        reason: row.reason,
+        by: row.by,
+        ml: row.ml,
+        at: row.at,
+      }),
+    }
+  })
 }
 
 data Filter is http.Query { rep: Text?, status: Status? }

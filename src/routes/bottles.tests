@@ -151,3 +151,47 @@ test "whatever fails, an acknowledged pour is kept and a retry isn't counted twi
     expect w.ann.get("/bottles/{bottle}").int_at("poured_ml") == 101
   })
 }
+
+test "a bottle's history accounts for all of it" {
+  with_winery(w => {
+    oak = book_visit(w.ann, add_restaurant(w.manager, "Oak", [w.rose]))
+    bottle = created(open_bottle(w.ann, oak, w.rose))
+    discards = "/bottles/{bottle}/discards"
+    expect pour_from(w.ann, oak, bottle, 100).status() == 200
+    expect w.ann.post(discards, `{"reason":"spilled","ml":25}`).int_at("remaining_ml") == 625
+    expect refusal(w.ann.post(discards, `{"reason":"spilled","ml":626}`)) == "409 too_much"
+    expect w.manager.post(discards, `{"reason":"leftover"}`).text_at("condition") == "empty"
+    expect refusal(w.ann.post(discards, `{"reason":"leftover"}`)) == "409 empty"
+
+    history = w.ann.get("/bottles/{bottle}")
+    expect ["pours.0.ml", "discards.0.ml", "discards.1.ml"].map(path => history.int_at(path))
+      == [100, 25, 625]
+    expect history.int_at("discarded_ml") == 650
+    expect w.ann.get("/bottles?status=unfinished").int_at("items.size") == 0
+  })
+}
+
+test "a corked bottle can be replaced at the same visit" {
+  with_winery(w => {
+    oak = book_visit(w.ann, add_restaurant(w.manager, "Oak", [w.rose]))
+    corked = created(open_bottle(w.ann, oak, w.rose))
+    expect w.ann.post("/bottles/{corked}/discards", `{"reason":"faulty"}`).status() == 200
+    expect open_bottle(w.ann, oak, w.rose).status() == 201
+  })
+}
+
+test "a visit has at most 100 pours, and a bag at most 200 unfinished bottles" {
+  with_winery(w => {
+    oak = book_visit(w.ann, add_restaurant(w.manager, "Oak", [w.shiraz, w.rose]))
+    shiraz = created(open_bottle(w.ann, oak, w.shiraz))
+    for _ in 0..100 { expect pour_from(w.ann, oak, shiraz, 1).status() == 200 }
+    expect refusal(pour_from(w.ann, oak, shiraz, 1)) == "409 too_many_pours"
+
+    for _ in 1..200 {
+      discards = "/bottles/{created(open_bottle(w.ann, oak, w.rose))}/discards"
+      expect w.ann.post(discards, `{"reason":"spilled","ml":749}`).status() == 200
+    }
+
+    expect refusal(open_bottle(w.ann, oak, w.rose)) == "409 bag_full"
+  })
+}
