@@ -11,6 +11,7 @@ import server/members
 import server/saved_state
 import ./routes/accounts
 import ./routes/bottles
+import ./routes/reports
 import ./routes/reps
 import ./routes/restaurants
 import ./routes/visits
@@ -24,6 +25,7 @@ fn add_routes(edit router: http.Router<Text>) {
   restaurants.add_routes(edit router)
   visits.add_routes(edit router)
   bottles.add_routes(edit router)
+  reports.add_routes(edit router)
   router.health("/healthz", () => true)
 }
 

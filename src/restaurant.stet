@@ -21,10 +21,15 @@ pub data Profile {
 
 pub Profile is Json
 
+pub data FollowUp { due_at: Moment, promised_by: Text }
+
 pub data Restaurant {
   profile: Profile,
   declined: Set<WineYear> = Set(),
   ordered: Set<WineYear> = Set(),
+  follow_up: FollowUp? = none,
+  // The board sends nobody before this. None if it's never been tried.
+  rests_until: Moment? = none,
 }
 
 // Samples aren't spent on a vintage that it has already declined or ordered.

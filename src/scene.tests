@@ -2,7 +2,7 @@
 import json
 import server/scenarios { Reply, TestClient, anonymous, as_user }
 import ./main
-import ./wine { KeepingHours, Vintage, Wine }
+import ./wine { KeepingHours, Vintage, Wine, WineYear, Year }
 
 pub fn with_server(scene: fn()) {
   settings = ["MANAGER_NAME=manager", "MANAGER_PASSWORD=manager password"]
@@ -54,6 +54,15 @@ pub fn open_bottle(rep: TestClient, visit: Str, wine: Str, year: Int = 2025) -> 
 
 pub fn pour_from(rep: TestClient, visit: Str, bottle: Str, ml: Int = 60) -> Reply {
   rep.post("{visit}/pours", json.object().put("bottle", bottle).put("ml", ml).finish())
+}
+
+pub fn declining(wine: Str, year: Year = 2025) -> Text {
+  json.object().put("declined", [WineYear { wine, year }]).finish()
+}
+
+// A report of an order for twelve bottles of the 2025, at R1,800.
+pub fn ordering(wine: Str) -> Text {
+  `{"orders":[{"wine":"ID","year":2025,"bottles":12,"amount":1800}]}`.replace("ID", wine)
 }
 
 // Ann is a representative. The Shiraz keeps for 72 hours, and the Rosé for 24.

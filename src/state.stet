@@ -125,6 +125,14 @@ pub State is saved_state.Stored {
       message: "There are too many restaurants.",
     )
 
+    only_more_declines = restaurants.all_changes(before.restaurants, (_, earlier, later) => {
+      was = earlier else return true
+      later is some(row) and row.declined.has_all(was.declined)
+    })
+
+    declines_kept = tx.keeps_rule("a decline is never forgotten", only_more_declines)
+    proved require declines_kept
+
     own_visits = visits.all_changes(before.visits, (_, earlier, later) => {
       later is some(visit)
         and (is_manager or visit.rep == tx.user_id)

@@ -1,7 +1,7 @@
 // These break each rule in `State.rules` on purpose. The routes never do, so nothing else would
 // notice if a rule were weakened.
 import ./fields { Milliliters }
-import ./samples { buyer_of, chenin, chenin_bottle, noon, sample }
+import ./samples { buyer_of, chenin, chenin_bottle, label, noon, sample }
 import ./visit { Ending }
 
 const booked = Visit { rep: "ann", restaurant: "oak", booked_at: noon }
@@ -28,6 +28,11 @@ fn sample_state() -> State {
   var state = State {}
   state.wines.insert("chenin", chenin)
   state.restaurants.insert("oak", buyer_of(["chenin"]))
+  state.restaurants.insert("fig", Restaurant {
+    ..buyer_of([], "Fig"),
+    declined: Set.of([label("chenin")]),
+  })
+
   state.visits.insert("earlier", canceled)
   state.visits.insert("today", booked)
   state.bottles.insert("first", chenin_bottle())
@@ -79,8 +84,8 @@ test "only the manager describes restaurants, and none is removed" {
 }
 
 test "there are at most 5,000 restaurants" {
-  expect refusal("manager", state => add_restaurants(edit state, 4_999)) == ""
-  expect refusal("manager", state => add_restaurants(edit state, 5_000))
+  expect refusal("manager", state => add_restaurants(edit state, 4_998)) == ""
+  expect refusal("manager", state => add_restaurants(edit state, 4_999))
     == "There are too many restaurants."
 }
 
@@ -129,4 +134,9 @@ test "a bottle's discards add up, and can't be changed" {
   expect refusal("ann", state => add_discard(edit state, "more", 50, each(49, 51))) == rule
   expect refusal("ann", state => add_discard(edit state, "spill", 10, 15))
     == "a record of wine is final"
+}
+
+test "a decline is never forgotten" {
+  expect refusal("manager", state => state.restaurants.put("fig", buyer_of([], "Fig")))
+    == "a decline is never forgotten"
 }

@@ -6,6 +6,7 @@ import server/http { Created, Reply, Request, Response, SignedIn, Staff }
 import server/verbs { Verbs }
 import ../restaurant { Profile, Restaurant }
 import ../state { database, State }
+import ../wine { WineYear }
 import ./paging { Listing, Paging, listing }
 
 pub fn add_routes(edit router: http.Router<Text>) {
@@ -17,10 +18,22 @@ pub fn add_routes(edit router: http.Router<Text>) {
   router.write("POST /restaurants", create)
 }
 
-data RestaurantView is Json { id: Text, profile: format.Flat<Profile> }
+data RestaurantView is Json {
+  id: Text,
+  profile: format.Flat<Profile>,
+  declined: List<WineYear>,
+  ordered: List<WineYear>,
+  rests_until: Moment?,
+}
 
 fn view(id: Str, restaurant: Restaurant) -> RestaurantView {
-  RestaurantView { id, profile: format.Flat(restaurant.profile) }
+  RestaurantView {
+    id,
+    profile: format.Flat(restaurant.profile),
+    declined: restaurant.declined.keys(),
+    ordered: restaurant.ordered.keys(),
+    rests_until: restaurant.rests_until,
+  }
 }
 
 fn save(edit state: State, id: Str, restaurant: Restaurant) {

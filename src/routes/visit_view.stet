@@ -3,6 +3,7 @@ import json { Json }
 import ../board
 import ../bottle { Pour }
 import ../lineup { Lineup }
+import ../report { Report }
 import ../state { State }
 import ../visit { Status, Visit }
 import ../wine { WineYear }
@@ -16,6 +17,7 @@ pub data VisitView {
   ended_at: Moment?,
   lineup: List<Tasting>,
   pours: List<PourView>,
+  report: Report?,
 }
 
 pub VisitView is Json
@@ -67,6 +69,7 @@ pub fn with_lineup(state: State, id: Str, visit: Visit, lineup: Lineup) -> Visit
     ended_at: visit.ending?.at,
     lineup: tastings(state, lineup),
     pours: board.pours_at(state, id).map(pour => pour_view(state, pour)),
+    report: visit.ending?.report,
   }
 }
 

@@ -1,0 +1,49 @@
+// Ending a visit with its orders and declines.
+import error
+import server/http { Request, Response, SignedIn }
+import server/verbs { Verbs }
+import ../access
+import ../board
+import ../report { Report }
+import ../state { database, State }
+import ../visit { Ending, Visit }
+import ../wine { WineYear }
+import ./visit_view
+
+const furthest_follow_up = 24h * 366
+
+pub fn add_routes(edit router: http.Router<Text>) {
+  // allow(mass-assignment): the representative sets every field of a report.
+  router.write("POST /visits/:id/report", submit)
+}
+
+fn check(state: State, sent: Report, tasted: [WineYear], now: Moment) {
+  labels = sent.labels()
+  error.check(Set.of(labels).size == labels.size, "a vintage is named twice", code: "named_twice")
+  for label in labels {
+    // One that was tasted may have been taken off sale since.
+    is_on_sale = state.wines.get(label.wine) is some(wine) and wine.vintage(label.year) is not none
+    error.check(is_on_sale or tasted.has(label), "a vintage isn't known", code: "unknown_vintage")
+  }
+
+  if sent.follow_up_at is some(due_at) and not now < due_at <= now + furthest_follow_up {
+    reason = error.bad_request("must be within the coming year", code: "bad_time")
+    fail error.with_field(reason, "follow_up_at")
+  }
+}
+
+fn submit(caller: SignedIn<Text>, request: Request, id: Str, sent: Report) -> Response {
+  database.write(request, caller, (state, tx) => {
+    visit = access.own_booked_visit(state, access.writer_for(tx), id)
+    tasted = board.tasted_at(state, id)
+    check(state, sent, tasted, tx.now)
+
+    var restaurant = state.restaurant(visit.restaurant)
+    report.apply(edit restaurant, sent, tasted, visit.rep, tx.now)
+    state.restaurants.put(visit.restaurant, restaurant)
+
+    ended = Visit { ..visit, ending: Ending { at: tx.now, report: sent } }
+    state.visits.put(id, ended)
+    http.json_of(200, visit_view.view(state, id, ended, tx.now))
+  })
+}

@@ -1,0 +1,70 @@
+import json
+import server/scenarios { kill, start }
+import ../scene {
+  add_rep, add_restaurant, book_visit, created, declining, open_bottle, ordering, pour_from,
+  refusal, with_winery,
+}
+
+with scenarios
+
+test "a declined vintage is never offered there again, by anyone, but the next one is" {
+  with_winery(w => {
+    oak = add_restaurant(w.manager, "Oak", [w.shiraz])
+    first = book_visit(w.ann, oak)
+    bottle = created(open_bottle(w.ann, first, w.shiraz))
+    expect w.ann.post("{first}/report", declining(w.shiraz)).text_at("status") == "reported"
+
+    kill()
+    start([])
+    expect w.manager.patch("/restaurants/{oak}", `{"name":"Old Oak"}`).text_at("declined.0.wine")
+      == w.shiraz
+    second = book_visit(w.ann, oak)
+    expect w.ann.get(second).json_at("lineup") == "[]"
+    expect refusal(pour_from(w.ann, second, bottle)) == "409 declined"
+    expect w.ann.post("{second}/cancel", "").status() == 204
+
+    bo = add_rep(w.manager, "bo")
+    third = book_visit(bo, oak)
+    expect bo.get(third).json_at("lineup") == "[]"
+    vintages = `{"vintages":[{"year":2025,"bottle_cost":100},{"year":2026,"bottle_cost":110}]}`
+    expect w.manager.patch("/wines/{w.shiraz}", vintages).status() == 200
+    expect bo.get(third).int_at("lineup.0.year") == 2026
+    expect refusal(open_bottle(bo, third, w.shiraz, year: 2025)) == "409 decided"
+  })
+}
+
+test "a report is kept with its visit, and ends it" {
+  with_winery(w => {
+    oak = book_visit(w.ann, add_restaurant(w.manager, "Oak", [w.shiraz, w.rose]))
+    bottle = created(open_bottle(w.ann, oak, w.shiraz))
+    expect w.ann.post("{oak}/report", ordering(w.shiraz)).status() == 200
+    expect w.manager.get(oak).json_at("report.orders.0.amount") == "1800.00"
+
+    expect refusal(w.ann.post("{oak}/report", ordering(w.shiraz))) == "409 visit_ended"
+    expect refusal(pour_from(w.ann, oak, bottle)) == "409 visit_ended"
+    expect refusal(open_bottle(w.ann, oak, w.rose)) == "409 visit_ended"
+  })
+}
+
+test "a report that makes no sense is refused" {
+  with_winery(w => {
+    path = "{book_visit(w.ann, add_restaurant(w.manager, "Oak", [w.shiraz]))}/report"
+    both = "{ordering(w.shiraz).trim_suffix("}")},{declining(w.shiraz)[1..]}"
+    expect refusal(w.ann.post(path, both)) == "400 named_twice"
+    expect refusal(w.ann.post(path, declining("unknown"))) == "400 unknown_vintage"
+    expect refusal(w.ann.post(path, declining(w.shiraz, 2019))) == "400 unknown_vintage"
+    for time in ["2027-02-28T09:00:00Z", "9999-12-31T23:59:59Z"] {
+      expect refusal(w.ann.post(path, json.object().put("follow_up_at", time).finish()))
+        == "400 bad_time"
+    }
+  })
+}
+
+test "a vintage that was tasted can be declined after it's taken off sale" {
+  with_winery(w => {
+    oak = book_visit(w.ann, add_restaurant(w.manager, "Oak", [w.shiraz]))
+    expect pour_from(w.ann, oak, created(open_bottle(w.ann, oak, w.shiraz))).status() == 200
+    expect w.manager.patch("/wines/{w.shiraz}", `{"vintages":[]}`).status() == 200
+    expect w.ann.post("{oak}/report", declining(w.shiraz)).status() == 200
+  })
+}
