@@ -1,0 +1,93 @@
+// Choosing a representative's next restaurant, by playing their day forward one call at a time.
+import ./bottle
+import ./lineup { Bag, Lineup, Sample }
+import ./restaurant { Restaurant }
+
+// How long a call is expected to take, with the drive to it.
+const call_length = 1h
+
+// A bottle that spoils within this time may not get another chance.
+const last_chance = 24h
+
+// A representative's bag as it's expected to be at `at`, when their next call begins.
+pub data Day { rep: Text, bag: Bag, at: Moment }
+
+// Plays a call forward, and returns its lineup.
+pub fn Day.make_call(edit self, restaurant: Restaurant, poured: [Text]) -> Lineup {
+  chosen = lineup.choose(@bag, restaurant, poured, @at)
+  for pick in chosen.from_open {
+    edit shelf = @bag[pick.sample.bottle.label.wine]
+    place = shelf.samples.find(pick.sample) else panic("a pick comes from its wine's shelf")
+    if not shelf.samples[place].bottle.pour(shelf.wine.tasting_ml) {
+      panic("a pick holds a tasting")
+    }
+  }
+
+  for label in chosen.to_open {
+    edit shelf = @bag[label.wine]
+    vintage = shelf.wine.vintage(label.year) else panic("a lineup's vintages are on sale")
+    var opened = bottle.open(@rep, label.wine, shelf.wine, vintage, @at)
+    if not opened.pour(shelf.wine.tasting_ml) { panic("a full bottle holds a tasting") }
+    shelf.samples.push(Sample { id: none, bottle: opened })
+  }
+
+  @at += call_length
+  chosen
+}
+
+// What a call on one restaurant would do. `position` is its place among the candidates.
+data Prospect {
+  position: Size,
+  rescued: Size,  // how many of the open bottles are on their last chance
+  from_open: Size,
+  is_follow_up: Bool,
+  to_open: Size,
+  waiting_since: Moment,
+} where rescued <= from_open
+
+// Returns none if there's no reason to call.
+fn Day.prospect(self, position: Size, restaurant: Restaurant) -> Prospect? {
+  // A bottle is only worth a drive if it will last to the end of the call.
+  chosen = lineup.choose(@bag, restaurant, [], @at + call_length)
+  is_follow_up = restaurant.follow_up is not none
+  if chosen.size() == 0 and not is_follow_up { return none }
+
+  Prospect {
+    position,
+    rescued: chosen.from_open.count(pick => pick.spoils_at <= @at + last_chance),
+    from_open: chosen.from_open.size,
+    is_follow_up,
+    to_open: chosen.to_open.size,
+    waiting_since: restaurant.rests_until else Moment.epoch(),
+  }
+}
+
+fn best(prospects: [Prospect]) -> Prospect? {
+  claim (result is none) == prospects.is_empty()
+
+  // Nobody is sent where nothing open can be poured, if there's somewhere that something can.
+  claim if result is some(chosen) {
+    every other in prospects {
+      if other.from_open > 0 { chosen.from_open > 0 }
+    }
+  }
+
+  // No other call would save more bottles that are about to spoil.
+  claim if result is some(chosen) {
+    every other in prospects { other.rescued <= chosen.rescued }
+  }
+
+  prospects.min_by(
+    it => (-it.rescued, -it.from_open, not it.is_follow_up, it.to_open, it.waiting_since)
+  )
+}
+
+// Returns the position of the best restaurant to call on next, or none if none is worth a call.
+pub fn Day.next_call(self, candidates: [Restaurant]) -> Size? {
+  var prospects = List<Prospect>()
+  for position, restaurant in candidates {
+    if @prospect(position, restaurant) is some(found) { prospects.push(found) }
+  }
+
+  best(prospects)?.position
+}
