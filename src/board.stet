@@ -3,11 +3,16 @@ import error
 import server/saved_state { Tx }
 import ./bottle { Pour }
 import ./lineup { Bag, Lineup, Sample, Shelf }
+import ./planner { Day }
+import ./restaurant { Restaurant }
 import ./state { list_key, State }
 import ./visit { max_booked, Ending, Visit }
 import ./wine { WineYear }
 
-pub fn bag(state: State, rep: Str) -> Bag {
+// Without this, the restaurant that was just canceled would be the next one chosen.
+const rest_after_canceling = 24h
+
+fn bag(state: State, rep: Str) -> Bag {
   var shelves = Bag()
   for row in state.wines.all() { shelves[row.key()] = Shelf { wine: row.value() } }
   for row in state.bottles.all_with_key(it => it.list, list_key(rep, "unfinished")) {
@@ -27,7 +32,7 @@ pub fn tasted_at(state: State, visit_id: Str) -> List<WineYear> {
   Set.of(pours_at(state, visit_id).map(pour => state.bottle(pour.bottle).label)).keys()
 }
 
-pub fn wines_poured_at(state: State, visit_id: Str) -> List<Text> {
+fn wines_poured_at(state: State, visit_id: Str) -> List<Text> {
   Set.of(tasted_at(state, visit_id).map<Text>(label => label.wine)).keys()
 }
 
@@ -46,7 +51,7 @@ pub fn booked(state: State, rep: Str) -> List<(Text, Visit)> {
   state.visits.all_with_key(it => it.list, list_key(rep, "booked")).to_list()
 }
 
-pub fn is_booked(state: State, restaurant_id: Str) -> Bool {
+fn is_booked(state: State, restaurant_id: Str) -> Bool {
   state.visits.count_by(it => it.booked_restaurant, restaurant_id) > 0
 }
 
@@ -70,6 +75,42 @@ pub fn book(edit state: State, edit tx: Tx, restaurant_id: Str) -> Text {
   id
 }
 
+pub fn start_day(state: State, rep: Str, now: Moment) -> Day {
+  Day { rep, bag: bag(state, rep), at: now }
+}
+
+// Plays a booked visit forward, and returns the lineup that it's expected to have.
+pub fn play_visit(state: State, edit day: Day, id: Str, visit: Visit) -> Lineup {
+  day.make_call(state.restaurant(visit.restaurant), wines_poured_at(state, id))
+}
+
+// Books the best calls for whoever is making the change, until they have `count` or none is left.
+pub fn fill(edit state: State, edit tx: Tx, count: Int) {
+  visits = booked(state, tx.user_id)
+  if visits.size >= count { return }
+
+  var day = start_day(state, tx.user_id, tx.now)
+  for (id, visit) in visits { _ = play_visit(state, edit day, id, visit) }
+
+  var ids = List<Text>(), candidates = List<Restaurant>()
+  for row in state.restaurants.all() {
+    if row.value().is_ready(tx.now) and not is_booked(state, row.key()) {
+      ids.push(row.key())
+      candidates.push(row.value())
+    }
+  }
+
+  for _ in visits.size..count {
+    position = day.next_call(candidates) else return
+    _ = day.make_call(candidates.remove(position), [])
+    _ = book(edit state, edit tx, ids.remove(position))
+  }
+}
+
 pub fn cancel(edit state: State, id: Str, visit: Visit, now: Moment) {
   state.visits.put(id, Visit { ..visit, ending: Ending { at: now } })
+
+  var restaurant = state.restaurant(visit.restaurant)
+  restaurant.rests_until = max(restaurant.rests_until else now, now + rest_after_canceling)
+  state.restaurants.put(visit.restaurant, restaurant)
 }

@@ -11,6 +11,7 @@ import server/members
 import server/saved_state
 import ./routes/accounts
 import ./routes/bottles
+import ./routes/calls
 import ./routes/reports
 import ./routes/reps
 import ./routes/restaurants
@@ -26,6 +27,7 @@ fn add_routes(edit router: http.Router<Text>) {
   visits.add_routes(edit router)
   bottles.add_routes(edit router)
   reports.add_routes(edit router)
+  calls.add_routes(edit router)
   router.health("/healthz", () => true)
 }
 

@@ -1,40 +1,63 @@
 // Tests of the server as a whole. They find each route by themselves, including any that's added.
+import json
 import server/access_test { Customer }
 import server/request_search
-import server/scenarios
+import server/scenarios { TestClient }
 import ./scene {
-  add_rep, add_restaurant, add_wine, book_visit, created, credentials, log_in, open_bottle,
-  pour_from, with_server,
+  add_rep, add_restaurant, add_wine, created, credentials, log_in, open_bottle, pour_from,
+  with_server,
 }
 
 with scenarios
+
+// Wines and restaurants belong to the whole winery, so they're made before any representative is.
+fn with_catalog(scene: fn()) {
+  with_server(() => {
+    manager = log_in("manager")
+    wines = ["Red", "White"].map(name => add_wine(manager, name))
+    vintages = `{"vintages":[{"year":2024,"bottle_cost":90},{"year":2025,"bottle_cost":100}]}`
+    for wine in wines {
+      expect manager.patch("/wines/{wine}", vintages).status() == 200
+    }
+
+    for i in 0..12 { _ = add_restaurant(manager, "Bistro {i}", wines) }
+    scene()
+  })
+}
+
+// Books the representative's next call, and returns its path and the first wine in its lineup.
+fn next_call(rep: TestClient) -> (Text, Text) {
+  board = rep.post("/calls", `{"count":1}`)
+  ("/visits/{board.text_at("visits.0.id")}", board.text_at("visits.0.lineup.0.wine"))
+}
 
 // To these tests, each representative is a customer, and the manager is staff.
 fn set_up_rep(name: Str) -> Customer {
   manager = log_in("manager")
   rep = add_rep(manager, name)
-  spare_id = created(manager.post("/reps", credentials("{name}-spare")))
-  wines = ["Red", "White"].map(color => add_wine(manager, "{color} of {name}"))
-  vintages = `{"vintages":[{"year":2024,"bottle_cost":90},{"year":2025,"bottle_cost":100}]}`
-  expect manager.patch("/wines/{wines[0]}", vintages).status() == 200
-  visit = book_visit(rep, add_restaurant(manager, "Bistro of {name}", wines))
-  bottle = created(open_bottle(rep, visit, wines[0]))
+  (visit, wine) = next_call(rep)
+  bottle = created(open_bottle(rep, visit, wine))
   expect pour_from(rep, visit, bottle).status() == 200
-  _ = add_restaurant(manager, "Cafe of {name}", wines)
+  expect rep.post("/bottles/{bottle}/discards", `{"reason":"spilled","ml":5}`).status() == 200
+  expect rep.post("{visit}/report", json.object().put("note", "A note by {name}").finish()).status()
+    == 200
+  expect pour_from(rep, next_call(rep).0, bottle).status() == 200
+
+  spare_id = created(manager.post("/reps", credentials("{name}-spare")))
+  spare = log_in("{name}-spare")
+  _ = next_call(spare)
 
   Customer {
     people: [rep],
     staff: [manager],
     staff_only: ["/reps/*", "POST PATCH /wines/*", "POST /restaurants", "PATCH /restaurants/:id"],
-    leavers: [
-      (log_in("{name}-spare"), manager.new_request("POST", "/reps/{spare_id}/disable", "")),
-    ],
+    leavers: [(spare, manager.new_request("POST", "/reps/{spare_id}/disable", ""))],
   }
 }
 
 test "each route keeps representatives apart, and the manager's routes refuse them" {
   set_time_limit(5m)
-  access_test.run(with_server, set_up_rep, [
+  access_test.run(with_catalog, set_up_rep, [
     :shared("GET /wines"),
     :shared("GET /restaurants/*"),
     :shared_input("POST /restaurants/:id/visits", "id"),
@@ -43,5 +66,5 @@ test "each route keeps representatives apart, and the manager's routes refuse th
 
 // This fails if a request breaks a rule in state.stet, causes a panic or gets a 500.
 test "no sequence of requests breaks a rule" (seed: request_search.Seed) {
-  request_search.run(with_server, seed, set_up_rep)
+  request_search.run(with_catalog, seed, set_up_rep)
 }

@@ -36,3 +36,8 @@ pub data Restaurant {
 pub fn Restaurant.is_undecided(self, label: WineYear) -> Bool {
   not @declined.has(label) and not @ordered.has(label)
 }
+
+// Whether the board may send someone there.
+pub fn Restaurant.is_ready(self, now: Moment) -> Bool {
+  @profile.is_active and (@rests_until else now) <= now
+}

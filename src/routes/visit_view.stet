@@ -34,7 +34,8 @@ pub data Tasting {
   spoils_at: Moment? = none,
 }
 
-pub type Source = open | new
+// An `earlier_call` bottle is one that a visit higher on the board is expected to open.
+pub type Source = open | earlier_call | new
 
 fn tasting(state: State, label: WineYear, source: Source) -> Tasting {
   wine = state.wine(label.wine)
@@ -43,7 +44,11 @@ fn tasting(state: State, label: WineYear, source: Source) -> Tasting {
 
 fn tastings(state: State, lineup: Lineup) -> List<Tasting> {
   from_open = lineup.from_open.map(pick => Tasting {
-    ..tasting(state, pick.sample.bottle.label, :open),
+    ..tasting(
+      state,
+      pick.sample.bottle.label,
+      if pick.sample.id is none { :earlier_call } else { :open },
+    ),
     bottle: pick.sample.id,
     spoils_at: pick.spoils_at,
   })

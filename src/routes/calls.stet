@@ -1,0 +1,48 @@
+// A representative's own board.
+import json { Json }
+import server/http { Request, Response, SignedIn }
+import server/verbs { Verbs }
+import ../board
+import ../state { database, list_key, State }
+import ../visit { max_booked }
+import ./bottles { BottleView }
+import ./visit_view { VisitView }
+
+pub fn add_routes(edit router: http.Router<Text>) {
+  router.read("GET /calls", show)
+
+  // This weighs every restaurant once for each call that it books.
+  router.with(http.Options { cpu: 2s }, group => { group.write("POST /calls", ask) })
+}
+
+// `pour_away` has the bottles that have spoiled and haven't been discarded yet.
+data Board is Json { visits: List<VisitView>, pour_away: List<BottleView> }
+
+fn view(state: State, rep: Str, now: Moment) -> Board {
+  var day = board.start_day(state, rep, now), visits = List<VisitView>()
+  for (id, visit) in board.booked(state, rep) {
+    lineup = board.play_visit(state, edit day, id, visit)
+    visits.push(visit_view.with_lineup(state, id, visit, lineup))
+  }
+
+  unfinished = state.bottles.all_with_key(it => it.list, list_key(rep, "unfinished")).to_list()
+  views = unfinished.map(((id, bottle)) => bottles.view(state, id, bottle, now))
+  Board { visits, pour_away: views.filter(bottle => bottle.condition is :spoiled) }
+}
+
+fn show(caller: SignedIn<Text>, request: Request) -> Board {
+  now = Clock.now()
+  database.read(request, state => view(state, caller.id, now))
+}
+
+type CallCount = Int where 1 <= it <= max_booked
+
+// `count` includes the visits that are already booked, so asking twice doesn't book twice.
+data Wanted is Json { count: CallCount = 3 }
+
+fn ask(caller: SignedIn<Text>, request: Request, wanted: Wanted) -> Response {
+  database.write(request, caller, (state, tx) => {
+    board.fill(edit state, edit tx, wanted.count)
+    http.json_of(200, view(state, tx.user_id, tx.now))
+  })
+}

@@ -1,0 +1,93 @@
+import tasks
+import server/scenarios { Reply, TestClient, day, move_clock }
+import ../scene {
+  add_rep, add_restaurant, book_visit, created, open_bottle, ordering, pour_from, with_winery,
+}
+
+with scenarios
+
+fn ask_for(rep: TestClient, count: Int) -> Reply {
+  rep.post("/calls", json.object().put("count", count).finish())
+}
+
+fn names(board: Reply) -> List<Text> {
+  List.filled_by(board.int_at("visits.size"), i => board.text_at("visits.{i}.restaurant.name"))
+}
+
+test "a representative is sent where their open bottle can be poured, until it spoils" {
+  with_winery(w => {
+    _ = add_restaurant(w.manager, "Grill", [w.shiraz])
+    _ = add_restaurant(w.manager, "Terrace", [w.shiraz, w.rose])
+    oak = book_visit(w.ann, add_restaurant(w.manager, "Oak", [w.rose]))
+    bottle = created(open_bottle(w.ann, oak, w.rose))
+    expect w.ann.post("{oak}/report", ordering(w.rose)).status() == 200
+
+    board = ask_for(w.ann, 1)
+    expect names(board) == ["Terrace"] and board.text_at("visits.0.lineup.0.bottle") == bottle
+    expect board.json_at("pour_away") == "[]"
+
+    move_clock(day)
+    later = w.ann.get("/calls")
+    expect not later.json_at("visits").contains(bottle)
+    expect later.text_at("pour_away.0.id") == bottle
+  })
+}
+
+test "later calls share the bottle that the first one opens" {
+  with_winery(w => {
+    for (name, wine) in [("Oak", w.shiraz), ("Terrace", w.rose), ("Grill", w.shiraz)] {
+      _ = add_restaurant(w.manager, name, [wine])
+    }
+
+    board = w.ann.post("/calls", "\{}")
+    expect names(board) == ["Oak", "Grill", "Terrace"]
+    expect [0, 1, 2].map(i => board.text_at("visits.{i}.lineup.0.source"))
+      == ["new", "earlier_call", "new"]
+
+    oak = "/visits/{board.text_at("visits.0.id")}"
+    bottle = created(open_bottle(w.ann, oak, w.shiraz))
+    expect pour_from(w.ann, oak, bottle, 690).status() == 200
+    expect w.ann.get("/calls").text_at("visits.1.lineup.0.bottle") == bottle
+  })
+}
+
+test "asking again only tops the board up" {
+  with_winery(w => {
+    for name in ["Oak", "Fig", "Elm"] { _ = add_restaurant(w.manager, name, [w.rose]) }
+    for _ in 0..2 { expect names(ask_for(w.ann, 2)) == ["Oak", "Fig"] }
+    expect names(ask_for(w.ann, 8)) == ["Oak", "Fig", "Elm"]
+    expect ask_for(w.ann, 9).status() == 400
+  })
+}
+
+test "representatives who ask at once are sent to different restaurants" {
+  with_winery(w => {
+    reps = [w.ann, add_rep(w.manager, "bo")]
+    for name in ["Oak", "Fig", "Elm"] { _ = add_restaurant(w.manager, name, [w.rose]) }
+    boards = simulate(only: [], () => tasks.map_index(2, i => ask_for(reps[i], 2)))
+    expect (names(boards[0]) + names(boards[1])).sorted() == ["Elm", "Fig", "Oak"]
+  })
+}
+
+test "a restaurant is left alone after a visit or a cancellation, and while it's inactive" {
+  with_winery(w => {
+    oak = add_restaurant(w.manager, "Oak", [w.rose, w.shiraz])
+    expect w.ann.post("{book_visit(w.ann, oak)}/cancel", "").status() == 204
+    expect names(ask_for(w.ann, 1)) == []
+
+    move_clock(day)
+    visit = ask_for(w.ann, 1).text_at("visits.0.id")
+    expect w.ann.post("/visits/{visit}/report", ordering(w.rose)).status() == 200
+
+    // A cancellation doesn't cut the fortnight short.
+    expect w.ann.post("{book_visit(w.ann, oak)}/cancel", "").status() == 204
+    move_clock(day * 13)
+    expect names(ask_for(w.ann, 1)) == []
+
+    move_clock(day)
+    for (change, expected) in [(`{"is_active":false}`, 0), (`{"is_active":true}`, 1)] {
+      expect w.manager.patch("/restaurants/{oak}", change).status() == 200
+      expect ask_for(w.ann, 1).int_at("visits.size") == expected
+    }
+  })
+}
