@@ -71,7 +71,13 @@ pub fn book(edit state: State, edit tx: Tx, restaurant_id: Str) -> Text {
   }
 
   id = tx.new_id()
-  state.visits.insert(id, Visit { rep: tx.user_id, restaurant: restaurant_id, booked_at: tx.now })
+  state.visits.insert(id, Visit {
+    rep: tx.user_id,
+    restaurant: restaurant_id,
+    booked_at: tx.now,
+    is_follow_up: restaurant.follow_up is not none,
+  })
+
   id
 }
 

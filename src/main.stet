@@ -12,6 +12,7 @@ import server/saved_state
 import ./routes/accounts
 import ./routes/bottles
 import ./routes/calls
+import ./routes/follow_ups
 import ./routes/reports
 import ./routes/reps
 import ./routes/restaurants
@@ -28,6 +29,7 @@ fn add_routes(edit router: http.Router<Text>) {
   bottles.add_routes(edit router)
   reports.add_routes(edit router)
   calls.add_routes(edit router)
+  follow_ups.add_routes(edit router)
   router.health("/healthz", () => true)
 }
 

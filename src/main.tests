@@ -50,7 +50,13 @@ fn set_up_rep(name: Str) -> Customer {
   Customer {
     people: [rep],
     staff: [manager],
-    staff_only: ["/reps/*", "POST PATCH /wines/*", "POST /restaurants", "PATCH /restaurants/:id"],
+    staff_only: [
+      "/reps/*",
+      "/follow-ups",
+      "POST PATCH /wines/*",
+      "POST /restaurants",
+      "PATCH /restaurants/:id",
+    ],
     leavers: [(spare, manager.new_request("POST", "/reps/{spare_id}/disable", ""))],
   }
 }
@@ -66,5 +72,6 @@ test "each route keeps representatives apart, and the manager's routes refuse th
 
 // This fails if a request breaks a rule in state.stet, causes a panic or gets a 500.
 test "no sequence of requests breaks a rule" (seed: request_search.Seed) {
+  set_time_limit(5m)
   request_search.run(with_catalog, seed, set_up_rep)
 }

@@ -19,12 +19,15 @@ pub WineIndexes is store.Indexes<Text, Wine> {
 }
 
 // A second entry for a restaurant would start without its declines, so that's refused too.
-pub data RestaurantIndexes { name: store.Index<(Text, Text)> }
+pub data RestaurantIndexes { name: store.Index<(Text, Text)>, follow_up: store.Index<Moment> }
 
 pub RestaurantIndexes is store.Indexes<Text, Restaurant> {
   fn add_keys(edit self, _id: Text, restaurant: Restaurant) {
     profile = restaurant.profile
     @name.add_unique((unicode.name_key(profile.name), unicode.name_key(profile.address)))
+    if profile.is_active and restaurant.follow_up is some(promised) {
+      @follow_up.add(promised.due_at)
+    }
   }
 }
 

@@ -11,7 +11,13 @@ pub const max_pours = 100
 pub type Status = booked | reported | canceled
 pub Status is Json
 
-pub data Visit { rep: Text, restaurant: Text, booked_at: Moment, ending: Ending? = none }
+pub data Visit {
+  rep: Text,
+  restaurant: Text,
+  booked_at: Moment,
+  is_follow_up: Bool = false,
+  ending: Ending? = none,
+}
 
 // A visit that was canceled has no report.
 pub data Ending { at: Moment, report: Report? = none }

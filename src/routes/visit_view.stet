@@ -13,6 +13,7 @@ pub data VisitView {
   rep: Text,
   restaurant: Place,
   status: Status,
+  is_follow_up: Bool,
   booked_at: Moment,
   ended_at: Moment?,
   lineup: List<Tasting>,
@@ -70,6 +71,7 @@ pub fn with_lineup(state: State, id: Str, visit: Visit, lineup: Lineup) -> Visit
     rep: visit.rep,
     restaurant: Place { id: visit.restaurant, name: profile.name, address: profile.address },
     status: visit.status(),
+    is_follow_up: visit.is_follow_up,
     booked_at: visit.booked_at,
     ended_at: visit.ending?.at,
     lineup: tastings(state, lineup),
