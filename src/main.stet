@@ -16,6 +16,7 @@ import ./routes/follow_ups
 import ./routes/reports
 import ./routes/reps
 import ./routes/restaurants
+import ./routes/summary
 import ./routes/visits
 import ./routes/wines
 import ./state { database, manager_role }
@@ -30,6 +31,7 @@ fn add_routes(edit router: http.Router<Text>) {
   reports.add_routes(edit router)
   calls.add_routes(edit router)
   follow_ups.add_routes(edit router)
+  summary.add_routes(edit router)
   router.health("/healthz", () => true)
 }
 

@@ -53,6 +53,7 @@ fn set_up_rep(name: Str) -> Customer {
     staff_only: [
       "/reps/*",
       "/follow-ups",
+      "/summary",
       "POST PATCH /wines/*",
       "POST /restaurants",
       "PATCH /restaurants/:id",
