@@ -1,0 +1,110 @@
+#!/usr/bin/env python3
+"""Runs the built server at its limits, times its heaviest requests, and kills and restarts it."""
+import http.client
+import json
+import os
+import subprocess
+import threading
+import time
+from concurrent.futures import ThreadPoolExecutor
+
+WINES, VINTAGES, RESTAURANTS, WINES_EACH, BOTTLES, CALLS = 500, 20, 5000, 30, 200, 8
+PASSWORD = "a long password"
+local = threading.local()
+
+
+def start():
+    settings = {**os.environ, "MANAGER_NAME": "manager", "MANAGER_PASSWORD": PASSWORD}
+    with open("server.log", "a") as log:
+        server = subprocess.Popen([os.environ["PROGRAM"]], env=settings, stdout=subprocess.PIPE, stderr=log)
+    assert server.stdout.readline(), "the server didn't start"
+    local.connection = None
+    return server
+
+
+def call(token, method, path, body=None, expected=(200, 201)):
+    if not getattr(local, "connection", None):
+        local.connection = http.client.HTTPConnection("127.0.0.1", int(os.environ["PORT"]), timeout=60)
+    headers = {"content-type": "application/json"}
+    if token:
+        headers["authorization"] = f"Bearer {token}"
+    local.connection.request(method, path, None if body is None else json.dumps(body), headers)
+    reply = local.connection.getresponse()
+    text = reply.read()
+    assert reply.status in expected, (method, path, reply.status, text)
+    return json.loads(text)
+
+
+def timed(token, method, path, body=None):
+    began = time.monotonic()
+    reply = call(token, method, path, body)
+    print(f"{method} {path}: {time.monotonic() - began:.3f} s")
+    return reply
+
+
+def log_in(name):
+    return call(None, "POST", "/login", {"name": name, "password": PASSWORD})["token"]
+
+
+def add_catalog(manager):
+    """Every restaurant wants the same wines, so that each open bottle matches all of them."""
+    vintages = [{"year": 2000 + i, "bottle_cost": 10_000_000} for i in range(VINTAGES)]
+
+    def wine(i):
+        return {"name": f"{i:0200}", "keeps_hours": 8760, "bottle_ml": 3000, "vintages": vintages}
+
+    def restaurant(i):
+        return {"name": f"{i:0200}", "address": "a" * 500, "wines": wines[:WINES_EACH], "lineup_size": 8}
+
+    with ThreadPoolExecutor(16) as pool:
+        wines = list(pool.map(lambda i: call(manager, "POST", "/wines", wine(i))["id"], range(WINES)))
+        restaurants = list(
+            pool.map(lambda i: call(manager, "POST", "/restaurants", restaurant(i))["id"], range(RESTAURANTS))
+        )
+    call(manager, "POST", "/wines", wine(WINES), expected=[409])
+    call(manager, "POST", "/restaurants", restaurant(RESTAURANTS), expected=[409])
+    return wines, restaurants
+
+
+def fill_bag(manager, rep, wines, restaurants):
+    """A restaurant declines each bottle's vintage in turn, so the next has to be opened for it."""
+    for i in range(BOTTLES):
+        wine, restaurant = wines[i % WINES_EACH], restaurants[i % WINES_EACH]
+        label = {"wine": wine, "year": 2000 + i // WINES_EACH}
+        call(manager, "PATCH", f"/restaurants/{restaurant}", {"wines": [wine]})
+        visit = "/visits/" + call(rep, "POST", f"/restaurants/{restaurant}/visits")["id"]
+        bottle = call(rep, "POST", f"{visit}/bottles", label)["id"]
+        call(rep, "POST", f"{visit}/pours", {"bottle": bottle, "ml": 60})
+        call(rep, "POST", f"{visit}/report", {"declined": [label], "note": "n" * 4000})
+
+
+server = start()
+try:
+    manager = log_in("manager")
+    for name in ["ann", "bo"]:
+        call(manager, "POST", "/reps", {"name": name, "password": PASSWORD})
+    ann, bo = log_in("ann"), log_in("bo")
+    wines, restaurants = add_catalog(manager)
+    fill_bag(manager, ann, wines, restaurants)
+
+    full_bag = timed(ann, "POST", "/calls", {"count": CALLS})["visits"]
+    assert [[item["source"] for item in visit["lineup"]] for visit in full_bag] == [["open"] * 8] * CALLS
+    assert len(timed(bo, "POST", "/calls", {"count": CALLS})["visits"]) == CALLS
+
+    labels = [{"wine": wines[i // 2], "year": 2000 + i % 2} for i in range(200)]
+    orders = [{**label, "bottles": 100_000, "amount": 10_000_000} for label in labels[:100]]
+    timed(ann, "POST", f"/visits/{full_bag[0]['id']}/report", {"orders": orders, "declined": labels[100:]})
+    for path in ["/wines", "/restaurants", "/visits", "/bottles", "/follow-ups"]:
+        timed(manager, "GET", f"{path}?limit=200")
+    board, summary = timed(ann, "GET", "/calls"), timed(manager, "GET", "/summary")
+    assert summary["total"]["poured_ml"] == BOTTLES * 60
+    assert summary["total"]["sample_cost_per_sale"] == BOTTLES * 10_000_000
+
+    server.kill()
+    server.wait()
+    server = start()
+    assert call(ann, "GET", "/calls") == board and call(manager, "GET", "/summary") == summary
+    server.terminate()
+    assert server.wait(20) == 0, "the server didn't stop cleanly"
+finally:
+    server.kill()
