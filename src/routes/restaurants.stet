@@ -36,7 +36,7 @@ fn view(id: Str, restaurant: Restaurant) -> RestaurantView {
   }
 }
 
-fn save(edit state: State, id: Str, restaurant: Restaurant) {
+fn check(state: State, id: Str, restaurant: Restaurant) {
   if not restaurant.profile.wines.all(wine => state.wines.has(wine)) {
     fail error.with_field(error.bad_request("there's no such wine", code: "unknown_wine"), "wines")
   }
@@ -44,14 +44,13 @@ fn save(edit state: State, id: Str, restaurant: Restaurant) {
   if state.restaurants.has_conflict(id, restaurant) {
     fail error.conflict("another restaurant has that name and address", code: "duplicate")
   }
-
-  state.restaurants.put(id, restaurant)
 }
 
 fn create(manager: Staff<Text>, request: Request, profile: Profile) -> Response {
   database.write(request, manager, (state, tx) => {
     (id, restaurant) = (tx.new_id(), Restaurant { profile })
-    save(edit state, id, restaurant)
+    check(state, id, restaurant)
+    state.restaurants.insert(id, restaurant)
     Created(view(id, restaurant)).respond()
   })
 }
@@ -62,7 +61,8 @@ fn change(manager: Staff<Text>, request: Request, id: Str, patch: http.Patch<Pro
 
     // allow(mass-assignment): the manager sets every field of a profile.
     restaurant.profile = patch.applied_to(restaurant.profile)
-    save(edit state, id, restaurant)
+    check(state, id, restaurant)
+    state.restaurants.put(id, restaurant)
     http.json_of(200, view(id, restaurant))
   })
 }
