@@ -2,6 +2,7 @@
 // NOTES.md lists what must always hold, and README.md says what checks each of those rules.
 
 import cores
+import error
 import settings
 import system
 import server/auth
@@ -49,6 +50,10 @@ pub fn main() {
   http_config.validate(host)
   with saved_state.Store = database.open() {
     members.add_admin_from_env("MANAGER_NAME", "MANAGER_PASSWORD", database, role: manager_role)
+    if database.members().list(limit: 1).items.is_empty() {
+      fail error.other("nobody could log in, so set MANAGER_NAME and MANAGER_PASSWORD")
+    }
+
     cores.each(config.core_count(port), _ => {
       http.serve(
         host,

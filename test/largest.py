@@ -78,6 +78,9 @@ def fill_bag(manager, rep, wines, restaurants):
         call(rep, "POST", f"{visit}/report", {"declined": [label], "note": "n" * 4000})
 
 
+unmanaged = subprocess.run([os.environ["PROGRAM"]], capture_output=True, timeout=60)
+assert unmanaged.returncode == 1 and b"MANAGER_NAME" in unmanaged.stderr, unmanaged
+
 server = start()
 try:
     manager = log_in("manager")
