@@ -9,6 +9,8 @@
 - **Is a decline final?** It's taken to be, and to cover one vintage of one wine. Nobody can undo
   one, though the restaurant may still order that vintage.
 - **What is a sale?** It's taken to be a visit that ends with an order.
+- **Should a follow-up that's due beat an open bottle?** It doesn't, so one can wait while other
+  restaurants suit the open bottles better. The manager sees it as due, and anyone can book it.
 - **Where are the restaurants?** The spec has no territories or travel times, so every
   representative may be sent to any restaurant, and distance plays no part.
 
@@ -21,3 +23,35 @@
 5. Two of us are never sent to the same restaurant at once.
 6. Only the manager sets up wines, restaurants and people, and no other representative can see or
    use my bottles and visits.
+
+## Other rules
+- A bottle is past its keeping time from the instant that the time is up. A change to a wine's keeping
+  time applies to its open bottles, but a change to its size or cost doesn't.
+- An open bottle will do if it's within its keeping time, holds a whole tasting, and is of a vintage
+  that's on sale and that the restaurant has neither declined nor ordered.
+- The lineup names the newest such vintage to open, but any of them may be opened.
+- A pour needn't be in the lineup, but it's refused if the bottle had spoiled or the vintage was
+  declined. Wine that was poured anyway is recorded as a discard.
+- An opening or a pour can be recorded late, with an `at` between the visit's booking and now.
+- Spoiled wine is "remaining" until someone records its discard, but counts as waste at once. Waste is
+  discarded plus spoiled wine, at its share of the bottle's cost. Sample cost is the whole cost of
+  every bottle that was opened. Both round half to even.
+- In a summary, a bottle belongs to the period in which it was opened, and a visit to that of its
+  report. A period includes `from` and not `to`. A wine's visits are those at which it was poured,
+  ordered or declined. Canceled visits aren't counted, though their pours are.
+- A follow-up is due at the report's `follow_up_at`, which has to be within 366 days, or else in 7 days
+  if a vintage was poured and left undecided. Any representative may make it, and the restaurant's
+  next report settles it.
+- The board sends nobody to a restaurant before its follow-up is due, for 14 days after a report with
+  no follow-up, or for a day after a cancellation. Nor does it send anyone where there's nothing to
+  pour, except for a follow-up. Booking a restaurant of your own choice ignores all of that.
+- A booked visit holds its restaurant until it's reported or canceled. Disabling a representative
+  cancels theirs. An inactive restaurant can't be booked, and its follow-up isn't listed.
+- The manager may cancel anyone's visit and discard from anyone's bottle, but can't open, pour or
+  report for them.
+- A write that's retried with its idempotency key gets its first reply, with the lineup as it was then.
+- No two wines share a name, and no two restaurants a name and an address, whatever their case.
+- There can be 500 wines of 20 vintages each, and 5,000 restaurants that want 30 wines each, with
+  lineups of up to 8. A representative can have 8 booked visits and 200 unfinished bottles. A visit
+  can have 100 pours, 100 orders and 100 declines. A bottle holds at most 3,000 ml, a wine keeps for at
+  most a year, and a cost or an order is at most R10,000,000.
