@@ -46,6 +46,14 @@ pub fn lineup_for(state: State, id: Str, visit: Visit, at: Moment) -> Lineup {
   )
 }
 
+// Whether a visit needs a new bottle of this wine. A wine that's been poured there is weighed as if
+// it hadn't, since its bottle may have run dry or turned out to be faulty.
+pub fn needs_new_bottle(state: State, id: Str, visit: Visit, wine_id: Str, at: Moment) -> Bool {
+  others = wines_poured_at(state, id).filter(poured => poured != wine_id)
+  chosen = lineup.choose(bag(state, visit.rep), state.restaurant(visit.restaurant), others, at)
+  chosen.to_open.any(label => label.wine == wine_id)
+}
+
 // A representative's booked visits, in the order that they were booked.
 pub fn booked(state: State, rep: Str) -> List<(Text, Visit)> {
   state.visits.all_with_key(it => it.list, list_key(rep, "booked")).to_list()

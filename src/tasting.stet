@@ -37,8 +37,7 @@ pub fn open_bottle(
     fail error.conflict("the restaurant has declined or ordered that vintage", code: "decided")
   }
 
-  lineup = board.lineup_for(state, visit_id, visit, at)
-  if not lineup.to_open.any(wanted => wanted.wine == label.wine) {
+  if not board.needs_new_bottle(state, visit_id, visit, label.wine, at) {
     fail error.conflict("the lineup doesn't need a new bottle of that wine", code: "not_needed")
   }
 

@@ -105,7 +105,18 @@ test "a pour comes out of the bottle, and takes its wine off the lineup" {
     visit = w.ann.get(oak)
     expect visit.int_at("pours.size") == 1 and visit.int_at("pours.0.ml") == 720
     expect visit.int_at("lineup.size") == 1 and visit.text_at("lineup.0.wine") == w.shiraz
+  })
+}
+
+test "a bottle that runs out partway through a tasting can be replaced, but not before" {
+  with_winery(w => {
+    oak = book_visit(w.ann, add_restaurant(w.manager, "Oak", [w.rose]))
+    bottle = created(open_bottle(w.ann, oak, w.rose))
+    expect pour_from(w.ann, oak, bottle, 690).status() == 200
     expect refusal(open_bottle(w.ann, oak, w.rose)) == "409 not_needed"
+
+    expect pour_from(w.ann, oak, bottle, 1).status() == 200
+    expect open_bottle(w.ann, oak, w.rose).status() == 201
   })
 }
 
