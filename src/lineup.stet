@@ -41,6 +41,53 @@ spec fn has_usable(shelf: Shelf, restaurant: Restaurant, at: Moment) -> Bool {
   any sample in shelf.samples { will_do(sample.bottle, shelf.wine, restaurant, at) }
 }
 
+spec fn has_offer(id: Str, wine: Wine, restaurant: Restaurant) -> Bool {
+  any vintage in wine.vintages {
+    might_buy(restaurant, wine, WineYear { wine: id, year: vintage.year })
+  }
+}
+
+// Those of the wines that haven't been poured yet, and can be from an open bottle.
+spec fn pourable(
+  ids: [Text],
+  bag: Bag,
+  restaurant: Restaurant,
+  poured: [Text],
+  at: Moment,
+) -> [Text] {
+  ids.filter(
+    id => not poured.has(id) and bag.get(id) is some(shelf) and has_usable(shelf, restaurant, at)
+  )
+}
+
+// Those that haven't been poured yet, and have a vintage to offer but no open bottle that will do.
+spec fn openable(
+  ids: [Text],
+  bag: Bag,
+  restaurant: Restaurant,
+  poured: [Text],
+  at: Moment,
+) -> [Text] {
+  ids.filter(id => {
+    not poured.has(id)
+      and bag.get(id) is some(shelf)
+      and not has_usable(shelf, restaurant, at)
+      and has_offer(id, shelf.wine, restaurant)
+  })
+}
+
+// Every bottle is on its own wine's shelf.
+spec fn is_shelved(bag: Bag) -> Bool {
+  every id, shelf in bag {
+    every sample in shelf.samples { sample.bottle.label.wine == id }
+  }
+}
+
+spec fn times_named(from_open: [Pick], to_open: [WineYear], id: Text) -> Int {
+  from_open.count(pick => pick.sample.bottle.label.wine == id)
+    + to_open.count(label => label.wine == id)
+}
+
 // Finds the usable bottle that will spoil first.
 fn Shelf.pick(self, restaurant: Restaurant, at: Moment) -> Pick? {
   claim (result is not none) == has_usable(self, restaurant, at)
@@ -61,6 +108,7 @@ fn Shelf.pick(self, restaurant: Restaurant, at: Moment) -> Pick? {
 
 // Finds the newest vintage that the restaurant hasn't made up its mind about.
 fn vintage_to_open(wine_id: Str, wine: Wine, restaurant: Restaurant) -> WineYear? {
+  claim (result is not none) == has_offer(wine_id, wine, restaurant)
   claim if result is some(label) { label.wine == wine_id and might_buy(restaurant, wine, label) }
 
   labels = wine.vintages.map(vintage => WineYear { wine: wine_id, year: vintage.year })
@@ -70,13 +118,25 @@ fn vintage_to_open(wine_id: Str, wine: Wine, restaurant: Restaurant) -> WineYear
 // Chooses what's still to be poured at a visit. `poured` has the ids of the wines that already
 // have been, once each, and they count toward the lineup's size.
 pub fn choose(bag: Bag, restaurant: Restaurant, poured: [Text], at: Moment) -> Lineup {
-  // No bottle is past its keeping time.
+  spec wanted = restaurant.profile.wines
+  spec room = max(restaurant.profile.lineup_size - poured.size, 0)
+
+  // Each bottle will do, so none is past its keeping time. Its wine is wanted and not yet poured.
   claim every pick in result.from_open {
-    any id in restaurant.profile.wines {
-      bag.get(id) is some(shelf)
+    any id in wanted {
+      not poured.has(id)
+        and bag.get(id) is some(shelf)
         and shelf.samples.has(pick.sample)
-        and is_within_keeping_time(pick.sample.bottle, shelf.wine, at)
+        and will_do(pick.sample.bottle, shelf.wine, restaurant, at)
     }
+  }
+
+  // Each vintage to open is one that might be bought. Its wine is wanted and not yet poured.
+  claim every label in result.to_open {
+    wanted.has(label.wine)
+      and not poured.has(label.wine)
+      and bag.get(label.wine) is some(shelf)
+      and might_buy(restaurant, shelf.wine, label)
   }
 
   // No vintage has been declined.
@@ -98,12 +158,37 @@ pub fn choose(bag: Bag, restaurant: Restaurant, poured: [Text], at: Moment) -> L
     }
   }
 
-  claim result.from_open.size + result.to_open.size
-    <= max(restaurant.profile.lineup_size - poured.size, 0)
+  // No wine is named twice.
+  claim if is_shelved(bag) {
+    every id: Text { times_named(result.from_open, result.to_open, id) <= 1 }
+  }
+
+  // Open bottles take all the places that they can, and the likeliest other wines take the rest.
+  claim result.from_open.size + result.to_open.size <= room
+  claim result.from_open.size == min(room, pourable(wanted, bag, restaurant, poured, at).size)
+  claim result.to_open.map(label => label.wine)
+    == openable(wanted, bag, restaurant, poured, at).first_items(room - result.from_open.size)
 
   places = max(restaurant.profile.lineup_size - poured.size, 0)
   var from_open = List<Pick>(), to_open = List<WineYear>()
-  for id in restaurant.profile.wines {
+  for done, id in restaurant.profile.wines {
+    invariant from_open.size == pourable(wanted[..done], bag, restaurant, poured, at).size
+    invariant to_open.map(label => label.wine)
+      == openable(wanted[..done], bag, restaurant, poured, at).first_items(places)
+    invariant every wine in wanted[..done] {
+      if bag.get(wine) is some(shelf)
+          and not poured.has(wine)
+          and has_usable(shelf, restaurant, at) {
+        any pick in from_open { shelf.samples.has(pick.sample) }
+      }
+    }
+
+    invariant if is_shelved(bag) {
+      every wine: Text {
+        times_named(from_open, to_open, wine) <= wanted[..done].count(other => other == wine)
+      }
+    }
+
     if poured.has(id) { continue }
     shelf = bag.get(id) else panic("a bag has a shelf for every wine")
     if shelf.pick(restaurant, at) is some(pick) {
@@ -114,6 +199,11 @@ pub fn choose(bag: Bag, restaurant: Restaurant, poured: [Text], at: Moment) -> L
   }
 
   from_open.sort_by(pick => pick.spoils_at)
+  prove every id: Text { wanted.count(other => other == id) <= 1 }
+  prove if is_shelved(bag) {
+    every id: Text { times_named(from_open, to_open, id) <= 1 }
+  }
+
   from_open.truncate(places)
   to_open.truncate(places - from_open.size)
   Lineup { from_open, to_open }
