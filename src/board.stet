@@ -6,6 +6,7 @@ import ./lineup { Bag, Lineup, Sample, Shelf }
 import ./planner { Day }
 import ./restaurant { Restaurant }
 import ./state { list_key, State }
+import ./terms
 import ./visit { max_booked, Ending, Visit }
 import ./wine { WineYear }
 
@@ -13,9 +14,31 @@ import ./wine { WineYear }
 const rest_after_canceling = 24h
 
 fn bag(state: State, rep: Str) -> Bag {
+  require not rep.is_empty()  // In the index, that stands for everyone.
+
+  // It has all of the representative's unfinished bottles, and only those.
+  claim terms.has_every_wine(result, state)
+  claim terms.has_all_bottles_of(result, state, rep)
+  claim terms.has_only_bottles_of(result, state, rep)
+
   var shelves = Bag()
-  for row in state.wines.all() { shelves[row.key()] = Shelf { wine: row.value() } }
+  for row in state.wines.all() {
+    invariant every id: Text {
+      _rest.rows_left().has(id) or shelves.get(id)?.wine == state.wines.row(id)
+    }
+
+    shelves[row.key()] = Shelf { wine: row.value() }
+  }
+
   for row in state.bottles.all_with_key(it => it.list, list_key(rep, "unfinished")) {
+    invariant terms.has_every_wine(shelves, state)
+    invariant terms.has_only_bottles_of(shelves, state, rep)
+    invariant every id: Text {
+      if state.bottles.row(id) is some(own) and own.rep == rep and own.remaining_ml > 0 {
+        _rest.rows_left().has(id) or terms.is_in(shelves, Sample { id, bottle: own })
+      }
+    }
+
     bottle = row.value()
     shelves[bottle.label.wine].samples.push(Sample { id: row.key(), bottle })
   }
@@ -24,20 +47,61 @@ fn bag(state: State, rep: Str) -> Bag {
 }
 
 pub fn pours_at(state: State, visit_id: Str) -> List<Pour> {
+  claim every pour in result {
+    pour.visit == visit_id and any id: Text { state.pours.row(id) == pour }
+  }
+
+  claim every id: Text {
+    if state.pours.row(id) is some(pour) and pour.visit == visit_id { result.has(pour) }
+  }
+
   state.pours.all_with_key(it => it.visit, visit_id).values()
 }
 
 // The vintages that have been poured at a visit.
 pub fn tasted_at(state: State, visit_id: Str) -> List<WineYear> {
+  claim every label in result { terms.was_tasted(state, visit_id, label) }
+  claim every label: WineYear {
+    if terms.was_tasted(state, visit_id, label) { result.has(label) }
+  }
+
   Set.of(pours_at(state, visit_id).map(pour => state.bottle(pour.bottle).label)).keys()
 }
 
 fn wines_poured_at(state: State, visit_id: Str) -> List<Text> {
+  claim every id in result { terms.was_poured(state, visit_id, id) }
+  claim every id: Text {
+    if terms.was_poured(state, visit_id, id) { result.has(id) }
+  }
+
+  claim every id: Text { result.count_of(id) <= 1 }
+
   Set.of(tasted_at(state, visit_id).map<Text>(label => label.wine)).keys()
 }
 
 // What's left to pour at a booked visit, if it's made at that time.
 pub fn lineup_for(state: State, id: Str, visit: Visit, at: Moment) -> Lineup {
+  claim state.restaurants.row(visit.restaurant) is some(restaurant)
+    and terms.is_safe(state, result, visit.rep, restaurant, at)
+
+  // A wine that has a usable bottle isn't opened, and nor is any other until it has a place.
+  claim every bottle_id: Text {
+    if state.restaurants.row(visit.restaurant) is some(restaurant)
+        and state.bottles.row(bottle_id) is some(bottle)
+        and terms.is_usable(state, bottle, visit.rep, restaurant, at) {
+      every label in result.to_open {
+        label.wine != bottle.label.wine
+          and (terms.was_poured(state, id, bottle.label.wine)
+            or any pick in result.from_open { pick.sample.bottle.label.wine == bottle.label.wine })
+      }
+    }
+  }
+
+  // No wine is named twice.
+  claim every wine: Text {
+    lineup.times_named(result.from_open, result.to_open, wine) <= 1
+  }
+
   lineup.choose(
     bag(state, visit.rep),
     state.restaurant(visit.restaurant),

@@ -31,13 +31,13 @@ spec fn might_buy(restaurant: Restaurant, wine: Wine, label: WineYear) -> Bool {
     and not restaurant.ordered.has(label)
 }
 
-spec fn will_do(bottle: Bottle, wine: Wine, restaurant: Restaurant, at: Moment) -> Bool {
+pub spec fn will_do(bottle: Bottle, wine: Wine, restaurant: Restaurant, at: Moment) -> Bool {
   is_within_keeping_time(bottle, wine, at)
     and bottle.remaining_ml >= wine.tasting_ml
     and might_buy(restaurant, wine, bottle.label)
 }
 
-spec fn has_usable(shelf: Shelf, restaurant: Restaurant, at: Moment) -> Bool {
+pub spec fn has_usable(shelf: Shelf, restaurant: Restaurant, at: Moment) -> Bool {
   any sample in shelf.samples { will_do(sample.bottle, shelf.wine, restaurant, at) }
 }
 
@@ -77,13 +77,13 @@ spec fn openable(
 }
 
 // Every bottle is on its own wine's shelf.
-spec fn is_shelved(bag: Bag) -> Bool {
+pub spec fn is_shelved(bag: Bag) -> Bool {
   every id, shelf in bag {
     every sample in shelf.samples { sample.bottle.label.wine == id }
   }
 }
 
-spec fn times_named(from_open: [Pick], to_open: [WineYear], id: Text) -> Int {
+pub spec fn times_named(from_open: [Pick], to_open: [WineYear], id: Text) -> Int {
   from_open.count(pick => pick.sample.bottle.label.wine == id)
     + to_open.count(label => label.wine == id)
 }

@@ -1,0 +1,82 @@
+// The terms in which claims speak of the stored rows. They read the rows themselves, and use none
+// of the indexes or the code that the routes do.
+import ./bottle { Bottle }
+import ./lineup { Bag, Lineup, Sample }
+import ./restaurant { Restaurant }
+import ./state { State }
+import ./wine { WineYear }
+
+// There's a shelf for each wine, as the manager last described it.
+pub spec fn has_every_wine(bag: Bag, state: State) -> Bool {
+  every id: Text { bag.get(id)?.wine == state.wines.row(id) }
+}
+
+// Each sample is one of the representative's unfinished bottles, on its own wine's shelf.
+pub spec fn has_only_bottles_of(bag: Bag, state: State, rep: Str) -> Bool {
+  every wine_id, shelf in bag {
+    every sample in shelf.samples {
+      sample.id is some(id)
+        and state.bottles.row(id) == sample.bottle
+        and sample.bottle.rep == rep
+        and sample.bottle.remaining_ml > 0
+        and sample.bottle.label.wine == wine_id
+    }
+  }
+}
+
+pub spec fn has_all_bottles_of(bag: Bag, state: State, rep: Str) -> Bool {
+  every id: Text {
+    if state.bottles.row(id) is some(bottle) and bottle.rep == rep and bottle.remaining_ml > 0 {
+      is_in(bag, Sample { id, bottle })
+    }
+  }
+}
+
+pub spec fn is_in(bag: Bag, sample: Sample) -> Bool {
+  bag.get(sample.bottle.label.wine) is some(shelf) and shelf.samples.has(sample)
+}
+
+pub spec fn was_tasted(state: State, visit_id: Str, label: WineYear) -> Bool {
+  any id: Text {
+    state.pours.row(id) is some(pour)
+      and pour.visit == visit_id
+      and state.bottles.row(pour.bottle)?.label == label
+  }
+}
+
+pub spec fn was_poured(state: State, visit_id: Str, wine_id: Str) -> Bool {
+  any label: WineYear { label.wine == wine_id and was_tasted(state, visit_id, label) }
+}
+
+// Whether this is the representative's bottle, and will do at the restaurant.
+pub spec fn is_usable(
+  state: State,
+  bottle: Bottle,
+  rep: Str,
+  restaurant: Restaurant,
+  at: Moment,
+) -> Bool {
+  bottle.rep == rep
+    and restaurant.profile.wines.has(bottle.label.wine)
+    and state.wines.row(bottle.label.wine) is some(wine)
+    and lineup.will_do(bottle, wine, restaurant, at)
+}
+
+// No vintage in the lineup has been declined, and each stored bottle that it names is usable.
+pub spec fn is_safe(
+  state: State,
+  chosen: Lineup,
+  rep: Str,
+  restaurant: Restaurant,
+  at: Moment,
+) -> Bool {
+  (every label in chosen.to_open { not restaurant.declined.has(label) })
+    and every pick in chosen.from_open {
+      not restaurant.declined.has(pick.sample.bottle.label)
+        and if pick.sample.id is some(id) {
+          state.bottles.row(id) is some(bottle)
+            and bottle.label == pick.sample.bottle.label
+            and is_usable(state, bottle, rep, restaurant, at)
+        }
+    }
+}
