@@ -30,7 +30,8 @@
 - An open bottle will do if it's within its keeping time, holds a whole tasting, and is of a vintage
   that's on sale and that the restaurant has neither declined nor ordered.
 - The lineup names the newest such vintage to open, but any of them may be opened.
-- A wine leaves the lineup once it's poured, but its bottle may be replaced if it will no longer do.
+- A wine leaves the lineup once it's poured, but its bottle may be replaced if it will no longer do,
+  so long as the restaurant wants the wine and no open bottle could take its place.
 - A pour needn't be in the lineup, but it's refused if the bottle had spoiled or the vintage was
   declined. Wine that was poured anyway is recorded as a discard.
 - An opening or a pour can be recorded late, with an `at` between the visit's booking and now.

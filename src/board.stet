@@ -110,12 +110,10 @@ pub fn lineup_for(state: State, id: Str, visit: Visit, at: Moment) -> Lineup {
   )
 }
 
-// Whether a visit needs a new bottle of this wine. A wine that's been poured there is weighed as if
-// it hadn't, since its bottle may have run dry or turned out to be faulty.
+// Whether a visit needs a new bottle of this wine.
 pub fn needs_new_bottle(state: State, id: Str, visit: Visit, wine_id: Str, at: Moment) -> Bool {
-  others = wines_poured_at(state, id).filter(poured => poured != wine_id)
-  chosen = lineup.choose(bag(state, visit.rep), state.restaurant(visit.restaurant), others, at)
-  chosen.to_open.any(label => label.wine == wine_id)
+  restaurant = state.restaurant(visit.restaurant)
+  lineup.may_open(bag(state, visit.rep), restaurant, wines_poured_at(state, id), wine_id, at)
 }
 
 // A representative's booked visits, in the order that they were booked.

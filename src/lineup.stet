@@ -208,3 +208,16 @@ pub fn choose(bag: Bag, restaurant: Restaurant, poured: [Text], at: Moment) -> L
   to_open.truncate(places - from_open.size)
   Lineup { from_open, to_open }
 }
+
+// Whether a new bottle of this wine may be opened. A wine that's been poured has its place already,
+// so likelier ones don't keep it from being replaced if it ran dry or turned out to be faulty.
+pub fn may_open(bag: Bag, restaurant: Restaurant, poured: [Text], id: Text, at: Moment) -> Bool {
+  if not poured.has(id) {
+    return choose(bag, restaurant, poured, at).to_open.any(label => label.wine == id)
+  }
+
+  others = poured.filter(other => other != id)
+  restaurant.profile.wines.has(id)
+    and bag[id].pick(restaurant, at) is none
+    and not choose(bag, restaurant, others, at).to_open.is_empty()
+}

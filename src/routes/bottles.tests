@@ -191,6 +191,25 @@ test "a corked bottle can be replaced at the same visit" {
   })
 }
 
+test "a wine that's been poured keeps its place for a new bottle, unless an open one can take it" {
+  with_winery(w => {
+    is_rose_open = each(false, true)
+    fig = book_visit(w.ann, add_restaurant(w.manager, "Fig", [w.shiraz, w.rose]))
+    shiraz = created(open_bottle(w.ann, fig, w.shiraz))
+    if is_rose_open { _ = created(open_bottle(w.ann, fig, w.rose)) }
+
+    // The Rosé is likelier to sell, but the Shiraz is poured, and turns out to be corked.
+    oak_id = add_restaurant(w.manager, "Oak", [w.rose, w.shiraz])
+    expect w.manager.patch("/restaurants/{oak_id}", `{"lineup_size":1}`).status() == 200
+    oak = book_visit(w.ann, oak_id)
+    expect pour_from(w.ann, oak, shiraz).status() == 200
+    expect w.ann.post("/bottles/{shiraz}/discards", `{"reason":"faulty"}`).status() == 200
+
+    expect refusal(open_bottle(w.ann, oak, w.rose)) == "409 not_needed"
+    expect open_bottle(w.ann, oak, w.shiraz).status() == if is_rose_open { 409 } else { 201 }
+  })
+}
+
 test "a visit has at most 100 pours, and a bag at most 200 unfinished bottles" {
   with_winery(w => {
     oak = book_visit(w.ann, add_restaurant(w.manager, "Oak", [w.shiraz, w.rose]))
