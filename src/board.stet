@@ -97,6 +97,17 @@ pub fn lineup_for(state: State, id: Str, visit: Visit, at: Moment) -> Lineup {
     }
   }
 
+  // What's to be opened is wanted, on sale and undecided, and no wine has been poured already.
+  claim every label in result.to_open {
+    state.restaurants.row(visit.restaurant) is some(restaurant)
+      and terms.might_buy(state, restaurant, label)
+      and not terms.was_poured(state, id, label.wine)
+  }
+
+  claim every pick in result.from_open {
+    not terms.was_poured(state, id, pick.sample.bottle.label.wine)
+  }
+
   // No wine is named twice.
   claim every wine: Text {
     lineup.times_named(result.from_open, result.to_open, wine) <= 1
@@ -112,8 +123,29 @@ pub fn lineup_for(state: State, id: Str, visit: Visit, at: Moment) -> Lineup {
 
 // Whether a visit needs a new bottle of this wine.
 pub fn needs_new_bottle(state: State, id: Str, visit: Visit, wine_id: Str, at: Moment) -> Bool {
+  claim if result {
+    state.restaurants.row(visit.restaurant) is some(place)
+      and place.profile.wines.has(wine_id)
+      and not terms.has_usable(state, wine_id, visit.rep, place, at)
+      and terms.places_taken(state, id, visit.rep, place, wine_id, at) < place.profile.lineup_size
+  }
+
+  // It agrees with what the visit's lineup says to open.
+  claim if lineup_for(state, id, visit, at) returns shown
+      and shown.to_open.any(label => label.wine == wine_id) {
+    result
+  }
+
   restaurant = state.restaurant(visit.restaurant)
-  lineup.may_open(bag(state, visit.rep), restaurant, wines_poured_at(state, id), wine_id, at)
+  (shelves, poured) = (bag(state, visit.rep), wines_poured_at(state, id))
+  prove every other in restaurant.profile.wines {
+    terms.has_usable(state, other, visit.rep, restaurant, at)
+      == (shelves.get(other) is some(shelf) and lineup.has_usable(shelf, restaurant, at))
+  }
+
+  prove terms.places_taken(state, id, visit.rep, restaurant, wine_id, at)
+    == lineup.places_taken(shelves, restaurant, poured, wine_id, at)
+  lineup.may_open(shelves, restaurant, poured, wine_id, at)
 }
 
 // A representative's booked visits, in the order that they were booked.

@@ -25,7 +25,7 @@ spec fn is_within_keeping_time(bottle: Bottle, wine: Wine, at: Moment) -> Bool {
   at < bottle.opened_at + 1h * wine.keeps_hours
 }
 
-spec fn might_buy(restaurant: Restaurant, wine: Wine, label: WineYear) -> Bool {
+pub spec fn might_buy(restaurant: Restaurant, wine: Wine, label: WineYear) -> Bool {
   (any vintage in wine.vintages { vintage.year == label.year })
     and not restaurant.declined.has(label)
     and not restaurant.ordered.has(label)
@@ -212,12 +212,57 @@ pub fn choose(bag: Bag, restaurant: Restaurant, poured: [Text], at: Moment) -> L
 // Whether a new bottle of this wine may be opened. A wine that's been poured has its place already,
 // so likelier ones don't keep it from being replaced if it ran dry or turned out to be faulty.
 pub fn may_open(bag: Bag, restaurant: Restaurant, poured: [Text], id: Text, at: Moment) -> Bool {
+  spec wanted = restaurant.profile.wines
+  claim if result {
+    wanted.has(id) and bag.get(id) is some(shelf) and not has_usable(shelf, restaurant, at)
+  }
+
+  claim if result {
+    places_taken(bag, restaurant, poured, id, at) < restaurant.profile.lineup_size
+  }
+
   if not poured.has(id) {
+    proof places_are_poured_or_pourable(bag, restaurant, poured, poured, id, at)
     return choose(bag, restaurant, poured, at).to_open.any(label => label.wine == id)
   }
 
   others = poured.filter(other => other != id)
+  proof places_are_poured_or_pourable(bag, restaurant, poured, others, id, at)
   restaurant.profile.wines.has(id)
     and bag[id].pick(restaurant, at) is none
     and not choose(bag, restaurant, others, at).to_open.is_empty()
+}
+
+// How many of the other wanted wines have been poured, or can be from an open bottle.
+pub spec fn places_taken(
+  bag: Bag,
+  restaurant: Restaurant,
+  poured: [Text],
+  apart_from: Str,
+  at: Moment,
+) -> Int {
+  restaurant.profile.wines.count(
+    id => id != apart_from
+      and (poured.has(id) or (bag.get(id) is some(shelf) and has_usable(shelf, restaurant, at)))
+  )
+}
+
+proof fn places_are_poured_or_pourable(
+  bag: Bag,
+  restaurant: Restaurant,
+  poured: [Text],
+  others: [Text],
+  id: Text,
+  at: Moment,
+) {
+  spec wanted = restaurant.profile.wines
+
+  require every other in poured { other == id or others.has(other) }
+
+  claim places_taken(bag, restaurant, poured, id, at)
+    <= others.size + pourable(wanted, bag, restaurant, others, at).size
+
+  prove every other: Text { wanted.count_of(other) <= 1 }
+  prove wanted.all_distinct(other => other)
+  pigeonhole(wanted.filter(other => others.has(other)), other => other, others)
 }

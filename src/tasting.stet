@@ -5,8 +5,9 @@ import ./board
 import ./bottle { max_unfinished, Discard, DiscardReason, Pour }
 import ./fields { Milliliters }
 import ./state { list_key, State }
+import ./terms
 import ./visit { max_pours, Visit }
-import ./wine { WineYear }
+import ./wine { Vintage, WineYear }
 
 // Something can be recorded after the fact, with the time when it happened.
 pub fn time_of(reported: Moment?, visit: Visit, now: Moment) -> Moment {
@@ -29,6 +30,29 @@ pub fn open_bottle(
   label: WineYear,
   at: Moment,
 ) -> Text {
+  // A new bottle is opened only when no usable open one will do.
+  claim if succeeds { terms.is_needed(old state, visit_id, visit, label, at) }
+
+  // Whatever the lineup says to open can be, while the bag has room.
+  claim if board.lineup_for(old state, visit_id, visit, at) returns shown
+      and shown.to_open.has(label)
+      and (old state).bottles.rows_with(it => it.list, list_key(visit.rep, "unfinished")).size()
+        < 200 {
+    succeeds
+  }
+
+  // What's saved is one full bottle, as it was asked for.
+  claim if succeeds {
+    state.bottles.differs_only_at((old state).bottles, result)
+      and state.bottles.row(result) is some(opened)
+      and opened.rep == visit.rep
+      and opened.label == label
+      and opened.opened_at == at
+      and state.wines.row(label.wine) is some(described)
+      and opened.remaining_ml == opened.size_ml == described.bottle_ml
+      and described.vintages.has(Vintage { year: label.year, bottle_cost: opened.cost })
+  }
+
   wine = state.wines.get(label.wine)
     else fail error.bad_request("there's no such wine", code: "unknown_wine")
   vintage = wine.vintage(label.year)

@@ -4,6 +4,7 @@ import ./bottle { Bottle }
 import ./lineup { Bag, Lineup, Sample }
 import ./restaurant { Restaurant }
 import ./state { State }
+import ./visit { Visit }
 import ./wine { WineYear }
 
 // There's a shelf for each wine, as the manager last described it.
@@ -48,6 +49,13 @@ pub spec fn was_poured(state: State, visit_id: Str, wine_id: Str) -> Bool {
   any label: WineYear { label.wine == wine_id and was_tasted(state, visit_id, label) }
 }
 
+// Whether the restaurant wants the wine, and the vintage is on sale and undecided there.
+pub spec fn might_buy(state: State, restaurant: Restaurant, label: WineYear) -> Bool {
+  restaurant.profile.wines.has(label.wine)
+    and state.wines.row(label.wine) is some(wine)
+    and lineup.might_buy(restaurant, wine, label)
+}
+
 // Whether this is the representative's bottle, and will do at the restaurant.
 pub spec fn is_usable(
   state: State,
@@ -79,4 +87,48 @@ pub spec fn is_safe(
             and is_usable(state, bottle, rep, restaurant, at)
         }
     }
+}
+
+pub spec fn has_usable(
+  state: State,
+  wine_id: Str,
+  rep: Str,
+  restaurant: Restaurant,
+  at: Moment,
+) -> Bool {
+  any id: Text {
+    state.bottles.row(id) is some(bottle)
+      and bottle.label.wine == wine_id
+      and is_usable(state, bottle, rep, restaurant, at)
+  }
+}
+
+// The restaurant wants the wine and might buy the vintage, none of the representative's bottles of
+// that wine is usable, and the other wines that are usable or have been poured leave it a place.
+pub spec fn is_needed(
+  state: State,
+  visit_id: Str,
+  visit: Visit,
+  label: WineYear,
+  at: Moment,
+) -> Bool {
+  state.restaurants.row(visit.restaurant) is some(restaurant)
+    and might_buy(state, restaurant, label)
+    and not has_usable(state, label.wine, visit.rep, restaurant, at)
+    and places_taken(state, visit_id, visit.rep, restaurant, label.wine, at)
+      < restaurant.profile.lineup_size
+}
+
+pub spec fn places_taken(
+  state: State,
+  visit_id: Str,
+  rep: Str,
+  restaurant: Restaurant,
+  apart_from: Str,
+  at: Moment,
+) -> Int {
+  restaurant.profile.wines.count(
+    id => id != apart_from
+      and (was_poured(state, visit_id, id) or has_usable(state, id, rep, restaurant, at))
+  )
 }
