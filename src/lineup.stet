@@ -21,7 +21,7 @@ pub data Lineup { from_open: List<Pick>, to_open: List<WineYear> }
 pub fn Lineup.size(self) -> Int { @from_open.size + @to_open.size }
 
 // The claims below use these, which share no code with the choice itself.
-spec fn is_within_keeping_time(bottle: Bottle, wine: Wine, at: Moment) -> Bool {
+pub spec fn is_within_keeping_time(bottle: Bottle, wine: Wine, at: Moment) -> Bool {
   at < bottle.opened_at + 1h * wine.keeps_hours
 }
 

@@ -80,6 +80,25 @@ fn more_than_is_left() -> error.Error {
 
 // A pour needn't be in the lineup, since wine that's open is better tasted than wasted.
 pub fn pour(edit state: State, edit tx: Tx, visit: Visit, pour: Pour) {
+  // It's accepted just when it may be poured, the bottle has that much, and the visit has room.
+  claim succeeds
+    == (terms.may_pour(old state, visit, pour)
+      and (old state).bottles.row(pour.bottle) is some(was)
+      and pour.ml <= was.remaining_ml
+      and (old state).pours.rows_with(it => it.visit, pour.visit).size() < 100)
+
+  // That much is recorded, and comes out of that bottle alone.
+  claim if succeeds {
+    (any id: Text {
+      (old state).pours.row(id) is none and state.pours.row(id) == pour
+    })
+      and state.bottles.differs_only_at((old state).bottles, pour.bottle)
+      and (old state).bottles.row(pour.bottle) is some(was)
+      and state.bottles.row(pour.bottle) is some(now)
+      and now.poured_ml == was.poured_ml + pour.ml
+      and now.remaining_ml == was.remaining_ml - pour.ml
+  }
+
   var bottle = error.found(state.bottles.get(pour.bottle))
   if bottle.rep != visit.rep { fail error.not_found() }
   if pour.at < bottle.opened_at {
@@ -111,6 +130,19 @@ pub fn discard(
   amount: Milliliters?,
   reason: DiscardReason,
 ) {
+  // Any amount that's left can be discarded, and just that much comes out of that bottle.
+  claim if (old state).bottles.row(bottle_id) is some(was) {
+    succeeds == (1 <= (amount else was.remaining_ml) <= was.remaining_ml)
+  }
+
+  claim if succeeds {
+    state.bottles.differs_only_at((old state).bottles, bottle_id)
+      and (old state).bottles.row(bottle_id) is some(was)
+      and state.bottles.row(bottle_id) is some(now)
+      and now.discarded_ml == was.discarded_ml + (amount else was.remaining_ml)
+      and now.poured_ml == was.poured_ml
+  }
+
   var bottle = state.bottle(bottle_id)
   left = Milliliters.of(bottle.remaining_ml)
     else fail error.conflict("the bottle is empty", code: "empty")

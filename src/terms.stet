@@ -1,6 +1,6 @@
 // The terms in which claims speak of the stored rows. They read the rows themselves, and use none
 // of the indexes or the code that the routes do.
-import ./bottle { Bottle }
+import ./bottle { Bottle, Pour }
 import ./lineup { Bag, Lineup, Sample }
 import ./restaurant { Restaurant }
 import ./state { State }
@@ -131,4 +131,16 @@ pub spec fn places_taken(
     id => id != apart_from
       and (was_poured(state, visit_id, id) or has_usable(state, id, rep, restaurant, at))
   )
+}
+
+// The bottle is the representative's, was open and within its keeping time, and is of a vintage
+// that the restaurant hasn't declined.
+pub spec fn may_pour(state: State, visit: Visit, pour: Pour) -> Bool {
+  state.bottles.row(pour.bottle) is some(bottle)
+    and bottle.rep == visit.rep
+    and bottle.opened_at <= pour.at
+    and state.wines.row(bottle.label.wine) is some(wine)
+    and lineup.is_within_keeping_time(bottle, wine, pour.at)
+    and state.restaurants.row(visit.restaurant) is some(restaurant)
+    and not restaurant.declined.has(bottle.label)
 }
