@@ -4,6 +4,7 @@ import server/saved_state { Tx }
 import server/store
 import ./bottle { Bottle, Discard, Pour }
 import ./restaurant { Restaurant }
+import ./terms
 import ./visit { Visit }
 import ./wine { Wine }
 
@@ -188,5 +189,11 @@ pub State is saved_state.Stored {
       and discards.all_old_rows(before.discards, _ => false)
     records_kept = tx.keeps_rule("a record of wine is final", only_added)
     proved require records_kept
+
+    // These are proved of every route, and not checked again as it runs.
+    if not tx.skips_proof {
+      proved require terms.opens_only_when_needed(before, after, tx)
+      proved require terms.pours_only_what_it_may(before, after, tx)
+    }
   }
 }

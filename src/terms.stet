@@ -1,5 +1,6 @@
 // The terms in which claims speak of the stored rows. They read the rows themselves, and use none
 // of the indexes or the code that the routes do.
+import server/saved_state { Tx }
 import ./bottle { Bottle, Pour }
 import ./lineup { Bag, Lineup, Sample }
 import ./restaurant { Restaurant }
@@ -143,4 +144,36 @@ pub spec fn may_pour(state: State, visit: Visit, pour: Pour) -> Bool {
     and lineup.is_within_keeping_time(bottle, wine, pour.at)
     and state.restaurants.row(visit.restaurant) is some(restaurant)
     and not restaurant.declined.has(bottle.label)
+}
+
+// Whether the change's user may record something as having happened at this visit at that time.
+spec fn may_record(tx: Tx, visit: Visit, at: Moment) -> Bool {
+  visit.rep == tx.user_id
+    and visit.ending is none
+    and (at == tx.now or visit.booked_at <= at <= tx.now)
+}
+
+// Each bottle that a change adds is needed at one of its representative's booked visits.
+pub spec fn opens_only_when_needed(before: State, after: State, tx: Tx) -> Bool {
+  every id: Text {
+    if before.bottles.row(id) is none and after.bottles.row(id) is some(bottle) {
+      any visit_id: Text {
+        before.visits.row(visit_id) is some(visit)
+          and bottle.rep == visit.rep
+          and may_record(tx, visit, bottle.opened_at)
+          and is_needed(before, visit_id, visit, bottle.label, bottle.opened_at)
+      }
+    }
+  }
+}
+
+// Each pour that a change adds is one that may be poured at its visit.
+pub spec fn pours_only_what_it_may(before: State, after: State, tx: Tx) -> Bool {
+  every id: Text {
+    if before.pours.row(id) is none and after.pours.row(id) is some(pour) {
+      before.visits.row(pour.visit) is some(visit)
+        and may_record(tx, visit, pour.at)
+        and may_pour(before, visit, pour)
+    }
+  }
 }
