@@ -150,6 +150,10 @@ pub fn needs_new_bottle(state: State, id: Str, visit: Visit, wine_id: Str, at: M
 
 // A representative's booked visits, in the order that they were booked.
 pub fn booked(state: State, rep: Str) -> List<(Text, Visit)> {
+  claim every (id, visit) in result {
+    state.visits.row(id) == visit and visit.ending is none and (visit.rep == rep or rep.is_empty())
+  }
+
   state.visits.all_with_key(it => it.list, list_key(rep, "booked")).to_list()
 }
 
@@ -184,11 +188,29 @@ pub fn book(edit state: State, edit tx: Tx, restaurant_id: Str) -> Text {
 }
 
 pub fn start_day(state: State, rep: Str, now: Moment) -> Day {
+  claim result.rep == rep and terms.is_forecast(result, state, now)
+
   Day { rep, bag: bag(state, rep), at: now }
 }
 
 // Plays a booked visit forward, and returns the lineup that it's expected to have.
 pub fn play_visit(state: State, edit day: Day, id: Str, visit: Visit) -> Lineup {
+  claim day.rep == old day.rep
+  claim every now: Moment {
+    if terms.is_forecast(old day, state, now) {
+      terms.is_forecast(day, state, now)
+        and state.restaurants.row(visit.restaurant) is some(restaurant)
+        and terms.is_safe(state, result, day.rep, restaurant, now)
+    }
+  }
+
+  claim if terms.has_every_wine(old day.bag, state)
+      and terms.has_all_bottles_of(old day.bag, state, day.rep) {
+    state.restaurants.row(visit.restaurant) is some(restaurant) and every label in result.to_open {
+      not terms.has_usable(state, label.wine, day.rep, restaurant, old day.at)
+    }
+  }
+
   day.make_call(state.restaurant(visit.restaurant), wines_poured_at(state, id))
 }
 

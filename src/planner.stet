@@ -12,10 +12,29 @@ const last_chance = 24h
 // A representative's bag as it's expected to be at `at`, when their next call begins.
 pub data Day { rep: Text, bag: Bag, at: Moment }
 
+// The shelves are as they were, except that stored bottles may hold less and planned ones be added.
+spec fn is_drawn_from(bag: Bag, was: Bag) -> Bool {
+  (every id: Text { bag.get(id)?.wine == was.get(id)?.wine }) and every id, shelf in bag {
+    every sample in shelf.samples {
+      sample.id is none
+        or (was.get(id) is some(stocked) and any earlier in stocked.samples {
+          earlier.id == sample.id
+            and earlier.bottle.origin() == sample.bottle.origin()
+            and earlier.bottle.remaining_ml >= sample.bottle.remaining_ml
+        })
+    }
+  }
+}
+
 // Plays a call forward, and returns its lineup.
 pub fn Day.make_call(edit self, restaurant: Restaurant, poured: [Text]) -> Lineup {
+  claim result == lineup.choose(old @bag, restaurant, poured, old @at)
+  claim is_drawn_from(@bag, old @bag) and @at >= old @at and @rep == old @rep
+
   chosen = lineup.choose(@bag, restaurant, poured, @at)
   for pick in chosen.from_open {
+    invariant is_drawn_from(@bag, old @bag)
+
     edit shelf = @bag[pick.sample.bottle.label.wine]
     place = shelf.samples.find(pick.sample) else panic("a pick comes from its wine's shelf")
     if not shelf.samples[place].bottle.pour(shelf.wine.tasting_ml) {
@@ -24,6 +43,8 @@ pub fn Day.make_call(edit self, restaurant: Restaurant, poured: [Text]) -> Lineu
   }
 
   for label in chosen.to_open {
+    invariant is_drawn_from(@bag, old @bag)
+
     edit shelf = @bag[label.wine]
     vintage = shelf.wine.vintage(label.year) else panic("a lineup's vintages are on sale")
     var opened = bottle.open(@rep, label.wine, shelf.wine, vintage, @at)

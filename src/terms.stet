@@ -3,6 +3,7 @@
 import server/saved_state { Tx }
 import ./bottle { Bottle, Pour }
 import ./lineup { Bag, Lineup, Sample }
+import ./planner { Day }
 import ./restaurant { Restaurant }
 import ./state { State }
 import ./visit { Visit }
@@ -36,6 +37,22 @@ pub spec fn has_all_bottles_of(bag: Bag, state: State, rep: Str) -> Bool {
 
 pub spec fn is_in(bag: Bag, sample: Sample) -> Bool {
   bag.get(sample.bottle.label.wine) is some(shelf) and shelf.samples.has(sample)
+}
+
+// However far a day is played forward, each stored bottle in its bag is its representative's, and
+// is taken to be no fresher and no fuller than it is now.
+pub spec fn is_forecast(day: Day, state: State, now: Moment) -> Bool {
+  now <= day.at and has_every_wine(day.bag, state) and every wine_id, shelf in day.bag {
+    every sample in shelf.samples {
+      if sample.id is some(id) {
+        state.bottles.row(id) is some(bottle)
+          and bottle.rep == day.rep
+          and bottle.label.wine == wine_id
+          and bottle.origin() == sample.bottle.origin()
+          and bottle.remaining_ml >= sample.bottle.remaining_ml
+      }
+    }
+  }
 }
 
 pub spec fn was_tasted(state: State, visit_id: Str, label: WineYear) -> Bool {

@@ -4,6 +4,7 @@ import server/http { Request, Response, SignedIn }
 import server/verbs { Verbs }
 import ../board
 import ../state { database, list_key, State }
+import ../terms
 import ../visit { max_booked }
 import ./bottles { BottleView }
 import ./visit_view { VisitView }
@@ -19,8 +20,21 @@ pub fn add_routes(edit router: http.Router<Text>) {
 data Board is Json { visits: List<VisitView>, pour_away: List<BottleView> }
 
 fn view(state: State, rep: Str, now: Moment) -> Board {
+  claim every visit in result.visits { visit.rep == rep and visit.is_safe(state, now) }
+
+  // A later call may need a new bottle because the earlier ones will have used up the open one.
+  claim if result.visits.first() is some(next) { next.is_thrifty(state, now) }
+
   var day = board.start_day(state, rep, now), visits = List<VisitView>()
   for (id, visit) in board.booked(state, rep) {
+    invariant day.rep == rep and terms.is_forecast(day, state, now)
+    invariant every shown in visits { shown.rep == rep and shown.is_safe(state, now) }
+    invariant if visits.first() is some(next) {
+      next.is_thrifty(state, now)
+    } else {
+      day.at == now and terms.has_all_bottles_of(day.bag, state, rep)
+    }
+
     lineup = board.play_visit(state, edit day, id, visit)
     visits.push(visit_view.with_lineup(state, id, visit, lineup))
   }

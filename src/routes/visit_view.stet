@@ -5,8 +5,9 @@ import ../bottle { Pour }
 import ../lineup { Lineup }
 import ../report { Report }
 import ../state { State }
+import ../terms
 import ../visit { Status, Visit }
-import ../wine { WineYear }
+import ../wine { WineYear, Year }
 
 pub data VisitView {
   id: Text,
@@ -28,7 +29,7 @@ pub data Place { id: Text, name: Text, address: Text }
 pub data Tasting {
   wine: Text,
   name: Text,
-  year: Int,
+  year: Year,
   ml: Int,
   source: Source,
   bottle: Text? = none,
@@ -37,6 +38,29 @@ pub data Tasting {
 
 // An `earlier_call` bottle is one that a visit higher on the board is expected to open.
 pub type Source = open | earlier_call | new
+
+// No vintage that's shown has been declined, and each bottle is the representative's and will do.
+pub spec fn VisitView.is_safe(self, state: State, now: Moment) -> Bool {
+  state.restaurants.row(@restaurant.id) is some(restaurant) and every item in @lineup {
+    not restaurant.declined.has(item.label())
+      and if item.bottle is some(id) {
+        state.bottles.row(id) is some(bottle)
+          and bottle.label == item.label()
+          and terms.is_usable(state, bottle, @rep, restaurant, now)
+      }
+  }
+}
+
+// No wine is shown as one to open while the representative has a bottle of it that will do.
+pub spec fn VisitView.is_thrifty(self, state: State, now: Moment) -> Bool {
+  state.restaurants.row(@restaurant.id) is some(restaurant) and every item in @lineup {
+    if item.source is :new {
+      not terms.has_usable(state, item.wine, @rep, restaurant, now)
+    }
+  }
+}
+
+spec fn Tasting.label(self) -> WineYear { WineYear { wine: @wine, year: @year } }
 
 fn tasting(state: State, label: WineYear, source: Source) -> Tasting {
   wine = state.wine(label.wine)
@@ -65,6 +89,18 @@ fn pour_view(state: State, pour: Pour) -> PourView {
 }
 
 pub fn with_lineup(state: State, id: Str, visit: Visit, lineup: Lineup) -> VisitView {
+  claim result.rep == visit.rep and result.restaurant.id == visit.restaurant
+  claim result.lineup.size == lineup.size()
+  claim every item in result.lineup {
+    if item.source is :new {
+      item.bottle is none and lineup.to_open.has(item.label())
+    } else {
+      any pick in lineup.from_open {
+        pick.sample.id == item.bottle and pick.sample.bottle.label == item.label()
+      }
+    }
+  }
+
   profile = state.restaurant(visit.restaurant).profile
   VisitView {
     id,
@@ -82,6 +118,9 @@ pub fn with_lineup(state: State, id: Str, visit: Visit, lineup: Lineup) -> Visit
 
 // A booked visit is shown with the lineup that it would have now, and one that has ended with none.
 pub fn view(state: State, id: Str, visit: Visit, now: Moment) -> VisitView {
+  claim result.rep == visit.rep and result.restaurant.id == visit.restaurant
+  claim result.is_safe(state, now) and result.is_thrifty(state, now)
+
   lineup = if visit.ending is none {
     board.lineup_for(state, id, visit, now)
   } else {
