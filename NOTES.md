@@ -51,6 +51,7 @@
   cancels theirs. An inactive restaurant can't be booked, and its follow-up isn't listed.
 - The manager may cancel anyone's visit and discard from anyone's bottle, but can't open, pour or
   report for them.
+- A login lasts 30 days.
 - A write that's retried with its idempotency key gets its first reply, with the lineup as it was then.
 - No two wines share a name, and no two restaurants a name and an address, whatever their case.
 - There can be 500 wines of 20 vintages each, and 5,000 restaurants that want 30 wines each, with

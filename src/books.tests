@@ -101,6 +101,16 @@ pub fn Books.report(edit self, id: Text, report: Report, at: Moment) {
   place.rests_until = report.follow_up_at else (at + 24h * if is_deciding { 7 } else { 14 })
 }
 
+pub fn Books.cancel(edit self, id: Text, at: Moment) {
+  @visits[id].ended_at = at
+  edit place = @restaurants[@visits[id].restaurant]
+  place.rests_until = max(place.rests_until, at + 24h)
+}
+
+pub fn Books.booked(self) -> Map<Text, Visit> {
+  @visits.filter((_, visit) => visit.ended_at is none)
+}
+
 pub fn Books.spoils_at(self, bottle: Bottle) -> Moment {
   bottle.opened_at + 1h * @wines[bottle.label.wine].keeps_hours
 }
@@ -117,6 +127,120 @@ pub fn Books.will_do(self, bottle: Bottle, visit: Visit, at: Moment) -> Bool {
     and at < @spoils_at(bottle)
     and bottle.left() >= @wines[bottle.label.wine].tasting_ml
     and @might_buy(visit, bottle.label)
+}
+
+// One tasting in a lineup.
+pub data Item { wine: Text, year: Int, ml: Int, source: Text, bottle: Text? }
+pub Item is Json
+
+pub fn Item.label(self) -> Label { Label { wine: @wine, year: @year } }
+
+fn Books.item(self, label: Label, bottle: Text?) -> Item {
+  source = if bottle is none { "new" } else { "open" }
+  Item { wine: label.wine, year: label.year, ml: @wines[label.wine].tasting_ml, source, bottle }
+}
+
+fn Books.oldest_usable(self, visit: Visit, wine: Text, at: Moment) -> Text? {
+  usable = @bottles.filter((_, bottle) => bottle.label.wine == wine and @will_do(bottle, visit, at))
+  usable.keys().min_by(id => (@bottles[id].opened_at, id))
+}
+
+pub fn Books.lineup(self, visit: Visit, at: Moment) -> List<Item> {
+  profile = @restaurants[visit.restaurant].profile
+  poured = Set.of(visit.tasted.map<Text>(label => label.wine))
+  var open = List<Text>(), new = List<Item>()
+  for wine in profile.wines.filter(wine => not poured.has(wine)) {
+    labels = @wines[wine].vintages.map(vintage => Label { wine, year: vintage.year })
+    if @oldest_usable(visit, wine, at) is some(id) {
+      open.push(id)
+    } else if labels.filter(it => @might_buy(visit, it)).max_by(it => it.year) is some(label) {
+      new.push(@item(label, none))
+    }
+  }
+
+  open.sort_by(id => @spoils_at(@bottles[id]))
+  items = open.map(id => @item(@bottles[id].label, id)) + new
+  items.first_items(max(profile.lineup_size - poured.size, 0))
+}
+
+// The lineups of a representative's booked visits, if they're made an hour apart as they say.
+pub fn Books.board(self, rep: Text, now: Moment) -> List<(Text, List<Item>)> {
+  var plan = copy self, board = List<(Text, List<Item>)>()
+  for id, visit in @booked().filter((_, visit) => visit.rep == rep) {
+    at = now + 1h * board.size
+    var items = plan.lineup(visit, at)
+    for edit item in items {
+      bottle: Text = item.bottle else "planned {plan.bottles.size}"
+      if item.bottle is none {
+        plan.open(bottle, rep, item.label(), at)
+      } else if not @bottles.has(bottle) {
+        (item.source, item.bottle) = ("earlier_call", none)
+      }
+
+      plan.pour(id, bottle, item.ml)
+    }
+
+    board.push((id, items))
+  }
+
+  board
+}
+
+fn Books.is_needed(self, visit: Visit, wine: Text, at: Moment) -> Bool {
+  others = visit.tasted.filter(label => label.wine != wine)
+  new = @lineup(Visit { ..visit, tasted: others }, at).filter(item => item.source == "new")
+  if others == visit.tasted { return new.any(item => item.wine == wine) }
+
+  // It's been poured, so this would replace its bottle.
+  @restaurants[visit.restaurant].profile.wines.has(wine)
+    and @oldest_usable(visit, wine, at) is none
+    and not new.is_empty()
+}
+
+// Each refusal that a request could get, and whether there's cause for it.
+pub type Refusals = List<(Text, Bool)>
+
+pub fn Books.booking_refusals(self, rep: Text, restaurant: Text) -> Refusals {
+  [
+    ("409 inactive", not @restaurants[restaurant].profile.is_active),
+    ("409 already_booked", @booked().any((_, visit) => visit.restaurant == restaurant)),
+    ("409 board_full", @booked().count((_, visit) => visit.rep == rep) == 8),
+  ]
+}
+
+pub fn Books.opening_refusals(
+  self,
+  visit: Visit,
+  label: Label,
+  at: Moment,
+  now: Moment,
+) -> Refusals {
+  place = @restaurants[visit.restaurant]
+  [
+    ("409 visit_ended", visit.ended_at is not none),
+    ("400 bad_time", at < visit.booked_at or at > now),
+    ("409 not_on_sale", @cost(label) is none),
+    ("409 decided", (place.declined + place.ordered).has(label)),
+    ("409 not_needed", not @is_needed(visit, label.wine, at)),
+  ]
+}
+
+pub fn Books.pour_refusals(
+  self,
+  visit: Visit,
+  bottle: Bottle,
+  ml: Int,
+  at: Moment,
+  now: Moment,
+) -> Refusals {
+  [
+    ("409 visit_ended", visit.ended_at is not none),
+    ("404 not_found", bottle.rep != visit.rep),
+    ("400 bad_time", at < visit.booked_at or at < bottle.opened_at or at > now),
+    ("409 spoiled", at >= @spoils_at(bottle)),
+    ("409 declined", @restaurants[visit.restaurant].declined.has(bottle.label)),
+    ("409 too_much", ml > bottle.left()),
+  ]
 }
 
 pub data Figures {

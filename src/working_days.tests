@@ -3,23 +3,51 @@
 import json
 import server/scenarios { Reply, TestClient, checkpoint, move_clock }
 import ./books {
-  Books, Cost, Figures, Label, Money, Order, Profile, Report, Restaurant, Scope, Wine,
+  Books, Cost, Figures, Item, Label, Money, Order, Profile, Refusals, Report, Restaurant, Scope,
+  Visit, Wine,
 }
-import ./scene { created, credentials, log_in, open_bottle, pour_from, with_server }
+import ./scene { created, credentials, log_in, refusal, with_server }
 
 type Rep = Int where 0 <= it <= 1
 type Hours = Int where 1 <= it <= 20
-type Thirst = Int where 1 <= it <= 7  // in hundreds of milliliters
+type Choice = Int where 0 <= it <= 4
+type Year = Int where 2024 <= it <= 2025
+
+// From a full bottle, the last three leave a tasting, a drop less than one, and nothing.
+table Amount | ml: Int {
+  tasting    | 60
+  glass      | 200
+  half       | 375
+  most       | 690
+  too_much   | 691
+  bottle     | 750
+}
+
+// When an opening or a pour is said to have happened, in threes of hours since the booking.
+type When = now | after_booking(Lateness)
+type Lateness = Int where -1 <= it <= 8
+
 type Verdict = undecided | declined | ordered(Cents)
 type Cents = Int where 0 <= it <= 1_000_000_000
 
 // A verdict for each vintage, in turn. A follow-up within the hour keeps the restaurant in play.
 data Outcome { verdicts: [Verdict; 3], is_followed_up_soon: Bool }
 
-// At a call, the whole lineup is poured and reported.
-type Step = call(Rep, Thirst, Outcome) | spill(Rep, Thirst) | wait(Hours)
+// At a `call`, one visit on the board has its whole lineup poured, and is reported. The other steps
+// pay no heed to the board, so many of them should be refused.
+type Step =
+  | call(rep: Rep, visit: Choice, amount: Amount, outcome: Outcome)
+  | book(rep: Rep, restaurant: Choice)
+  | open(visit: Choice, wine: Choice, year: Year, when: When)
+  | pour(visit: Choice, bottle: Choice, amount: Amount, when: When)
+  | discard(bottle: Choice, amount: Amount?)
+  | report(visit: Choice, outcome: Outcome)
+  | cancel(visit: Choice)
+  | wait(Hours)
 
-data Winery { manager: TestClient, reps: Map<Text, TestClient>, books: Books }
+const rep_names: List<Text> = ["ann", "bo"]
+
+data Winery { manager: TestClient, reps: Map<Text, TestClient>, logged_in_at: Moment, books: Books }
 
 fn now() -> Moment { Moment.from_ms(checkpoint().at) }
 
@@ -28,7 +56,7 @@ fn time_at(reply: Reply, path: Str) -> Moment { json.decode<Moment>(reply.json_a
 fn set_up() -> Winery {
   manager = log_in("manager")
   var reps = Map<Text, TestClient>(), books = Books {}
-  for name in ["ann", "bo"] {
+  for name in rep_names {
     id = created(manager.post("/reps", credentials(name)))
     reps[id] = log_in(name)
   }
@@ -52,21 +80,27 @@ fn set_up() -> Winery {
     books.restaurants[id] = Restaurant { profile }
   }
 
-  Winery { manager, reps, books }
+  Winery { manager, reps, logged_in_at: now(), books }
 }
 
-data Item is json.Json { wine: Text, year: Int, source: Text, bottle: Text? }
+fn lineup_at(reply: Reply, path: Str) -> List<Item> { json.decode<List<Item>>(reply.json_at(path)) }
 
-fn Item.label(self) -> Label { Label { wine: @wine, year: @year } }
+fn Winery.check_board(self, rep: Text, board: Reply) {
+  calls = List.filled_by(board.int_at("visits.size"), i => {
+    (board.text_at("visits.{i}.id"), lineup_at(board, "visits.{i}.lineup"))
+  })
 
-fn lineup_at(board: Reply, call: Int) -> List<Item> {
-  json.decode<List<Item>>(board.json_at("visits.{call}.lineup"))
-}
+  expect calls == @books.board(rep, now())
 
-fn Winery.check_board(self, board: Reply) {
-  for call in 0..board.int_at("visits.size") {
-    visit = @books.visits[board.text_at("visits.{call}.id")]
-    lineup = lineup_at(board, call)
+  spoiled = @books.bottles.filter(
+    (_, it) => it.rep == rep and it.left() > 0 and @books.spoils_at(it) <= now()
+  )
+  pour_away = List.filled_by(board.int_at("pour_away.size"), i => board.text_at("pour_away.{i}.id"))
+  expect pour_away == spoiled.keys()
+
+  // These are the spec's own rules, in case the books choose as wrongly as the server does.
+  for call, (visit_id, lineup) in calls {
+    visit = @books.visits[visit_id]
     for item in lineup {
       expect not @books.restaurants[visit.restaurant].declined.has(item.label())
       if item.bottle is some(id) { expect @books.will_do(@books.bottles[id], visit, now()) }
@@ -76,7 +110,8 @@ fn Winery.check_board(self, board: Reply) {
     // spare.
     if call == 0 and lineup.any(item => item.source == "new") {
       for _, bottle in @books.bottles {
-        if @books.will_do(bottle, visit, now()) {
+        is_poured = visit.tasted.any(label => label.wine == bottle.label.wine)
+        if @books.will_do(bottle, visit, now()) and not is_poured {
           expect lineup.any(item => item.wine == bottle.label.wine and item.source == "open")
         }
       }
@@ -118,16 +153,29 @@ fn Winery.check_summaries(self) {
   @check_summary("?from={from}&to={to}", Scope { from, to })
 }
 
+// A request is accepted unless there's cause to refuse it, and then its refusal names a true cause.
+fn is_accepted(reply: Reply, status: Int, refusals: Refusals) -> Bool {
+  causes = refusals.filter(it => it.1).map<Text>(it => it.0)
+  if causes.is_empty() {
+    expect reply.status() == status
+  } else {
+    expect causes.has(refusal(reply))
+  }
+
+  causes.is_empty()
+}
+
 fn Winery.ask(edit self, rep: Text, count: Int) -> Reply {
   board = @reps[rep].post("/calls", json.object().put("count", count).finish())
   for call in 0..board.int_at("visits.size") {
     (id, place) = (board.text_at("visits.{call}.id"), board.text_at("visits.{call}.restaurant.id"))
     if @books.visits.has(id) { continue }
     expect @books.restaurants[place].rests_until <= now()
+    expect not @books.booking_refusals(rep, place).any(it => it.1)
     @books.book(id, rep, place, time_at(board, "visits.{call}.booked_at"))
   }
 
-  @check_board(board)
+  @check_board(rep, board)
   board
 }
 
@@ -147,59 +195,153 @@ fn Outcome.report(self, labels: [Label]) -> Report {
   Report { orders, declined, follow_up_at: if @is_followed_up_soon { now() + 1h } else { none } }
 }
 
-fn Winery.call(edit self, rep: Text, thirst: Int, outcome: Outcome) {
+fn Winery.book(edit self, rep: Text, restaurant: Text) {
+  reply = @reps[rep].post("/restaurants/{restaurant}/visits", "")
+  if is_accepted(reply, 201, @books.booking_refusals(rep, restaurant)) {
+    @books.book(created(reply), rep, restaurant, time_at(reply, "booked_at"))
+  }
+}
+
+fn When.time(self, visit: Visit) -> Moment? {
+  if self is :after_booking(lateness) { visit.booked_at + 3h * lateness } else { none }
+}
+
+data Opening is json.Json { wine: Text, year: Int, at: Moment? }
+
+// Returns the bottle's id, or none if it's refused.
+fn Winery.open(edit self, visit_id: Text, label: Label, when: When) -> Text? {
+  visit = @books.visits[visit_id]
+  opening = Opening { wine: label.wine, year: label.year, at: when.time(visit) }
+  at = opening.at else now()
+  reply = @reps[visit.rep].post("/visits/{visit_id}/bottles", json.encode(opening))
+  if not is_accepted(reply, 201, @books.opening_refusals(visit, label, at, now())) { return none }
+
+  opened_at = time_at(reply, "opened_at")
+  expect at <= opened_at <= (opening.at else now())
+  @books.open(created(reply), visit.rep, label, opened_at)
+  created(reply)
+}
+
+data Pouring is json.Json { bottle: Text, ml: Int, at: Moment? }
+
+// Returns false if it's refused.
+fn Winery.pour(edit self, visit_id: Text, bottle: Text, ml: Int, when: When) -> Bool {
+  visit = @books.visits[visit_id]
+  at = when.time(visit)
+  reply = @reps[visit.rep].post("/visits/{visit_id}/pours", json.encode(Pouring { bottle, ml, at }))
+  refusals = @books.pour_refusals(visit, @books.bottles[bottle], ml, at else now(), now())
+  if not is_accepted(reply, 200, refusals) { return false }
+
+  @books.pour(visit_id, bottle, ml)
+  true
+}
+
+fn Winery.discard(edit self, id: Text, amount: Int?) {
+  edit bottle = @books.bottles[id]
+  body = json.object().put("reason", "spilled").put("ml", amount).finish()
+  reply = @reps[bottle.rep].post("/bottles/{id}/discards", body)
+  ml = amount else bottle.left()
+  refusals: Refusals = [("409 empty", bottle.left() == 0), ("409 too_much", ml > bottle.left())]
+  if is_accepted(reply, 200, refusals) { bottle.discarded += ml }
+}
+
+// Reports or cancels a visit, and returns none if that's refused.
+fn Winery.end(self, id: Text, action: Str, body: Str, status: Int) -> Reply? {
+  visit = @books.visits[id]
+  reply = @reps[visit.rep].post("/visits/{id}/{action}", body)
+  if is_accepted(reply, status, [("409 visit_ended", visit.ended_at is not none)]) {
+    reply
+  } else {
+    none
+  }
+}
+
+fn Winery.report(edit self, id: Text, outcome: Outcome) {
+  report = outcome.report(Set.of(@books.visits[id].tasted).keys())
+  reply = @end(id, "report", json.encode(report), 200) else return
+  @books.report(id, report, time_at(reply, "ended_at"))
+}
+
+fn Winery.cancel(edit self, id: Text) {
+  if @end(id, "cancel", "", 204) is not none { @books.cancel(id, now()) }
+}
+
+// A visit that's made out of turn has the lineup that it shows when it's read by itself.
+fn Winery.call(edit self, rep: Text, choice: Choice, amount: Amount, outcome: Outcome) {
   board = @ask(rep, 2)
   if board.int_at("visits.size") == 0 { return }
 
-  visit = board.text_at("visits.0.id")
-  lineup = lineup_at(board, 0)
-  for item in lineup {
-    id = item.bottle else {
-      opened = open_bottle(@reps[rep], "/visits/{visit}", item.wine, item.year)
-      @books.open(created(opened), rep, item.label(), time_at(opened, "opened_at"))
-      created(opened)
-    }
-
-    ml = min(thirst * 100, @books.bottles[id].left())
-    expect pour_from(@reps[rep], "/visits/{visit}", id, ml).status() == 200
-    @books.pour(visit, id, ml)
+  visit = board.text_at("visits.{choice % board.int_at("visits.size")}.id")
+  for item in lineup_at(@reps[rep].get("/visits/{visit}"), "lineup") {
+    id = item.bottle
+      else @open(visit, item.label(), :now)
+      else panic("the lineup's bottle was refused")
+    expect @pour(visit, id, min(amount.ml, @books.bottles[id].left()), :now)
   }
 
-  report = outcome.report(lineup.map(item => item.label()))
-  reply = @reps[rep].post("/visits/{visit}/report", json.encode(report))
-  @books.report(visit, report, time_at(reply, "ended_at"))
+  @report(visit, outcome)
 }
 
-fn Winery.spill(edit self, rep: Text, ml: Int) {
-  for id in @books.bottles.keys().filter(id => @books.bottles[id].rep == rep).last_items(1) {
-    body = json.object().put("reason", "spilled").put("ml", ml).finish()
-    is_enough = ml <= @books.bottles[id].left()
-    expect @reps[rep].post("/bottles/{id}/discards", body).status()
-      == if is_enough { 200 } else { 409 }
-    if is_enough { @books.bottles[id].discarded += ml }
-  }
+// A session lasts 30 days, so everyone logs in again after a fortnight.
+fn Winery.wait(edit self, time: Duration) {
+  move_clock(time)
+  if now() < @logged_in_at + 24h * 14 { return }
+
+  (@manager, @logged_in_at) = (log_in("manager"), now())
+  for i, id in @reps.keys() { @reps[id] = log_in(rep_names[i]) }
 }
+
+// Counts back from the newest.
+fn chosen(ids: [Text], choice: Choice) -> Text? {
+  if ids.is_empty() { none } else { ids[ids.size - 1 - choice % ids.size] }
+}
+
+// The last choice is the oldest visit, which has usually ended, and the others are booked ones.
+fn Winery.visit(self, choice: Choice) -> Text? {
+  if choice == 4 { @books.visits.keys().first() } else { chosen(@books.booked().keys(), choice) }
+}
+
+fn Winery.bottle(self, choice: Choice) -> Text? { chosen(@books.bottles.keys(), choice) }
+fn Winery.wine(self, choice: Choice) -> Text { @books.wines.keys()[choice % @books.wines.size] }
 
 fn Winery.play(edit self, step: Step) {
-  reps = @reps.keys()
+  (reps, restaurants) = (@reps.keys(), @books.restaurants.keys())
   match step {
-    :call(rep, thirst, outcome) => @call(reps[rep], thirst, outcome)
-    :spill(rep, amount) => @spill(reps[rep], amount * 100)
-
-    // The odd seconds keep a check clear of the instant at which a bottle spoils.
-    :wait(hours) => move_clock(1h * hours + 40s)
+    :call(rep, visit, amount, outcome) => @call(reps[rep], visit, amount, outcome)
+    :book(rep, restaurant) => @book(reps[rep], restaurants[restaurant])
+    :open(visit, wine, year, when) => {
+      _ = @open(@visit(visit) else return, Label { wine: @wine(wine), year }, when)
+    }
+    :pour(visit, bottle, amount, when) => {
+      _ = @pour(@visit(visit) else return, @bottle(bottle) else return, amount.ml, when)
+    }
+    :discard(bottle, amount) => @discard(@bottle(bottle) else return, amount?.ml)
+    :report(visit, outcome) => @report(@visit(visit) else return, outcome)
+    :cancel(visit) => @cancel(@visit(visit) else return)
+    :wait(hours) => @wait(1h * hours)
   }
 }
 
-test "the server agrees with the books through any run of working days" (steps: [Step; 30])
+fn Winery.check(self) {
+  for rep, client in @reps { @check_board(rep, client.get("/calls")) }
+  for id, visit in @books.booked() {
+    expect lineup_at(@reps[visit.rep].get("/visits/{id}"), "lineup") == @books.lineup(visit, now())
+  }
+
+  @check_summaries()
+}
+
+test "the server agrees with the books through any run of working days" (steps: [Step; 90])
     with scenarios {
   set_time_limit(5m)
   with_server(() => {
     var winery = set_up()
     for step in steps {
       winery.play(step)
-      for _, client in winery.reps { winery.check_board(client.get("/calls")) }
-      winery.check_summaries()
+
+      // The odd seconds keep a check clear of the instant at which a bottle spoils.
+      move_clock(10s)
+      winery.check()
     }
   })
 }
