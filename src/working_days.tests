@@ -1,7 +1,7 @@
 // Two representatives work through generated days on the real server. After each step, their boards
 // and the manager's summary are checked against the books in books.tests.
 import json
-import server/scenarios { Reply, TestClient, checkpoint, move_clock }
+import server/scenarios { Reply, TestClient, checkpoint, move_clock, power_loss, start }
 import ./books {
   Books, Cost, Figures, Item, Label, Money, Order, Profile, Refusals, Report, Restaurant, Scope,
   Visit, Wine,
@@ -33,6 +33,9 @@ type Cents = Int where 0 <= it <= 1_000_000_000
 // A verdict for each vintage, in turn. A follow-up within the hour keeps the restaurant in play.
 data Outcome { verdicts: [Verdict; 3], is_followed_up_soon: Bool }
 
+type WineChange = keeps(Hours) | tasting(Amount) | magnums | on_sale(Year, Cents) | off_sale(Year)
+type RestaurantChange = favors(Choice) | drops(Choice) | places(Choice) | closes | reopens
+
 // At a `call`, one visit on the board has its whole lineup poured, and is reported. The other steps
 // pay no heed to the board, so many of them should be refused.
 type Step =
@@ -43,6 +46,8 @@ type Step =
   | discard(bottle: Choice, amount: Amount?)
   | report(visit: Choice, outcome: Outcome)
   | cancel(visit: Choice)
+  | change_wine(wine: Choice, change: WineChange)
+  | change_restaurant(restaurant: Choice, change: RestaurantChange)
   | wait(Hours)
 
 const rep_names: List<Text> = ["ann", "bo"]
@@ -282,6 +287,36 @@ fn Winery.call(edit self, rep: Text, choice: Choice, amount: Amount, outcome: Ou
   @report(visit, outcome)
 }
 
+fn Winery.change_wine(edit self, id: Text, change: WineChange) {
+  edit wine = @books.wines[id]
+  match change {
+    :keeps(hours) => wine.keeps_hours = 3 * hours
+    :tasting(amount) => wine.tasting_ml = amount.ml
+    :magnums => wine.bottle_ml = 1_500
+    :off_sale(year) => wine.vintages.retain(vintage => vintage.year != year)
+    :on_sale(year, cents) => {
+      wine.vintages.retain(vintage => vintage.year != year)
+      wine.vintages.push(Cost { year, bottle_cost: Money.units(cents) })
+    }
+  }
+
+  expect @manager.patch("/wines/{id}", json.encode(wine)).status() == 200
+}
+
+fn Winery.change_restaurant(edit self, id: Text, change: RestaurantChange) {
+  var profile = @books.restaurants[id].profile
+  match change {
+    :favors(wine) => profile.wines = [@wine(wine)] + profile.wines.filter(it => it != @wine(wine))
+    :drops(wine) => profile.wines.retain(it => it != @wine(wine))
+    :places(choice) => profile.lineup_size = choice + 1
+    :closes => profile.is_active = false
+    :reopens => profile.is_active = true
+  }
+
+  expect @manager.patch("/restaurants/{id}", json.encode(profile)).status() == 200
+  @books.restaurants[id].profile = profile
+}
+
 // A session lasts 30 days, so everyone logs in again after a fortnight.
 fn Winery.wait(edit self, time: Duration) {
   move_clock(time)
@@ -318,6 +353,8 @@ fn Winery.play(edit self, step: Step) {
     :discard(bottle, amount) => @discard(@bottle(bottle) else return, amount?.ml)
     :report(visit, outcome) => @report(@visit(visit) else return, outcome)
     :cancel(visit) => @cancel(@visit(visit) else return)
+    :change_wine(wine, change) => @change_wine(@wine(wine), change)
+    :change_restaurant(restaurant, change) => @change_restaurant(restaurants[restaurant], change)
     :wait(hours) => @wait(1h * hours)
   }
 }
@@ -331,7 +368,7 @@ fn Winery.check(self) {
   @check_summaries()
 }
 
-test "the server agrees with the books through any run of working days" (steps: [Step; 90])
+test "the server agrees with the books through any run of working days" (steps: [Step; 100])
     with scenarios {
   set_time_limit(5m)
   with_server(() => {
@@ -343,5 +380,9 @@ test "the server agrees with the books through any run of working days" (steps: 
       move_clock(10s)
       winery.check()
     }
+
+    power_loss()
+    start([])
+    winery.check()
   })
 }
