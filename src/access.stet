@@ -23,12 +23,25 @@ fn Viewer.sees(self, rep: Str) -> Bool { @is_manager or @id == rep }
 
 // Whose rows a list shows, when it asks for `rep`'s. None stands for everyone.
 pub fn Viewer.listed_rep(self, rep: Text?) -> Text? {
+  claim if succeeds {
+    result == if @is_manager { rep } else { some(@id) }
+  }
+
+  claim fails == (not @is_manager and rep is not none and rep != @id)
+
   if @is_manager { return rep }
   if rep is some(other) and other != @id { fail error.forbidden() }
   @id
 }
 
 pub fn visit(state: State, viewer: Viewer, id: Str) -> Visit {
+  // Someone else's visit gets the very refusal that a missing one does.
+  claim if state.visits.row(id) is some(row) and (viewer.is_manager or row.rep == viewer.id) {
+    succeeds and result == row
+  } else {
+    fails refusal and identical(refusal, error.not_found())
+  }
+
   found = error.found(state.visits.get(id))
   if not viewer.sees(found.rep) { fail error.not_found() }
   found
@@ -54,6 +67,13 @@ pub fn own_booked_visit(state: State, viewer: Viewer, id: Str) -> Visit {
 }
 
 pub fn bottle(state: State, viewer: Viewer, id: Str) -> Bottle {
+  // Someone else's bottle gets the very refusal that a missing one does.
+  claim if state.bottles.row(id) is some(row) and (viewer.is_manager or row.rep == viewer.id) {
+    succeeds and result == row
+  } else {
+    fails refusal and identical(refusal, error.not_found())
+  }
+
   found = error.found(state.bottles.get(id))
   if not viewer.sees(found.rep) { fail error.not_found() }
   found

@@ -87,6 +87,11 @@ pub fn pour(edit state: State, edit tx: Tx, visit: Visit, pour: Pour) {
       and pour.ml <= was.remaining_ml
       and (old state).pours.rows_with(it => it.visit, pour.visit).size() < 100)
 
+  // A refusal gives away nothing about someone else's bottle, not even that there is one.
+  claim if (old state).bottles.row(pour.bottle)?.rep != visit.rep {
+    fails refusal and identical(refusal, error.not_found())
+  }
+
   // That much is recorded, and comes out of that bottle alone.
   claim if succeeds {
     (any id: Text {
