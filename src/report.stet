@@ -41,6 +41,7 @@ pub fn apply(
   now: Moment,
 ) {
   claim every label in report.declined { restaurant.declined.has(label) }
+  claim every order in report.orders { restaurant.ordered.has(order.label()) }
   claim restaurant.declined.has_all(old restaurant.declined)
 
   restaurant.declined.extend(report.declined)

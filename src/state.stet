@@ -194,6 +194,7 @@ pub State is saved_state.Stored {
     if not tx.skips_proof {
       proved require terms.opens_only_when_needed(before, after, tx)
       proved require terms.pours_only_what_it_may(before, after, tx)
+      proved require terms.records_decisions(before, after)
     }
   }
 }

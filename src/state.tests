@@ -97,6 +97,12 @@ test "a visit is changed only by its representative or the manager" {
   expect refusal("ann", state => state.visits.remove("today")) == rule
 }
 
+test "the store won't take a second booked visit to a restaurant" {
+  visits = sample_state().visits
+  expect visits.has_conflict("second", Visit { ..booked, rep: "bo" })
+  expect not visits.has_conflict("second", each(canceled, Visit { ..booked, restaurant: "fig" }))
+}
+
 test "a visit that has ended stays as it is" {
   moved = Visit { ..canceled, booked_at: noon - 1h }
   expect refusal("ann", state => state.visits.put("earlier", moved))

@@ -194,3 +194,16 @@ pub spec fn pours_only_what_it_may(before: State, after: State, tx: Tx) -> Bool 
     }
   }
 }
+
+// When a change saves a report, its declines and orders reach the restaurant, where lineups look.
+pub spec fn records_decisions(before: State, after: State) -> Bool {
+  every id: Text {
+    if before.visits.row(id)?.ending is none
+        and after.visits.row(id) is some(visit)
+        and visit.ending?.report is some(report) {
+      after.restaurants.row(visit.restaurant) is some(restaurant)
+        and report.declined.all(label => restaurant.declined.has(label))
+        and report.orders.all(order => restaurant.ordered.has(order.label()))
+    }
+  }
+}
