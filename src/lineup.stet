@@ -221,6 +221,15 @@ pub fn may_open(bag: Bag, restaurant: Restaurant, poured: [Text], id: Text, at: 
     places_taken(bag, restaurant, poured, id, at) < restaurant.profile.lineup_size
   }
 
+  // A replacement is allowed whenever open bottles and the other poured wines leave it a place.
+  spec rest = poured.filter(other => other != id)
+  claim if poured.has(id)
+      and openable(wanted, bag, restaurant, rest, at).has(id)
+      and rest.size + pourable(wanted, bag, restaurant, rest, at).size
+        < restaurant.profile.lineup_size {
+    result
+  }
+
   if not poured.has(id) {
     proof places_are_poured_or_pourable(bag, restaurant, poured, poured, id, at)
     return choose(bag, restaurant, poured, at).to_open.any(label => label.wine == id)
