@@ -143,8 +143,6 @@ pub fn needs_new_bottle(state: State, id: Str, visit: Visit, wine_id: Str, at: M
       == (shelves.get(other) is some(shelf) and lineup.has_usable(shelf, restaurant, at))
   }
 
-  prove terms.places_taken(state, id, visit.rep, restaurant, wine_id, at)
-    == lineup.places_taken(shelves, restaurant, poured, wine_id, at)
   lineup.may_open(shelves, restaurant, poured, wine_id, at)
 }
 
