@@ -203,7 +203,10 @@ pub spec fn records_decisions(before: State, after: State) -> Bool {
         and visit.ending?.report is some(report) {
       after.restaurants.row(visit.restaurant) is some(restaurant)
         and report.declined.all(label => restaurant.declined.has(label))
-        and report.orders.all(order => restaurant.ordered.has(order.label()))
+        and report.orders.all(order => restaurant.ordered.has(WineYear {
+          wine: order.wine,
+          year: order.year,
+        }))
     }
   }
 }
