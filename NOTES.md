@@ -6,6 +6,9 @@
   places in a lineup that open ones can't fill. A lineup has three places unless the manager says
   otherwise, so one open bottle may be joined by two new ones. With a `lineup_size` of 1, nothing is
   opened while anything open can be poured.
+- **How is a late opening judged?** By the bottles as they stand when it's recorded, with their keeping
+  times read at its `at`. So it's accepted if the bottle that would have done then has since been
+  emptied, and refused if a usable one has been opened since.
 - **Is a decline final?** It's taken to be, and to cover one vintage of one wine. Nobody can undo
   one, though the restaurant may still order that vintage.
 - **What is a sale?** It's taken to be a visit that ends with an order.
@@ -37,7 +40,8 @@
 - An opening or a pour can be recorded late, with an `at` between the visit's booking and now.
 - Spoiled wine is "remaining" until someone records its discard, but counts as waste at once. Waste is
   discarded plus spoiled wine, at its share of the bottle's cost. Sample cost is the whole cost of
-  every bottle that was opened. Both round half to even.
+  every bottle that was opened. Each bottle's waste cost, the waste percentage and sample cost per
+  sale round half to even.
 - In a summary, a bottle belongs to the period in which it was opened, and a visit to that of its
   report. A period includes `from` and not `to`. A wine's visits are those at which it was poured,
   ordered or declined. Canceled visits aren't counted, though their pours are.

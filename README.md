@@ -73,20 +73,55 @@ A lineup is worked out afresh whenever it's read. Each wine's `source` is `open`
 to use, or `new`, or `earlier_call` if a visit higher on the board is expected to open it.
 
 ## What's proved, and what's tested
-Proved of the function that chooses every lineup, for the bottles, restaurant and time that it's given:
-- No bottle in the lineup is past its keeping time, and no vintage in it has been declined.
-- A wine is to be opened only if none of its open bottles will do, and only once every wanted wine
-  that can be poured from an open bottle has a place or has been poured.
+A bottle *will do* if it's the representative's own, is within its keeping time, holds a tasting, and
+is of a wanted wine, in a vintage that's on sale and that the restaurant hasn't declined or ordered.
+The proofs cover calls that don't panic, and take the store's tables and indexes on trust.
 
-Proved of every route:
+**Proved of every route,** including any that's added later:
+- A bottle is only opened for one of the caller's booked visits, in a vintage that might be bought
+  there, when none of their bottles of that wine will do, and when the other wanted wines that were
+  poured or have such a bottle leave it a place.
+- A pour is only saved at the caller's booked visit, from their own bottle, within its keeping time,
+  and of a vintage that hasn't been declined there.
 - A bottle's poured, remaining and discarded milliliters add up to its size, and its pours and
   discards add up to those totals. No bottle is removed, and no pour or discard is changed or removed.
-- A decline that has been saved is never lost.
+- A report's declines and orders reach its restaurant, and a decline is never lost.
 
-Gathering a representative's bottles for a lineup, sending it, and refusing an opening or a pour that
-breaks these rules are only tested, partly by generated working days that are checked against
-separate books. So are the choice of restaurant (only its last step, the comparison, is proved), the
-summary's figures, who may see what, and surviving crashes and retries.
+A late record is judged at the time that it gives, but by the bottles and wines as they're stored now.
 
-Checked on every write: a restaurant has at most one booked visit, only the manager changes wines and
-restaurants' descriptions, and a representative changes only their own visits and bottles.
+**Proved of the functions that the routes call:**
+- A representative's bag has all of their unfinished bottles, and no others.
+- In a visit's lineup, and in every lineup on a board, each `bottle` that's named will do and no
+  vintage has been declined. A visit's lineup, and a board's first, never say to open a wine that has
+  a bottle that will do.
+- The function that chooses a lineup fills its places from open bottles first, and then with the
+  likeliest wines that have a vintage to offer. It names only wanted wines, none twice and none that's
+  been poured. For a board's later calls, that's relative to a forecast bag, which is only proved to
+  make no stored bottle out to be fresher or fuller than it is.
+- An opening is accepted if the visit's lineup calls for it and the bag has room. A pour that keeps
+  the rule above is accepted if the bottle has that much and the visit has room, and a discard if the
+  bottle has that much. An opening adds one full bottle, and the others take just the amount given.
+- Each count in a summary, in all, by wine and by representative, is the sum over the period's bottles
+  and visits. Waste, its cost, its percentage and sample cost per sale follow from those as NOTES.md
+  says, rounding included. Waste is never more than was opened, in milliliters or in rand.
+- Looking up another representative's bottle or visit, or pouring from their bottle, gets the same
+  refusal as if it didn't exist.
+- Of the calls that the planner has weighed, it picks one that saves the most bottles about to spoil,
+  and never one with nothing open to pour if another has something.
+
+**Checked on every write:** a restaurant has at most one booked visit, only the manager changes wines
+and restaurants' descriptions, a representative changes only their own visits and bottles, a visit
+that has ended stays as it is, and there aren't too many wines or restaurants.
+
+**Only tested:**
+- That each route gives those functions the right caller, time and input, and sends all of their
+  answer, with each figure under its own name.
+- Which of several usable bottles or vintages a lineup names, the order of its open bottles, the rest
+  of the forecast, weighing restaurants, and follow-ups.
+- Signing in, who may see which lists, and that no other reply gives away a representative's bottles,
+  pours or order amounts. A restaurant's declines and orders, and that it's booked, are no secret.
+- Surviving crashes, retries and requests at the same time.
+
+The first two rest mostly on generated working days, in which representatives follow the board or
+ignore it, record things late and cancel, while the manager changes wines and restaurants. Every
+lineup, refusal and summary figure is checked against books that share no code with the server.
