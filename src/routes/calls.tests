@@ -91,3 +91,26 @@ test "a restaurant is left alone after a visit or a cancellation, and while it's
     }
   })
 }
+
+test "a retry books nothing more, and names no bottle that has spoiled since" {
+  with_winery(w => {
+    oak = book_visit(w.ann, add_restaurant(w.manager, "Oak", [w.rose]))
+    bottle = created(open_bottle(w.ann, oak, w.rose))
+    expect w.ann.post("{oak}/report", "\{}").status() == 200
+    fig = add_restaurant(w.manager, "Fig", [w.rose])
+    is_from_board = each(true, false)
+    path: Text = if is_from_board { "/calls" } else { "/restaurants/{fig}/visits" }
+    first_wine = if is_from_board { "visits.0.lineup.0" } else { "lineup.0" }
+
+    move_clock(23h)
+    phone = w.ann.with_header("idempotency-key", "a")
+    first = phone.post(path, "\{}")
+    expect first.text_at("{first_wine}.bottle") == bottle
+
+    move_clock(2h)
+    _ = add_restaurant(w.manager, "Elm", [w.rose])
+    retried = phone.post(path, "\{}")
+    expect retried.status() == first.status() and names(w.ann.get("/calls")) == ["Fig"]
+    expect retried.text_at("{first_wine}.source") == "new"
+  })
+}
