@@ -41,6 +41,7 @@ type RestaurantChange = favors(Choice) | drops(Choice) | places(Choice) | closes
 type Step =
   | call(rep: Rep, visit: Choice, amount: Amount, outcome: Outcome)
   | book(rep: Rep, restaurant: Choice)
+  | retry(booking: Choice)
   | open(visit: Choice, wine: Choice, year: Year, when: When)
   | pour(visit: Choice, bottle: Choice, amount: Amount, when: When)
   | discard(bottle: Choice, amount: Amount?)
@@ -52,7 +53,25 @@ type Step =
 
 const rep_names: List<Text> = ["ann", "bo"]
 
-data Winery { manager: TestClient, reps: Map<Text, TestClient>, logged_in_at: Moment, books: Books }
+// A request for calls or for one `visit`, which `phone` can send again under the same key.
+data Booking {
+  rep: Text,
+  phone: TestClient,
+  path: Text,
+  body: Text,
+  at: Moment,
+  visit: Text? = none,
+}
+
+fn Booking.send(self) -> Reply { @phone.post(@path, @body) }
+
+data Winery {
+  manager: TestClient,
+  reps: Map<Text, TestClient>,
+  logged_in_at: Moment,
+  books: Books,
+  bookings: List<Booking> = [],  // those that were accepted
+}
 
 fn now() -> Moment { Moment.from_ms(checkpoint().at) }
 
@@ -170,8 +189,15 @@ fn is_accepted(reply: Reply, status: Int, refusals: Refusals) -> Bool {
   causes.is_empty()
 }
 
+fn Winery.new_booking(self, rep: Text, path: Text, body: Text) -> Booking {
+  phone = @reps[rep].with_header("idempotency-key", "booking-{@bookings.size}")
+  Booking { rep, phone, path, body, at: now() }
+}
+
 fn Winery.ask(edit self, rep: Text, count: Int) -> Reply {
-  board = @reps[rep].post("/calls", json.object().put("count", count).finish())
+  booking = @new_booking(rep, "/calls", json.object().put("count", count).finish())
+  board = booking.send()
+  @bookings.push(booking)
   for call in 0..board.int_at("visits.size") {
     (id, place) = (board.text_at("visits.{call}.id"), board.text_at("visits.{call}.restaurant.id"))
     if @books.visits.has(id) { continue }
@@ -201,10 +227,27 @@ fn Outcome.report(self, labels: [Label]) -> Report {
 }
 
 fn Winery.book(edit self, rep: Text, restaurant: Text) {
-  reply = @reps[rep].post("/restaurants/{restaurant}/visits", "")
+  booking = @new_booking(rep, "/restaurants/{restaurant}/visits", "")
+  reply = booking.send()
   if is_accepted(reply, 201, @books.booking_refusals(rep, restaurant)) {
     @books.book(created(reply), rep, restaurant, time_at(reply, "booked_at"))
+    @bookings.push(Booking { ..booking, visit: created(reply) })
   }
+}
+
+// A key lasts for a day. Until then, a retry books nothing, and its lineups are today's.
+fn Winery.retry(self, choice: Choice) {
+  recent = @bookings.filter(booking => now() < booking.at + 23h)
+  if recent.is_empty() { return }
+
+  booking = recent[choice % recent.size]
+  reply = booking.send()
+  expect reply.status() == if booking.visit is none { 200 } else { 201 }
+  id = booking.visit else return @check_board(booking.rep, reply)
+  visit = @books.visits[id]
+  expect reply.text_at("id") == id
+  expect lineup_at(reply, "lineup")
+    == if visit.ended_at is none { @books.lineup(visit, now()) } else { [] }
 }
 
 fn When.time(self, visit: Visit) -> Moment? {
@@ -344,6 +387,7 @@ fn Winery.play(edit self, step: Step) {
   match step {
     :call(rep, visit, amount, outcome) => @call(reps[rep], visit, amount, outcome)
     :book(rep, restaurant) => @book(reps[rep], restaurants[restaurant])
+    :retry(booking) => @retry(booking)
     :open(visit, wine, year, when) => {
       _ = @open(@visit(visit) else return, Label { wine: @wine(wine), year }, when)
     }
