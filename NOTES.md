@@ -56,7 +56,8 @@
 - The manager may cancel anyone's visit and discard from anyone's bottle, but can't open, pour or
   report for them.
 - A login lasts 30 days.
-- A write that's retried with its idempotency key gets its first reply, with the lineup as it was then.
+- A write that's retried with its idempotency key within a day isn't done again, and gets its first
+  reply. But a retried booking gets the board or the visit as it is now.
 - No two wines share a name, and no two restaurants a name and an address, whatever their case.
 - There can be 500 wines of 20 vintages each, and 5,000 restaurants that want 30 wines each, with
   lineups of up to 8. A representative can have 8 booked visits and 200 unfinished bottles. A visit

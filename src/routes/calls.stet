@@ -55,8 +55,11 @@ type CallCount = Int where 1 <= it <= max_booked
 data Wanted is Json { count: CallCount = 3 }
 
 fn ask(caller: SignedIn<Text>, request: Request, wanted: Wanted) -> Response {
-  database.write(request, caller, (state, tx) => {
+  reply = database.write(request, caller, (state, tx) => {
     board.fill(edit state, edit tx, wanted.count)
     http.json_of(200, view(state, tx.user_id, tx.now))
   })
+
+  // The reply that was kept for a retry may name a bottle that has spoiled since.
+  if reply.is_repeat { http.json_of(200, show(caller, request)).as_repeat() } else { reply }
 }

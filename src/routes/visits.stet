@@ -1,4 +1,5 @@
 // Booking a visit to a chosen restaurant, canceling it and looking it up.
+import json
 import server/http { Created, Reply, Request, Response, SignedIn }
 import server/verbs { Verbs }
 import ../access
@@ -16,11 +17,17 @@ pub fn add_routes(edit router: http.Router<Text>) {
 }
 
 fn book(caller: SignedIn<Text>, request: Request, id: Str) -> Response {
-  database.write(request, caller, (state, tx) => {
+  reply = database.write(request, caller, (state, tx) => {
     visit_id = board.book(edit state, edit tx, id)
     visit = access.visit(state, access.writer_for(tx), visit_id)
     Created(view(state, visit_id, visit, tx.now)).respond()
   })
+
+  if not reply.is_repeat { return reply }
+
+  // The reply that was kept for a retry may name a bottle that has spoiled since.
+  kept = json.parse(reply.bytes() else panic("a reply that was kept has its body"))
+  Created(show(caller, request, kept.at("id").text())).respond().as_repeat()
 }
 
 fn cancel(caller: SignedIn<Text>, request: Request, id: Str) -> Response {
