@@ -2,6 +2,7 @@ import tasks
 import server/scenarios { move_clock }
 import ../scene {
   add_rep, add_restaurant, book_visit, created, open_bottle, pour_from, refusal, with_winery,
+  Winery,
 }
 
 with scenarios
@@ -9,6 +10,11 @@ with scenarios
 // In every scene, it's just after 09:00 on 1 March 2027 when the server starts.
 fn opening_at(wine: Str, time: Str) -> Text {
   json.object().put("wine", wine).put("year", 2025).put("at", "2027-03-01T{time}:00Z").finish()
+}
+
+// Ann records that she opened a Rosé at that time. Returns the reply's status.
+fn open_rose_at(w: Winery, visit: Str, time: Str) -> Int {
+  w.ann.post("{visit}/bottles", opening_at(w.rose, time)).status()
 }
 
 test "an open bottle is used at every restaurant until it spoils" {
@@ -73,6 +79,44 @@ test "an opening that's recorded late keeps from when it happened" {
 
     opened = w.ann.post("{oak}/bottles", opening_at(w.rose, "10:00"))
     expect opened.text_at("spoils_at") == "2027-03-02T10:00:00.000Z"
+  })
+}
+
+test "a late opening is refused if a bottle would have done then, though it's been poured out since" {
+  with_winery(w => {
+    oak = book_visit(w.ann, add_restaurant(w.manager, "Oak", [w.rose]))
+    fig = book_visit(w.ann, add_restaurant(w.manager, "Fig", [w.rose]))
+    bottle = created(open_bottle(w.ann, fig, w.rose))
+    move_clock(3h)
+    expect pour_from(w.ann, fig, bottle, each(691, 750)).status() == 200
+
+    move_clock(3h)
+    expect open_rose_at(w, oak, "11:00") == 409
+    expect open_rose_at(w, oak, "13:00") == 201
+  })
+}
+
+test "a late opening doesn't lose its place to a wine that was opened or poured after it" {
+  with_winery(w => {
+    oak_id = add_restaurant(w.manager, "Oak", [w.rose, w.shiraz])
+    expect w.manager.patch("/restaurants/{oak_id}", `{"lineup_size":1}`).status() == 200
+    oak = book_visit(w.ann, oak_id)
+    fig = book_visit(w.ann, add_restaurant(w.manager, "Fig", [w.shiraz]))
+    move_clock(3h)
+    shiraz = created(open_bottle(w.ann, fig, w.shiraz))
+    if each(false, true) { expect pour_from(w.ann, oak, shiraz).status() == 200 }
+    expect open_rose_at(w, oak, "10:00") == 201
+  })
+}
+
+test "a late opening is refused if it would still have been good when its wine was next opened" {
+  with_winery(w => {
+    oak = book_visit(w.ann, add_restaurant(w.manager, "Oak", [w.rose]))
+    move_clock(30h)
+    next_day = opening_at(w.rose, "11:00").replace("03-01", "03-02")
+    expect w.ann.post("{oak}/bottles", next_day).status() == 201
+    expect open_rose_at(w, oak, "11:01") == 409
+    expect open_rose_at(w, oak, "11:00") == 201
   })
 }
 
