@@ -62,11 +62,14 @@ pub data Visit {
   report: Report? = none,
 }
 
+pub data Pour { visit: Text, bottle: Text, ml: Int, at: Moment }
+
 pub data Books {
   wines: Map<Text, Wine> = Map(),
   restaurants: Map<Text, Restaurant> = Map(),
   visits: Map<Text, Visit> = Map(),
   bottles: Map<Text, Bottle> = Map(),
+  pours: List<Pour> = [],
 }
 
 pub fn Books.book(edit self, id: Text, rep: Text, restaurant: Text, booked_at: Moment) {
@@ -84,7 +87,8 @@ pub fn Books.open(edit self, id: Text, rep: Text, label: Label, opened_at: Momen
   @bottles[id] = Bottle { rep, label, opened_at, size: @wines[label.wine].bottle_ml, cost }
 }
 
-pub fn Books.pour(edit self, visit: Text, bottle: Text, ml: Int) {
+pub fn Books.pour(edit self, visit: Text, bottle: Text, ml: Int, at: Moment) {
+  @pours.push(Pour { visit, bottle, ml, at })
   @bottles[bottle].poured += ml
   @visits[visit].tasted.push(@bottles[bottle].label)
 }
@@ -177,7 +181,7 @@ pub fn Books.board(self, rep: Text, now: Moment) -> List<(Text, List<Item>)> {
         (item.source, item.bottle) = ("earlier_call", none)
       }
 
-      plan.pour(id, bottle, item.ml)
+      plan.pour(id, bottle, item.ml, at)
     }
 
     board.push((id, items))
@@ -195,6 +199,23 @@ fn Books.is_needed(self, visit: Visit, wine: Text, at: Moment) -> Bool {
   @restaurants[visit.restaurant].profile.wines.has(wine)
     and @oldest_usable(visit, wine, at) is none
     and not new.is_empty()
+}
+
+// The books that an opening of this wine is judged by, which leave out later pours and bottles. The
+// exception is a bottle of the same wine that this one would have made needless.
+fn Books.before_opening(self, wine: Text, at: Moment) -> Books {
+  var then = Books { ..self, pours: [] }
+  for id in @bottles.keys() { then.bottles[id].poured = 0 }
+  for id in @visits.keys() { then.visits[id].tasted = [] }
+  for pour in @pours.filter(it => it.at <= at) {
+    then.pour(pour.visit, pour.bottle, pour.ml, pour.at)
+  }
+
+  spoils_at = at + 1h * @wines[wine].keeps_hours
+  then.bottles.retain(
+    (_, it) => it.opened_at <= at or (it.label.wine == wine and it.opened_at < spoils_at)
+  )
+  then
 }
 
 // Each refusal that a request could get, and whether there's cause for it.
@@ -221,7 +242,7 @@ pub fn Books.opening_refusals(
     ("400 bad_time", at < visit.booked_at or at > now),
     ("409 not_on_sale", @cost(label) is none),
     ("409 decided", (place.declined + place.ordered).has(label)),
-    ("409 not_needed", not @is_needed(visit, label.wine, at)),
+    ("409 not_needed", not @before_opening(label.wine, at).is_needed(visit, label.wine, at)),
   ]
 }
 

@@ -151,6 +151,84 @@ pub spec fn places_taken(
   )
 }
 
+// How much of a bottle these pours took after that time.
+pub spec fn poured_since(pours: SpecMap<Text, Pour>, bottle_id: Str, at: Moment) -> Int {
+  pours.entry_list().sum(row => if row.value.bottle == bottle_id and at < row.value.at {
+    Int(row.value.ml)
+  } else {
+    0
+  })
+}
+
+// Whether a bottle has a bearing on opening this wine at that time. Either it was open and within
+// its keeping time, or it's the same wine, and was opened before the new bottle would have spoiled.
+pub spec fn bears_on(state: State, bottle: Bottle, opening: Str, at: Moment) -> Bool {
+  state.wines.row(bottle.label.wine) is some(wine)
+    and lineup.is_within_keeping_time(bottle, wine, at)
+    and (bottle.opened_at <= at
+      or (bottle.label.wine == opening and bottle.opened_at < at + 1h * wine.keeps_hours))
+}
+
+// Like `has_usable`, but for those bottles, with what's been poured from them since put back.
+pub spec fn had_usable(
+  state: State,
+  wine_id: Str,
+  rep: Str,
+  restaurant: Restaurant,
+  opening: Str,
+  at: Moment,
+) -> Bool {
+  any id: Text {
+    state.bottles.row(id) is some(bottle)
+      and bottle.rep == rep
+      and bottle.label.wine == wine_id
+      and bears_on(state, bottle, opening, at)
+      and state.wines.row(wine_id) is some(wine)
+      and lineup.might_buy(restaurant, wine, bottle.label)
+      and bottle.remaining_ml + poured_since(state.pours.contents(), id, at) >= wine.tasting_ml
+  }
+}
+
+pub spec fn was_poured_by(state: State, visit_id: Str, wine_id: Str, at: Moment) -> Bool {
+  any id: Text {
+    state.pours.row(id) is some(pour)
+      and pour.visit == visit_id
+      and pour.at <= at
+      and state.bottles.row(pour.bottle) is some(bottle)
+      and bottle.label.wine == wine_id
+  }
+}
+
+// Like `is_needed`, for an opening that's recorded late.
+pub spec fn was_needed(
+  state: State,
+  visit_id: Str,
+  visit: Visit,
+  label: WineYear,
+  at: Moment,
+) -> Bool {
+  state.restaurants.row(visit.restaurant) is some(restaurant)
+    and might_buy(state, restaurant, label)
+    and not had_usable(state, label.wine, visit.rep, restaurant, label.wine, at)
+    and places_taken_by(state, visit_id, visit.rep, restaurant, label.wine, at)
+      < restaurant.profile.lineup_size
+}
+
+pub spec fn places_taken_by(
+  state: State,
+  visit_id: Str,
+  rep: Str,
+  restaurant: Restaurant,
+  opening: Str,
+  at: Moment,
+) -> Int {
+  restaurant.profile.wines.count(
+    id => id != opening
+      and (was_poured_by(state, visit_id, id, at)
+        or had_usable(state, id, rep, restaurant, opening, at))
+  )
+}
+
 // The bottle is the representative's, was open and within its keeping time, and is of a vintage
 // that the restaurant hasn't declined.
 pub spec fn may_pour(state: State, visit: Visit, pour: Pour) -> Bool {
@@ -178,7 +256,11 @@ pub spec fn opens_only_when_needed(before: State, after: State, tx: Tx) -> Bool 
         before.visits.row(visit_id) is some(visit)
           and bottle.rep == visit.rep
           and may_record(tx, visit, bottle.opened_at)
-          and is_needed(before, visit_id, visit, bottle.label, bottle.opened_at)
+          and if bottle.opened_at < tx.now {
+            was_needed(before, visit_id, visit, bottle.label, bottle.opened_at)
+          } else {
+            is_needed(before, visit_id, visit, bottle.label, bottle.opened_at)
+          }
       }
     }
   }

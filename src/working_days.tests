@@ -275,12 +275,14 @@ data Pouring is json.Json { bottle: Text, ml: Int, at: Moment? }
 // Returns false if it's refused.
 fn Winery.pour(edit self, visit_id: Text, bottle: Text, ml: Int, when: When) -> Bool {
   visit = @books.visits[visit_id]
-  at = when.time(visit)
+  (at, sent_at) = (when.time(visit), now())
   reply = @reps[visit.rep].post("/visits/{visit_id}/pours", json.encode(Pouring { bottle, ml, at }))
   refusals = @books.pour_refusals(visit, @books.bottles[bottle], ml, at else now(), now())
   if not is_accepted(reply, 200, refusals) { return false }
 
-  @books.pour(visit_id, bottle, ml)
+  poured_at = time_at(@reps[visit.rep].get("/visits/{visit_id}"), "pours.{visit.tasted.size}.at")
+  expect (at else sent_at) <= poured_at <= (at else now())
+  @books.pour(visit_id, bottle, ml, poured_at)
   true
 }
 
