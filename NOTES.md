@@ -6,9 +6,10 @@
   places in a lineup that open ones can't fill. A lineup has three places unless the manager says
   otherwise, so one open bottle may be joined by two new ones. With a `lineup_size` of 1, nothing is
   opened while anything open can be poured.
-- **How is a late opening judged?** By the bottles as they stand when it's recorded, with their keeping
-  times read at its `at`. So it's accepted if the bottle that would have done then has since been
-  emptied, and refused if a usable one has been opened since.
+- **Should a discard have an `at`?** It has none, so it's taken to come before any late record. That
+  lets a corked bottle's replacement be recorded late. But a late opening is also accepted if the
+  bottle that would have done was discarded afterward, and a forgotten pour can't be recorded once
+  the rest of its bottle has been discarded.
 - **Is a decline final?** It's taken to be, and to cover one vintage of one wine. Nobody can undo
   one, though the restaurant may still order that vintage.
 - **What is a sale?** It's taken to be a visit that ends with an order.
@@ -38,6 +39,9 @@
 - A pour needn't be in the lineup, but it's refused if the bottle had spoiled or the vintage was
   declined. Wine that was poured anyway is recorded as a discard.
 - An opening or a pour can be recorded late, with an `at` between the visit's booking and now.
+- A late opening is judged by what was open and poured at its `at`, and by the wines and restaurants as
+  they're described now. It's also refused if a bottle of that wine that would do was opened within
+  its keeping time, since that's probably the same bottle.
 - Spoiled wine is "remaining" until someone records its discard, but counts as waste at once. Waste is
   discarded plus spoiled wine, at its share of the bottle's cost. Sample cost is the whole cost of
   every bottle that was opened. Each bottle's waste cost, the waste percentage and sample cost per

@@ -87,7 +87,8 @@ The proofs cover calls that don't panic, and take the store's tables and indexes
   discards add up to those totals. No bottle is removed, and no pour or discard is changed or removed.
 - A report's declines and orders reach its restaurant, and a decline is never lost.
 
-A late record is judged at the time that it gives, but by the bottles and wines as they're stored now.
+A late record is judged at the time that it gives, except that discards and the manager's changes count
+however much later they came.
 
 **Proved of the functions that the routes call:**
 - A representative's bag has all of their unfinished bottles, and no others.
@@ -98,9 +99,10 @@ A late record is judged at the time that it gives, but by the bottles and wines 
   likeliest wines that have a vintage to offer. It names only wanted wines, none twice and none that's
   been poured. For a board's later calls, that's relative to a forecast bag, which is only proved to
   make no stored bottle out to be fresher or fuller than it is.
-- An opening is accepted if the visit's lineup calls for it and the bag has room. A pour that keeps
-  the rule above is accepted if the bottle has that much and the visit has room, and a discard if the
-  bottle has that much. An opening adds one full bottle, and the others take just the amount given.
+- An opening that isn't late is accepted if the visit's lineup calls for it and the bag has room. A
+  pour that keeps the rule above is accepted if the bottle has that much now and the visit has room,
+  and a discard if the bottle has that much. An opening adds one full bottle, and the others take just
+  the amount given.
 - Each count in a summary, in all, by wine and by representative, is the sum over the period's bottles
   and visits. Waste, its cost, its percentage and sample cost per sale follow from those as NOTES.md
   says, rounding included. Waste is never more than was opened, in milliliters or in rand.
@@ -118,6 +120,7 @@ that has ended stays as it is, and there aren't too many wines or restaurants.
   answer, with each figure under its own name.
 - Which of several usable bottles or vintages a lineup names, the order of its open bottles, the rest
   of the forecast, weighing restaurants, and follow-ups.
+- That a late opening is accepted if it was needed.
 - Signing in, who may see which lists, and that no other reply gives away a representative's bottles,
   pours or order amounts. A restaurant's declines and orders, and that it's booked, are no secret.
 - Surviving crashes, retries and requests at the same time.

@@ -13,13 +13,9 @@ import ./wine { WineYear }
 // Without this, the restaurant that was just canceled would be the next one chosen.
 const rest_after_canceling = 24h
 
-fn bag(state: State, rep: Str) -> Bag {
-  require not rep.is_empty()  // In the index, that stands for everyone.
-
-  // It has all of the representative's unfinished bottles, and only those.
+pub fn empty_bag(state: State) -> Bag {
   claim terms.has_every_wine(result, state)
-  claim terms.has_all_bottles_of(result, state, rep)
-  claim terms.has_only_bottles_of(result, state, rep)
+  claim every _, shelf in result { shelf.samples.is_empty() }
 
   var shelves = Bag()
   for row in state.wines.all() {
@@ -30,6 +26,18 @@ fn bag(state: State, rep: Str) -> Bag {
     shelves[row.key()] = Shelf { wine: row.value() }
   }
 
+  shelves
+}
+
+fn bag(state: State, rep: Str) -> Bag {
+  require not rep.is_empty()  // In the index, that stands for everyone.
+
+  // It has all of the representative's unfinished bottles, and only those.
+  claim terms.has_every_wine(result, state)
+  claim terms.has_all_bottles_of(result, state, rep)
+  claim terms.has_only_bottles_of(result, state, rep)
+
+  var shelves = empty_bag(state)
   for row in state.bottles.all_with_key(it => it.list, list_key(rep, "unfinished")) {
     invariant terms.has_every_wine(shelves, state)
     invariant terms.has_only_bottles_of(shelves, state, rep)

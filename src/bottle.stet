@@ -74,6 +74,13 @@ pub fn Bottle.pour(edit self, ml: Milliliters) -> Bool {
   true
 }
 
+// The bottle as it was before that much of it was poured.
+pub fn Bottle.before_pouring(self, ml: Int) -> Bottle {
+  require 0 <= ml <= @poured_ml
+
+  Bottle { ..self, poured_ml: @poured_ml - ml, remaining_ml: @remaining_ml + ml }
+}
+
 // Returns false if there isn't that much left.
 pub fn Bottle.discard(edit self, ml: Milliliters) -> Bool {
   claim result == (ml <= old @remaining_ml)

@@ -4,6 +4,7 @@ import server/saved_state { Tx }
 import ./board
 import ./bottle { max_unfinished, Discard, DiscardReason, Pour }
 import ./fields { Milliliters }
+import ./hindsight
 import ./state { list_key, State }
 import ./terms
 import ./visit { max_pours, Visit }
@@ -31,10 +32,12 @@ pub fn open_bottle(
   at: Moment,
 ) -> Text {
   // A new bottle is opened only when no usable open one will do.
-  claim if succeeds { terms.is_needed(old state, visit_id, visit, label, at) }
+  claim if succeeds and at >= tx.now { terms.is_needed(old state, visit_id, visit, label, at) }
+  claim if succeeds and at < tx.now { terms.was_needed(old state, visit_id, visit, label, at) }
 
-  // Whatever the lineup says to open can be, while the bag has room.
-  claim if board.lineup_for(old state, visit_id, visit, at) returns shown
+  // Whatever the lineup says to open now can be, while the bag has room.
+  claim if at >= tx.now
+      and board.lineup_for(old state, visit_id, visit, at) returns shown
       and shown.to_open.has(label)
       and (old state).bottles.rows_with(it => it.list, list_key(visit.rep, "unfinished")).size()
         < 200 {
@@ -61,7 +64,13 @@ pub fn open_bottle(
     fail error.conflict("the restaurant has declined or ordered that vintage", code: "decided")
   }
 
-  if not board.needs_new_bottle(state, visit_id, visit, label.wine, at) {
+  is_needed = if at < tx.now {
+    hindsight.needed_new_bottle(state, visit_id, visit, label.wine, at)
+  } else {
+    board.needs_new_bottle(state, visit_id, visit, label.wine, at)
+  }
+
+  if not is_needed {
     fail error.conflict("the lineup doesn't need a new bottle of that wine", code: "not_needed")
   }
 
