@@ -78,13 +78,35 @@ def fill_bag(manager, rep, wines, restaurants):
         call(rep, "POST", f"{visit}/report", {"declined": [label], "note": "n" * 4000})
 
 
+def add_history(rep, wines, restaurants):
+    """Each restaurant orders or declines every vintage of its wines, and is then due a follow-up."""
+    labels = [{"wine": wine, "year": 2000 + i} for wine in wines[:WINES_EACH] for i in range(VINTAGES)]
+
+    def decide(restaurant):
+        for first in range(0, len(labels), 200):
+            visit = "/visits/" + call(rep, "POST", f"/restaurants/{restaurant}/visits")["id"]
+            orders = [{**label, "bottles": 1, "amount": 1} for label in labels[first : first + 100]]
+            report = {"orders": orders, "declined": labels[first + 100 : first + 200]}
+            while True:  # A slow machine may not get to the report until its follow-up is past.
+                report["follow_up_at"] = time.strftime("%FT%TZ", time.gmtime(time.time() + 2))
+                reply = call(rep, "POST", f"{visit}/report", report, expected=[200, 400])
+                if reply.get("error") != "bad_time":
+                    break
+            assert reply.get("status") == "reported", reply
+
+    with ThreadPoolExecutor(CALLS) as pool:
+        list(pool.map(decide, restaurants))
+    time.sleep(2)
+    local.connection = None  # The server may have closed it while it was idle.
+
+
 unmanaged = subprocess.run([os.environ["PROGRAM"]], capture_output=True, timeout=60)
 assert unmanaged.returncode == 1 and b"MANAGER_NAME" in unmanaged.stderr, unmanaged
 
 server = start()
 try:
     manager = log_in("manager")
-    for name in ["ann", "bo"]:
+    for name in ["ann", "bo", "cy"]:
         call(manager, "POST", "/reps", {"name": name, "password": PASSWORD})
     ann, bo = log_in("ann"), log_in("bo")
     wines, restaurants = add_catalog(manager)
@@ -107,6 +129,11 @@ try:
     server.wait()
     server = start()
     assert call(ann, "GET", "/calls") == board and call(manager, "GET", "/summary") == summary
+
+    booked = call(manager, "GET", "/visits?status=booked")["items"]
+    add_history(log_in("cy"), wines, set(restaurants) - {visit["restaurant"]["id"] for visit in booked})
+    assert len(timed(log_in("cy"), "POST", "/calls", {})["visits"]) == 3
+
     server.terminate()
     assert server.wait(20) == 0, "the server didn't stop cleanly"
 finally:
