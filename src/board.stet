@@ -3,8 +3,7 @@ import error
 import server/saved_state { Tx }
 import ./bottle { Pour }
 import ./lineup { Bag, Lineup, Sample, Shelf }
-import ./planner { Day }
-import ./restaurant { Restaurant }
+import ./planner { Day, Prospect }
 import ./state { list_key, State }
 import ./terms
 import ./visit { max_booked, Ending, Visit }
@@ -220,6 +219,21 @@ pub fn play_visit(state: State, edit day: Day, id: Str, visit: Visit) -> Lineup 
   day.make_call(state.restaurant(visit.restaurant), wines_poured_at(state, id))
 }
 
+// Returns the id of the best restaurant to call on next, or none if none is worth a call.
+fn next_call(state: State, day: Day, now: Moment) -> Text? {
+  var prospects = List<Prospect>()
+  for row in state.restaurants.all() {
+    id = row.key()
+    if is_booked(state, id) { continue }
+
+    // Each is read in place, since their declines and orders can outgrow a request's memory.
+    prospect = row.read(place => if place.is_ready(now) { day.prospect(id, place) } else { none })
+    prospects.push(prospect else continue)
+  }
+
+  planner.best(prospects)?.restaurant_id
+}
+
 // Books the best calls for whoever is making the change, until they have `count` or none is left.
 pub fn fill(edit state: State, edit tx: Tx, count: Int) {
   visits = booked(state, tx.user_id)
@@ -228,18 +242,10 @@ pub fn fill(edit state: State, edit tx: Tx, count: Int) {
   var day = start_day(state, tx.user_id, tx.now)
   for (id, visit) in visits { _ = play_visit(state, edit day, id, visit) }
 
-  var ids = List<Text>(), candidates = List<Restaurant>()
-  for row in state.restaurants.all() {
-    if row.value().is_ready(tx.now) and not is_booked(state, row.key()) {
-      ids.push(row.key())
-      candidates.push(row.value())
-    }
-  }
-
   for _ in visits.size..count {
-    position = day.next_call(candidates) else return
-    _ = day.make_call(candidates.remove(position), [])
-    _ = book(edit state, edit tx, ids.remove(position))
+    id = next_call(state, day, tx.now) else return
+    _ = day.make_call(state.restaurant(id), [])
+    _ = book(edit state, edit tx, id)
   }
 }
 

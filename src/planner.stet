@@ -56,9 +56,9 @@ pub fn Day.make_call(edit self, restaurant: Restaurant, poured: [Text]) -> Lineu
   chosen
 }
 
-// What a call on one restaurant would do. `position` is its place among the candidates.
-data Prospect {
-  position: Size,
+// What a call on one restaurant would do.
+pub type Prospect {
+  pub readonly restaurant_id: Text,
   rescued: Size,  // how many of the open bottles are on their last chance
   from_open: Size,
   is_follow_up: Bool,
@@ -67,14 +67,14 @@ data Prospect {
 } where rescued <= from_open
 
 // Returns none if there's no reason to call.
-fn Day.prospect(self, position: Size, restaurant: Restaurant) -> Prospect? {
+pub fn Day.prospect(self, restaurant_id: Str, restaurant: Restaurant) -> Prospect? {
   // A bottle is only worth a drive if it will last to the end of the call.
   chosen = lineup.choose(@bag, restaurant, [], @at + call_length)
   is_follow_up = restaurant.follow_up is not none
   if chosen.size() == 0 and not is_follow_up { return none }
 
   Prospect {
-    position,
+    restaurant_id,
     rescued: chosen.from_open.count(pick => pick.spoils_at <= @at + last_chance),
     from_open: chosen.from_open.size,
     is_follow_up,
@@ -83,7 +83,7 @@ fn Day.prospect(self, position: Size, restaurant: Restaurant) -> Prospect? {
   }
 }
 
-fn best(prospects: [Prospect]) -> Prospect? {
+pub fn best(prospects: [Prospect]) -> Prospect? {
   claim (result is none) == prospects.is_empty()
 
   // Nobody is sent where nothing open can be poured, if there's somewhere that something can.
@@ -101,14 +101,4 @@ fn best(prospects: [Prospect]) -> Prospect? {
   prospects.min_by(
     it => (-it.rescued, -it.from_open, not it.is_follow_up, it.to_open, it.waiting_since)
   )
-}
-
-// Returns the position of the best restaurant to call on next, or none if none is worth a call.
-pub fn Day.next_call(self, candidates: [Restaurant]) -> Size? {
-  var prospects = List<Prospect>()
-  for position, restaurant in candidates {
-    if @prospect(position, restaurant) is some(found) { prospects.push(found) }
-  }
-
-  best(prospects)?.position
 }

@@ -3,6 +3,12 @@ import ./samples { bag_of, buyer_of, label, noon, sample }
 
 fn day_with(samples: [Sample]) -> Day { Day { rep: "ann", bag: bag_of(samples), at: noon } }
 
+// Returns the position of the one that's chosen.
+fn Day.next_call(self, candidates: [Restaurant]) -> Int? {
+  prospects = List.filled_by(candidates.size, i => @prospect("{i}", candidates[i]))
+  (try best(prospects.filter_map(it => it))).restaurant_id.to_int()
+}
+
 // Whether the first is chosen over the second, whichever comes first in the list.
 fn prefers(day: Day, better: Restaurant, worse: Restaurant) -> Bool {
   day.next_call([better, worse]) == 0 and day.next_call([worse, better]) == 1
