@@ -10,6 +10,12 @@
   lets a corked bottle's replacement be recorded late. But a late opening is also accepted if the
   bottle that would have done was discarded afterward, and a forgotten pour can't be recorded once
   the rest of its bottle has been discarded.
+- **Should a bottle that was opened against the rules be recorded?** It's refused, so its wine and its
+  cost are in no figure. It could be accepted and flagged for the manager instead.
+- **Can a vintage be declined once it's off sale?** Only at the visit where it was poured. At a
+  follow-up, a report that names it is refused, so it's offered there again if it goes back on sale.
+- **Should making a restaurant inactive cancel its booked visit?** It doesn't, so the visit stays on
+  the board with its lineup until someone reports or cancels it.
 - **Is a decline final?** It's taken to be, and to cover one vintage of one wine. Nobody can undo
   one, though the restaurant may still order that vintage.
 - **What is a sale?** It's taken to be a visit that ends with an order.

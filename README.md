@@ -67,10 +67,12 @@ code and a `message`. Send an `Idempotency-Key` header to make a write safe to r
 The next call is the restaurant that would taste the most open bottles that spoil within a day, and
 then the most open bottles of any age. Ties go to a follow-up, then to fewer new bottles, then to the
 longest wait. Calls are taken to be an hour apart, so a later one counts on what the earlier ones
-open and use up.
+open and use up, and a bottle only counts toward a choice if it will last that call's hour.
 
 A lineup is worked out afresh whenever it's read. Each wine's `source` is `open`, with the `bottle`
-to use, or `new`, or `earlier_call` if a visit higher on the board is expected to open it.
+to use, or `new`, or `earlier_call` if a visit higher on the board is expected to open it. A later
+call may say `new` for a wine whose open bottle is expected to be spent or spoiled by then, so to make a
+visit out of turn, read it by itself.
 
 ## What's proved, and what's tested
 A bottle *will do* if it's the representative's own, is within its keeping time, holds a tasting, and
@@ -123,8 +125,8 @@ that has ended stays as it is, and there aren't too many wines or restaurants.
 - That a late opening is accepted if it was needed.
 - Signing in, who may see which lists, and that no other reply gives away a representative's bottles,
   pours or order amounts. A restaurant's declines and orders, and that it's booked, are no secret.
-- Surviving crashes, retries and requests at the same time.
+- Surviving crashes, retries and requests at the same time, and that a retry's lineups are up to date.
 
-The first two rest mostly on generated working days, in which representatives follow the board or
-ignore it, record things late and cancel, while the manager changes wines and restaurants. Every
-lineup, refusal and summary figure is checked against books that share no code with the server.
+The first three rest mostly on generated working days, in which representatives follow the board or
+ignore it, record things late, retry and cancel, while the manager changes wines and restaurants.
+Every lineup, refusal and summary figure is checked against books that share no code with the server.
