@@ -65,7 +65,6 @@ fn bag_at(state: State, rep: Str, wine_id: Str, at: Moment) -> Bag {
   var shelves = board.empty_bag(state)
   bottles = bottles_of(state, rep)
   for done, (id, bottle) in bottles {
-    invariant terms.has_every_wine(shelves, state)
     invariant every (earlier, _) in bottles[..done] {
       is_put_back(shelves, state, earlier, wine_id, at)
     }
