@@ -1,28 +1,14 @@
 # Notes
 
 ## Open questions about the spec
-- **When will "no usable open one do"?** Both readings are applied. An open bottle of a wine, in any
-  vintage that may be offered, is used before a new one of that wine. And new bottles only take the
-  places in a lineup that open ones can't fill. A lineup has three places unless the manager says
-  otherwise, so one open bottle may be joined by two new ones. With a `lineup_size` of 1, nothing is
-  opened while anything open can be poured.
 - **Should a discard have an `at`?** It has none, so it's taken to come before any late record. That
   lets a corked bottle's replacement be recorded late. But a late opening is also accepted if the
   bottle that would have done was discarded afterward, and a forgotten pour can't be recorded once
   the rest of its bottle has been discarded.
-- **Should a bottle that was opened against the rules be recorded?** It's refused, so its wine and its
-  cost are in no figure. It could be accepted and flagged for the manager instead.
 - **Can a vintage be declined once it's off sale?** Only at the visit where it was poured. At a
   follow-up, a report that names it is refused, so it's offered there again if it goes back on sale.
 - **Should making a restaurant inactive cancel its booked visit?** It doesn't, so the visit stays on
   the board with its lineup until someone reports or cancels it.
-- **Is a decline final?** It's taken to be, and to cover one vintage of one wine. Nobody can undo
-  one, though the restaurant may still order that vintage.
-- **What is a sale?** It's taken to be a visit that ends with an order.
-- **Should a follow-up that's due beat an open bottle?** It doesn't, so one can wait while other
-  restaurants suit the open bottles better. The manager sees it as due, and anyone can book it.
-- **Where are the restaurants?** The spec has no territories or travel times, so every
-  representative may be sent to any restaurant, and distance plays no part.
 
 ## What must always hold
 1. I'm never told to pour from a bottle that's past its keeping time.
@@ -39,6 +25,10 @@
   time applies to its open bottles, but a change to its size or cost doesn't.
 - An open bottle will do if it's within its keeping time, holds a whole tasting, and is of a vintage
   that's on sale and that the restaurant has neither declined nor ordered.
+- An open bottle that will do is used before a new one of that wine, and new bottles only take the
+  places in a lineup that open ones can't fill. So with three places, one open bottle may be joined by
+  two new ones, and with one place, nothing is opened while anything open can be poured.
+- A bottle that was opened against the rules is refused, so its wine and its cost are in no figure.
 - The lineup names the newest such vintage to open, but any of them may be opened.
 - A wine leaves the lineup once it's poured, but its bottle may be replaced if it will no longer do,
   so long as the restaurant wants the wine and no open bottle could take its place.
@@ -52,12 +42,17 @@
   discarded plus spoiled wine, at its share of the bottle's cost. Sample cost is the whole cost of
   every bottle that was opened. Each bottle's waste cost, the waste percentage and sample cost per
   sale round half to even.
+- A decline is final, and covers one vintage of one wine. The restaurant may still order that vintage.
+- A sale is a visit that ends with an order.
 - In a summary, a bottle belongs to the period in which it was opened, and a visit to that of its
   report. A period includes `from` and not `to`. A wine's visits are those at which it was poured,
   ordered or declined. Canceled visits aren't counted, though their pours are.
 - A follow-up is due at the report's `follow_up_at`, which has to be within 366 days, or else in 7 days
   if a vintage was poured and left undecided. Any representative may make it, and the restaurant's
   next report settles it.
+- Being due doesn't put a follow-up ahead of open bottles, since in the owner's model that took waste
+  from 29% to 56%. While one waits, the manager sees it as due, and anyone can book it.
+- Distance plays no part in choosing calls, so any representative may be sent to any restaurant.
 - The board sends nobody to a restaurant before its follow-up is due, for 14 days after a report with
   no follow-up, or for a day after a cancellation. Nor does it send anyone where there's nothing to
   pour, except for a follow-up. Booking a restaurant of your own choice ignores all of that.
