@@ -1,7 +1,7 @@
 # Notes
 
 ## Open questions about the spec
-- **Should a discard have an `at`?** It has none, so it's taken to come before any late record. That
+- **Should a discard's `at` count?** A discard is taken to come before any late record. That
   lets a corked bottle's replacement be recorded late. But a late opening is also accepted if the
   bottle that would have done was discarded afterward, and a forgotten pour can't be recorded once
   the rest of its bottle has been discarded.

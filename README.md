@@ -47,7 +47,7 @@ code and a `message`. Send an `Idempotency-Key` header to make a write safe to r
 | `POST /visits/:id/pours` | `bottle`, `ml`, `at?` |
 | `POST /visits/:id/report` | Ends a visit: `orders?` (each `wine`, `year`, `bottles`, `amount`), `declined?` (each `wine`, `year`), `follow_up_at?`, `note?` |
 | `POST /visits/:id/cancel` | Ends a visit with no report |
-| `POST /bottles/:id/discards` | `reason` (spoiled, faulty, spilled or leftover), `ml?` (all that's left) |
+| `POST /bottles/:id/discards` | `reason` (spoiled, faulty, spilled or leftover), `ml?` (all that's left), `at?` |
 | `GET /visits`, `GET /visits/:id` | Yours, or everyone's for the manager. Filter by `rep` and `status` (booked, reported or canceled) |
 | `GET /bottles`, `GET /bottles/:id` | The same, where `status` is unfinished or empty. One bottle comes with its pours and discards |
 | `GET /wines`, `GET /restaurants`, `GET /restaurants/:id` | What the manager has entered, and each restaurant's declines and orders |
@@ -73,6 +73,14 @@ A lineup is worked out afresh whenever it's read. Each wine's `source` is `open`
 to use, or `new`, or `earlier_call` if a visit higher on the board is expected to open it. A later
 call may say `new` for a wine whose open bottle is expected to be spent or spoiled by then, so to make a
 visit out of turn, read it by itself.
+
+## Recording late
+Whoever records late should send `at` on openings, pours and discards alike, since anything without
+one is taken to have happened when it was recorded. An opening's or a pour's may be from the visit's
+booking to now, and a discard's from the bottle's opening to now.
+
+No pour or discard, however it's dated, can take more than the bottle has left now. So a forgotten pour
+is refused once the rest of its bottle has been discarded.
 
 ## What's proved, and what's tested
 A bottle *will do* if it's the representative's own, is within its keeping time, holds a tasting, and

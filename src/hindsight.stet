@@ -1,5 +1,5 @@
 // Judging an opening that's recorded late, by what was open and poured at the time that it gives.
-// A discard only says when it was recorded, so it's taken to have come first.
+// A discard is taken to have come first.
 import ./board
 import ./bottle { Bottle, Pour }
 import ./lineup { Bag, Sample }

@@ -75,3 +75,23 @@ pub fn with_winery(scene: fn(Winery)) {
     scene(Winery { manager, ann: add_rep(manager, "ann"), shiraz, rose })
   })
 }
+
+// Restaurants A and B want only Chenin, which keeps for 48 hours. Ann has booked A and then B, and
+// `at_a` and `at_b` are the paths of those visits.
+pub data TwoCalls {
+  manager: TestClient,
+  ann: TestClient,
+  chenin: Text,
+  a: Text,
+  at_a: Text,
+  at_b: Text,
+}
+
+pub fn with_two_calls(scene: fn(TwoCalls)) {
+  with_server(() => {
+    manager = log_in("manager")
+    (ann, chenin) = (add_rep(manager, "ann"), add_wine(manager, "Chenin"))
+    (a, b) = (add_restaurant(manager, "A", [chenin]), add_restaurant(manager, "B", [chenin]))
+    scene(TwoCalls { manager, ann, chenin, a, at_a: book_visit(ann, a), at_b: book_visit(ann, b) })
+  })
+}

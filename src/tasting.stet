@@ -10,12 +10,15 @@ import ./terms
 import ./visit { max_pours, Visit }
 import ./wine { Vintage, WineYear }
 
+fn bad_time(message: error.Sentence) -> error.Error {
+  error.with_field(error.bad_request(message, code: "bad_time"), "at")
+}
+
 // Something can be recorded after the fact, with the time when it happened.
 pub fn time_of(reported: Moment?, visit: Visit, now: Moment) -> Moment {
   at = reported else return now
   if not visit.booked_at <= at <= now {
-    reason = error.bad_request("must be between the visit's booking and now", code: "bad_time")
-    fail error.with_field(reason, "at")
+    fail bad_time("must be between the visit's booking and now")
   }
 
   at
@@ -115,9 +118,7 @@ pub fn pour(edit state: State, edit tx: Tx, visit: Visit, pour: Pour) {
 
   var bottle = error.found(state.bottles.get(pour.bottle))
   if bottle.rep != visit.rep { fail error.not_found() }
-  if pour.at < bottle.opened_at {
-    fail error.with_field(error.bad_request("the bottle wasn't open yet", code: "bad_time"), "at")
-  }
+  if pour.at < bottle.opened_at { fail bad_time("the bottle wasn't open yet") }
 
   if pour.at >= bottle.spoils_at(state.wine(bottle.label.wine)) {
     fail error.conflict("the bottle is past its keeping time", code: "spoiled")
@@ -136,19 +137,34 @@ pub fn pour(edit state: State, edit tx: Tx, visit: Visit, pour: Pour) {
   state.pours.insert(tx.new_id(), pour)
 }
 
-// With no amount, this discards all that's left.
+// With no amount, this discards all that's left, and with no time, it happens now.
 pub fn discard(
   edit state: State,
   edit tx: Tx,
   bottle_id: Str,
   amount: Milliliters?,
   reason: DiscardReason,
+  reported: Moment?,
 ) {
-  // Any amount that's left can be discarded, and just that much comes out of that bottle.
+  // Any amount that's left now can be discarded, at any time from the bottle's opening until now.
   claim if (old state).bottles.row(bottle_id) is some(was) {
-    succeeds == (1 <= (amount else was.remaining_ml) <= was.remaining_ml)
+    succeeds
+      == (1 <= (amount else was.remaining_ml) <= was.remaining_ml
+        and if reported is some(at) { was.opened_at <= at <= tx.now })
   }
 
+  // It's recorded with that reason and time.
+  claim if succeeds {
+    any id: Text {
+      (old state).discards.row(id) is none
+        and state.discards.row(id) is some(saved)
+        and saved.bottle == bottle_id
+        and saved.reason == reason
+        and saved.at == (reported else tx.now)
+    }
+  }
+
+  // Just that much comes out of that bottle.
   claim if succeeds {
     state.bottles.differs_only_at((old state).bottles, bottle_id)
       and (old state).bottles.row(bottle_id) is some(was)
@@ -158,6 +174,10 @@ pub fn discard(
   }
 
   var bottle = state.bottle(bottle_id)
+  if reported is some(at) and not bottle.opened_at <= at <= tx.now {
+    fail bad_time("must be between the bottle's opening and now")
+  }
+
   left = Milliliters.of(bottle.remaining_ml)
     else fail error.conflict("the bottle is empty", code: "empty")
   ml = amount else left
@@ -168,6 +188,6 @@ pub fn discard(
     ml,
     reason,
     by: tx.user_id,
-    at: tx.now,
+    at: reported else tx.now,
   })
 }

@@ -87,13 +87,13 @@ fn pour(caller: SignedIn<Text>, request: Request, id: Str, pouring: Pouring) -> 
   })
 }
 
-data Discarding is Json { reason: DiscardReason, ml: Milliliters? }
+data Discarding is Json { reason: DiscardReason, ml: Milliliters?, at: Moment? }
 
 // The manager may do this too, as for the bottles of someone who has left.
 fn discard(caller: SignedIn<Text>, request: Request, id: Str, discarding: Discarding) -> Response {
   database.write(request, caller, (state, tx) => {
     _ = access.bottle(state, access.writer_for(tx), id)
-    tasting.discard(edit state, edit tx, id, discarding.ml, discarding.reason)
+    tasting.discard(edit state, edit tx, id, discarding.ml, discarding.reason, discarding.at)
     http.json_of(200, view(state, id, state.bottle(id), tx.now))
   })
 }

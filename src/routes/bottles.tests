@@ -1,8 +1,8 @@
 import tasks
 import server/scenarios { move_clock }
 import ../scene {
-  add_rep, add_restaurant, book_visit, created, open_bottle, pour_from, refusal, with_winery,
-  Winery,
+  add_rep, add_restaurant, book_visit, created, open_bottle, pour_from, refusal, with_two_calls,
+  with_winery, TwoCalls, Winery,
 }
 
 with scenarios
@@ -223,6 +223,60 @@ test "a bottle's history accounts for all of it" {
       == [100, 25, 625]
     expect history.int_at("discarded_ml") == 650
     expect w.ann.get("/bottles?status=unfinished").int_at("items.size") == 0
+  })
+}
+
+fn TwoCalls.open_at(self, visit: Str, time: Str) -> scenarios.Reply {
+  @ann.post("{visit}/bottles", opening_at(@chenin, time))
+}
+
+// Ann opens a bottle at A at 10:00, and the clock moves on to 14:00. Returns the bottle's id.
+fn TwoCalls.open_in_the_morning(self) -> Text {
+  move_clock(1h)
+  bottle = created(@open_at(@at_a, "10:00"))
+  move_clock(4h)
+  bottle
+}
+
+fn TwoCalls.discard(
+  self,
+  bottle: Str,
+  reason: Str,
+  ml: Int? = none,
+  time: Str? = none,
+) -> scenarios.Reply {
+  at = time.map<Text>(it => "2027-03-01T{it}:00Z")
+  body = json.object().put("reason", reason).put("ml", ml).put("at", at).finish()
+  @ann.post("/bottles/{bottle}/discards", body)
+}
+
+test "a discard can be dated from its bottle's opening until now" {
+  with_two_calls(w => {
+    bottle = w.open_in_the_morning()
+    for time in ["09:30", "15:00"] {
+      expect refusal(w.discard(bottle, "spilled", 10, time)) == "400 bad_time"
+    }
+
+    spilled = w.discard(bottle, "spilled", 10, "10:00")
+    expect spilled.status() == 200
+    expect spilled.int_at("remaining_ml") == 740 and spilled.int_at("discarded_ml") == 10
+    expect w.discard(bottle, "leftover").status() == 200
+
+    history = w.ann.get("/bottles/{bottle}")
+    expect history.text_at("discards.0.at") == "2027-03-01T10:00:00.000Z"
+    expect history.text_at("discards.1.at").starts_with("2027-03-01T14:00:")
+  })
+}
+
+test "no pour or discard takes more than is left now, however it's dated" {
+  with_two_calls(w => {
+    bottle = w.open_in_the_morning()
+    expect w.discard(bottle, "spilled", 700).status() == 200
+    expect refusal(w.discard(bottle, "spilled", 51, "11:00")) == "409 too_much"
+    expect w.discard(bottle, "leftover", time: "12:00").int_at("discarded_ml") == 750
+
+    forgotten = `{"bottle":"ID","ml":1,"at":"2027-03-01T11:00:00Z"}`.replace("ID", bottle)
+    expect refusal(w.ann.post("{w.at_a}/pours", forgotten)) == "409 too_much"
   })
 }
 
