@@ -280,6 +280,36 @@ test "no pour or discard takes more than is left now, however it's dated" {
   })
 }
 
+test "a late opening is refused if a bottle would have done then, though it's been discarded since" {
+  with_two_calls(w => {
+    expect w.discard(w.open_in_the_morning(), each("leftover", "spilled", "spoiled")).status()
+      == 200
+    late = w.open_at(w.at_b, "11:00")
+    expect late.status() == 409 and late.text_at("error") == "not_needed"
+    expect open_bottle(w.ann, w.at_b, w.chenin).status() == 201
+  })
+}
+
+test "wine is gone from the very instant of its discard" {
+  with_two_calls(w => {
+    bottle = w.open_in_the_morning()
+    spilled = w.discard(bottle, "spilled", 700, "11:00")
+    expect spilled.status() == 200 and spilled.int_at("remaining_ml") == 50
+    expect w.ann.get("/bottles/{bottle}").text_at("discards.0.at") == "2027-03-01T11:00:00.000Z"
+
+    early = w.open_at(w.at_b, "10:30")
+    expect early.status() == 409 and early.text_at("error") == "not_needed"
+    expect w.open_at(w.at_b, "11:00").status() == 201
+  })
+}
+
+test "a corked bottle's replacement can be recorded late" {
+  with_two_calls(w => {
+    expect w.discard(w.open_in_the_morning(), "faulty").status() == 200
+    expect w.open_at(w.at_a, "10:15").status() == 201
+  })
+}
+
 test "a corked bottle can be replaced at the same visit" {
   with_winery(w => {
     oak = book_visit(w.ann, add_restaurant(w.manager, "Oak", [w.rose]))
