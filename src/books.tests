@@ -63,6 +63,7 @@ pub data Visit {
 }
 
 pub data Pour { visit: Text, bottle: Text, ml: Int, at: Moment }
+pub data Discard { bottle: Text, ml: Int, reason: Text, at: Moment }
 
 pub data Books {
   wines: Map<Text, Wine> = Map(),
@@ -70,6 +71,7 @@ pub data Books {
   visits: Map<Text, Visit> = Map(),
   bottles: Map<Text, Bottle> = Map(),
   pours: List<Pour> = [],
+  discards: List<Discard> = [],
 }
 
 pub fn Books.book(edit self, id: Text, rep: Text, restaurant: Text, booked_at: Moment) {
@@ -91,6 +93,11 @@ pub fn Books.pour(edit self, visit: Text, bottle: Text, ml: Int, at: Moment) {
   @pours.push(Pour { visit, bottle, ml, at })
   @bottles[bottle].poured += ml
   @visits[visit].tasted.push(@bottles[bottle].label)
+}
+
+pub fn Books.discard(edit self, discard: Discard) {
+  @discards.push(discard)
+  @bottles[discard.bottle].discarded += discard.ml
 }
 
 pub fn Books.report(edit self, id: Text, report: Report, at: Moment) {
@@ -201,14 +208,18 @@ fn Books.is_needed(self, visit: Visit, wine: Text, at: Moment) -> Bool {
     and not new.is_empty()
 }
 
-// The books that an opening of this wine is judged by, which leave out later pours and bottles. The
-// exception is a bottle of the same wine that this one would have made needless.
+// The books that an opening of this wine is judged by, which leave out whatever happened later. The
+// exceptions are faulty wine, and a bottle of the same wine that this one would have made needless.
 fn Books.before_opening(self, wine: Text, at: Moment) -> Books {
-  var then = Books { ..self, pours: [] }
-  for id in @bottles.keys() { then.bottles[id].poured = 0 }
+  var then = Books { ..self, pours: [], discards: [] }
+  for id, bottle in @bottles { then.bottles[id] = Bottle { ..bottle, poured: 0, discarded: 0 } }
   for id in @visits.keys() { then.visits[id].tasted = [] }
   for pour in @pours.filter(it => it.at <= at) {
     then.pour(pour.visit, pour.bottle, pour.ml, pour.at)
+  }
+
+  for discard in @discards.filter(it => it.at <= at or it.reason == "faulty") {
+    then.discard(discard)
   }
 
   spoils_at = at + 1h * @wines[wine].keeps_hours
@@ -261,6 +272,14 @@ pub fn Books.pour_refusals(
     ("409 spoiled", at >= @spoils_at(bottle)),
     ("409 declined", @restaurants[visit.restaurant].declined.has(bottle.label)),
     ("409 too_much", ml > bottle.left()),
+  ]
+}
+
+pub fn Bottle.discard_refusals(self, ml: Int, at: Moment, now: Moment) -> Refusals {
+  [
+    ("400 bad_time", at < @opened_at or at > now),
+    ("409 empty", @left() == 0),
+    ("409 too_much", ml > @left()),
   ]
 }
 

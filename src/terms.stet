@@ -1,7 +1,7 @@
 // The terms in which claims speak of the stored rows. They read the rows themselves, and use none
 // of the indexes or the code that the routes do.
 import server/saved_state { Tx }
-import ./bottle { Bottle, Pour }
+import ./bottle { Bottle, Discard, Pour }
 import ./lineup { Bag, Lineup, Sample }
 import ./planner { Day }
 import ./restaurant { Restaurant }
@@ -160,6 +160,25 @@ pub spec fn poured_since(pours: SpecMap<Text, Pour>, bottle_id: Str, at: Moment)
   })
 }
 
+// How much of a bottle these discards took after that time. Faulty wine was never fit to pour, so
+// it's left out.
+pub spec fn discarded_since(discards: SpecMap<Text, Discard>, bottle_id: Str, at: Moment) -> Int {
+  discards.entry_list().sum(row => {
+    if row.value.bottle == bottle_id and at < row.value.at and row.value.reason is not :faulty {
+      Int(row.value.ml)
+    } else {
+      0
+    }
+  })
+}
+
+// How much that was fit to pour a bottle held at that time.
+pub spec fn held_at(state: State, id: Str, bottle: Bottle, at: Moment) -> Int {
+  bottle.remaining_ml
+    + poured_since(state.pours.contents(), id, at)
+    + discarded_since(state.discards.contents(), id, at)
+}
+
 // Whether a bottle has a bearing on opening this wine at that time. Either it was open and within
 // its keeping time, or it's the same wine, and was opened before the new bottle would have spoiled.
 pub spec fn bears_on(state: State, bottle: Bottle, opening: Str, at: Moment) -> Bool {
@@ -169,7 +188,7 @@ pub spec fn bears_on(state: State, bottle: Bottle, opening: Str, at: Moment) -> 
       or (bottle.label.wine == opening and bottle.opened_at < at + 1h * wine.keeps_hours))
 }
 
-// Like `has_usable`, but for those bottles, with what's been poured from them since put back.
+// Like `has_usable`, but for those bottles, with what they held at the time.
 pub spec fn had_usable(
   state: State,
   wine_id: Str,
@@ -185,7 +204,7 @@ pub spec fn had_usable(
       and bears_on(state, bottle, opening, at)
       and state.wines.row(wine_id) is some(wine)
       and lineup.might_buy(restaurant, wine, bottle.label)
-      and bottle.remaining_ml + poured_since(state.pours.contents(), id, at) >= wine.tasting_ml
+      and held_at(state, id, bottle, at) >= wine.tasting_ml
   }
 }
 

@@ -3,8 +3,8 @@
 import json
 import server/scenarios { Reply, TestClient, checkpoint, move_clock, power_loss, start }
 import ./books {
-  Books, Cost, Figures, Item, Label, Money, Order, Profile, Refusals, Report, Restaurant, Scope,
-  Visit, Wine,
+  Books, Cost, Discard, Figures, Item, Label, Money, Order, Profile, Refusals, Report, Restaurant,
+  Scope, Visit, Wine,
 }
 import ./scene { created, credentials, log_in, refusal, with_server }
 
@@ -23,9 +23,12 @@ table Amount | ml: Int {
   bottle     | 750
 }
 
-// When an opening or a pour is said to have happened, in threes of hours since the booking.
-type When = now | after_booking(Lateness)
+// When something is said to have happened, in threes of hours after the earliest that it could
+// have.
+type When = now | after(Lateness)
 type Lateness = Int where -1 <= it <= 8
+
+type Reason = spoiled | faulty | spilled | leftover
 
 type Verdict = undecided | declined | ordered(Cents)
 type Cents = Int where 0 <= it <= 1_000_000_000
@@ -44,7 +47,7 @@ type Step =
   | retry(booking: Choice)
   | open(visit: Choice, wine: Choice, year: Year, when: When)
   | pour(visit: Choice, bottle: Choice, amount: Amount, when: When)
-  | discard(bottle: Choice, amount: Amount?)
+  | discard(bottle: Choice, amount: Amount?, reason: Reason, when: When)
   | report(visit: Choice, outcome: Outcome)
   | cancel(visit: Choice)
   | change_wine(wine: Choice, change: WineChange)
@@ -250,8 +253,8 @@ fn Winery.retry(self, choice: Choice) {
     == if visit.ended_at is none { @books.lineup(visit, now()) } else { [] }
 }
 
-fn When.time(self, visit: Visit) -> Moment? {
-  if self is :after_booking(lateness) { visit.booked_at + 3h * lateness } else { none }
+fn When.time(self, earliest: Moment) -> Moment? {
+  if self is :after(lateness) { earliest + 3h * lateness } else { none }
 }
 
 data Opening is json.Json { wine: Text, year: Int, at: Moment? }
@@ -259,7 +262,7 @@ data Opening is json.Json { wine: Text, year: Int, at: Moment? }
 // Returns the bottle's id, or none if it's refused.
 fn Winery.open(edit self, visit_id: Text, label: Label, when: When) -> Text? {
   visit = @books.visits[visit_id]
-  opening = Opening { wine: label.wine, year: label.year, at: when.time(visit) }
+  opening = Opening { wine: label.wine, year: label.year, at: when.time(visit.booked_at) }
   at = opening.at else now()
   reply = @reps[visit.rep].post("/visits/{visit_id}/bottles", json.encode(opening))
   if not is_accepted(reply, 201, @books.opening_refusals(visit, label, at, now())) { return none }
@@ -275,7 +278,7 @@ data Pouring is json.Json { bottle: Text, ml: Int, at: Moment? }
 // Returns false if it's refused.
 fn Winery.pour(edit self, visit_id: Text, bottle: Text, ml: Int, when: When) -> Bool {
   visit = @books.visits[visit_id]
-  (at, sent_at) = (when.time(visit), now())
+  (at, sent_at) = (when.time(visit.booked_at), now())
   reply = @reps[visit.rep].post("/visits/{visit_id}/pours", json.encode(Pouring { bottle, ml, at }))
   refusals = @books.pour_refusals(visit, @books.bottles[bottle], ml, at else now(), now())
   if not is_accepted(reply, 200, refusals) { return false }
@@ -286,13 +289,20 @@ fn Winery.pour(edit self, visit_id: Text, bottle: Text, ml: Int, when: When) -> 
   true
 }
 
-fn Winery.discard(edit self, id: Text, amount: Int?) {
-  edit bottle = @books.bottles[id]
-  body = json.object().put("reason", "spilled").put("ml", amount).finish()
+data Discarding is json.Json { reason: Reason, ml: Int?, at: Moment? }
+
+fn Winery.discard(edit self, id: Text, amount: Int?, reason: Reason, when: When) {
+  bottle = @books.bottles[id]
+  (at, sent_at) = (when.time(bottle.opened_at), now())
+  body = json.encode(Discarding { reason, ml: amount, at })
   reply = @reps[bottle.rep].post("/bottles/{id}/discards", body)
   ml = amount else bottle.left()
-  refusals: Refusals = [("409 empty", bottle.left() == 0), ("409 too_much", ml > bottle.left())]
-  if is_accepted(reply, 200, refusals) { bottle.discarded += ml }
+  if not is_accepted(reply, 200, bottle.discard_refusals(ml, at else now(), now())) { return }
+
+  earlier = @books.discards.count(it => it.bottle == id)
+  discarded_at = time_at(@reps[bottle.rep].get("/bottles/{id}"), "discards.{earlier}.at")
+  expect (at else sent_at) <= discarded_at <= (at else now())
+  @books.discard(Discard { bottle: id, ml, reason: reason.name, at: discarded_at })
 }
 
 // Reports or cancels a visit, and returns none if that's refused.
@@ -396,7 +406,9 @@ fn Winery.play(edit self, step: Step) {
     :pour(visit, bottle, amount, when) => {
       _ = @pour(@visit(visit) else return, @bottle(bottle) else return, amount.ml, when)
     }
-    :discard(bottle, amount) => @discard(@bottle(bottle) else return, amount?.ml)
+    :discard(bottle, amount, reason, when) => {
+      @discard(@bottle(bottle) else return, amount?.ml, reason, when)
+    }
     :report(visit, outcome) => @report(@visit(visit) else return, outcome)
     :cancel(visit) => @cancel(@visit(visit) else return)
     :change_wine(wine, change) => @change_wine(@wine(wine), change)
@@ -414,9 +426,7 @@ fn Winery.check(self) {
   @check_summaries()
 }
 
-test "the server agrees with the books through any run of working days" (steps: [Step; 100])
-    with scenarios {
-  set_time_limit(5m)
+fn check_days(steps: [Step]) {
   with_server(() => {
     var winery = set_up()
     for step in steps {
@@ -431,4 +441,38 @@ test "the server agrees with the books through any run of working days" (steps: 
     start([])
     winery.check()
   })
+}
+
+test "the server agrees with the books through any run of working days" (steps: [Step; 100])
+    with scenarios {
+  set_time_limit(5m)
+  check_days(steps)
+}
+
+// Those days seldom bring several records of one wine together. Here, they're all for two wines at
+// one visit, and are sent ten hours after its booking, before any bottle has spoiled.
+type Record =
+  | open(wine: FirstTwo, time: Soon?)
+  | pour(bottle: FirstTwo, amount: Amount, time: Soon?)
+  | discard(bottle: FirstTwo, amount: Amount?, reason: Reason, time: Soon?)
+
+type FirstTwo = Int where 0 <= it <= 1
+type Soon = Int where 0 <= it <= 3
+
+fn dated(time: Soon?) -> When {
+  if time is some(lateness) { :after(lateness) } else { :now }
+}
+
+fn Record.step(self) -> Step {
+  match self {
+    :open(wine, time) => :open(0, wine, 2025, dated(time))
+    :pour(bottle, amount, time) => :pour(0, bottle, amount, dated(time))
+    :discard(bottle, amount, reason, time) => :discard(bottle, amount, reason, dated(time))
+  }
+}
+
+test "wine can be recorded in any order" (places: FirstTwo, records: [Record; 60]) with scenarios {
+  set_time_limit(5m)
+  morning: List<Step> = [:change_restaurant(0, :places(places)), :book(0, 0), :wait(10)]
+  check_days(morning + records.map(record => record.step()))
 }
