@@ -1,10 +1,6 @@
 # Notes
 
 ## Open questions about the spec
-- **Should a discard's `at` count?** A discard is taken to come before any late record. That
-  lets a corked bottle's replacement be recorded late. But a late opening is also accepted if the
-  bottle that would have done was discarded afterward, and a forgotten pour can't be recorded once
-  the rest of its bottle has been discarded.
 - **Can a vintage be declined once it's off sale?** Only at the visit where it was poured. At a
   follow-up, a report that names it is refused, so it's offered there again if it goes back on sale.
 - **Should making a restaurant inactive cancel its booked visit?** It doesn't, so the visit stays on
@@ -13,9 +9,10 @@
 ## What must always hold
 1. I'm never told to pour from a bottle that's past its keeping time.
 2. I'm never told to pour a vintage that this restaurant has declined.
-3. I never open a new bottle when one of my open ones would do.
-4. Every milliliter of every opened bottle is poured, remaining or discarded, and no record of it is
-   ever changed or lost.
+3. I can never record a new bottle for a time when one of my open ones would have done, even if I've
+   poured that one away since.
+4. Every milliliter of every opened bottle is poured, remaining or discarded, in whatever order I
+   record things, and no record of it is ever changed or lost.
 5. Two of us are never sent to the same restaurant at once.
 6. Only the manager sets up wines, restaurants and people, and no other representative can see or
    use my bottles and visits.
@@ -34,10 +31,10 @@
   so long as the restaurant wants the wine and no open bottle could take its place.
 - A pour needn't be in the lineup, but it's refused if the bottle had spoiled or the vintage was
   declined. Wine that was poured anyway is recorded as a discard.
-- An opening or a pour can be recorded late, with an `at` between the visit's booking and now.
-- A late opening is judged by what was open and poured at its `at`, and by the wines and restaurants as
-  they're described now. It's also refused if a bottle of that wine that would do was opened within
-  its keeping time, since that's probably the same bottle.
+- A late opening is judged by the wines and restaurants as they're described now. It's also refused if
+  a bottle of that wine that would have done was opened within its keeping time, since that's probably
+  the same bottle.
+- A bottle's history lists its pours and its discards in the order that they were recorded.
 - Spoiled wine is "remaining" until someone records its discard, but counts as waste at once. Waste is
   discarded plus spoiled wine, at its share of the bottle's cost. Sample cost is the whole cost of
   every bottle that was opened. Each bottle's waste cost, the waste percentage and sample cost per

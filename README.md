@@ -79,6 +79,10 @@ Whoever records late should send `at` on openings, pours and discards alike, sin
 one is taken to have happened when it was recorded. An opening's or a pour's may be from the visit's
 booking to now, and a discard's from the bottle's opening to now.
 
+A late opening is judged by what each bottle held at its `at`. Wine that was poured or discarded after
+that instant was still there. But `faulty` wine was never fit to pour, so it counts as gone whatever its
+time, and a corked bottle's replacement can be recorded late.
+
 No pour or discard, however it's dated, can take more than the bottle has left now. So a forgotten pour
 is refused once the rest of its bottle has been discarded.
 
@@ -97,8 +101,8 @@ The proofs cover calls that don't panic, and take the store's tables and indexes
   discards add up to those totals. No bottle is removed, and no pour or discard is changed or removed.
 - A report's declines and orders reach its restaurant, and a decline is never lost.
 
-A late record is judged at the time that it gives, except that discards and the manager's changes count
-however much later they came.
+A late record is judged at the time that it gives, except that `faulty` discards and the manager's
+changes count however much later they came.
 
 **Proved of the functions that the routes call:**
 - A representative's bag has all of their unfinished bottles, and no others.
@@ -111,8 +115,8 @@ however much later they came.
   make no stored bottle out to be fresher or fuller than it is.
 - An opening that isn't late is accepted if the visit's lineup calls for it and the bag has room. A
   pour that keeps the rule above is accepted if the bottle has that much now and the visit has room,
-  and a discard if the bottle has that much. An opening adds one full bottle, and the others take just
-  the amount given.
+  and a discard just when the bottle has that much now and any `at` is in range. An opening adds one
+  full bottle, the others take just the amount given, and a discard is saved with its reason and time.
 - Each count in a summary, in all, by wine and by representative, is the sum over the period's bottles
   and visits. Waste, its cost, its percentage and sample cost per sale follow from those as NOTES.md
   says, rounding included. Waste is never more than was opened, in milliliters or in rand.

@@ -212,7 +212,10 @@ fn Books.is_needed(self, visit: Visit, wine: Text, at: Moment) -> Bool {
 // exceptions are faulty wine, and a bottle of the same wine that this one would have made needless.
 fn Books.before_opening(self, wine: Text, at: Moment) -> Books {
   var then = Books { ..self, pours: [], discards: [] }
-  for id, bottle in @bottles { then.bottles[id] = Bottle { ..bottle, poured: 0, discarded: 0 } }
+  for id, bottle in @bottles {
+    then.bottles[id] = Bottle { ..bottle, poured: 0, discarded: 0 }
+  }
+
   for id in @visits.keys() { then.visits[id].tasted = [] }
   for pour in @pours.filter(it => it.at <= at) {
     then.pour(pour.visit, pour.bottle, pour.ml, pour.at)

@@ -74,11 +74,16 @@ pub fn Bottle.pour(edit self, ml: Milliliters) -> Bool {
   true
 }
 
-// The bottle as it was before that much of it was poured.
-pub fn Bottle.before_pouring(self, ml: Int) -> Bottle {
-  require 0 <= ml <= @poured_ml
+// The bottle as it was before that much of it was poured, and that much discarded.
+pub fn Bottle.before_losing(self, poured: Int, discarded: Int) -> Bottle {
+  require 0 <= poured <= @poured_ml and 0 <= discarded <= @discarded_ml
 
-  Bottle { ..self, poured_ml: @poured_ml - ml, remaining_ml: @remaining_ml + ml }
+  Bottle {
+    ..self,
+    poured_ml: @poured_ml - poured,
+    remaining_ml: @remaining_ml + poured + discarded,
+    discarded_ml: @discarded_ml - discarded,
+  }
 }
 
 // Returns false if there isn't that much left.

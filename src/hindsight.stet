@@ -1,7 +1,6 @@
-// Judging an opening that's recorded late, by what was open and poured at the time that it gives.
-// A discard is taken to have come first.
+// Judging an opening that's recorded late, by what each bottle held at the time that it gives.
 import ./board
-import ./bottle { Bottle, Pour }
+import ./bottle { Bottle, Discard, Pour }
 import ./lineup { Bag, Sample }
 import ./state { list_key, State }
 import ./terms
@@ -45,6 +44,45 @@ proof fn no_pours_left(pours: SpecMap<Text, Pour>, bottle_id: Str, at: Moment) {
   claim terms.poured_since(pours, bottle_id, at) == 0
 }
 
+// Faulty wine was never fit to pour, so it counts as gone whenever it was discarded.
+fn discarded_since(state: State, bottle_id: Str, at: Moment) -> Int {
+  claim result == terms.discarded_since(state.discards.contents(), bottle_id, at)
+
+  var total = 0
+  spec var left = state.discards.contents()
+  for row in state.discards.all_with_key(it => it.bottle, bottle_id) {
+    invariant every id: Text {
+      _rest.rows_left().get(id)
+        == if left.get(id)?.bottle == bottle_id { left.get(id) } else { none }
+    }
+
+    invariant total + terms.discarded_since(left, bottle_id, at)
+      == terms.discarded_since(state.discards.contents(), bottle_id, at)
+
+    proof one_discard_less(left, row.key(), bottle_id, at)
+    spec left = left.without(row.key())
+
+    discard = row.value()
+    if discard.at > at and discard.reason is not :faulty { total += discard.ml }
+  }
+
+  proof no_discards_left(left, bottle_id, at)
+  total
+}
+
+proof fn one_discard_less(discards: SpecMap<Text, Discard>, id: Text, bottle_id: Str, at: Moment) {
+  claim if discards.get(id) is some(discard) and discard.bottle == bottle_id {
+    terms.discarded_since(discards, bottle_id, at)
+      == terms.discarded_since(discards.without(id), bottle_id, at)
+        + if at < discard.at and discard.reason is not :faulty { Int(discard.ml) } else { 0 }
+  }
+}
+
+proof fn no_discards_left(discards: SpecMap<Text, Discard>, bottle_id: Str, at: Moment) {
+  require every id: Text { discards.get(id)?.bottle != bottle_id }
+  claim terms.discarded_since(discards, bottle_id, at) == 0
+}
+
 fn bottles_of(state: State, rep: Str) -> List<(Text, Bottle)> {
   claim every (id, bottle) in result { state.bottles.row(id) == bottle }
   claim every id: Text {
@@ -75,7 +113,8 @@ fn bag_at(state: State, rep: Str, wine_id: Str, at: Moment) -> Bag {
     is_made_needless =
       bottle.label.wine == wine_id and bottle.opened_at < at + 1h * shelf.wine.keeps_hours
     if at < bottle.spoils_at(shelf.wine) and (bottle.opened_at <= at or is_made_needless) {
-      shelf.samples.push(Sample { id, bottle: bottle.before_pouring(poured_since(state, id, at)) })
+      then = bottle.before_losing(poured_since(state, id, at), discarded_since(state, id, at))
+      shelf.samples.push(Sample { id, bottle: then })
     }
   }
 
@@ -87,8 +126,7 @@ spec fn is_put_back(bag: Bag, state: State, id: Text, wine_id: Str, at: Moment) 
   if state.bottles.row(id) is some(bottle) and terms.bears_on(state, bottle, wine_id, at) {
     bag.get(bottle.label.wine) is some(shelf) and any sample in shelf.samples {
       sample.bottle.origin() == bottle.origin()
-        and sample.bottle.remaining_ml
-          == bottle.remaining_ml + terms.poured_since(state.pours.contents(), id, at)
+        and sample.bottle.remaining_ml == terms.held_at(state, id, bottle, at)
     }
   }
 }
