@@ -21,6 +21,7 @@ fn colleagues() -> Colleagues {
 }
 
 test "Bo can't tell that Ann has opened a bottle" {
+  set_time_limit(120s)
   two_worlds.run(with_server, worlds => {
     Colleagues { ann, bo, wine, anns_visit, bos_visit } = colleagues()
     opened = worlds.secretly(owner: ann, outsiders: [bo], () => open_bottle(ann, anns_visit, wine))
