@@ -1,8 +1,8 @@
 import json
-import server/scenarios { kill, start }
+import server/scenarios { TestClient, kill, move_clock, start }
 import ../scene {
-  add_rep, add_restaurant, book_visit, created, declining, open_bottle, ordering, pour_from,
-  refusal, with_winery,
+  add_rep, add_restaurant, add_wine, book_visit, created, declining, open_bottle, ordering,
+  pour_from, refusal, with_winery, Winery,
 }
 
 with scenarios
@@ -66,5 +66,56 @@ test "a vintage that was tasted can be declined after it's taken off sale" {
     expect pour_from(w.ann, oak, created(open_bottle(w.ann, oak, w.shiraz))).status() == 200
     expect w.manager.patch("/wines/{w.shiraz}", `{"vintages":[]}`).status() == 200
     expect w.ann.post("{oak}/report", declining(w.shiraz)).status() == 200
+  })
+}
+
+fn sell_only(w: Winery, wine: Str, year: Int) {
+  vintages = `{"vintages":[{"year":YEAR,"bottle_cost":100}]}`.replace("YEAR", "{year}")
+  expect w.manager.patch("/wines/{wine}", vintages).status() == 200
+}
+
+// Ann poured the 2024 Chenin at restaurant A a week ago, and it has since gone off sale. Bo has
+// booked the next `visit` there.
+data NextWeek { bo: TestClient, chenin: Text, a: Text, visit: Text }
+
+fn next_week(w: Winery, was_canceled: Bool = false) -> NextWeek {
+  chenin = add_wine(w.manager, "Chenin")
+  sell_only(w, chenin, 2024)
+  a = add_restaurant(w.manager, "A", [chenin])
+  first = book_visit(w.ann, a)
+  expect pour_from(w.ann, first, created(open_bottle(w.ann, first, chenin, 2024))).status() == 200
+  if was_canceled {
+    expect w.ann.post("{first}/cancel", "").status() == 204
+  } else {
+    expect w.ann.post("{first}/report", `{}`).status() == 200
+  }
+
+  sell_only(w, chenin, 2025)
+  move_clock(24h * 7)
+  bo = add_rep(w.manager, "bo")
+  NextWeek { bo, chenin, a, visit: book_visit(bo, a) }
+}
+
+test "a vintage that was tasted at an earlier visit can be declined while it's off sale" {
+  with_winery(w => {
+    NextWeek { bo, chenin, a, visit } = next_week(w, was_canceled: each(false, true))
+    expect bo.post("{visit}/report", declining(chenin, 2024)).status() == 200
+    expect bo.get("/restaurants/{a}").json_at("declined")
+      == `[{"wine":"ID","year":2024}]`.replace("ID", chenin)
+
+    sell_only(w, chenin, 2024)
+    expect w.ann.get(book_visit(w.ann, a)).json_at("lineup") == "[]"
+  })
+}
+
+test "that vintage can't be ordered, or declined where it was never poured" {
+  with_winery(w => {
+    NextWeek { bo, chenin, visit, .. } = next_week(w)
+    order = ordering(chenin).replace(`"year":2025`, `"year":2024`)
+    expect refusal(bo.post("{visit}/report", order)) == "400 unknown_vintage"
+
+    at_b = book_visit(bo, add_restaurant(w.manager, "B", [chenin]))
+    expect refusal(bo.post("{at_b}/report", declining(chenin, 2024))) == "400 unknown_vintage"
+    for path in [visit, at_b] { expect bo.get(path).text_at("status") == "booked" }
   })
 }
