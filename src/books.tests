@@ -286,6 +286,16 @@ pub fn Bottle.discard_refusals(self, ml: Int, at: Moment, now: Moment) -> Refusa
   ]
 }
 
+pub fn Books.report_refusals(self, visit: Visit, report: Report) -> Refusals {
+  there = @visits.values().filter(it => it.restaurant == visit.restaurant)
+  untasted = report.ordered().filter(label => not visit.tasted.has(label))
+    + report.declined.filter(label => not there.any(it => it.tasted.has(label)))
+  [
+    ("409 visit_ended", visit.ended_at is not none),
+    ("400 unknown_vintage", untasted.any(label => @cost(label) is none)),
+  ]
+}
+
 pub data Figures {
   bottles_opened: Int,
   opened_ml: Int,

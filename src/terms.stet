@@ -63,6 +63,20 @@ pub spec fn was_tasted(state: State, visit_id: Str, label: WineYear) -> Bool {
   }
 }
 
+// Whether anyone has poured it there, at any visit, however that ended.
+pub spec fn has_ever_tasted(state: State, restaurant_id: Str, label: WineYear) -> Bool {
+  any id: Text {
+    state.visits.row(id) is some(visit)
+      and visit.restaurant == restaurant_id
+      and was_tasted(state, id, label)
+  }
+}
+
+pub spec fn is_on_sale(state: State, label: WineYear) -> Bool {
+  state.wines.row(label.wine) is some(wine)
+    and any vintage in wine.vintages { vintage.year == label.year }
+}
+
 pub spec fn was_poured(state: State, visit_id: Str, wine_id: Str) -> Bool {
   any label: WineYear { label.wine == wine_id and was_tasted(state, visit_id, label) }
 }

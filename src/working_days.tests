@@ -49,6 +49,7 @@ type Step =
   | pour(visit: Choice, bottle: Choice, amount: Amount, when: When)
   | discard(bottle: Choice, amount: Amount?, reason: Reason, when: When)
   | report(visit: Choice, outcome: Outcome)
+  | hear_back(rep: Rep, restaurant: Choice, bottle: Choice, is_withdrawn: Bool, outcome: Outcome)
   | cancel(visit: Choice)
   | change_wine(wine: Choice, change: WineChange)
   | change_restaurant(restaurant: Choice, change: RestaurantChange)
@@ -305,25 +306,32 @@ fn Winery.discard(edit self, id: Text, amount: Int?, reason: Reason, when: When)
   @books.discard(Discard { bottle: id, ml, reason: reason.name, at: discarded_at })
 }
 
-// Reports or cancels a visit, and returns none if that's refused.
-fn Winery.end(self, id: Text, action: Str, body: Str, status: Int) -> Reply? {
-  visit = @books.visits[id]
-  reply = @reps[visit.rep].post("/visits/{id}/{action}", body)
-  if is_accepted(reply, status, [("409 visit_ended", visit.ended_at is not none)]) {
-    reply
-  } else {
-    none
+fn Winery.report_on(edit self, id: Text, labels: [Label], outcome: Outcome) {
+  (visit, report) = (@books.visits[id], outcome.report(labels))
+  reply = @reps[visit.rep].post("/visits/{id}/report", json.encode(report))
+  if is_accepted(reply, 200, @books.report_refusals(visit, report)) {
+    @books.report(id, report, time_at(reply, "ended_at"))
   }
 }
 
 fn Winery.report(edit self, id: Text, outcome: Outcome) {
-  report = outcome.report(Set.of(@books.visits[id].tasted).keys())
-  reply = @end(id, "report", json.encode(report), 200) else return
-  @books.report(id, report, time_at(reply, "ended_at"))
+  @report_on(id, Set.of(@books.visits[id].tasted).keys(), outcome)
+}
+
+// A restaurant gives its verdict on a vintage that it needn't have tasted, at this visit or any.
+fn Winery.hear_back(edit self, rep: Text, restaurant: Text, label: Label, outcome: Outcome) {
+  @book(rep, restaurant)
+  for id, visit in @books.booked() {
+    if visit.restaurant == restaurant { @report_on(id, [label], outcome) }
+  }
 }
 
 fn Winery.cancel(edit self, id: Text) {
-  if @end(id, "cancel", "", 204) is not none { @books.cancel(id, now()) }
+  visit = @books.visits[id]
+  reply = @reps[visit.rep].post("/visits/{id}/cancel", "")
+  if is_accepted(reply, 204, [("409 visit_ended", visit.ended_at is not none)]) {
+    @books.cancel(id, now())
+  }
 }
 
 // A visit that's made out of turn has the lineup that it shows when it's read by itself.
@@ -410,6 +418,11 @@ fn Winery.play(edit self, step: Step) {
       @discard(@bottle(bottle) else return, amount?.ml, reason, when)
     }
     :report(visit, outcome) => @report(@visit(visit) else return, outcome)
+    :hear_back(rep, restaurant, bottle, is_withdrawn, outcome) => {
+      label = @books.bottles[@bottle(bottle) else return].label
+      if is_withdrawn { @change_wine(label.wine, :off_sale(label.year)) }
+      @hear_back(reps[rep], restaurants[restaurant], label, outcome)
+    }
     :cancel(visit) => @cancel(@visit(visit) else return)
     :change_wine(wine, change) => @change_wine(@wine(wine), change)
     :change_restaurant(restaurant, change) => @change_restaurant(restaurants[restaurant], change)

@@ -6,6 +6,7 @@ import ../access
 import ../board
 import ../report { Report }
 import ../state { database, State }
+import ../terms
 import ../visit { Ending, Visit }
 import ../wine { WineYear }
 import ./visit_view
@@ -17,14 +18,28 @@ pub fn add_routes(edit router: http.Router<Text>) {
   router.write("POST /visits/:id/report", submit)
 }
 
-fn check(state: State, sent: Report, tasted: [WineYear], now: Moment) {
-  labels = sent.labels()
-  error.check(Set.of(labels).size == labels.size, "a vintage is named twice", code: "named_twice")
-  for label in labels {
-    // One that was tasted may have been taken off sale since.
+fn check_vintages(state: State, id: Str, visit: Visit, sent: Report) {
+  // Whatever is on sale can be ordered or declined. Any other vintage can be ordered if it was
+  // poured at this visit, and declined if the restaurant has ever tasted it.
+  claim if state.visits.row(id) == visit {
+    succeeds == ((every order in sent.orders {
+      terms.is_on_sale(state, order.label()) or terms.was_tasted(state, id, order.label())
+    }) and every label in sent.declined {
+      terms.is_on_sale(state, label) or terms.has_ever_tasted(state, visit.restaurant, label)
+    })
+  }
+
+  tasted = board.tasted_at(state, id)
+  for label in sent.labels() {
     is_on_sale = state.wines.get(label.wine) is some(wine) and wine.vintage(label.year) is not none
     error.check(is_on_sale or tasted.has(label), "a vintage isn't known", code: "unknown_vintage")
   }
+}
+
+fn check(state: State, id: Str, visit: Visit, sent: Report, now: Moment) {
+  labels = sent.labels()
+  error.check(Set.of(labels).size == labels.size, "a vintage is named twice", code: "named_twice")
+  check_vintages(state, id, visit, sent)
 
   if sent.follow_up_at is some(due_at) and not now < due_at <= now + furthest_follow_up {
     reason = error.bad_request("must be within the coming year", code: "bad_time")
@@ -35,11 +50,10 @@ fn check(state: State, sent: Report, tasted: [WineYear], now: Moment) {
 fn submit(caller: SignedIn<Text>, request: Request, id: Str, sent: Report) -> Response {
   database.write(request, caller, (state, tx) => {
     visit = access.own_booked_visit(state, access.writer_for(tx), id)
-    tasted = board.tasted_at(state, id)
-    check(state, sent, tasted, tx.now)
+    check(state, id, visit, sent, tx.now)
 
     var restaurant = state.restaurant(visit.restaurant)
-    report.apply(edit restaurant, sent, tasted, visit.rep, tx.now)
+    report.apply(edit restaurant, sent, board.tasted_at(state, id), visit.rep, tx.now)
     state.restaurants.put(visit.restaurant, restaurant)
 
     ended = Visit { ..visit, ending: Ending { at: tx.now, report: sent } }
