@@ -1,14 +1,13 @@
 # Notes
 
 ## Open questions about the spec
-- **Can a vintage be declined once it's off sale?** Only at the visit where it was poured. At a
-  follow-up, a report that names it is refused, so it's offered there again if it goes back on sale.
 - **Should making a restaurant inactive cancel its booked visit?** It doesn't, so the visit stays on
   the board with its lineup until someone reports or cancels it.
 
 ## What must always hold
 1. I'm never told to pour from a bottle that's past its keeping time.
-2. I'm never told to pour a vintage that this restaurant has declined.
+2. Whatever a restaurant has tasted it can decline, and I'm never told to pour a vintage where it has
+   been declined.
 3. I can never record a new bottle for a time when one of my open ones would have done, even if I've
    poured that one away since.
 4. Every milliliter of every opened bottle is poured, remaining or discarded, in whatever order I
@@ -39,6 +38,9 @@
   discarded plus spoiled wine, at its share of the bottle's cost. Sample cost is the whole cost of
   every bottle that was opened. Each bottle's waste cost, the waste percentage and sample cost per
   sale round half to even.
+- A report may decline a vintage that's on sale, or that anyone has ever poured at that restaurant,
+  even at a canceled visit. It may order one that's on sale, or was poured at its own visit. Any other
+  is refused, since it's probably mistyped.
 - A decline is final, and covers one vintage of one wine. The restaurant may still order that vintage.
 - A sale is a visit that ends with an order.
 - In a summary, a bottle belongs to the period in which it was opened, and a visit to that of its

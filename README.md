@@ -117,6 +117,8 @@ changes count however much later they came.
   pour that keeps the rule above is accepted if the bottle has that much now and the visit has room,
   and a discard just when the bottle has that much now and any `at` is in range. An opening adds one
   full bottle, the others take just the amount given, and a discard is saved with its reason and time.
+- A report's vintages are accepted just when each is on sale, or else was poured at that visit if it's
+  ordered, or at any visit to that restaurant if it's declined.
 - Each count in a summary, in all, by wine and by representative, is the sum over the period's bottles
   and visits. Waste, its cost, its percentage and sample cost per sale follow from those as NOTES.md
   says, rounding included. Waste is never more than was opened, in milliliters or in rand.
@@ -136,7 +138,8 @@ that has ended stays as it is, and there aren't too many wines or restaurants.
   of the forecast, weighing restaurants, and follow-ups.
 - That a late opening is accepted if it was needed.
 - Signing in, who may see which lists, and that no other reply gives away a representative's bottles,
-  pours or order amounts. A restaurant's declines and orders, and that it's booked, are no secret.
+  pours or order amounts. What a restaurant has tasted, declined and ordered, and that it's booked,
+  are no secret.
 - Surviving crashes, retries and requests at the same time, and that a retry's lineups are up to date.
 
 The first three rest mostly on generated working days, in which representatives follow the board or

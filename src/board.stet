@@ -75,6 +75,25 @@ pub fn tasted_at(state: State, visit_id: Str) -> List<WineYear> {
   Set.of(pours_at(state, visit_id).map(pour => state.bottle(pour.bottle).label)).keys()
 }
 
+// The vintages that have been poured at any of a restaurant's visits.
+pub fn ever_tasted_at(state: State, restaurant_id: Str) -> Set<WineYear> {
+  claim every label: WineYear {
+    result.has(label) == terms.has_ever_tasted(state, restaurant_id, label)
+  }
+
+  var tasted = Set<WineYear>()
+  ids = state.visits.all_with_key(it => it.restaurant, restaurant_id).keys()
+  for done, id in ids {
+    invariant every label: WineYear {
+      tasted.has(label) == any earlier in ids[..done] { terms.was_tasted(state, earlier, label) }
+    }
+
+    tasted.extend(tasted_at(state, id))
+  }
+
+  tasted
+}
+
 fn wines_poured_at(state: State, visit_id: Str) -> List<Text> {
   claim every id in result { terms.was_poured(state, visit_id, id) }
   claim every id: Text {

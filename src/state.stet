@@ -44,11 +44,16 @@ fn add_list_keys(edit index: store.Index<ListKey>, rep: Str, status: Str) {
   index.add(list_key(none, none))
 }
 
-pub data VisitIndexes { list: store.Index<ListKey>, booked_restaurant: store.Index<Text> }
+pub data VisitIndexes {
+  list: store.Index<ListKey>,
+  restaurant: store.Index<Text>,
+  booked_restaurant: store.Index<Text>,
+}
 
 pub VisitIndexes is store.Indexes<Text, Visit> {
   fn add_keys(edit self, _id: Text, visit: Visit) {
     add_list_keys(edit @list, visit.rep, visit.status().name)
+    @restaurant.add(visit.restaurant)
 
     // A restaurant has at most one booked visit.
     if visit.ending is none { @booked_restaurant.add_unique(visit.restaurant) }

@@ -18,22 +18,32 @@ pub fn add_routes(edit router: http.Router<Text>) {
   router.write("POST /visits/:id/report", submit)
 }
 
+// A vintage that was `tasted` at this visit may have been taken off sale since.
+fn can_order(state: State, tasted: [WineYear], label: WineYear) -> Bool {
+  is_on_sale = state.wines.get(label.wine) is some(wine) and wine.vintage(label.year) is not none
+  is_on_sale or tasted.has(label)
+}
+
 fn check_vintages(state: State, id: Str, visit: Visit, sent: Report) {
   // Whatever is on sale can be ordered or declined. Any other vintage can be ordered if it was
   // poured at this visit, and declined if the restaurant has ever tasted it.
-  claim if state.visits.row(id) == visit {
-    succeeds == ((every order in sent.orders {
-      terms.is_on_sale(state, order.label()) or terms.was_tasted(state, id, order.label())
-    }) and every label in sent.declined {
-      terms.is_on_sale(state, label) or terms.has_ever_tasted(state, visit.restaurant, label)
-    })
+  spec ordered = sent.orders.map(order => WineYear { wine: order.wine, year: order.year })
+  spec may_order = every label in ordered {
+    terms.is_on_sale(state, label) or terms.was_tasted(state, id, label)
   }
 
-  tasted = board.tasted_at(state, id)
-  for label in sent.labels() {
-    is_on_sale = state.wines.get(label.wine) is some(wine) and wine.vintage(label.year) is not none
-    error.check(is_on_sale or tasted.has(label), "a vintage isn't known", code: "unknown_vintage")
+  spec may_decline = every label in sent.declined {
+    terms.is_on_sale(state, label) or terms.has_ever_tasted(state, visit.restaurant, label)
   }
+
+  claim if state.visits.row(id) == visit { succeeds == (may_order and may_decline) }
+
+  tasted = board.tasted_at(state, id)
+  unorderable = sent.declined.filter(label => not can_order(state, tasted, label))
+  are_known = sent.orders.all(order => can_order(state, tasted, order.label()))
+    and (unorderable.is_empty()
+      or board.ever_tasted_at(state, visit.restaurant).has_all(Set.of(unorderable)))
+  error.check(are_known, "a vintage isn't known", code: "unknown_vintage")
 }
 
 fn check(state: State, id: Str, visit: Visit, sent: Report, now: Moment) {
