@@ -1,6 +1,10 @@
 import json
+import tasks
 import server/scenarios
-import ../scene { add_rep, add_restaurant, add_wine, log_in, refusal, with_server }
+import ../scene {
+  add_rep, add_restaurant, add_wine, created, log_in, open_bottle, ordering, pour_from, refusal,
+  with_server, with_two_calls, TwoCalls,
+}
 
 with scenarios
 
@@ -38,5 +42,58 @@ test "two restaurants share a name only at different addresses" {
     expect refusal(manager.post("/restaurants", `{"name":"OAK","wines":[]}`)) == "409 duplicate"
     expect manager.post("/restaurants", `{"name":"Oak","address":"Paarl","wines":[]}`).status()
       == 201
+  })
+}
+
+fn TwoCalls.set_a_active(self, is_active: Bool) -> scenarios.Reply {
+  @manager.patch("/restaurants/{@a}", json.object().put("is_active", is_active).finish())
+}
+
+// Each restaurant on Ann's board, and where its Chenin is to come from.
+fn TwoCalls.board(self) -> List<Text> {
+  calls = @ann.get("/calls")
+  List.filled_by(calls.int_at("visits.size"), i => {
+    "{calls.text_at("visits.{i}.restaurant.name")} {calls.text_at("visits.{i}.lineup.0.source")}"
+  })
+}
+
+test "making a restaurant inactive cancels its visit for good" {
+  with_two_calls(w => {
+    expect w.board() == ["A new", "B earlier_call"]
+    closed = w.set_a_active(false)
+    expect w.ann.get(w.at_a).text_at("status") == "canceled"
+    expect w.board() == ["B new"]
+
+    // It rests for a day, as after any cancellation.
+    expect closed.text_at("rests_until").starts_with("2027-03-02T09:00:")
+    expect w.set_a_active(true).status() == 200
+    expect w.board() == ["B new"]
+    expect w.ann.post("/calls", `{}`).int_at("visits.size") == 1
+  })
+}
+
+test "a visit with a pour outlasts its restaurant's closing, and can be reported" {
+  with_two_calls(w => {
+    expect pour_from(w.ann, w.at_a, created(open_bottle(w.ann, w.at_a, w.chenin))).status() == 200
+    expect w.set_a_active(false).status() == 200
+    expect w.ann.get(w.at_a).text_at("status") == "booked"
+    expect w.ann.post("{w.at_a}/report", ordering(w.chenin)).status() == 200
+    expect w.manager.get("/summary").int_at("total.sales") == 1
+  })
+}
+
+test "of a closing and a first pour at once, the earlier decides the visit" {
+  with_two_calls(w => {
+    bottle = created(open_bottle(w.ann, w.at_a, w.chenin))
+    statuses = simulate(only: [], () => tasks.map_index(2, i => {
+      if i == 0 {
+        w.set_a_active(false).status()
+      } else {
+        pour_from(w.ann, w.at_a, bottle).status()
+      }
+    }))
+
+    is_booked = w.ann.get(w.at_a).text_at("status") == "booked"
+    expect statuses == [200, if is_booked { 200 } else { 409 }]
   })
 }
