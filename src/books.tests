@@ -118,6 +118,16 @@ pub fn Books.cancel(edit self, id: Text, at: Moment) {
   place.rests_until = max(place.rests_until, at + 24h)
 }
 
+pub fn Books.describe(edit self, restaurant: Text, profile: Profile, at: Moment) {
+  if @restaurants[restaurant].profile.is_active and not profile.is_active {
+    for id, visit in @booked() {
+      if visit.restaurant == restaurant and visit.tasted.is_empty() { @cancel(id, at) }
+    }
+  }
+
+  @restaurants[restaurant].profile = profile
+}
+
 pub fn Books.booked(self) -> Map<Text, Visit> {
   @visits.filter((_, visit) => visit.ended_at is none)
 }

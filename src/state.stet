@@ -200,6 +200,8 @@ pub State is saved_state.Stored {
       proved require terms.opens_only_when_needed(before, after, tx)
       proved require terms.pours_only_what_it_may(before, after, tx)
       proved require terms.records_decisions(before, after)
+      proved require terms.adds_no_wasted_trip(before, after)
+      proved require terms.closing_spares_poured_visits(before, after)
     }
   }
 }

@@ -325,3 +325,38 @@ pub spec fn records_decisions(before: State, after: State) -> Bool {
     }
   }
 }
+
+spec fn has_pour(state: State, visit_id: Str) -> Bool {
+  any id: Text { state.pours.row(id) is some(pour) and pour.visit == visit_id }
+}
+
+spec fn is_active(state: State, restaurant_id: Str) -> Bool {
+  state.restaurants.row(restaurant_id) is some(restaurant) and restaurant.profile.is_active
+}
+
+// The visit sends someone to an inactive restaurant, with no pour there to report.
+spec fn is_wasted_trip(state: State, id: Str) -> Bool {
+  state.visits.row(id) is some(visit)
+    and visit.ending is none
+    and not is_active(state, visit.restaurant)
+    and not has_pour(state, id)
+}
+
+// No change makes such a visit, whether by booking it or by closing its restaurant.
+pub spec fn adds_no_wasted_trip(before: State, after: State) -> Bool {
+  every id: Text {
+    if is_wasted_trip(after, id) { is_wasted_trip(before, id) }
+  }
+}
+
+// A change that closes a restaurant leaves a visit there as it was, if it has a pour.
+pub spec fn closing_spares_poured_visits(before: State, after: State) -> Bool {
+  every id: Text {
+    if before.visits.row(id) is some(visit)
+        and has_pour(before, id)
+        and is_active(before, visit.restaurant)
+        and not is_active(after, visit.restaurant) {
+      after.visits.row(id) == visit
+    }
+  }
+}

@@ -367,7 +367,7 @@ fn Winery.change_wine(edit self, id: Text, change: WineChange) {
 }
 
 fn Winery.change_restaurant(edit self, id: Text, change: RestaurantChange) {
-  var profile = @books.restaurants[id].profile
+  var profile = copy @books.restaurants[id].profile
   match change {
     :favors(wine) => profile.wines = [@wine(wine)] + profile.wines.filter(it => it != @wine(wine))
     :drops(wine) => profile.wines.retain(it => it != @wine(wine))
@@ -377,7 +377,7 @@ fn Winery.change_restaurant(edit self, id: Text, change: RestaurantChange) {
   }
 
   expect @manager.patch("/restaurants/{id}", json.encode(profile)).status() == 200
-  @books.restaurants[id].profile = profile
+  @books.describe(id, profile, now())
 }
 
 // A session lasts 30 days, so everyone logs in again after a fortnight.

@@ -56,7 +56,12 @@ fn reset_password(manager: Staff<Text>, request: Request, id: Str, reset: Reset)
 fn disable(manager: Staff<Text>, request: Request, id: Str) -> Response {
   database.write(request, manager, (state, tx) => {
     members.disable(edit tx, id, members.as_staff(manager), database)
+    spec restaurants = state.restaurants
     for (visit_id, visit) in board.booked(state, id) {
+      invariant every place: Text {
+        state.restaurants.row(place)?.profile == restaurants.row(place)?.profile
+      }
+
       board.cancel(edit state, visit_id, visit, tx.now)
     }
 
