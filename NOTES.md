@@ -1,8 +1,10 @@
 # Notes
 
 ## Open questions about the spec
-- **Should making a restaurant inactive cancel its booked visit?** It doesn't, so the visit stays on
-  the board with its lineup until someone reports or cancels it.
+- **Should a visit that outlasts its restaurant's closing keep its lineup?** It does. Until it's
+  reported, it may still say to open another wine there, and later calls count on that bottle.
+- **Should an upgrade cancel the visits at restaurants that were already inactive?** It doesn't, since
+  only the change from active to inactive cancels one. The manager can cancel them.
 
 ## What must always hold
 1. I'm never told to pour from a bottle that's past its keeping time.
@@ -15,6 +17,7 @@
 5. Two of us are never sent to the same restaurant at once.
 6. Only the manager sets up wines, restaurants and people, and no other representative can see or
    use my bottles and visits.
+7. When a restaurant is made inactive, my visit there is canceled, unless I've recorded a pour at it.
 
 ## Other rules
 - A bottle is past its keeping time from the instant that the time is up. A change to a wine's keeping
@@ -57,6 +60,8 @@
   pour, except for a follow-up. Booking a restaurant of your own choice ignores all of that.
 - A booked visit holds its restaurant until it's reported or canceled. Disabling a representative
   cancels theirs. An inactive restaurant can't be booked, and its follow-up isn't listed.
+- Making a restaurant inactive cancels its visit just as the manager would, even if a bottle was opened
+  there. Making it active again doesn't bring the visit back.
 - The manager may cancel anyone's visit and discard from anyone's bottle, but can't open, pour or
   report for them.
 - A login lasts 30 days.

@@ -61,6 +61,9 @@ code and a `message`. Send an `Idempotency-Key` header to make a write safe to r
 | `GET /follow-ups` | The follow-up visits that are owed, soonest first |
 | `GET /summary` | Waste, visits, sales and sample cost per sale, in all, by wine and by representative. It takes `from?` and `to?` |
 
+Making a restaurant inactive cancels its booked visit. If a pour has been recorded at that visit, it
+stays booked, so that it can still be reported.
+
 `GET /healthz` needs no account.
 
 ## How calls are chosen
@@ -100,6 +103,8 @@ The proofs cover calls that don't panic, and take the store's tables and indexes
 - A bottle's poured, remaining and discarded milliliters add up to its size, and its pours and
   discards add up to those totals. No bottle is removed, and no pour or discard is changed or removed.
 - A report's declines and orders reach its restaurant, and a decline is never lost.
+- Making a restaurant inactive leaves no visit booked there that has no pour, and doesn't touch one that
+  has. Nobody can book an inactive restaurant.
 
 A late record is judged at the time that it gives, except that `faulty` discards and the manager's
 changes count however much later they came.
@@ -136,7 +141,8 @@ that has ended stays as it is, and there aren't too many wines or restaurants.
   answer, with each figure under its own name.
 - Which of several usable bottles or vintages a lineup names, the order of its open bottles, the rest
   of the forecast, weighing restaurants, and follow-ups.
-- That a late opening is accepted if it was needed.
+- That a late opening is accepted if it was needed, and that closing a restaurant ends its visit just as
+  a cancellation does.
 - Signing in, who may see which lists, and that no other reply gives away a representative's bottles,
   pours or order amounts. What a restaurant has tasted, declined and ordered, and that it's booked,
   are no secret.

@@ -275,3 +275,9 @@ pub fn cancel(edit state: State, id: Str, visit: Visit, now: Moment) {
   restaurant.rests_until = max(restaurant.rests_until else now, now + rest_after_canceling)
   state.restaurants.put(visit.restaurant, restaurant)
 }
+
+// Cancels a restaurant's booked visit, unless it has a pour and so still needs its report.
+pub fn cancel_unless_poured(edit state: State, restaurant_id: Str, now: Moment) {
+  (id, visit) = state.visits.find(it => it.booked_restaurant, restaurant_id) else return
+  if pours_at(state, id).is_empty() { cancel(edit state, id, visit, now) }
+}

@@ -4,6 +4,7 @@ import format
 import json { Json }
 import server/http { Created, Reply, Request, Response, SignedIn, Staff }
 import server/verbs { Verbs }
+import ../board
 import ../restaurant { Profile, Restaurant }
 import ../state { database, State }
 import ../wine { WineYear }
@@ -56,14 +57,19 @@ fn create(manager: Staff<Text>, request: Request, profile: Profile) -> Response 
 }
 
 fn change(manager: Staff<Text>, request: Request, id: Str, patch: http.Patch<Profile>) -> Response {
-  database.write(request, manager, (state, _) => {
+  database.write(request, manager, (state, tx) => {
     var restaurant = error.found(state.restaurants.get(id))
+    was_active = restaurant.profile.is_active
 
     // allow(mass-assignment): the manager sets every field of a profile.
     restaurant.profile = patch.applied_to(restaurant.profile)
     check(state, id, restaurant)
     state.restaurants.put(id, restaurant)
-    http.json_of(200, view(id, restaurant))
+    if was_active and not restaurant.profile.is_active {
+      board.cancel_unless_poured(edit state, id, tx.now)
+    }
+
+    http.json_of(200, view(id, state.restaurant(id)))
   })
 }
 
