@@ -88,21 +88,23 @@ pub spec fn times_named(from_open: [Pick], to_open: [WineYear], id: Text) -> Int
     + to_open.count(label => label.wine == id)
 }
 
-// Finds the usable bottle that will spoil first.
+fn Shelf.can_pour(self, bottle: Bottle, restaurant: Restaurant, at: Moment) -> Bool {
+  bottle.condition(@wine, at) is :open
+    and @wine.vintage(bottle.label.year) is not none
+    and restaurant.is_undecided(bottle.label)
+}
+
+// Finds the usable bottle that will spoil first. This runs for every restaurant that's weighed, so
+// it copies no other bottle.
 fn Shelf.pick(self, restaurant: Restaurant, at: Moment) -> Pick? {
   claim (result is not none) == has_usable(self, restaurant, at)
   claim if result is some(pick) {
     @samples.has(pick.sample) and will_do(pick.sample.bottle, @wine, restaurant, at)
   }
 
-  usable = @samples.filter(sample => {
-    label = sample.bottle.label
-    sample.bottle.condition(@wine, at) is :open
-      and @wine.vintage(label.year) is not none
-      and restaurant.is_undecided(label)
-  })
-
-  sample = try usable.min_by(each => each.bottle.opened_at)
+  sample =
+    try @samples.min_by(each => (not @can_pour(each.bottle, restaurant, at), each.bottle.opened_at))
+  if not @can_pour(sample.bottle, restaurant, at) { return none }
   Pick { sample, spoils_at: sample.bottle.spoils_at(@wine) }
 }
 
