@@ -100,6 +100,31 @@ def add_history(rep, wines, restaurants):
     local.connection = None  # The server may have closed it while it was idle.
 
 
+def record_late_and_close(manager, rep, wines, restaurant):
+    """A restaurant tastes 100 vintages, 100 times each, and declines them all once they're off sale."""
+    path = f"/restaurants/{restaurant}"
+    labels = [{"wine": wine, "year": 2000 + i} for wine in wines for i in range(VINTAGES)]
+    call(manager, "PATCH", path, {"wines": wines})
+    pool = ThreadPoolExecutor(16)
+    for label in labels:
+        send = timed if label == labels[-1] else call
+        booked = call(rep, "POST", f"{path}/visits")
+        visit, late = f"/visits/{booked['id']}", {"at": booked["booked_at"]}
+        bottle = send(rep, "POST", f"{visit}/bottles", {**label, **late})["id"]
+        list(pool.map(lambda _: call(rep, "POST", f"{visit}/pours", {"bottle": bottle, "ml": 1}), range(100)))
+        send(rep, "POST", f"/bottles/{bottle}/discards", {"reason": "spilled", **late})
+        call(rep, "POST", f"{visit}/report", {})
+
+    for wine in wines:
+        call(manager, "PATCH", f"/wines/{wine}", {"vintages": []})
+    visit = "/visits/" + call(rep, "POST", f"{path}/visits")["id"]
+    timed(rep, "POST", f"{visit}/report", {"declined": labels})
+
+    visit = "/visits/" + call(rep, "POST", f"{path}/visits")["id"]
+    assert timed(manager, "PATCH", path, {"is_active": False})["declined"][-100:] == labels
+    assert call(rep, "GET", visit)["status"] == "canceled"
+
+
 unmanaged = subprocess.run([os.environ["PROGRAM"]], capture_output=True, timeout=60)
 assert unmanaged.returncode == 1 and b"MANAGER_NAME" in unmanaged.stderr, unmanaged
 
@@ -133,6 +158,9 @@ try:
     booked = call(manager, "GET", "/visits?status=booked")["items"]
     add_history(log_in("cy"), wines, set(restaurants) - {visit["restaurant"]["id"] for visit in booked})
     assert len(timed(log_in("cy"), "POST", "/calls", {})["visits"]) == 3
+
+    booked = {visit["restaurant"]["id"] for visit in call(manager, "GET", "/visits?status=booked")["items"]}
+    record_late_and_close(manager, log_in("cy"), wines[-5:], min(set(restaurants) - booked))
 
     server.terminate()
     assert server.wait(20) == 0, "the server didn't stop cleanly"
