@@ -1,10 +1,7 @@
 # Notes
 
 ## Open questions about the spec
-- **Should a visit that outlasts its restaurant's closing keep its lineup?** It does. Until it's
-  reported, it may still say to open another wine there, and later calls count on that bottle.
-- **Should an upgrade cancel the visits at restaurants that were already inactive?** It doesn't, since
-  only the change from active to inactive cancels one. The manager can cancel them.
+None.
 
 ## What must always hold
 1. I'm never told to pour from a bottle that's past its keeping time.
@@ -18,6 +15,10 @@
 6. Only the manager sets up wines, restaurants and people, and no other representative can see or
    use my bottles and visits.
 7. When a restaurant is made inactive, my visit there is canceled, unless I've recorded a pour at it.
+8. The board never expects me at a restaurant outside its hours, or sooner than I can get there, unless
+   I've already poured there.
+9. The board never chooses me a restaurant outside my areas.
+10. No lineup on my board names a bottle that will have spoiled by the time I'm expected.
 
 ## Other rules
 - A bottle is past its keeping time from the instant that the time is up. A change to a wine's keeping
@@ -54,7 +55,16 @@
   next report settles it.
 - Being due doesn't put a follow-up ahead of open bottles, since in the owner's model that took waste
   from 29% to 56%. While one waits, the manager sees it as due, and anyone can book it.
-- Distance plays no part in choosing calls, so any representative may be sent to any restaurant.
+- Areas match whatever their case or surrounding spaces, and are shown as they were typed. Changing a
+  restaurant's area or hours, or a representative's areas, cancels nothing.
+- A representative who has areas is only sent to restaurants in those, or with none. Booking your own
+  choice ignores areas and hours, and no opening or pour is refused for them.
+- A board is in the order that it can be driven, with an hour for a call and another for a drive to a
+  different area. Each lineup on it is for the time when its call is expected to begin.
+- A report places its representative until midnight, South African time, in the area that its
+  restaurant has now. A canceled visit places nobody, even if it has a pour.
+- The board books a restaurant that's more than an hour's wait away only if nothing can begin sooner.
+  Whether it's resting is judged now, and not at the time of its call.
 - The board sends nobody to a restaurant before its follow-up is due, for 14 days after a report with
   no follow-up, or for a day after a cancellation. Nor does it send anyone where there's nothing to
   pour, except for a follow-up. Booking a restaurant of your own choice ignores all of that.
@@ -62,6 +72,10 @@
   cancels theirs. An inactive restaurant can't be booked, and its follow-up isn't listed.
 - Making a restaurant inactive cancels its visit just as the manager would, even if a bottle was opened
   there. Making it active again doesn't bring the visit back.
+- A visit that outlasts its restaurant's closing keeps its lineup. Until it's reported, it may still say
+  to open another wine there, and later calls count on that bottle.
+- Only the change from active to inactive cancels a visit, so an upgrade leaves those at restaurants
+  that were already inactive. The manager can cancel them.
 - The manager may cancel anyone's visit and discard from anyone's bottle, but can't open, pour or
   report for them.
 - A login lasts 30 days.
@@ -71,4 +85,5 @@
 - There can be 500 wines of 20 vintages each, and 5,000 restaurants that want 30 wines each, with
   lineups of up to 8. A representative can have 8 booked visits and 200 unfinished bottles. A visit
   can have 100 pours, 100 orders and 100 declines. A bottle holds at most 3,000 ml, a wine keeps for at
-  most a year, and a cost or an order is at most R10,000,000.
+  most a year, and a cost or an order is at most R10,000,000. An area's name is at most 200 bytes. A
+  restaurant can have 14 spans of hours, and a representative 50 areas.
