@@ -3,6 +3,7 @@ import json
 import server/access_test { Customer }
 import server/request_search
 import server/scenarios { TestClient }
+import ./hours { ClockTime, Span, Weekday }
 import ./scene {
   add_rep, add_restaurant, add_wine, created, credentials, log_in, open_bottle, pour_from,
   with_server,
@@ -31,9 +32,26 @@ fn next_call(rep: TestClient) -> (Text, Text) {
   ("/visits/{board.text_at("visits.0.id")}", board.text_at("visits.0.lineup.0.wine"))
 }
 
+// The tests can't make up a time of day, so this shows them a restaurant that has hours.
+fn add_cafe(manager: TestClient) {
+  (from, to) = (ClockTime { minutes: 9 * 60 }, ClockTime { minutes: 17 * 60 })
+  cafe = json.object()
+    .put("name", "Café {manager.get("/restaurants").int_at("items.size")}")
+    .put("address", "1 Main Road")
+    .put("wines", [0, 1].map(i => manager.get("/wines").text_at("items.{i}.id")))
+    .put("lineup_size", 2)
+    .put("is_active", true)
+    .put("area", "Paarl")
+    .put("hours", Weekday.all.map(day => Span { day, from, to }))
+    .finish()
+  id = created(manager.post("/restaurants", cafe))
+  expect manager.patch("/restaurants/{id}", cafe).status() == 200
+}
+
 // To these tests, each representative is a customer, and the manager is staff.
 fn set_up_rep(name: Str) -> Customer {
   manager = log_in("manager")
+  add_cafe(manager)
   rep = add_rep(manager, name)
   (visit, wine) = next_call(rep)
   bottle = created(open_bottle(rep, visit, wine))

@@ -1,6 +1,8 @@
 // A restaurant, as the manager describes it and as the visits to it have left it.
 import json { Json }
+import ./area { Area }
 import ./fields { Name }
+import ./hours { Hours }
 import ./wine { WineYear }
 
 pub type Address = Text where it.size <= 500
@@ -17,6 +19,8 @@ pub data Profile {
   wines: WineIds,  // what it might buy, with the likeliest first
   lineup_size: LineupSize = 3,
   is_active: Bool = true,
+  area: Area = "",
+  hours: Hours = [],
 }
 
 pub Profile is Json

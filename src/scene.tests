@@ -43,6 +43,19 @@ pub fn add_restaurant(manager: TestClient, name: Str, wines: [Text]) -> Text {
   )
 }
 
+// One span of a restaurant's hours, as JSON.
+pub fn span(day: Str, from: Str, to: Str) -> Text {
+  json.object().put("day", day).put("from", from).put("to", to).finish()
+}
+
+pub fn set_hours(manager: TestClient, restaurant: Str, spans: [Text]) -> Reply {
+  manager.patch("/restaurants/{restaurant}", "\{\"hours\":[{spans.join(",")}]}")
+}
+
+pub fn set_area(manager: TestClient, restaurant: Str, area: Str) -> Reply {
+  manager.patch("/restaurants/{restaurant}", json.object().put("area", area).finish())
+}
+
 // Books a visit, and returns its path.
 pub fn book_visit(rep: TestClient, restaurant: Str) -> Text {
   "/visits/{created(rep.post("/restaurants/{restaurant}/visits", ""))}"

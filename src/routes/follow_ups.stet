@@ -24,11 +24,7 @@ fn list(_: Staff<Text>, request: Request, paging: Paging) -> Listing<FollowUpVie
     listing(soonest_first.page(paging.cursor, paging.limit, (id, restaurant) => {
       follow_up = restaurant.follow_up else panic("the index only has those with a follow-up")
       FollowUpView {
-        restaurant: Place {
-          id,
-          name: restaurant.profile.name,
-          address: restaurant.profile.address,
-        },
+        restaurant: visit_view.place(id, restaurant.profile),
         due_at: follow_up.due_at,
         is_due: follow_up.due_at <= now,
         promised_by: follow_up.promised_by,

@@ -3,7 +3,7 @@ import tasks
 import server/scenarios
 import ../scene {
   add_rep, add_restaurant, add_wine, created, log_in, open_bottle, ordering, pour_from, refusal,
-  with_server, with_two_calls, TwoCalls,
+  set_area, set_hours, span, with_server, with_two_calls, TwoCalls,
 }
 
 with scenarios
@@ -42,6 +42,45 @@ test "two restaurants share a name only at different addresses" {
     expect refusal(manager.post("/restaurants", `{"name":"OAK","wines":[]}`)) == "409 duplicate"
     expect manager.post("/restaurants", `{"name":"Oak","address":"Paarl","wines":[]}`).status()
       == 201
+  })
+}
+
+test "a restaurant takes an area and hours, and changing them cancels nothing" {
+  with_two_calls(w => {
+    path = "/restaurants/{w.a}"
+    expect w.ann.get(path).text_at("area") == "" and w.ann.get(path).json_at("hours") == "[]"
+
+    spans = [span("tue", "09:00", "12:00"), span("tue", "00:00", "24:00")]
+    expect set_hours(w.manager, w.a, spans).status() == 200
+    expect set_area(w.manager, w.a, "Paarl ").status() == 200
+    expect w.ann.get(path).json_at("hours") == "[{spans.join(",")}]"
+    expect w.ann.get(path).text_at("area") == "Paarl "
+
+    visit = w.ann.get(w.at_a)
+    expect visit.text_at("status") == "booked" and visit.text_at("restaurant.area") == "Paarl "
+  })
+}
+
+test "bad hours are refused, and so is too long an area" {
+  with_two_calls(w => {
+    for bad in [
+      span("mon", "12:00", "12:00"),
+      span("mon", "12:00", "11:00"),
+      span("mon", "9:00", "12:00"),
+      span("mon", "09:00", "24:01"),
+      span("monday", "09:00", "12:00"),
+      `{"day":"mon","from":"09:00"}`,
+    ] {
+      expect set_hours(w.manager, w.a, [bad]).status() == 400
+      body = `{"name":"C","wines":[],"hours":[SPAN]}`.replace("SPAN", bad)
+      expect w.manager.post("/restaurants", body).status() == 400
+    }
+
+    morning = span("mon", "09:00", "12:00")
+    expect set_hours(w.manager, w.a, List.filled(14, morning)).status() == 200
+    expect set_hours(w.manager, w.a, List.filled(15, morning)).status() == 400
+    expect set_area(w.manager, w.a, "é".repeat(100)).status() == 200
+    expect set_area(w.manager, w.a, "é".repeat(100) + "e").status() == 400
   })
 }
 

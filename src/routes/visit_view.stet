@@ -4,6 +4,7 @@ import ../board
 import ../bottle { Pour }
 import ../lineup { Lineup }
 import ../report { Report }
+import ../restaurant { Profile }
 import ../state { State }
 import ../terms
 import ../visit { Status, Visit }
@@ -24,7 +25,11 @@ pub data VisitView {
 
 pub VisitView is Json
 
-pub data Place { id: Text, name: Text, address: Text }
+pub data Place { id: Text, name: Text, address: Text, area: Text }
+
+pub fn place(id: Str, profile: Profile) -> Place {
+  Place { id, name: profile.name, address: profile.address, area: profile.area }
+}
 
 pub data Tasting {
   wine: Text,
@@ -105,7 +110,7 @@ pub fn with_lineup(state: State, id: Str, visit: Visit, lineup: Lineup) -> Visit
   VisitView {
     id,
     rep: visit.rep,
-    restaurant: Place { id: visit.restaurant, name: profile.name, address: profile.address },
+    restaurant: place(visit.restaurant, profile),
     status: visit.status(),
     is_follow_up: visit.is_follow_up,
     booked_at: visit.booked_at,
