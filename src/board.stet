@@ -1,6 +1,7 @@
 // Booking visits, and gathering what their lineups depend on from the stored rows.
 import error
 import server/saved_state { Tx }
+import ./area
 import ./bottle { Pour }
 import ./lineup { Bag, Lineup, Sample, Shelf }
 import ./planner { Day, Prospect }
@@ -238,17 +239,28 @@ pub fn play_visit(state: State, edit day: Day, id: Str, visit: Visit) -> Lineup 
   day.make_call(state.restaurant(visit.restaurant), wines_poured_at(state, id))
 }
 
-// Returns the id of the best restaurant to call on next, or none if none is worth a call.
-fn next_call(state: State, day: Day, now: Moment) -> Text? {
-  var prospects = List<Prospect>()
+// The ids of the restaurants that the board may send this representative to.
+fn candidates(state: State, rep: Str, now: Moment) -> List<Text> {
+  covered = state.areas_of(rep).map(name => area.key(name))
+  var found = List<Text>()
   for row in state.restaurants.all() {
-    id = row.key()
-    if is_booked(state, id) { continue }
-
     // Each is read in place, since their declines and orders can outgrow a request's memory.
-    prospect = row.read(place => if place.is_ready(now) { day.prospect(id, place) } else { none })
-    prospects.push(prospect else continue)
+    suits = row.read(place => {
+      place.is_ready(now) and area.is_covered(area.key(place.profile.area), covered)
+    })
+
+    if suits and not is_booked(state, row.key()) { found.push(row.key()) }
   }
+
+  found
+}
+
+// Returns the id of the best of these to call on next, or none if none is worth a call.
+fn next_call(state: State, day: Day, ids: [Text]) -> Text? {
+  prospects = ids.filter_map(id => {
+    state.restaurants.read(id, place => day.prospect(id, place))
+      else panic("no restaurant is ever removed")
+  })
 
   planner.best(prospects)?.restaurant_id
 }
@@ -261,8 +273,10 @@ pub fn fill(edit state: State, edit tx: Tx, count: Int) {
   var day = start_day(state, tx.user_id, tx.now)
   for (id, visit) in visits { _ = play_visit(state, edit day, id, visit) }
 
+  var unbooked = candidates(state, tx.user_id, tx.now)
   for _ in visits.size..count {
-    id = next_call(state, day, tx.now) else return
+    id = next_call(state, day, unbooked) else return
+    unbooked.retain(other => other != id)
     _ = day.make_call(state.restaurant(id), [])
     _ = book(edit state, edit tx, id)
   }

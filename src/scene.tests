@@ -56,6 +56,10 @@ pub fn set_area(manager: TestClient, restaurant: Str, area: Str) -> Reply {
   manager.patch("/restaurants/{restaurant}", json.object().put("area", area).finish())
 }
 
+pub fn set_areas(manager: TestClient, rep_id: Str, areas: [Text]) -> Reply {
+  manager.put("/reps/{rep_id}/areas", json.object().put("areas", areas).finish())
+}
+
 // Books a visit, and returns its path.
 pub fn book_visit(rep: TestClient, restaurant: Str) -> Text {
   "/visits/{created(rep.post("/restaurants/{restaurant}/visits", ""))}"

@@ -2,6 +2,7 @@
 import unicode
 import server/saved_state { Tx }
 import server/store
+import ./area { Areas, Territory }
 import ./bottle { Bottle, Discard, Pour }
 import ./restaurant { Restaurant }
 import ./terms
@@ -90,6 +91,7 @@ pub type State {
   pub bottles: store.Table<Text, Bottle, store.InMemory, BottleIndexes> = store.Table(),
   pub pours: store.Table<Text, Pour, store.InMemory, PourIndexes> = store.Table(),
   pub discards: store.Table<Text, Discard, store.InMemory, DiscardIndexes> = store.Table(),
+  pub territories: store.Table<Text, Territory> = store.Table(),  // by the representative's id
 }
 
 pub State is store.Tables
@@ -105,6 +107,8 @@ pub fn State.bottle(self, id: Str) -> Bottle {
   @bottles.get(id) else panic("no bottle is ever removed")
 }
 
+pub fn State.areas_of(self, rep: Str) -> Areas { @territories.get(rep)?.areas else [] }
+
 pub const database = saved_state.Database<State>.new()
 
 pub State is saved_state.Stored {
@@ -112,7 +116,7 @@ pub State is saved_state.Stored {
 
   fn rules(before: State, after: State, edit tx: Tx) {
     // A new table won't compile until it's listed here.
-    State { wines, restaurants, visits, bottles, pours, discards } = after
+    State { wines, restaurants, visits, bottles, pours, discards, territories } = after
 
     is_manager = tx.role >= manager_role
     wines_kept = wines.all_changes(before.wines, (_, _, wine) => is_manager and wine is not none)
@@ -133,6 +137,9 @@ pub State is saved_state.Stored {
       restaurants.size() <= max_restaurants,
       message: "There are too many restaurants.",
     )
+
+    areas_kept = territories.all_changes(before.territories, (_, _, _) => is_manager)
+    tx.guard_rule("only the manager sets a representative's areas", areas_kept)
 
     only_more_declines = restaurants.all_changes(before.restaurants, (_, earlier, later) => {
       was = earlier else return true

@@ -89,6 +89,13 @@ test "there are at most 5,000 restaurants" {
     == "There are too many restaurants."
 }
 
+test "only the manager sets a representative's areas" {
+  paarl = Territory { areas: ["Paarl"] }
+  expect refusal("manager", state => state.territories.put("ann", paarl)) == ""
+  expect refusal("ann", state => state.territories.put("ann", paarl))
+    == "only the manager sets a representative's areas"
+}
+
 test "a visit is changed only by its representative or the manager" {
   rule = "a visit is changed only by its representative or the manager"
   expect refusal(each("ann", "manager"), state => state.visits.put("today", canceled)) == ""

@@ -1,7 +1,8 @@
 import tasks
 import server/scenarios { Reply, TestClient, day, move_clock }
 import ../scene {
-  add_rep, add_restaurant, book_visit, created, open_bottle, ordering, pour_from, with_winery,
+  add_rep, add_restaurant, book_visit, created, credentials, log_in, open_bottle, ordering,
+  pour_from, set_area, set_areas, with_winery,
 }
 
 with scenarios
@@ -89,6 +90,30 @@ test "a restaurant is left alone after a visit or a cancellation, and while it's
       expect w.manager.patch("/restaurants/{oak}", change).status() == 200
       expect ask_for(w.ann, 1).int_at("visits.size") == expected
     }
+  })
+}
+
+test "the board only chooses restaurants in a representative's areas, or in none" {
+  with_winery(w => {
+    ids = ["A", "B", "C"].map(name => add_restaurant(w.manager, name, [w.rose]))
+    (a, b) = (ids[0], ids[1])
+    expect set_area(w.manager, a, "Stellenbosch").status() == 200
+    expect set_area(w.manager, b, "Paarl").status() == 200
+    id = created(w.manager.post("/reps", credentials("bo")))
+    bo = log_in("bo")
+
+    expect set_areas(w.manager, id, ["paarl"]).status() == 200
+    expect set_areas(bo, id, ["paarl"]).status() == 403
+    expect names(ask_for(bo, 3)) == ["B", "C"]
+
+    _ = book_visit(bo, a)
+    expect set_areas(w.manager, id, ["Franschhoek"]).status() == 200
+    expect names(bo.get("/calls")) == ["B", "C", "A"]
+
+    expect set_area(w.manager, add_restaurant(w.manager, "D", [w.rose]), "Paarl").status() == 200
+    expect names(ask_for(bo, 4)) == ["B", "C", "A"]
+    expect set_areas(w.manager, id, []).status() == 200
+    expect names(ask_for(bo, 4)) == ["B", "C", "A", "D"]
   })
 }
 

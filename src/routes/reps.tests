@@ -1,5 +1,5 @@
 import server/scenarios { anonymous }
-import ../scene { add_rep, created, credentials, log_in, refusal, with_server }
+import ../scene { add_rep, created, credentials, log_in, refusal, set_areas, with_server }
 
 with scenarios
 
@@ -46,5 +46,33 @@ test "the manager resets a password, and its owner changes it" {
     expect ann.put("/me/password", change.replace("one day", "a guess")).status() == 403
     expect ann.put("/me/password", change).status() == 200
     expect log_in("ann").get("/wines").status() == 200
+  })
+}
+
+test "the manager gives a representative up to 50 areas that aren't blank" {
+  with_server(() => {
+    manager = log_in("manager")
+    ann = manager.post("/reps", credentials("ann"))
+    id = created(ann)
+    expect ann.json_at("areas") == "[]"
+
+    expect set_areas(manager, id, List.filled_by(50, i => "Area {i}")).int_at("areas.size") == 50
+    changed = set_areas(manager, id, ["Paarl ", "Franschhoek"])
+    expect changed.text_at("name") == "ann"
+      and changed.json_at("areas") == `["Paarl ","Franschhoek"]`
+
+    expect set_areas(manager, id, List.filled_by(51, i => "Area {i}")).status() == 400
+    for bad in ["", " ", "a".repeat(201)] {
+      expect set_areas(manager, id, ["Paarl", bad]).status() == 400
+    }
+
+    expect manager.put("/reps/{id}/areas", `{}`).status() == 400
+    expect set_areas(manager, "nobody", ["Paarl"]).status() == 404
+
+    reps = manager.get("/reps")
+    expect [0, 1]
+        .map(i => "{reps.text_at("items.{i}.name")} {reps.json_at("items.{i}.areas")}")
+        .sorted()
+      == [`ann ["Paarl ","Franschhoek"]`, "manager []"]
   })
 }
