@@ -3,8 +3,9 @@ import error
 import server/saved_state { Tx }
 import ./area
 import ./bottle { Pour }
+import ./itinerary { Position, Timing }
 import ./lineup { Bag, Lineup, Sample, Shelf }
-import ./planner { Day, Prospect }
+import ./planner { Call, Day }
 import ./state { list_key, State }
 import ./terms
 import ./visit { max_booked, Ending, Visit }
@@ -215,25 +216,36 @@ pub fn book(edit state: State, edit tx: Tx, restaurant_id: Str) -> Text {
 pub fn start_day(state: State, rep: Str, now: Moment) -> Day {
   claim result.rep == rep and terms.is_forecast(result, state, now)
 
-  Day { rep, bag: bag(state, rep), at: now }
+  Day { rep, bag: bag(state, rep), position: Position { free_at: now } }
 }
 
-// Plays a booked visit forward, and returns the lineup that it's expected to have.
-pub fn play_visit(state: State, edit day: Day, id: Str, visit: Visit) -> Lineup {
+fn timing_of(state: State, day: Day, id: Str, visit: Visit) -> Timing {
+  has_pour = not pours_at(state, id).is_empty()
+  day.position.timing(itinerary.stop_at(state.restaurant(visit.restaurant).profile, has_pour))
+}
+
+// Finds which of these booked visits goes next. Ties go to the first of them.
+pub fn next_visit(state: State, day: Day, visits: [(Text, Visit)]) -> Size? {
+  visits.find_min_by(((id, visit)) => timing_of(state, day, id, visit).turn())
+}
+
+// Plays a booked visit forward, and returns how it's expected to go.
+pub fn play_visit(state: State, edit day: Day, id: Str, visit: Visit) -> Call {
   claim day.rep == old day.rep
   claim every now: Moment {
     if terms.is_forecast(old day, state, now) {
       terms.is_forecast(day, state, now)
         and state.restaurants.row(visit.restaurant) is some(restaurant)
-        and terms.is_safe(state, result, day.rep, restaurant, now)
+        and terms.is_safe(state, result.lineup, day.rep, restaurant, result.begins_at)
     }
   }
 
   claim if terms.has_every_wine(old day.bag, state)
       and terms.has_all_bottles_of(old day.bag, state, day.rep) {
-    state.restaurants.row(visit.restaurant) is some(restaurant) and every label in result.to_open {
-      not terms.has_usable(state, label.wine, day.rep, restaurant, old day.at)
-    }
+    state.restaurants.row(visit.restaurant) is some(restaurant)
+      and every label in result.lineup.to_open {
+        not terms.has_usable(state, label.wine, day.rep, restaurant, result.begins_at)
+      }
   }
 
   day.make_call(state.restaurant(visit.restaurant), wines_poured_at(state, id))

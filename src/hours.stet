@@ -35,3 +35,25 @@ pub Span is Json
 
 // Spans may overlap. With none, a call may begin at any time.
 pub type Hours = List<Span> where it.size <= 14, "must have at most 14 spans"
+
+// South Africa has no summer time.
+const utc_offset = 2h
+
+const week = 24h * 7
+
+// The first midnight in 1970 at which a Monday began there.
+const first_monday = Moment.epoch() + 24h * 4 - utc_offset
+
+// How long it is until a call may begin, for someone who arrives this far into a week.
+fn Span.wait(self, arrival: Duration) -> Duration {
+  midnight = 24h * Int(@day)
+  (opens, closes) = (midnight + 1m * @from.minutes, midnight + 1m * @to.minutes)
+  if arrival < closes { max(opens - arrival, 0s) } else { opens + week - arrival }
+}
+
+// The first moment, from `arrival` on, at which a call may begin.
+pub fn first_moment(hours: [Span], arrival: Moment) -> Moment {
+  elapsed = arrival - first_monday
+  into_week = elapsed - elapsed.round_down(week)
+  arrival + (hours.map(span => span.wait(into_week)).min() else 0s)
+}

@@ -1,16 +1,17 @@
 // Choosing a representative's next restaurant, by playing their day forward one call at a time.
 import ./bottle
+import ./itinerary { call_length, Position }
 import ./lineup { Bag, Lineup, Sample }
 import ./restaurant { Restaurant }
-
-// How long a call is expected to take, with the drive to it.
-const call_length = 1h
 
 // A bottle that spoils within this time may not get another chance.
 const last_chance = 24h
 
-// A representative's bag as it's expected to be at `at`, when their next call begins.
-pub data Day { rep: Text, bag: Bag, at: Moment }
+// A representative and their bag, as they're expected to be after the calls so far.
+pub data Day { rep: Text, bag: Bag, position: Position }
+
+// A call as it's expected to go.
+pub data Call { begins_at: Moment, lineup: Lineup }
 
 // The shelves are as they were, except that stored bottles may hold less and planned ones be added.
 spec fn is_drawn_from(bag: Bag, was: Bag) -> Bool {
@@ -26,12 +27,13 @@ spec fn is_drawn_from(bag: Bag, was: Bag) -> Bool {
   }
 }
 
-// Plays a call forward, and returns its lineup.
-pub fn Day.make_call(edit self, restaurant: Restaurant, poured: [Text]) -> Lineup {
-  claim result == lineup.choose(old @bag, restaurant, poured, old @at)
-  claim is_drawn_from(@bag, old @bag) and @at >= old @at and @rep == old @rep
+// Plays a call forward.
+pub fn Day.make_call(edit self, restaurant: Restaurant, poured: [Text]) -> Call {
+  claim result.lineup == lineup.choose(old @bag, restaurant, poured, result.begins_at)
+  claim is_drawn_from(@bag, old @bag) and @rep == old @rep
 
-  chosen = lineup.choose(@bag, restaurant, poured, @at)
+  begins_at = @position.call_at(itinerary.stop_at(restaurant.profile, not poured.is_empty()))
+  chosen = lineup.choose(@bag, restaurant, poured, begins_at)
   for pick in chosen.from_open {
     invariant is_drawn_from(@bag, old @bag)
 
@@ -47,13 +49,12 @@ pub fn Day.make_call(edit self, restaurant: Restaurant, poured: [Text]) -> Lineu
 
     edit shelf = @bag[label.wine]
     vintage = shelf.wine.vintage(label.year) else panic("a lineup's vintages are on sale")
-    var opened = bottle.open(@rep, label.wine, shelf.wine, vintage, @at)
+    var opened = bottle.open(@rep, label.wine, shelf.wine, vintage, begins_at)
     if not opened.pour(shelf.wine.tasting_ml) { panic("a full bottle holds a tasting") }
     shelf.samples.push(Sample { id: none, bottle: opened })
   }
 
-  @at += call_length
-  chosen
+  Call { begins_at, lineup: chosen }
 }
 
 // What a call on one restaurant would do.
@@ -69,13 +70,13 @@ pub type Prospect {
 // Returns none if there's no reason to call.
 pub fn Day.prospect(self, restaurant_id: Str, restaurant: Restaurant) -> Prospect? {
   // A bottle is only worth a drive if it will last to the end of the call.
-  chosen = lineup.choose(@bag, restaurant, [], @at + call_length)
+  chosen = lineup.choose(@bag, restaurant, [], @position.free_at + call_length)
   is_follow_up = restaurant.follow_up is not none
   if chosen.size() == 0 and not is_follow_up { return none }
 
   Prospect {
     restaurant_id,
-    rescued: chosen.from_open.count(pick => pick.spoils_at <= @at + last_chance),
+    rescued: chosen.from_open.count(pick => pick.spoils_at <= @position.free_at + last_chance),
     from_open: chosen.from_open.size,
     is_follow_up,
     to_open: chosen.to_open.size,

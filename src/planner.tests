@@ -1,7 +1,9 @@
 import ./restaurant { FollowUp }
 import ./samples { bag_of, buyer_of, label, noon, sample }
 
-fn day_with(samples: [Sample]) -> Day { Day { rep: "ann", bag: bag_of(samples), at: noon } }
+fn day_with(samples: [Sample]) -> Day {
+  Day { rep: "ann", bag: bag_of(samples), position: Position { free_at: noon } }
+}
 
 // Returns the position of the one that's chosen.
 fn Day.next_call(self, candidates: [Restaurant]) -> Int? {
@@ -49,9 +51,9 @@ test "with nothing to pour, only a follow-up is worth a call" {
 test "a later call counts on what the earlier ones open, empty and outlast" {
   var day = day_with([sample("a1", "a", left: 100), sample("b1", "b", age: 47h)])
   oak = buyer_of(["a", "b", "c"])
-  expect day.make_call(oak, []).to_open == [label("c")]
+  expect day.make_call(oak, []).lineup.to_open == [label("c")]
 
-  second = day.make_call(oak, [])
+  second = day.make_call(oak, []).lineup
   expect second.to_open == [label("a"), label("b")]
   expect second.from_open.map(pick => pick.sample.bottle.remaining_ml) == [690]
 }

@@ -1,6 +1,8 @@
 // Values that several files of tests share.
+import time
 import ./bottle { Bottle }
 import ./fields { Milliliters, Name }
+import ./hours { ClockTime, Span, Weekday }
 import ./lineup { Bag, Sample, Shelf }
 import ./restaurant { Profile, Restaurant }
 import ./wine { Vintage, Wine, WineYear, Year }
@@ -16,6 +18,16 @@ pub fn buyer_of(wines: [Text], name: Name = "Oak") -> Restaurant {
 }
 
 pub const noon = Moment.from_seconds(1_800_000_000)
+
+// A South African time in March 2027, whose first day is a Monday.
+pub fn local(day: Int, clock: Str) -> Moment {
+  time.parse("2027-03-{day.zero_pad(2)}T{clock}:00+02:00") else panic("there's no such time")
+}
+
+// A span from one whole hour to another.
+pub fn weekly(day: Weekday, from: Int, to: Int) -> Span {
+  Span { day, from: ClockTime { minutes: 60 * from }, to: ClockTime { minutes: 60 * to } }
+}
 
 // Ann's bottle of the 2025, which she opened at noon.
 pub fn chenin_bottle() -> Bottle {

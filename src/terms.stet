@@ -42,17 +42,19 @@ pub spec fn is_in(bag: Bag, sample: Sample) -> Bool {
 // However far a day is played forward, each stored bottle in its bag is its representative's, and
 // is taken to be no fresher and no fuller than it is now.
 pub spec fn is_forecast(day: Day, state: State, now: Moment) -> Bool {
-  now <= day.at and has_every_wine(day.bag, state) and every wine_id, shelf in day.bag {
-    every sample in shelf.samples {
-      if sample.id is some(id) {
-        state.bottles.row(id) is some(bottle)
-          and bottle.rep == day.rep
-          and bottle.label.wine == wine_id
-          and bottle.origin() == sample.bottle.origin()
-          and bottle.remaining_ml >= sample.bottle.remaining_ml
+  now <= day.position.free_at
+    and has_every_wine(day.bag, state)
+    and every wine_id, shelf in day.bag {
+      every sample in shelf.samples {
+        if sample.id is some(id) {
+          state.bottles.row(id) is some(bottle)
+            and bottle.rep == day.rep
+            and bottle.label.wine == wine_id
+            and bottle.origin() == sample.bottle.origin()
+            and bottle.remaining_ml >= sample.bottle.remaining_ml
+        }
       }
     }
-  }
 }
 
 pub spec fn was_tasted(state: State, visit_id: Str, label: WineYear) -> Bool {

@@ -20,23 +20,33 @@ pub fn add_routes(edit router: http.Router<Text>) {
 data Board is Json { visits: List<VisitView>, pour_away: List<BottleView> }
 
 fn view(state: State, rep: Str, now: Moment) -> Board {
-  claim every visit in result.visits { visit.rep == rep and visit.is_safe(state, now) }
+  claim every visit in result.visits {
+    visit.rep == rep and visit.expected_at is some(at) and now <= at and visit.is_safe(state, at)
+  }
 
   // A later call may need a new bottle because the earlier ones will have used up the open one.
-  claim if result.visits.first() is some(next) { next.is_thrifty(state, now) }
+  claim if result.visits.first() is some(next) {
+    next.expected_at is some(at) and next.is_thrifty(state, at)
+  }
 
   var day = board.start_day(state, rep, now), visits = List<VisitView>()
-  for (id, visit) in board.booked(state, rep) {
+  var waiting = board.booked(state, rep)
+  while board.next_visit(state, day, waiting) is some(place) {
     invariant day.rep == rep and terms.is_forecast(day, state, now)
-    invariant every shown in visits { shown.rep == rep and shown.is_safe(state, now) }
-    invariant if visits.first() is some(next) {
-      next.is_thrifty(state, now)
-    } else {
-      day.at == now and terms.has_all_bottles_of(day.bag, state, rep)
+    invariant every shown in visits {
+      shown.rep == rep and shown.expected_at is some(at) and now <= at and shown.is_safe(state, at)
     }
 
-    lineup = board.play_visit(state, edit day, id, visit)
-    visits.push(visit_view.with_lineup(state, id, visit, lineup))
+    invariant if visits.first() is some(next) {
+      next.expected_at is some(at) and next.is_thrifty(state, at)
+    } else {
+      terms.has_all_bottles_of(day.bag, state, rep)
+    }
+
+    (id, visit) = waiting.remove(place)
+    call = board.play_visit(state, edit day, id, visit)
+    shown = visit_view.with_lineup(state, id, visit, call.lineup)
+    visits.push(VisitView { ..shown, expected_at: call.begins_at })
   }
 
   unfinished = state.bottles.all_with_key(it => it.list, list_key(rep, "unfinished")).to_list()

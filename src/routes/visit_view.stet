@@ -17,6 +17,7 @@ pub data VisitView {
   status: Status,
   is_follow_up: Bool,
   booked_at: Moment,
+  expected_at: Moment? = none,  // only on a board
   ended_at: Moment?,
   lineup: List<Tasting>,
   pours: List<PourView>,
