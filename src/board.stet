@@ -1,8 +1,9 @@
 // Booking visits, and gathering what their lineups depend on from the stored rows.
 import error
 import server/saved_state { Tx }
-import ./area
+import ./area { AreaKey }
 import ./bottle { Pour }
+import ./hours
 import ./itinerary { Position, Timing }
 import ./lineup { Bag, Lineup, Sample, Shelf }
 import ./planner { Call, Day }
@@ -213,15 +214,30 @@ pub fn book(edit state: State, edit tx: Tx, restaurant_id: Str) -> Text {
   id
 }
 
+// Where today's reports leave a representative.
+pub fn position(state: State, rep: Str, now: Moment) -> Position {
+  var last_report_at: Moment? = none, placed: (Moment, AreaKey)? = none
+  for row in state.visits.all_with_key(it => it.reported, (rep, hours.start_of_day(now))) {
+    (restaurant_id, reported_at) = row.read(visit => (visit.restaurant, visit.reported_at()))
+    at = reported_at else panic("the index only has reported visits")
+    last_report_at = max(last_report_at else at, at)
+    if at >= (placed?.0 else at) and area.key(state.profile(restaurant_id).area) is some(key) {
+      placed = (at, key)
+    }
+  }
+
+  itinerary.start(now, placed?.1, last_report_at)
+}
+
 pub fn start_day(state: State, rep: Str, now: Moment) -> Day {
   claim result.rep == rep and terms.is_forecast(result, state, now)
 
-  Day { rep, bag: bag(state, rep), position: Position { free_at: now } }
+  Day { rep, bag: bag(state, rep), position: position(state, rep, now) }
 }
 
 fn timing_of(state: State, day: Day, id: Str, visit: Visit) -> Timing {
   has_pour = not pours_at(state, id).is_empty()
-  day.position.timing(itinerary.stop_at(state.restaurant(visit.restaurant).profile, has_pour))
+  day.position.timing(itinerary.stop_at(state.profile(visit.restaurant), has_pour))
 }
 
 // Finds which of these booked visits goes next. Ties go to the first of them.

@@ -5,7 +5,7 @@ import server/scenarios { Reply, TestClient, checkpoint, move_clock }
 import ./samples { local }
 import ./scene {
   add_rep, add_restaurant, add_wine, book_visit, created, log_in, open_bottle, pour_from, refusal,
-  set_hours, span, with_server,
+  set_area, set_hours, span, with_server,
 }
 
 with scenarios
@@ -26,8 +26,9 @@ fn with_week(scene: fn(Week)) {
 }
 
 // Adds a restaurant that wants only Chenin.
-fn Week.add(self, name: Str, hours: [Text] = []) -> Text {
+fn Week.add(self, name: Str, hours: [Text] = [], area: Str = "") -> Text {
   id = add_restaurant(@manager, name, [@chenin])
+  expect set_area(@manager, id, area).status() == 200
   @change_hours(id, hours)
   id
 }
@@ -96,5 +97,73 @@ test "with no visit within reach, the soonest goes next, and then the earliest b
     }
 
     expect w.board() == ["B Tue 2 09:00 new", "C Tue 2 10:00 earlier_call", "A Thu 4 09:00 new"]
+  })
+}
+
+// The same, with no sources.
+fn Week.times(self) -> List<Text> { @board().map<Text>(call => call.cut_last(' ').0) }
+
+test "a call in another area takes a drive, and one that's out of reach lets others go first" {
+  with_week(w => {
+    c = w.add("C", [span("mon", "13:00", "15:00")], "Paarl")
+    for id in [w.add("A", area: "Stellenbosch"), w.add("B", area: "stellenbosch "), c, w.add("D")] {
+      _ = book_visit(w.ann, id)
+    }
+
+    expect w.times() == ["A Mon 1 09:00", "B Mon 1 10:00", "C Mon 1 13:00", "D Mon 1 14:00"]
+    expect w.ann.get("/calls").text_at("visits.2.restaurant.area") == "Paarl"
+
+    w.change_hours(c, [span("mon", "13:01", "15:00")])
+    expect w.times() == ["A Mon 1 09:00", "B Mon 1 10:00", "D Mon 1 11:00", "C Mon 1 13:01"]
+
+    w.change_hours(c, [span("mon", "12:00", "12:30"), span("mon", "16:00", "17:00")])
+    expect w.times() == ["A Mon 1 09:00", "B Mon 1 10:00", "C Mon 1 12:00", "D Mon 1 13:00"]
+  })
+}
+
+fn Week.report_at(self, visit: Str, clock: Str) {
+  set_clock(local(1, clock))
+  expect @ann.post("{visit}/report", `{}`).status() == 200
+}
+
+test "a first drive begins at the last report, from the last area that was reported" {
+  with_week(w => {
+    // They're reported in the opposite order to their booking.
+    visits = [w.add("X"), w.add("Y", area: "Stellenbosch"), w.add("Z", area: "Paarl")].map(
+      id => book_visit(w.ann, id)
+    )
+    _ = book_visit(w.ann, w.add("A", area: "Paarl"))
+    for (i, clock) in [(2, "09:10"), (1, "09:20"), (0, "09:30")] { w.report_at(visits[i], clock) }
+    expect w.times() == ["A Mon 1 10:30"]
+
+    set_clock(local(1, "10:45"))
+    expect w.times() == ["A Mon 1 10:45"]
+  })
+}
+
+test "only a report places someone, and only whoever made it, until midnight" {
+  with_week(w => {
+    (x, bo) = (w.add("X", area: "Stellenbosch"), add_rep(w.manager, "bo"))
+    _ = book_visit(w.ann, w.add("A", area: "Paarl"))
+    expect w.ann.post("{book_visit(w.ann, x)}/cancel", "").status() == 204
+    expect bo.post("{book_visit(bo, x)}/report", `{}`).status() == 200
+    expect w.times() == ["A Mon 1 09:00"]
+
+    w.report_at(book_visit(w.ann, x), "23:30")
+    expect w.times() == ["A Tue 2 00:30"]
+    set_clock(local(2, "00:00"))
+    expect w.times() == ["A Tue 2 00:00"]
+  })
+}
+
+test "a visit with a pour needs no drive, but the next call sets out from its area" {
+  with_week(w => {
+    visits = [("A", "Stellenbosch"), ("B", "Paarl"), ("C", "Stellenbosch")].map(
+      ((name, area)) => book_visit(w.ann, w.add(name, area: area))
+    )
+    bottle = created(open_bottle(w.ann, visits[1], w.chenin))
+    expect w.times() == ["A Mon 1 09:00", "B Mon 1 11:00", "C Mon 1 13:00"]
+    expect pour_from(w.ann, visits[1], bottle).status() == 200
+    expect w.times() == ["A Mon 1 09:00", "B Mon 1 10:00", "C Mon 1 12:00"]
   })
 }

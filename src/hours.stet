@@ -44,6 +44,9 @@ const week = 24h * 7
 // The first midnight in 1970 at which a Monday began there.
 const first_monday = Moment.epoch() + 24h * 4 - utc_offset
 
+// The midnight at which that moment's day began.
+pub fn start_of_day(at: Moment) -> Moment { (at + utc_offset).round_down(24h) - utc_offset }
+
 // How long it is until a call may begin, for someone who arrives this far into a week.
 fn Span.wait(self, arrival: Duration) -> Duration {
   midnight = 24h * Int(@day)

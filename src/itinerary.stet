@@ -1,34 +1,53 @@
 // When each of a representative's calls can begin, and which of them goes next.
+import ./area { AreaKey }
 import ./hours { Hours }
 import ./restaurant { Profile }
 
 pub const call_length = 1h
 
+// From one area to any other.
+const drive_length = 1h
+
 // A call is within reach if it can begin this soon after arriving.
 const longest_wait = 1h
 
 // All that the time of a call depends on, at the restaurant's end.
-pub data Stop { hours: Hours, has_pour: Bool }
+pub data Stop { area: AreaKey?, hours: Hours, has_pour: Bool }
 
-pub fn stop_at(profile: Profile, has_pour: Bool) -> Stop { Stop { hours: profile.hours, has_pour } }
+pub fn stop_at(profile: Profile, has_pour: Bool) -> Stop {
+  Stop { area: area.key(profile.area), hours: profile.hours, has_pour }
+}
 
-// How a representative stands between calls. They can be at the next by `free_at`.
-pub data Position { free_at: Moment }
+// How a representative stands between calls. They can be at the next by `free_at`, or by
+// `driven_at` if that needs a drive.
+pub data Position { area: AreaKey?, free_at: Moment, driven_at: Moment }
 
-pub data Timing { begins_at: Moment, is_within_reach: Bool }
+// Before a board's first call. A drive to it may have begun as early as the last report.
+pub fn start(now: Moment, area: AreaKey? = none, last_report_at: Moment? = none) -> Position {
+  driven_at = if last_report_at is some(at) { max(now, at + drive_length) } else { now }
+  Position { area, free_at: now, driven_at }
+}
+
+pub data Timing { begins_at: Moment, needs_drive: Bool, is_within_reach: Bool }
 
 // How a call would go if it were the next.
 pub fn Position.timing(self, stop: Stop) -> Timing {
-  if stop.has_pour { return Timing { begins_at: @free_at, is_within_reach: true } }
+  if stop.has_pour {
+    return Timing { begins_at: @free_at, needs_drive: false, is_within_reach: true }
+  }
 
-  begins_at = hours.first_moment(stop.hours, @free_at)
-  Timing { begins_at, is_within_reach: begins_at - @free_at <= longest_wait }
+  needs_drive = @area is not none and stop.area is not none and stop.area != @area
+  arrival = if needs_drive { @driven_at } else { @free_at }
+  begins_at = hours.first_moment(stop.hours, arrival)
+  Timing { begins_at, needs_drive, is_within_reach: begins_at - arrival <= longest_wait }
 }
 
 // Moves on past a call, and returns when it began.
 pub fn Position.call_at(edit self, stop: Stop) -> Moment {
   begins_at = @timing(stop).begins_at
+  if stop.area is not none { @area = stop.area }
   @free_at = begins_at + call_length
+  @driven_at = @free_at + drive_length
   begins_at
 }
 

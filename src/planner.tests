@@ -2,7 +2,7 @@ import ./restaurant { FollowUp }
 import ./samples { bag_of, buyer_of, label, noon, sample }
 
 fn day_with(samples: [Sample]) -> Day {
-  Day { rep: "ann", bag: bag_of(samples), position: Position { free_at: noon } }
+  Day { rep: "ann", bag: bag_of(samples), position: itinerary.start(noon) }
 }
 
 // Returns the position of the one that's chosen.

@@ -4,7 +4,8 @@ import server/saved_state { Tx }
 import server/store
 import ./area { Areas, Territory }
 import ./bottle { Bottle, Discard, Pour }
-import ./restaurant { Restaurant }
+import ./hours
+import ./restaurant { Profile, Restaurant }
 import ./terms
 import ./visit { Visit }
 import ./wine { Wine }
@@ -49,12 +50,14 @@ pub data VisitIndexes {
   list: store.Index<ListKey>,
   restaurant: store.Index<Text>,
   booked_restaurant: store.Index<Text>,
+  reported: store.Index<(Text, Moment)>,  // by representative, and the start of the report's day
 }
 
 pub VisitIndexes is store.Indexes<Text, Visit> {
   fn add_keys(edit self, _id: Text, visit: Visit) {
     add_list_keys(edit @list, visit.rep, visit.status().name)
     @restaurant.add(visit.restaurant)
+    if visit.reported_at() is some(at) { @reported.add((visit.rep, hours.start_of_day(at))) }
 
     // A restaurant has at most one booked visit.
     if visit.ending is none { @booked_restaurant.add_unique(visit.restaurant) }
@@ -101,6 +104,11 @@ pub fn State.wine(self, id: Str) -> Wine { @wines.get(id) else panic("no wine is
 
 pub fn State.restaurant(self, id: Str) -> Restaurant {
   @restaurants.get(id) else panic("no restaurant is ever removed")
+}
+
+// This copies none of the restaurant's declines and orders.
+pub fn State.profile(self, id: Str) -> Profile {
+  @restaurants.read(id, it => it.profile) else panic("no restaurant is ever removed")
 }
 
 pub fn State.bottle(self, id: Str) -> Bottle {

@@ -26,3 +26,7 @@ pub fn Visit.status(self) -> Status {
   ending = @ending else return :booked
   if ending.report is none { :canceled } else { :reported }
 }
+
+pub fn Visit.reported_at(self) -> Moment? {
+  if @status() is :reported { @ending?.at } else { none }
+}
