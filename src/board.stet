@@ -4,9 +4,9 @@ import server/saved_state { Tx }
 import ./area { AreaKey }
 import ./bottle { Pour }
 import ./hours
-import ./itinerary { Position, Timing }
+import ./itinerary { Position, Stop, Timing }
 import ./lineup { Bag, Lineup, Sample, Shelf }
-import ./planner { Call, Day }
+import ./planner { Call, Day, Prospect }
 import ./state { list_key, State }
 import ./terms
 import ./visit { max_booked, Ending, Visit }
@@ -267,44 +267,64 @@ pub fn play_visit(state: State, edit day: Day, id: Str, visit: Visit) -> Call {
   day.make_call(state.restaurant(visit.restaurant), wines_poured_at(state, id))
 }
 
-// The ids of the restaurants that the board may send this representative to.
-fn candidates(state: State, rep: Str, now: Moment) -> List<Text> {
-  covered = state.areas_of(rep).map(name => area.key(name))
-  var found = List<Text>()
-  for row in state.restaurants.all() {
-    // Each is read in place, since their declines and orders can outgrow a request's memory.
-    suits = row.read(place => {
-      place.is_ready(now) and area.is_covered(area.key(place.profile.area), covered)
-    })
+// A restaurant that the board may choose.
+data Candidate { id: Text, stop: Stop }
 
-    if suits and not is_booked(state, row.key()) { found.push(row.key()) }
+fn candidates(state: State, rep: Str, now: Moment) -> List<Candidate> {
+  covered = state.areas_of(rep).map(name => area.key(name))
+  var found = List<Candidate>()
+  for row in state.restaurants.all() {
+    if is_booked(state, row.key()) or not row.read(place => place.is_ready(now)) { continue }
+
+    stop = row.read(place => itinerary.stop_at(place.profile, has_pour: false))
+    if area.is_covered(stop.area, covered) { found.push(Candidate { id: row.key(), stop }) }
   }
 
   found
 }
 
-// Returns the id of the best of these to call on next, or none if none is worth a call.
-fn next_call(state: State, day: Day, ids: [Text]) -> Text? {
-  prospects = ids.filter_map(id => {
-    state.restaurants.read(id, place => day.prospect(id, place))
+// Returns none if none of them is worth a call.
+fn best_prospect(state: State, day: Day, unbooked: [Candidate]) -> Prospect? {
+  // Each is read in place, since their declines and orders can outgrow a request's memory.
+  planner.best(unbooked.filter_map(it => {
+    state.restaurants.read(it.id, place => day.prospect(it.id, place, day.position.timing(it.stop)))
       else panic("no restaurant is ever removed")
-  })
+  }))
+}
 
-  planner.best(prospects)?.restaurant_id
+// Plays the `waiting` visits forward until it's the turn of a restaurant that isn't booked, and
+// returns its id. Returns none if none is worth a call.
+fn next_call(
+  state: State,
+  edit day: Day,
+  edit waiting: List<(Text, Visit)>,
+  unbooked: [Candidate],
+) -> Text? {
+  while next_visit(state, day, waiting) is some(place) {
+    (id, visit) = waiting[place]
+    timing = timing_of(state, day, id, visit)
+    if not timing.is_within_reach {
+      prospect = try best_prospect(state, day, unbooked)
+      if prospect.timing.turn() < timing.turn() { return prospect.restaurant_id }
+    }
+
+    _ = play_visit(state, edit day, id, visit)
+    _ = waiting.remove(place)
+  }
+
+  best_prospect(state, day, unbooked)?.restaurant_id
 }
 
 // Books the best calls for whoever is making the change, until they have `count` or none is left.
 pub fn fill(edit state: State, edit tx: Tx, count: Int) {
-  visits = booked(state, tx.user_id)
-  if visits.size >= count { return }
+  var waiting = booked(state, tx.user_id)
+  room = count - waiting.size
+  if room <= 0 { return }
 
-  var day = start_day(state, tx.user_id, tx.now)
-  for (id, visit) in visits { _ = play_visit(state, edit day, id, visit) }
-
-  var unbooked = candidates(state, tx.user_id, tx.now)
-  for _ in visits.size..count {
-    id = next_call(state, day, unbooked) else return
-    unbooked.retain(other => other != id)
+  var day = start_day(state, tx.user_id, tx.now), unbooked = candidates(state, tx.user_id, tx.now)
+  for _ in 0..room {
+    id = next_call(state, edit day, edit waiting, unbooked) else return
+    unbooked.retain(other => other.id != id)
     _ = day.make_call(state.restaurant(id), [])
     _ = book(edit state, edit tx, id)
   }

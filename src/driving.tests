@@ -7,6 +7,7 @@ import ./scene {
   add_rep, add_restaurant, add_wine, book_visit, created, log_in, open_bottle, pour_from, refusal,
   set_area, set_hours, span, with_server,
 }
+import ./wine { KeepingHours }
 
 with scenarios
 
@@ -166,4 +167,85 @@ test "a visit with a pour needs no drive, but the next call sets out from its ar
     expect pour_from(w.ann, visits[1], bottle).status() == 200
     expect w.times() == ["A Mon 1 09:00", "B Mon 1 10:00", "C Mon 1 12:00"]
   })
+}
+
+fn Week.ask_for(self, count: Int) -> List<Text> {
+  calls(@ann.post("/calls", json.object().put("count", count).finish()))
+}
+
+test "a call is booked ahead of a visit that's out of reach" {
+  with_week(w => {
+    _ = book_visit(w.ann, w.add("A", [span("thu", "09:00", "12:00")]))
+    _ = w.add("B")
+    expect w.ask_for(2) == ["B Mon 1 09:00 new", "A Thu 4 09:00 new"]
+  })
+}
+
+test "with nothing within reach, the soonest calls are booked" {
+  with_week(w => {
+    _ = w.add("A", [span("mon", "14:00", "17:00")])
+    _ = w.add("B", [span("mon", "09:00", "12:00")])
+    _ = w.add("C", [span("tue", "09:00", "12:00")])
+    set_clock(local(5, "18:00"))
+    expect w.ask_for(2) == ["B Mon 8 09:00 new", "A Mon 8 14:00 earlier_call"]
+  })
+}
+
+test "a booked visit wins a tie for the soonest, and the next call is chosen from where it ends" {
+  with_week(w => {
+    _ = book_visit(w.ann, w.add("A", [span("tue", "09:00", "12:00")]))
+    _ = w.add("B", [span("tue", "09:00", "10:00")])
+    _ = w.add("C", [span("tue", "11:00", "12:00")])
+    expect w.ask_for(2) == ["A Tue 2 09:00 new", "C Tue 2 11:00 earlier_call"]
+  })
+}
+
+test "a restaurant that's resting now isn't chosen for a time when it won't be" {
+  with_week(w => {
+    a = w.add("A", [span("thu", "09:00", "12:00")])
+    expect w.ann.post("{book_visit(w.ann, a)}/cancel", "").status() == 204
+    expect w.ask_for(1) == []
+  })
+}
+
+// Ann has opened a Chenin and a Syrah at X, in Stellenbosch. A is there too, and wants one wine. B
+// is in Paarl, and wants both of hers.
+fn check_next_call(wanted_at_a: Str, syrah_keeps_hours: KeepingHours, expected: Str) {
+  with_week(w => {
+    both = [w.chenin, add_wine(w.manager, "Syrah", syrah_keeps_hours)]
+    one = if wanted_at_a == "Chenin" { w.chenin } else { add_wine(w.manager, wanted_at_a, 96) }
+    (x, a, b) = (
+      add_restaurant(w.manager, "X", both),
+      add_restaurant(w.manager, "A", [one]),
+      add_restaurant(w.manager, "B", both),
+    )
+    for (id, area) in [(x, "Stellenbosch"), (a, "Stellenbosch"), (b, "Paarl")] {
+      expect set_area(w.manager, id, area).status() == 200
+    }
+
+    visit = book_visit(w.ann, x)
+    for wine in both {
+      expect pour_from(w.ann, visit, created(open_bottle(w.ann, visit, wine))).status() == 200
+    }
+
+    w.report_at(visit, "09:30")
+    set_clock(local(1, "09:45"))
+    expect w.ask_for(1) == [expected]
+  })
+}
+
+test "a call nearby is chosen, so long as anything open can be poured there" {
+  check_next_call("Chenin", 96, "A Mon 1 09:45 open")
+}
+
+test "a drive is made if nothing open can be poured nearby" {
+  check_next_call("Merlot", 96, "B Mon 1 10:30 open")
+}
+
+test "a drive is made for a bottle that spoils within a day" {
+  check_next_call("Chenin", 24, "B Mon 1 10:30 open")
+}
+
+test "no drive is made for a bottle that won't last the call" {
+  check_next_call("Chenin", 2, "A Mon 1 09:45 open")
 }

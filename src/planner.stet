@@ -1,6 +1,6 @@
 // Choosing a representative's next restaurant, by playing their day forward one call at a time.
 import ./bottle
-import ./itinerary { call_length, Position }
+import ./itinerary { call_length, Position, Timing }
 import ./lineup { Bag, Lineup, Sample }
 import ./restaurant { Restaurant }
 
@@ -60,6 +60,7 @@ pub fn Day.make_call(edit self, restaurant: Restaurant, poured: [Text]) -> Call 
 // What a call on one restaurant would do.
 pub type Prospect {
   pub readonly restaurant_id: Text,
+  pub readonly timing: Timing,
   rescued: Size,  // how many of the open bottles are on their last chance
   from_open: Size,
   is_follow_up: Bool,
@@ -68,15 +69,16 @@ pub type Prospect {
 } where rescued <= from_open
 
 // Returns none if there's no reason to call.
-pub fn Day.prospect(self, restaurant_id: Str, restaurant: Restaurant) -> Prospect? {
+pub fn Day.prospect(self, restaurant_id: Str, restaurant: Restaurant, timing: Timing) -> Prospect? {
   // A bottle is only worth a drive if it will last to the end of the call.
-  chosen = lineup.choose(@bag, restaurant, [], @position.free_at + call_length)
+  chosen = lineup.choose(@bag, restaurant, [], timing.begins_at + call_length)
   is_follow_up = restaurant.follow_up is not none
   if chosen.size() == 0 and not is_follow_up { return none }
 
   Prospect {
     restaurant_id,
-    rescued: chosen.from_open.count(pick => pick.spoils_at <= @position.free_at + last_chance),
+    timing,
+    rescued: chosen.from_open.count(pick => pick.spoils_at <= timing.begins_at + last_chance),
     from_open: chosen.from_open.size,
     is_follow_up,
     to_open: chosen.to_open.size,
@@ -84,22 +86,42 @@ pub fn Day.prospect(self, restaurant_id: Str, restaurant: Restaurant) -> Prospec
   }
 }
 
+// Whether it's as fair a choice as `chosen`, going by when the two can begin.
+spec fn Prospect.rivals(self, chosen: Prospect) -> Bool {
+  @timing.is_within_reach
+    or (not chosen.timing.is_within_reach and @timing.begins_at == chosen.timing.begins_at)
+}
+
 pub fn best(prospects: [Prospect]) -> Prospect? {
   claim (result is none) == prospects.is_empty()
+  claim if result is some(chosen) { prospects.has(chosen) }
 
-  // Nobody is sent where nothing open can be poured, if there's somewhere that something can.
-  claim if result is some(chosen) {
+  // Nobody is sent out of reach, unless nothing is within it and nothing can begin sooner.
+  claim if result is some(chosen) and not chosen.timing.is_within_reach {
     every other in prospects {
-      if other.from_open > 0 { chosen.from_open > 0 }
+      not other.timing.is_within_reach and chosen.timing.begins_at <= other.timing.begins_at
     }
   }
 
-  // No other call would save more bottles that are about to spoil.
+  // Nobody is sent where nothing open can be poured, if there's a rival where something can.
   claim if result is some(chosen) {
-    every other in prospects { other.rescued <= chosen.rescued }
+    every other in prospects {
+      if other.rivals(chosen) and other.from_open > 0 { chosen.from_open > 0 }
+    }
+  }
+
+  // No rival would save more bottles that are about to spoil.
+  claim if result is some(chosen) {
+    every other in prospects {
+      if other.rivals(chosen) { other.rescued <= chosen.rescued }
+    }
   }
 
   prospects.min_by(
-    it => (-it.rescued, -it.from_open, not it.is_follow_up, it.to_open, it.waiting_since)
+    it => (
+      it.timing.turn(),
+      (-it.rescued, it.from_open == 0, it.timing.needs_drive, -it.from_open),
+      (not it.is_follow_up, it.to_open, it.waiting_since),
+    )
   )
 }

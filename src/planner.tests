@@ -1,5 +1,6 @@
-import ./restaurant { FollowUp }
-import ./samples { bag_of, buyer_of, label, noon, sample }
+import ./area { Area }
+import ./restaurant { FollowUp, Profile }
+import ./samples { bag_of, buyer_of, label, noon, sample, weekly }
 
 fn day_with(samples: [Sample]) -> Day {
   Day { rep: "ann", bag: bag_of(samples), position: itinerary.start(noon) }
@@ -7,7 +8,11 @@ fn day_with(samples: [Sample]) -> Day {
 
 // Returns the position of the one that's chosen.
 fn Day.next_call(self, candidates: [Restaurant]) -> Int? {
-  prospects = List.filled_by(candidates.size, i => @prospect("{i}", candidates[i]))
+  prospects = List.filled_by(candidates.size, i => {
+    stop = itinerary.stop_at(candidates[i].profile, has_pour: false)
+    @prospect("{i}", candidates[i], @position.timing(stop))
+  })
+
   (try best(prospects.filter_map(it => it))).restaurant_id.to_int()
 }
 
@@ -40,6 +45,39 @@ test "ties go to a follow-up, then to fewer new bottles, then to the longest wai
   expect prefers(day, rested, buyer_of(["a", "b"]))
   expect prefers(day, Restaurant { ..rested, rests_until: noon - 2h }, rested)
   expect prefers(day, buyer_of(["a"]), rested)
+}
+
+fn in_area(restaurant: Restaurant, area: Area) -> Restaurant {
+  Restaurant { ..restaurant, profile: Profile { ..restaurant.profile, area } }
+}
+
+test "a drive is made for a last chance or for any open bottle, but not for one more" {
+  var day = day_with([sample("a1", "a"), sample("b1", "b"), sample("c1", "c", age: 23h)])
+  _ = day.make_call(in_area(buyer_of([]), "Paarl"), [])
+  expect prefers(day, in_area(buyer_of(["c"]), "Elgin"), buyer_of(["a", "b"]))
+  expect prefers(day, in_area(buyer_of(["a"]), "Elgin"), with_follow_up(buyer_of(["d"])))
+  expect prefers(
+    day,
+    in_area(buyer_of(["a"]), each("paarl", "")),
+    in_area(buyer_of(["a", "b"]), "Elgin"),
+  )
+}
+
+// `noon` is a Friday, and 10:00 in South Africa.
+fn open_from(restaurant: Restaurant, hour: Int) -> Restaurant {
+  Restaurant {
+    ..restaurant,
+    profile: Profile { ..restaurant.profile, hours: [weekly(:fri, hour, 24)] },
+  }
+}
+
+test "the best call within reach is chosen, and failing that the best of the soonest" {
+  day = day_with([sample("a1", "a")])
+  (open, new) = (buyer_of(["a"]), buyer_of(["b"]))
+  expect prefers(day, open_from(open, 11), new)
+  expect prefers(day, open_from(new, 11), open_from(open, 12))
+  expect prefers(day, open_from(new, 12), open_from(open, 13))
+  expect prefers(day, open_from(open, 13), open_from(new, 13))
 }
 
 test "with nothing to pour, only a follow-up is worth a call" {
