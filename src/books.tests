@@ -1,6 +1,7 @@
 // The books that working_days.tests checks the server against. They're kept from the words of
 // SPEC.md, README.md and NOTES.md, with none of the server's code.
 import json { Json }
+import time
 
 pub type Money = Decimal(2)
 type Percent = Decimal(1)
@@ -20,8 +21,37 @@ pub data Wine {
 
 pub Wine is Json
 
-pub data Profile { name: Text, wines: List<Text>, lineup_size: Int = 3, is_active: Bool = true }
+pub const weekdays: List<Text> = ["mon", "tue", "wed", "thu", "fri", "sat", "sun"]
+
+pub data Span { day: Text, from: Text, to: Text }
+
+pub data Profile {
+  name: Text,
+  wines: List<Text>,
+  lineup_size: Int = 3,
+  is_active: Bool = true,
+  area: Text = "",
+  hours: List<Span> = [],
+}
+
 pub Profile is Json
+
+pub fn plain(area: Str) -> Text { area.trim().lower_ascii() }
+
+fn local_date(at: Moment) -> time.Date { time.date(at + 2h) }
+
+pub fn Profile.sees_callers(self, at: Moment) -> Bool {
+  day = weekdays[local_date(at).weekday() - 1]
+  clock: Text = "{time.time_of_day(at + 2h)}".first_bytes(5)
+  @hours.is_empty() or @hours.any(span => span.day == day and span.from <= clock < span.to)
+}
+
+// Every span here begins on the hour.
+fn Profile.sees_callers_from(self, arrival: Moment) -> Moment {
+  var at = arrival
+  while not @sees_callers(at) { at = at.round_down(1h) + 1h }
+  at
+}
 
 pub data Restaurant {
   profile: Profile,
@@ -72,6 +102,7 @@ pub data Books {
   bottles: Map<Text, Bottle> = Map(),
   pours: List<Pour> = [],
   discards: List<Discard> = [],
+  areas: Map<Text, List<Text>> = Map(),  // by representative
 }
 
 pub fn Books.book(edit self, id: Text, rep: Text, restaurant: Text, booked_at: Moment) {
@@ -184,13 +215,91 @@ pub fn Books.lineup(self, visit: Visit, at: Moment) -> List<Item> {
   items.first_items(max(profile.lineup_size - poured.size, 0))
 }
 
-// The lineups of a representative's booked visits, if they're made an hour apart as they say.
-pub fn Books.board(self, rep: Text, now: Moment) -> List<(Text, List<Item>)> {
-  var plan = copy self, board = List<(Text, List<Item>)>()
-  for id, visit in @booked().filter((_, visit) => visit.rep == rep) {
-    at = now + 1h * board.size
-    var items = plan.lineup(visit, at)
-    for edit item in items {
+// One call on a board.
+pub data Call { restaurant: Text, area: Text, expected_at: Moment, lineup: List<Item> }
+
+// A visit that could be next on a board. One that isn't booked yet has no id.
+data Option { id: Text?, visit: Visit, has_drive: Bool, begins_at: Moment, wait: Duration }
+
+fn Books.option(self, id: Text?, visit: Visit, board: [Call], now: Moment) -> Option {
+  reported = @visits.values()
+    .filter(it => it.rep == visit.rep and it.report is not none)
+    .sorted_by(it => it.ended_at else now)
+  today = reported.filter(it => local_date(it.ended_at else now) == local_date(now))
+  been_in = (today.map<Text>(it => it.restaurant) + board.map<Text>(it => it.restaurant))
+    .map(place => plain(@restaurants[place].profile.area))
+    .filter(area => area != "")
+
+  profile = @restaurants[visit.restaurant].profile
+  has_pour = not visit.tasted.is_empty()
+  has_drive = not has_pour
+    and plain(profile.area) != ""
+    and been_in.last() is some(here)
+    and here != plain(profile.area)
+  arrival = if board.last() is some(previous) {
+    previous.expected_at + if has_drive { 2h } else { 1h }
+  } else if has_drive and reported.last()?.ended_at is some(at) {
+    max(now, at + 1h)
+  } else {
+    now
+  }
+
+  begins_at = if has_pour { arrival } else { profile.sees_callers_from(arrival) }
+  Option { id, visit, has_drive, begins_at, wait: begins_at - arrival }
+}
+
+pub fn Books.covers(self, rep: Text, restaurant: Text) -> Bool {
+  (area, areas) = (plain(@restaurants[restaurant].profile.area), @areas.get(rep) else [])
+  area == "" or areas.is_empty() or areas.any(it => plain(it) == area)
+}
+
+// The visits that the board could book.
+fn Books.bookable(self, rep: Text, now: Moment) -> List<Visit> {
+  @restaurants.filter_map((restaurant, place) => {
+    visit = Visit { rep, restaurant, booked_at: now, is_follow_up: place.has_follow_up }
+    is_free = not @booking_refusals(rep, restaurant).any(it => it.1) and place.rests_until <= now
+    is_worth_it = place.has_follow_up or not @lineup(visit, now).is_empty()
+    if is_free and is_worth_it and @covers(rep, restaurant) { some(visit) } else { none }
+  })
+}
+
+fn Books.best(self, options: [Option]) -> Option? {
+  options.min_by(option => {
+    items = @lineup(option.visit, option.begins_at + 1h)
+    open = items.filter_map(item => item.bottle)
+    urgent = open.count(id => @spoils_at(@bottles[id]) - option.begins_at <= 24h)
+    (
+      (-urgent, open.is_empty(), option.has_drive, -open.size),
+      (not option.visit.is_follow_up, items.size - open.size),
+      @restaurants[option.visit.restaurant].rests_until,
+    )
+  })
+}
+
+fn Books.next(self, booked: [Option], unbooked: [Option]) -> Option? {
+  soonest = try (booked + unbooked).map(it => it.begins_at).min()
+  booked.first_where(it => it.wait <= 1h)
+    else @best(unbooked.filter(it => it.wait <= 1h))
+    else booked.first_where(it => it.begins_at == soonest)
+    else @best(unbooked.filter(it => it.begins_at == soonest))
+}
+
+// A representative's board, once they've asked for `count` calls, if each is made as it says.
+pub fn Books.board(self, rep: Text, now: Moment, count: Int = 0) -> List<Call> {
+  var plan = copy self, board = List<Call>()
+  var waiting = @booked().filter((_, visit) => visit.rep == rep), free = @bookable(rep, now)
+  loop {
+    if board.size + waiting.size >= count { free = [] }
+    next = plan.next(
+      waiting.map((id, visit) => @option(id, visit, board, now)),
+      free.map(visit => @option(none, visit, board, now)),
+    ) else return board
+    (restaurant, at) = (next.visit.restaurant, next.begins_at)
+    waiting.retain((id, _) => id != next.id)
+    free.retain(visit => visit.restaurant != restaurant)
+
+    var lineup = plan.lineup(next.visit, at)
+    for edit item in lineup {
       bottle: Text = item.bottle else "planned {plan.bottles.size}"
       if item.bottle is none {
         plan.open(bottle, rep, item.label(), at)
@@ -198,13 +307,16 @@ pub fn Books.board(self, rep: Text, now: Moment) -> List<(Text, List<Item>)> {
         (item.source, item.bottle) = ("earlier_call", none)
       }
 
-      plan.pour(id, bottle, item.ml, at)
+      plan.bottles[bottle].poured += item.ml
     }
 
-    board.push((id, items))
+    board.push(Call {
+      restaurant,
+      area: @restaurants[restaurant].profile.area,
+      expected_at: at,
+      lineup,
+    })
   }
-
-  board
 }
 
 fn Books.is_needed(self, visit: Visit, wine: Text, at: Moment) -> Bool {

@@ -3,10 +3,10 @@
 import json
 import server/scenarios { Reply, TestClient, checkpoint, move_clock, power_loss, start }
 import ./books {
-  Books, Cost, Discard, Figures, Item, Label, Money, Order, Profile, Refusals, Report, Restaurant,
-  Scope, Visit, Wine,
+  Books, Call, Cost, Discard, Figures, Item, Label, Money, Order, Profile, Refusals, Report,
+  Restaurant, Scope, Span, Visit, Wine, weekdays,
 }
-import ./scene { created, credentials, log_in, refusal, with_server }
+import ./scene { created, credentials, log_in, refusal, set_areas, with_server }
 
 type Rep = Int where 0 <= it <= 1
 type Hours = Int where 1 <= it <= 20
@@ -39,6 +39,20 @@ data Outcome { verdicts: [Verdict; 3], is_followed_up_soon: Bool }
 type WineChange = keeps(Hours) | tasting(Amount) | magnums | on_sale(Year, Cents) | off_sale(Year)
 type RestaurantChange = favors(Choice) | drops(Choice) | places(Choice) | closes | reopens
 
+table Area | typed: Str {
+  paarl    | "Paarl"
+  shouted  | " PAARL "
+  elgin    | "Elgin"
+  tulbagh  | "Tulbagh"
+}
+
+// Some hours of one day of the week, or else of every day. They end at midnight at the latest.
+data Shift { day: Weekday?, from: Hour, length: Choice }
+type Weekday = Int where 0 <= it <= 6
+type Hour = Int where 0 <= it <= 23
+
+data Site { area: Area?, shifts: [Shift?; 2] }
+
 // At a `call`, one visit on the board has its whole lineup poured, and is reported. The other steps
 // pay no heed to the board, so many of them should be refused.
 type Step =
@@ -54,6 +68,9 @@ type Step =
   | change_wine(wine: Choice, change: WineChange)
   | change_restaurant(restaurant: Choice, change: RestaurantChange)
   | wait(Hours)
+  | ask(rep: Rep, more: Choice)
+  | relocate(restaurant: Choice, site: Site)
+  | cover(rep: Rep, areas: [Area?; 2])
 
 const rep_names: List<Text> = ["ann", "bo"]
 
@@ -113,12 +130,24 @@ fn set_up() -> Winery {
 
 fn lineup_at(reply: Reply, path: Str) -> List<Item> { json.decode<List<Item>>(reply.json_at(path)) }
 
-fn Winery.check_board(self, rep: Text, board: Reply) {
-  calls = List.filled_by(board.int_at("visits.size"), i => {
-    (board.text_at("visits.{i}.id"), lineup_at(board, "visits.{i}.lineup"))
+fn calls_on(board: Reply) -> List<Call> {
+  List.filled_by(board.int_at("visits.size"), i => Call {
+    restaurant: board.text_at("visits.{i}.restaurant.id"),
+    area: board.text_at("visits.{i}.restaurant.area"),
+    expected_at: time_at(board, "visits.{i}.expected_at"),
+    lineup: lineup_at(board, "visits.{i}.lineup"),
   })
+}
 
-  expect calls == @books.board(rep, now())
+// The server reads its clock at some instant between a request and its reply. A first call that's
+// expected at once says which, and otherwise it makes no difference.
+fn answered_at(calls: [Call], sent_at: Moment) -> Moment {
+  if calls.first()?.expected_at is some(at) and sent_at <= at <= now() { at } else { sent_at }
+}
+
+fn Winery.check_board(self, rep: Text, sent_at: Moment, board: Reply) {
+  calls = calls_on(board)
+  expect calls == @books.board(rep, answered_at(calls, sent_at))
 
   spoiled = @books.bottles.filter(
     (_, it) => it.rep == rep and it.left() > 0 and @books.spoils_at(it) <= now()
@@ -127,19 +156,24 @@ fn Winery.check_board(self, rep: Text, board: Reply) {
   expect pour_away == spoiled.keys()
 
   // These are the spec's own rules, in case the books choose as wrongly as the server does.
-  for call, (visit_id, lineup) in calls {
-    visit = @books.visits[visit_id]
+  for place, call in calls {
+    (visit, lineup, at) =
+      (@books.visits[board.text_at("visits.{place}.id")], call.lineup, call.expected_at)
+    expect visit.rep == rep and visit.restaurant == call.restaurant and visit.ended_at is none
+    expect at >= sent_at
+    expect @books.restaurants[visit.restaurant].profile.sees_callers(at)
+      or not visit.tasted.is_empty()
     for item in lineup {
       expect not @books.restaurants[visit.restaurant].declined.has(item.label())
-      if item.bottle is some(id) { expect @books.will_do(@books.bottles[id], visit, now()) }
+      if item.bottle is some(id) { expect @books.will_do(@books.bottles[id], visit, at) }
     }
 
     // The first call is made with the bag as it is, so a new bottle means that no open one is
     // spare.
-    if call == 0 and lineup.any(item => item.source == "new") {
+    if place == 0 and lineup.any(item => item.source == "new") {
       for _, bottle in @books.bottles {
         is_poured = visit.tasted.any(label => label.wine == bottle.label.wine)
-        if @books.will_do(bottle, visit, now()) and not is_poured {
+        if @books.will_do(bottle, visit, at) and not is_poured {
           expect lineup.any(item => item.wine == bottle.label.wine and item.source == "open")
         }
       }
@@ -202,15 +236,18 @@ fn Winery.ask(edit self, rep: Text, count: Int) -> Reply {
   booking = @new_booking(rep, "/calls", json.object().put("count", count).finish())
   board = booking.send()
   @bookings.push(booking)
+  calls = calls_on(board)
+  expect calls == @books.board(rep, answered_at(calls, booking.at), count)
+
   for call in 0..board.int_at("visits.size") {
     (id, place) = (board.text_at("visits.{call}.id"), board.text_at("visits.{call}.restaurant.id"))
     if @books.visits.has(id) { continue }
-    expect @books.restaurants[place].rests_until <= now()
+    expect @books.restaurants[place].rests_until <= now() and @books.covers(rep, place)
     expect not @books.booking_refusals(rep, place).any(it => it.1)
     @books.book(id, rep, place, time_at(board, "visits.{call}.booked_at"))
   }
 
-  @check_board(rep, board)
+  @check_board(rep, booking.at, board)
   board
 }
 
@@ -245,9 +282,9 @@ fn Winery.retry(self, choice: Choice) {
   if recent.is_empty() { return }
 
   booking = recent[choice % recent.size]
-  reply = booking.send()
+  (sent_at, reply) = (now(), booking.send())
   expect reply.status() == if booking.visit is none { 200 } else { 201 }
-  id = booking.visit else return @check_board(booking.rep, reply)
+  id = booking.visit else return @check_board(booking.rep, sent_at, reply)
   visit = @books.visits[id]
   expect reply.text_at("id") == id
   expect lineup_at(reply, "lineup")
@@ -380,6 +417,24 @@ fn Winery.change_restaurant(edit self, id: Text, change: RestaurantChange) {
   @books.describe(id, profile, now())
 }
 
+fn Shift.spans(self) -> List<Span> {
+  (from, to) = ("{@from.zero_pad(2)}:00", "{min(@from + 1 + 2 * @length, 24).zero_pad(2)}:00")
+  days: List<Text> = if @day is some(day) { [weekdays[day]] } else { weekdays }
+  days.map(day => Span { day, from, to })
+}
+
+fn Winery.relocate(edit self, id: Text, site: Site) {
+  edit profile = @books.restaurants[id].profile
+  profile.area = site.area?.typed else " "
+  profile.hours = site.shifts.filter_map(it => it).flat_map(shift => shift.spans())
+  expect @manager.patch("/restaurants/{id}", json.encode(profile)).status() == 200
+}
+
+fn Winery.cover(edit self, rep: Text, areas: [Area?]) {
+  @books.areas[rep] = areas.filter_map(it => it).map<Text>(area => area.typed)
+  expect set_areas(@manager, rep, @books.areas[rep]).status() == 200
+}
+
 // A session lasts 30 days, so everyone logs in again after a fortnight.
 fn Winery.wait(edit self, time: Duration) {
   move_clock(time)
@@ -427,11 +482,14 @@ fn Winery.play(edit self, step: Step) {
     :change_wine(wine, change) => @change_wine(@wine(wine), change)
     :change_restaurant(restaurant, change) => @change_restaurant(restaurants[restaurant], change)
     :wait(hours) => @wait(1h * hours)
+    :ask(rep, more) => _ = @ask(reps[rep], 1 + more)
+    :relocate(restaurant, site) => @relocate(restaurants[restaurant], site)
+    :cover(rep, areas) => @cover(reps[rep], areas)
   }
 }
 
 fn Winery.check(self) {
-  for rep, client in @reps { @check_board(rep, client.get("/calls")) }
+  for rep, client in @reps { @check_board(rep, now(), client.get("/calls")) }
   for id, visit in @books.booked() {
     expect lineup_at(@reps[visit.rep].get("/visits/{id}"), "lineup") == @books.lineup(visit, now())
   }
@@ -460,6 +518,38 @@ test "the server agrees with the books through any run of working days" (steps: 
     with scenarios {
   set_time_limit(5m)
   check_days(steps)
+}
+
+// Here every restaurant has a site from the start, and boards keep being asked for and worked off.
+type Errand =
+  | ask(more: Choice)
+  | book(restaurant: Choice)
+  | call(visit: Choice)
+  | cancel(visit: Choice)
+  | other(Step)
+
+fn Errand.step(self) -> Step {
+  undecided = Outcome { verdicts: [:undecided; 3], is_followed_up_soon: true }
+  match self {
+    :ask(more) => :ask(0, more)
+    :book(restaurant) => :book(0, restaurant)
+    :call(visit) => :call(0, visit, :tasting, undecided)
+    :cancel(visit) => :cancel(visit)
+    :other(step) => step
+  }
+}
+
+test "boards follow areas and hours" (sites: [Site; 5], errands: [(Errand, Errand, Hours); 20])
+    with scenarios {
+  set_time_limit(5m)
+  map: List<Step> = List.filled_by(5, i => Step.relocate(i, sites[i]))
+  check_days(
+    map + errands.flat_map(((first, second, hours)) => [
+      first.step(),
+      second.step(),
+      Step.wait(hours),
+    ])
+  )
 }
 
 // Those days seldom bring several records of one wine together. Here, they're all for two wines at
