@@ -214,16 +214,22 @@ pub fn book(edit state: State, edit tx: Tx, restaurant_id: Str) -> Text {
   id
 }
 
-// Where today's reports leave a representative.
+fn area_of(state: State, restaurant_id: Str) -> AreaKey? {
+  state.restaurants.read(restaurant_id, it => area.key(it.profile.area))
+    else panic("no restaurant is ever removed")
+}
+
+// Where today's reports leave a representative. The newest booking is usually the last to be
+// reported, so starting there saves looking up most of the restaurants.
 pub fn position(state: State, rep: Str, now: Moment) -> Position {
   var last_report_at: Moment? = none, placed: (Moment, AreaKey)? = none
-  for row in state.visits.all_with_key(it => it.reported, (rep, hours.start_of_day(now))) {
+  today = (rep, hours.start_of_day(now))
+  for row in state.visits.all_with_key(it => it.reported, today).reversed() {
     (restaurant_id, reported_at) = row.read(visit => (visit.restaurant, visit.reported_at()))
     at = reported_at else panic("the index only has reported visits")
     last_report_at = max(last_report_at else at, at)
-    if at >= (placed?.0 else at) and area.key(state.profile(restaurant_id).area) is some(key) {
-      placed = (at, key)
-    }
+    if placed is some((later, _)) and later >= at { continue }
+    if area_of(state, restaurant_id) is some(key) { placed = (at, key) }
   }
 
   itinerary.start(now, placed?.1, last_report_at)
@@ -237,7 +243,7 @@ pub fn start_day(state: State, rep: Str, now: Moment) -> Day {
 
 fn timing_of(state: State, day: Day, id: Str, visit: Visit) -> Timing {
   has_pour = not pours_at(state, id).is_empty()
-  day.position.timing(itinerary.stop_at(state.profile(visit.restaurant), has_pour))
+  day.position.timing(itinerary.stop_at(state.restaurant(visit.restaurant).profile, has_pour))
 }
 
 // Finds which of these booked visits goes next. Ties go to the first of them.

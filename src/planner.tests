@@ -80,6 +80,13 @@ test "the best call within reach is chosen, and failing that the best of the soo
   expect prefers(day, open_from(open, 13), open_from(new, 13))
 }
 
+test "a bottle's last day is counted from when the call begins" {
+  day = day_with([sample("a1", "a"), sample("b1", "b"), sample("c1", "c", age: 20h)])
+  (one, two) = (buyer_of(["c"]), buyer_of(["a", "b"]))
+  expect prefers(day, open_from(two, 13), open_from(one, 13))
+  expect prefers(day, open_from(one, 14), open_from(two, 14))
+}
+
 test "with nothing to pour, only a follow-up is worth a call" {
   expect day_with([]).next_call([]) is none
   expect day_with([]).next_call([buyer_of([])]) is none

@@ -5,7 +5,7 @@ import server/store
 import ./area { Areas, Territory }
 import ./bottle { Bottle, Discard, Pour }
 import ./hours
-import ./restaurant { Profile, Restaurant }
+import ./restaurant { Restaurant }
 import ./terms
 import ./visit { Visit }
 import ./wine { Wine }
@@ -104,11 +104,6 @@ pub fn State.wine(self, id: Str) -> Wine { @wines.get(id) else panic("no wine is
 
 pub fn State.restaurant(self, id: Str) -> Restaurant {
   @restaurants.get(id) else panic("no restaurant is ever removed")
-}
-
-// This copies none of the restaurant's declines and orders.
-pub fn State.profile(self, id: Str) -> Profile {
-  @restaurants.read(id, it => it.profile) else panic("no restaurant is ever removed")
 }
 
 pub fn State.bottle(self, id: Str) -> Bottle {

@@ -9,6 +9,12 @@ import time
 from concurrent.futures import ThreadPoolExecutor
 
 WINES, VINTAGES, RESTAURANTS, WINES_EACH, BOTTLES, CALLS = 500, 20, 5000, 30, 200, 8
+AREAS = [f"{'É' * 99}{i:02}" for i in range(50)]
+HOURS = [
+    {"day": day, "from": start, "to": end}
+    for day in ["mon", "tue", "wed", "thu", "fri", "sat", "sun"]
+    for start, end in [("00:00", "12:00"), ("12:00", "24:00")]
+]
 PASSWORD = "a long password"
 local = threading.local()
 
@@ -46,6 +52,11 @@ def log_in(name):
     return call(None, "POST", "/login", {"name": name, "password": PASSWORD})["token"]
 
 
+def without_times(board):
+    """A call's expected time moves on with the clock."""
+    return {**board, "visits": [{**visit, "expected_at": None} for visit in board["visits"]]}
+
+
 def add_catalog(manager):
     """Every restaurant wants the same wines, so that each open bottle matches all of them."""
     vintages = [{"year": 2000 + i, "bottle_cost": 10_000_000} for i in range(VINTAGES)]
@@ -54,7 +65,8 @@ def add_catalog(manager):
         return {"name": f"{i:0200}", "keeps_hours": 8760, "bottle_ml": 3000, "vintages": vintages}
 
     def restaurant(i):
-        return {"name": f"{i:0200}", "address": "a" * 500, "wines": wines[:WINES_EACH], "lineup_size": 8}
+        place = {"address": "a" * 500, "area": AREAS[i % len(AREAS)], "hours": HOURS}
+        return {"name": f"{i:0200}", "wines": wines[:WINES_EACH], "lineup_size": 8, **place}
 
     with ThreadPoolExecutor(16) as pool:
         wines = list(pool.map(lambda i: call(manager, "POST", "/wines", wine(i))["id"], range(WINES)))
@@ -132,7 +144,8 @@ server = start()
 try:
     manager = log_in("manager")
     for name in ["ann", "bo", "cy"]:
-        call(manager, "POST", "/reps", {"name": name, "password": PASSWORD})
+        rep = call(manager, "POST", "/reps", {"name": name, "password": PASSWORD})["id"]
+        assert timed(manager, "PUT", f"/reps/{rep}/areas", {"areas": AREAS})["areas"] == AREAS
     ann, bo = log_in("ann"), log_in("bo")
     wines, restaurants = add_catalog(manager)
     fill_bag(manager, ann, wines, restaurants)
@@ -144,7 +157,7 @@ try:
     labels = [{"wine": wines[i // 2], "year": 2000 + i % 2} for i in range(200)]
     orders = [{**label, "bottles": 100_000, "amount": 10_000_000} for label in labels[:100]]
     timed(ann, "POST", f"/visits/{full_bag[0]['id']}/report", {"orders": orders, "declined": labels[100:]})
-    for path in ["/wines", "/restaurants", "/visits", "/bottles", "/follow-ups"]:
+    for path in ["/reps", "/wines", "/restaurants", "/visits", "/bottles", "/follow-ups"]:
         timed(manager, "GET", f"{path}?limit=200")
     board, summary = timed(ann, "GET", "/calls"), timed(manager, "GET", "/summary")
     assert summary["total"]["poured_ml"] == BOTTLES * 60
@@ -153,11 +166,13 @@ try:
     server.kill()
     server.wait()
     server = start()
-    assert call(ann, "GET", "/calls") == board and call(manager, "GET", "/summary") == summary
+    assert without_times(call(ann, "GET", "/calls")) == without_times(board)
+    assert call(manager, "GET", "/summary") == summary
 
     booked = call(manager, "GET", "/visits?status=booked")["items"]
     add_history(log_in("cy"), wines, set(restaurants) - {visit["restaurant"]["id"] for visit in booked})
     assert len(timed(log_in("cy"), "POST", "/calls", {})["visits"]) == 3
+    assert len(timed(log_in("cy"), "GET", "/calls")["visits"]) == 3
 
     booked = {visit["restaurant"]["id"] for visit in call(manager, "GET", "/visits?status=booked")["items"]}
     record_late_and_close(manager, log_in("cy"), wines[-5:], min(set(restaurants) - booked))
