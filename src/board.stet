@@ -222,9 +222,26 @@ fn area_of(state: State, restaurant_id: Str) -> AreaKey? {
 // Where today's reports leave a representative. The newest booking is usually the last to be
 // reported, so starting there saves looking up most of the restaurants.
 pub fn position(state: State, rep: Str, now: Moment) -> Position {
+  claim terms.is_start(state, rep, now, result)
+
   var last_report_at: Moment? = none, placed: (Moment, AreaKey)? = none
   today = (rep, hours.start_of_day(now))
   for row in state.visits.all_with_key(it => it.reported, today).reversed() {
+    invariant every id: Text {
+      if terms.reported_today(state, id, rep, now) is some(at) and not _rest.rows_left().has(id) {
+        last_report_at is some(last)
+          and at <= last
+          and (terms.area_visited(state, id) is none
+            or (placed is some((latest, _)) and at <= latest))
+      }
+    }
+
+    invariant if placed is some((latest, key)) {
+      any id: Text {
+        terms.reported_today(state, id, rep, now) == latest and terms.area_visited(state, id) == key
+      }
+    }
+
     (restaurant_id, reported_at) = row.read(visit => (visit.restaurant, visit.reported_at()))
     at = reported_at else panic("the index only has reported visits")
     last_report_at = max(last_report_at else at, at)
@@ -237,6 +254,7 @@ pub fn position(state: State, rep: Str, now: Moment) -> Position {
 
 pub fn start_day(state: State, rep: Str, now: Moment) -> Day {
   claim result.rep == rep and terms.is_forecast(result, state, now)
+  claim result.position == position(state, rep, now)
 
   Day { rep, bag: bag(state, rep), position: position(state, rep, now) }
 }
@@ -254,9 +272,16 @@ pub fn next_visit(state: State, day: Day, visits: [(Text, Visit)]) -> Size? {
 // Plays a booked visit forward, and returns how it's expected to go.
 pub fn play_visit(state: State, edit day: Day, id: Str, visit: Visit) -> Call {
   claim day.rep == old day.rep
+  claim every pick in result.lineup.from_open { result.begins_at < pick.spoils_at }
+  claim state.restaurants.row(visit.restaurant) is some(restaurant)
+    and (old day.position).can_make(terms.stop_for(state, id, restaurant), result.begins_at)
+    and day.position
+      == (old day.position).after(terms.stop_for(state, id, restaurant), result.begins_at)
+
   claim every now: Moment {
     if terms.is_forecast(old day, state, now) {
       terms.is_forecast(day, state, now)
+        and now <= result.begins_at
         and state.restaurants.row(visit.restaurant) is some(restaurant)
         and terms.is_safe(state, result.lineup, day.rep, restaurant, result.begins_at)
     }
@@ -277,6 +302,8 @@ pub fn play_visit(state: State, edit day: Day, id: Str, visit: Visit) -> Call {
 data Candidate { id: Text, stop: Stop }
 
 fn candidates(state: State, rep: Str, now: Moment) -> List<Candidate> {
+  claim every it in result { terms.is_in_territory(state, rep, it.id) }
+
   covered = state.areas_of(rep).map(name => area.key(name))
   var found = List<Candidate>()
   for row in state.restaurants.all() {
@@ -291,6 +318,10 @@ fn candidates(state: State, rep: Str, now: Moment) -> List<Candidate> {
 
 // Returns none if none of them is worth a call.
 fn best_prospect(state: State, day: Day, unbooked: [Candidate]) -> Prospect? {
+  claim if result is some(chosen) {
+    any it in unbooked { it.id == chosen.restaurant_id }
+  }
+
   // Each is read in place, since their declines and orders can outgrow a request's memory.
   planner.best(unbooked.filter_map(it => {
     state.restaurants.read(it.id, place => day.prospect(it.id, place, day.position.timing(it.stop)))
@@ -306,6 +337,10 @@ fn next_call(
   edit waiting: List<(Text, Visit)>,
   unbooked: [Candidate],
 ) -> Text? {
+  claim if result is some(chosen) {
+    any it in unbooked { it.id == chosen }
+  }
+
   while next_visit(state, day, waiting) is some(place) {
     (id, visit) = waiting[place]
     timing = timing_of(state, day, id, visit)
@@ -323,12 +358,26 @@ fn next_call(
 
 // Books the best calls for whoever is making the change, until they have `count` or none is left.
 pub fn fill(edit state: State, edit tx: Tx, count: Int) {
+  // Nobody is sent outside their areas.
+  claim every id: Text {
+    if (old state).visits.row(id) is none and state.visits.row(id) is some(visit) {
+      terms.is_in_territory(old state, visit.rep, visit.restaurant)
+    }
+  }
+
   var waiting = booked(state, tx.user_id)
   room = count - waiting.size
   if room <= 0 { return }
 
   var day = start_day(state, tx.user_id, tx.now), unbooked = candidates(state, tx.user_id, tx.now)
   for _ in 0..room {
+    invariant every it in unbooked { terms.is_in_territory(old state, tx.user_id, it.id) }
+    invariant every id: Text {
+      if (old state).visits.row(id) is none and state.visits.row(id) is some(visit) {
+        terms.is_in_territory(old state, visit.rep, visit.restaurant)
+      }
+    }
+
     id = next_call(state, edit day, edit waiting, unbooked) else return
     unbooked.retain(other => other.id != id)
     _ = day.make_call(state.restaurant(id), [])

@@ -36,6 +36,15 @@ pub Span is Json
 // Spans may overlap. With none, a call may begin at any time.
 pub type Hours = List<Span> where it.size <= 14, "must have at most 14 spans"
 
+// The claims use this, which shares no code with the search. 1970 began on a Thursday.
+pub spec fn allows(hours: [Span], at: Moment) -> Bool {
+  minute = at.micros().floor_div(60_000_000) + 120
+  hours.is_empty() or any span in hours {
+    Int(span.day) == (minute.floor_div(1_440) + 3).floor_mod(7)
+      and span.from.minutes <= minute.floor_mod(1_440) < span.to.minutes
+  }
+}
+
 // South Africa has no summer time.
 const utc_offset = 2h
 
@@ -56,7 +65,13 @@ fn Span.wait(self, arrival: Duration) -> Duration {
 
 // The first moment, from `arrival` on, at which a call may begin.
 pub fn first_moment(hours: [Span], arrival: Moment) -> Moment {
+  claim arrival <= result and allows(hours, result)
+  claim every at: Moment {
+    if arrival <= at < result { not allows(hours, at) }
+  }
+
   elapsed = arrival - first_monday
   into_week = elapsed - elapsed.round_down(week)
-  arrival + (hours.map(span => span.wait(into_week)).min() else 0s)
+  wait = hours.map(span => span.wait(into_week)).min() else return arrival
+  Moment.checked_from_micros(arrival.micros() + wait.micros()) else panic("time has a week to run")
 }

@@ -42,8 +42,28 @@ pub fn Position.timing(self, stop: Stop) -> Timing {
   Timing { begins_at, needs_drive, is_within_reach: begins_at - arrival <= longest_wait }
 }
 
+// A call that begins at that time is within its hours and leaves time for any drive, or else has a
+// pour already.
+pub spec fn Position.can_make(self, stop: Stop, at: Moment) -> Bool {
+  if stop.has_pour { return at == @free_at }
+
+  is_elsewhere = @area is some(here) and stop.area is some(there) and here != there
+  hours.allows(stop.hours, at) and at >= if is_elsewhere { @driven_at } else { @free_at }
+}
+
+pub spec fn Position.after(self, stop: Stop, at: Moment) -> Position {
+  Position { area: stop.area else @area, free_at: at + 1h, driven_at: at + 2h }
+}
+
 // Moves on past a call, and returns when it began.
 pub fn Position.call_at(edit self, stop: Stop) -> Moment {
+  claim (old self).can_make(stop, result) and self == (old self).after(stop, result)
+
+  // No time is lost.
+  claim every at: Moment {
+    if (old self).can_make(stop, at) { result <= at }
+  }
+
   begins_at = @timing(stop).begins_at
   if stop.area is not none { @area = stop.area }
   @free_at = begins_at + call_length

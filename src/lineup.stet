@@ -99,7 +99,9 @@ fn Shelf.can_pour(self, bottle: Bottle, restaurant: Restaurant, at: Moment) -> B
 fn Shelf.pick(self, restaurant: Restaurant, at: Moment) -> Pick? {
   claim (result is not none) == has_usable(self, restaurant, at)
   claim if result is some(pick) {
-    @samples.has(pick.sample) and will_do(pick.sample.bottle, @wine, restaurant, at)
+    @samples.has(pick.sample)
+      and will_do(pick.sample.bottle, @wine, restaurant, at)
+      and at < pick.spoils_at
   }
 
   sample =
@@ -140,6 +142,8 @@ pub fn choose(bag: Bag, restaurant: Restaurant, poured: [Text], at: Moment) -> L
       and bag.get(label.wine) is some(shelf)
       and might_buy(restaurant, shelf.wine, label)
   }
+
+  claim every pick in result.from_open { at < pick.spoils_at }
 
   // No vintage has been declined.
   claim every pick in result.from_open { not restaurant.declined.has(pick.sample.bottle.label) }

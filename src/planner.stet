@@ -1,6 +1,7 @@
 // Choosing a representative's next restaurant, by playing their day forward one call at a time.
+import ./area
 import ./bottle
-import ./itinerary { call_length, Position, Timing }
+import ./itinerary { call_length, Position, Stop, Timing }
 import ./lineup { Bag, Lineup, Sample }
 import ./restaurant { Restaurant }
 
@@ -31,6 +32,15 @@ spec fn is_drawn_from(bag: Bag, was: Bag) -> Bool {
 pub fn Day.make_call(edit self, restaurant: Restaurant, poured: [Text]) -> Call {
   claim result.lineup == lineup.choose(old @bag, restaurant, poured, result.begins_at)
   claim is_drawn_from(@bag, old @bag) and @rep == old @rep
+
+  spec stop = Stop {
+    area: area.key(restaurant.profile.area),
+    hours: restaurant.profile.hours,
+    has_pour: not poured.is_empty(),
+  }
+
+  claim (old @position).can_make(stop, result.begins_at)
+  claim @position == (old @position).after(stop, result.begins_at)
 
   begins_at = @position.call_at(itinerary.stop_at(restaurant.profile, not poured.is_empty()))
   chosen = lineup.choose(@bag, restaurant, poured, begins_at)

@@ -1,7 +1,10 @@
 // The terms in which claims speak of the stored rows. They read the rows themselves, and use none
-// of the indexes or the code that the routes do.
+// of the indexes or the code that the routes do, except for `area.key` and `hours.start_of_day`.
 import server/saved_state { Tx }
+import ./area
 import ./bottle { Bottle, Discard, Pour }
+import ./hours
+import ./itinerary { Position, Stop }
 import ./lineup { Bag, Lineup, Sample }
 import ./planner { Day }
 import ./restaurant { Restaurant }
@@ -43,6 +46,7 @@ pub spec fn is_in(bag: Bag, sample: Sample) -> Bool {
 // is taken to be no fresher and no fuller than it is now.
 pub spec fn is_forecast(day: Day, state: State, now: Moment) -> Bool {
   now <= day.position.free_at
+    and now <= day.position.driven_at
     and has_every_wine(day.bag, state)
     and every wine_id, shelf in day.bag {
       every sample in shelf.samples {
@@ -328,7 +332,7 @@ pub spec fn records_decisions(before: State, after: State) -> Bool {
   }
 }
 
-spec fn has_pour(state: State, visit_id: Str) -> Bool {
+pub spec fn has_pour(state: State, visit_id: Str) -> Bool {
   any id: Text { state.pours.row(id) is some(pour) and pour.visit == visit_id }
 }
 
@@ -360,5 +364,63 @@ pub spec fn closing_spares_poured_visits(before: State, after: State) -> Bool {
         and not is_active(after, visit.restaurant) {
       after.visits.row(id) == visit
     }
+  }
+}
+
+// The restaurant has no area, or the representative has none, or it's in one of theirs.
+pub spec fn is_in_territory(state: State, rep: Str, restaurant_id: Str) -> Bool {
+  state.restaurants.row(restaurant_id) is some(restaurant)
+    and if state.territories.row(rep) is some(territory) and not territory.areas.is_empty() {
+      area.key(restaurant.profile.area) is none
+        or any name in territory.areas { area.key(name) == area.key(restaurant.profile.area) }
+    }
+}
+
+// When the representative reported that visit, if they did so today.
+pub spec fn reported_today(state: State, id: Str, rep: Str, now: Moment) -> Moment? {
+  if state.visits.row(id) is some(visit)
+      and visit.rep == rep
+      and visit.ending is some(ending)
+      and ending.report is not none
+      and hours.start_of_day(ending.at) == hours.start_of_day(now) {
+    ending.at
+  } else {
+    none
+  }
+}
+
+pub spec fn area_visited(state: State, id: Str) -> area.AreaKey? {
+  visit = state.visits.row(id) else return none
+  restaurant = state.restaurants.row(visit.restaurant) else return none
+  area.key(restaurant.profile.area)
+}
+
+// The representative is in the area of today's latest report that has one, if any does, and no
+// drive ends within an hour of any of today's reports.
+pub spec fn is_start(state: State, rep: Str, now: Moment, start: Position) -> Bool {
+  start.free_at == now
+    and now <= start.driven_at
+    and (every id: Text {
+      if reported_today(state, id, rep, now) is some(at) {
+        at + 1h <= start.driven_at and (start.area is not none or area_visited(state, id) is none)
+      }
+    })
+    and (start.area is none or any latest: Text {
+      reported_today(state, latest, rep, now) is some(latest_at)
+        and area_visited(state, latest) == start.area
+        and every id: Text {
+          if reported_today(state, id, rep, now) is some(at) and at > latest_at {
+            area_visited(state, id) is none
+          }
+        }
+    })
+}
+
+// What the time of a visit's call depends on.
+pub spec fn stop_for(state: State, visit_id: Str, restaurant: Restaurant) -> Stop {
+  Stop {
+    area: area.key(restaurant.profile.area),
+    hours: restaurant.profile.hours,
+    has_pour: has_pour(state, visit_id),
   }
 }

@@ -3,6 +3,7 @@ import json { Json }
 import server/http { Request, Response, SignedIn }
 import server/verbs { Verbs }
 import ../board
+import ../itinerary { Position }
 import ../state { database, list_key, State }
 import ../terms
 import ../visit { max_booked }
@@ -19,10 +20,31 @@ pub fn add_routes(edit router: http.Router<Text>) {
 // `pour_away` has the bottles that have spoiled and haven't been discarded yet.
 data Board is Json { visits: List<VisitView>, pour_away: List<BottleView> }
 
+// It's expected no sooner than now, and whatever it's to pour will do then. That includes a bottle
+// that an earlier call is to open.
+spec fn is_fresh(state: State, visit: VisitView, now: Moment) -> Bool {
+  visit.expected_at is some(at)
+    and now <= at
+    and visit.is_safe(state, at)
+    and every item in visit.lineup {
+      if item.spoils_at is some(spoils_at) { at < spoils_at }
+    }
+}
+
+// Where these calls leave someone, or none if any of them can't be made when it's expected.
+spec fn drive(state: State, start: Position, visits: [VisitView]) -> Position? {
+  last = visits.last() else return start
+  before = try drive(state, start, visits[..visits.size - 1])
+  stop = terms.stop_for(state, last.id, try state.restaurants.row(last.restaurant.id))
+  at = try last.expected_at
+  if before.can_make(stop, at) { before.after(stop, at) } else { none }
+}
+
 fn view(state: State, rep: Str, now: Moment) -> Board {
-  claim every visit in result.visits {
-    visit.rep == rep and visit.expected_at is some(at) and now <= at and visit.is_safe(state, at)
-  }
+  claim every visit in result.visits { visit.rep == rep and is_fresh(state, visit, now) }
+
+  // Each call is within its hours, and there's time to get to it, unless it already has a pour.
+  claim drive(state, board.position(state, rep, now), result.visits) is not none
 
   // A later call may need a new bottle because the earlier ones will have used up the open one.
   claim if result.visits.first() is some(next) {
@@ -33,10 +55,9 @@ fn view(state: State, rep: Str, now: Moment) -> Board {
   var waiting = board.booked(state, rep)
   while board.next_visit(state, day, waiting) is some(place) {
     invariant day.rep == rep and terms.is_forecast(day, state, now)
-    invariant every shown in visits {
-      shown.rep == rep and shown.expected_at is some(at) and now <= at and shown.is_safe(state, at)
-    }
-
+    invariant every (_, visit) in waiting { visit.rep == rep }
+    invariant every shown in visits { shown.rep == rep and is_fresh(state, shown, now) }
+    invariant drive(state, board.position(state, rep, now), visits) == day.position
     invariant if visits.first() is some(next) {
       next.expected_at is some(at) and next.is_thrifty(state, at)
     } else {

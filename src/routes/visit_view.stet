@@ -95,14 +95,16 @@ fn pour_view(state: State, pour: Pour) -> PourView {
 }
 
 pub fn with_lineup(state: State, id: Str, visit: Visit, lineup: Lineup) -> VisitView {
-  claim result.rep == visit.rep and result.restaurant.id == visit.restaurant
+  claim result.id == id and result.rep == visit.rep and result.restaurant.id == visit.restaurant
   claim result.lineup.size == lineup.size()
   claim every item in result.lineup {
     if item.source is :new {
-      item.bottle is none and lineup.to_open.has(item.label())
+      item.bottle is none and item.spoils_at is none and lineup.to_open.has(item.label())
     } else {
       any pick in lineup.from_open {
-        pick.sample.id == item.bottle and pick.sample.bottle.label == item.label()
+        pick.sample.id == item.bottle
+          and pick.spoils_at == item.spoils_at
+          and pick.sample.bottle.label == item.label()
       }
     }
   }
