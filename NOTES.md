@@ -57,6 +57,7 @@ None.
   from 29% to 56%. While one waits, the manager sees it as due, and anyone can book it.
 - Areas match whatever their case or surrounding spaces, and are shown as they were typed. Changing a
   restaurant's area or hours, or a representative's areas, cancels nothing.
+- Setting a representative's areas replaces them all, and `areas` has to be sent, even if it's empty.
 - A representative who has areas is only sent to restaurants in those, or with none. Booking your own
   choice ignores areas and hours, and no opening or pour is refused for them.
 - A board is in the order that it can be driven, with an hour for a call and another for a drive to a

@@ -41,7 +41,7 @@ code and a `message`. Send an `Idempotency-Key` header to make a write safe to r
 | `POST /login`, `POST /logout` | `name`, `password`. The reply has a bearer `token` |
 | `PUT /me/password` | `old_password`, `password` |
 | `POST /calls` | Books the best calls until you have `count?` (3), and returns your board |
-| `GET /calls` | Your board: `visits` with their lineups, and spoiled bottles to `pour_away` |
+| `GET /calls` | Your board: `visits` in order, each with its lineup, `expected_at` and `restaurant.area`, and spoiled bottles to `pour_away` |
 | `POST /restaurants/:id/visits` | Books a restaurant of your own choice, as for an appointment |
 | `POST /visits/:id/bottles` | Opens a bottle that the lineup calls for: `wine`, `year`, `at?` |
 | `POST /visits/:id/pours` | `bottle`, `ml`, `at?` |
@@ -55,27 +55,47 @@ code and a `message`. Send an `Idempotency-Key` header to make a write safe to r
 | For the manager | |
 |-|-|
 | `POST /wines`, `PATCH /wines/:id` | `name`, `keeps_hours`, the `vintages` on sale (each `year`, `bottle_cost`), `bottle_ml?` (750), `tasting_ml?` (60) |
-| `POST /restaurants`, `PATCH /restaurants/:id` | `name`, the ids of the `wines` that it might buy with the likeliest first, `address?`, `lineup_size?` (3), `is_active?` (true) |
+| `POST /restaurants`, `PATCH /restaurants/:id` | `name`, the ids of the `wines` that it might buy with the likeliest first, `address?`, `lineup_size?` (3), `is_active?` (true), `area?` (none), `hours?` (any time) |
 | `POST /reps`, `GET /reps` | `name`, `password` |
+| `PUT /reps/:id/areas` | The `areas` where the board may send them. With none, as at first, that's everywhere |
 | `PUT /reps/:id/password`, `POST /reps/:id/disable`, `POST /reps/:id/enable` | The first takes a `password` |
 | `GET /follow-ups` | The follow-up visits that are owed, soonest first |
 | `GET /summary` | Waste, visits, sales and sample cost per sale, in all, by wine and by representative. It takes `from?` and `to?` |
+
+A restaurant's `hours` are up to 14 weekly spans, such as `{"day":"tue","from":"09:00","to":"12:00"}`,
+in South African time (UTC+2). A call may begin from `from` until just before `to`, which may be `24:00`.
 
 Making a restaurant inactive cancels its booked visit. If a pour has been recorded at that visit, it
 stays booked, so that it can still be reported.
 
 `GET /healthz` needs no account.
 
+## How a day is timed
+A representative is in the area of their latest call that has one, whether it's higher on the board or
+was reported today. A call in a different area needs a *drive*. They arrive at the first call now, or
+with a drive no sooner than an hour after their last report. They arrive at each later call an hour
+after the previous one begins, or two with a drive.
+
+A call begins, at its `expected_at`, as soon after that as its hours allow. It's *within reach* if the
+wait is an hour at most. A visit that already has a pour needs no drive and no wait. Next on the board
+is the earliest booked of the visits within reach, or else the one that can begin soonest.
+
 ## How calls are chosen
-The next call is the restaurant that would taste the most open bottles that spoil within a day, and
-then the most open bottles of any age. Ties go to a follow-up, then to fewer new bottles, then to the
-longest wait. Calls are taken to be an hour apart, so a later one counts on what the earlier ones
-open and use up, and a bottle only counts toward a choice if it will last that call's hour.
+`POST /calls` builds the day in the same way, from the restaurants that are in the representative's
+areas or have none. A booked visit within reach goes next, or else the best restaurant within reach is
+booked. Failing both, it takes whatever can begin soonest, and a booked visit wins a tie.
+
+The best restaurant would taste the most open bottles that spoil within a day of its call's beginning.
+Ties go to one with any open bottle to pour, then to one that needs no drive, then to the most open
+bottles, then to a follow-up, then to fewer new bottles, then to the longest time since it was due a
+call. A later call counts on what the earlier ones open and use up, and a bottle only counts toward a
+choice if it will last that call's hour.
 
 A lineup is worked out afresh whenever it's read. Each wine's `source` is `open`, with the `bottle`
-to use, or `new`, or `earlier_call` if a visit higher on the board is expected to open it. A later
-call may say `new` for a wine whose open bottle is expected to be spent or spoiled by then, so to make a
-visit out of turn, read it by itself.
+to use, or `new`, or `earlier_call` if a visit higher on the board is expected to open it. A board's
+lineups are each for their `expected_at`, so one may say `new` for a wine whose open bottle will be spent
+or spoiled by then. To make a visit early or out of turn, read it by itself. That gives its lineup for
+now, which is what an opening is judged by.
 
 ## Recording late
 Whoever records late should send `at` on openings, pours and discards alike, since anything without
@@ -113,7 +133,13 @@ changes count however much later they came.
 - A representative's bag has all of their unfinished bottles, and no others.
 - In a visit's lineup, and in every lineup on a board, each `bottle` that's named will do and no
   vintage has been declined. A visit's lineup, and a board's first, never say to open a wine that has
-  a bottle that will do.
+  a bottle that will do. For a board, all of that is as of each call's `expected_at`, and a bottle from
+  an earlier call is shown as spoiling later than that.
+- Each call on a board that has no pour is expected within its restaurant's hours. None is expected
+  before now, or less than an hour after the one before. One that needs a drive is expected at least two
+  hours after the one before, or if it's the first, an hour after each of today's reports. A call is
+  timed for the first moment that its hours allow after arriving.
+- Asking for calls books no restaurant outside the representative's areas.
 - The function that chooses a lineup fills its places from open bottles first, and then with the
   likeliest wines that have a vintage to offer. It names only wanted wines, none twice and none that's
   been poured. For a board's later calls, that's relative to a forecast bag, which is only proved to
@@ -129,18 +155,21 @@ changes count however much later they came.
   says, rounding included. Waste is never more than was opened, in milliliters or in rand.
 - Looking up another representative's bottle or visit, or pouring from their bottle, gets the same
   refusal as if it didn't exist.
-- Of the calls that the planner has weighed, it picks one that saves the most bottles about to spoil,
-  and never one with nothing open to pour if another has something.
+- Of the calls that the planner has weighed, it picks one within reach if there is one, and otherwise
+  one of the soonest. Among those, it picks one that saves the most bottles about to spoil, and never
+  one with nothing open to pour if another has something.
 
-**Checked on every write:** a restaurant has at most one booked visit, only the manager changes wines
-and restaurants' descriptions, a representative changes only their own visits and bottles, a visit
-that has ended stays as it is, and there aren't too many wines or restaurants.
+**Checked on every write:** a restaurant has at most one booked visit, only the manager changes wines,
+restaurants' descriptions and representatives' areas, a representative changes only their own visits
+and bottles, a visit that has ended stays as it is, and there aren't too many wines or restaurants.
 
 **Only tested:**
 - That each route gives those functions the right caller, time and input, and sends all of their
   answer, with each figure under its own name.
 - Which of several usable bottles or vintages a lineup names, the order of its open bottles, the rest
   of the forecast, weighing restaurants, and follow-ups.
+- The order of a board, that it has every booked visit, what's within reach, and that a first drive
+  takes no longer than it has to. The same goes for how areas are matched, and when a day begins.
 - That a late opening is accepted if it was needed, and that closing a restaurant ends its visit just as
   a cancellation does.
 - Signing in, who may see which lists, and that no other reply gives away a representative's bottles,
@@ -148,6 +177,7 @@ that has ended stays as it is, and there aren't too many wines or restaurants.
   are no secret.
 - Surviving crashes, retries and requests at the same time, and that a retry's lineups are up to date.
 
-The first three rest mostly on generated working days, in which representatives follow the board or
-ignore it, record things late, retry and cancel, while the manager changes wines and restaurants.
-Every lineup, refusal and summary figure is checked against books that share no code with the server.
+The first four rest mostly on generated working days, in which representatives follow the board or
+ignore it, record things late, retry and cancel, while the manager changes wines, restaurants, areas
+and hours. Every choice of a call, expected time, lineup, refusal and summary figure is checked against
+books that share no code with the server.
