@@ -181,6 +181,8 @@ pub fn choose(bag: Bag, restaurant: Restaurant, poured: [Text], at: Moment) -> L
     invariant from_open.size == pourable(wanted[..done], bag, restaurant, poured, at).size
     invariant to_open.map(label => label.wine)
       == openable(wanted[..done], bag, restaurant, poured, at).first_items(places)
+
+    // No usable wine has been passed over. Without this, the proof needs a much longer search.
     invariant every wine in wanted[..done] {
       if bag.get(wine) is some(shelf)
           and not poured.has(wine)
