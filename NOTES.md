@@ -1,7 +1,10 @@
 # Notes
 
 ## Open questions about the spec
-None.
+- **Should a visit that has a pour go first on the board?** It doesn't, but keeps its turn by booking.
+  So while someone pours out of turn in Paarl, an earlier booking in Stellenbosch can be expected now.
+- **Should a report just before midnight still count toward a drive?** It doesn't once the day has
+  changed. After a report at 23:30, a call in another area moves from 00:30 to 00:00 at midnight.
 
 ## What must always hold
 1. I'm never told to pour from a bottle that's past its keeping time.
