@@ -249,3 +249,91 @@ test "a drive is made for a bottle that spoils within a day" {
 test "no drive is made for a bottle that won't last the call" {
   check_next_call("Chenin", 2, "A Mon 1 09:45 open")
 }
+
+// Ann has booked A, in Stellenbosch, and then B, in Paarl. Returns the path of the visit to B.
+fn Week.book_a_and_b(self, hours_at_a: [Text] = []) -> Text {
+  _ = book_visit(@ann, @add("A", hours_at_a, "Stellenbosch"))
+  book_visit(@ann, @add("B", area: "Paarl"))
+}
+
+// Opens a Chenin and pours it, and returns the bottle's id.
+fn Week.start_tasting(self, visit: Str) -> Text {
+  bottle = created(open_bottle(@ann, visit, @chenin))
+  expect pour_from(@ann, visit, bottle).status() == 200
+  bottle
+}
+
+test "a visit that's under way keeps first place when an earlier booking comes within reach" {
+  with_week(w => {
+    at_b = w.book_a_and_b([span("mon", "10:30", "12:00")])
+    expect w.times() == ["B Mon 1 09:00", "A Mon 1 11:00"]
+
+    set_clock(local(1, "09:30"))
+    _ = w.start_tasting(at_b)
+    expect w.times() == ["B Mon 1 09:30", "A Mon 1 11:30"]
+
+    w.report_at(at_b, "09:45")
+    expect w.times() == ["A Mon 1 10:45"]
+  })
+}
+
+test "a pour out of turn puts a visit first, and an opening doesn't" {
+  with_week(w => {
+    at_b = w.book_a_and_b()
+    bottle = created(open_bottle(w.ann, at_b, w.chenin))
+    expect w.times() == ["A Mon 1 09:00", "B Mon 1 11:00"]
+    expect pour_from(w.ann, at_b, bottle).status() == 200
+    expect w.times() == ["B Mon 1 09:00", "A Mon 1 11:00"]
+  })
+}
+
+// Sums up one call's lineup, as in "Chenin open".
+fn wines(board: Reply, call: Int) -> List<Text> {
+  lineup = "visits.{call}.lineup"
+  List.filled_by(board.int_at("{lineup}.size"), i => {
+    "{board.text_at("{lineup}.{i}.name")} {board.text_at("{lineup}.{i}.source")}"
+  })
+}
+
+test "a wine that's still to be opened at a visit under way is new, and later calls count on it" {
+  with_week(w => {
+    both = [w.chenin, add_wine(w.manager, "Syrah", 96)]
+    visits = ["A", "B"].map(name => book_visit(w.ann, add_restaurant(w.manager, name, both)))
+    _ = w.start_tasting(visits[1])
+    expect w.times() == ["B Mon 1 09:00", "A Mon 1 10:00"]
+
+    board = w.ann.get("/calls")
+    expect wines(board, 0) == ["Syrah new"]
+    expect wines(board, 1) == ["Chenin open", "Syrah earlier_call"]
+  })
+}
+
+test "calls are chosen for a day that begins with the visit under way" {
+  with_week(w => {
+    at_b = w.book_a_and_b()
+    _ = w.add("C", area: "Stellenbosch")
+    _ = w.add("D", area: "Paarl")
+    _ = w.start_tasting(at_b)
+    expect w.ask_for(3) == ["B Mon 1 09:00 poured", "A Mon 1 11:00 open", "C Mon 1 12:00 open"]
+  })
+}
+
+test "of several visits under way, the earliest booked goes first" {
+  with_week(w => {
+    at_b = w.book_a_and_b()
+    bottle = w.start_tasting(book_visit(w.ann, w.add("C", area: "Paarl")))
+    set_clock(local(1, "09:30"))
+    expect pour_from(w.ann, at_b, bottle).status() == 200
+    expect w.times() == ["B Mon 1 09:30", "C Mon 1 10:30", "A Mon 1 12:30"]
+  })
+}
+
+test "a visit under way goes first even if another then misses its hours, until it's canceled" {
+  with_week(w => {
+    at_b = w.book_a_and_b([span("mon", "09:00", "10:00"), span("tue", "09:00", "10:00")])
+    _ = w.start_tasting(at_b)
+    expect w.times() == ["B Mon 1 09:00", "A Tue 2 09:00"]
+    expect w.ann.post("{at_b}/cancel", "").status() == 204
+    expect w.times() == ["A Mon 1 09:00"]
+  })
+}
