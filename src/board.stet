@@ -181,6 +181,12 @@ pub fn booked(state: State, rep: Str) -> List<(Text, Visit)> {
     state.visits.row(id) == visit and visit.ending is none and (visit.rep == rep or rep.is_empty())
   }
 
+  claim every id: Text {
+    if terms.is_booked_by(state, id, rep) {
+      any (listed, _) in result { listed == id }
+    }
+  }
+
   state.visits.all_with_key(it => it.list, list_key(rep, "booked")).to_list()
 }
 

@@ -278,7 +278,8 @@ fn Books.best(self, options: [Option]) -> Option? {
 
 fn Books.next(self, booked: [Option], unbooked: [Option]) -> Option? {
   soonest = try (booked + unbooked).map(it => it.begins_at).min()
-  booked.first_where(it => it.wait <= 1h)
+  booked.first_where(it => not it.visit.tasted.is_empty())
+    else booked.first_where(it => it.wait <= 1h)
     else @best(unbooked.filter(it => it.wait <= 1h))
     else booked.first_where(it => it.begins_at == soonest)
     else @best(unbooked.filter(it => it.begins_at == soonest))

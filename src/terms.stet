@@ -336,6 +336,17 @@ pub spec fn has_pour(state: State, visit_id: Str) -> Bool {
   any id: Text { state.pours.row(id) is some(pour) and pour.visit == visit_id }
 }
 
+pub spec fn is_booked_by(state: State, visit_id: Str, rep: Str) -> Bool {
+  state.visits.row(visit_id) is some(visit) and visit.rep == rep and visit.ending is none
+}
+
+// The representative has a visit under way in that area.
+pub spec fn is_pouring_in(state: State, rep: Str, place: area.AreaKey) -> Bool {
+  any id: Text {
+    is_booked_by(state, id, rep) and has_pour(state, id) and area_visited(state, id) == place
+  }
+}
+
 spec fn is_active(state: State, restaurant_id: Str) -> Bool {
   state.restaurants.row(restaurant_id) is some(restaurant) and restaurant.profile.is_active
 }

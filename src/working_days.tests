@@ -53,8 +53,9 @@ type Hour = Int where 0 <= it <= 23
 
 data Site { area: Area?, shifts: [Shift?; 2] }
 
-// At a `call`, one visit on the board has its whole lineup poured, and is reported. The other steps
-// pay no heed to the board, so many of them should be refused.
+// At a `call`, one visit on the board has its whole lineup poured, and is reported. At `begin`, it
+// has one wine poured, and is left under way. The other steps pay no heed to the board, so many of
+// them should be refused.
 type Step =
   | call(rep: Rep, visit: Choice, amount: Amount, outcome: Outcome)
   | book(rep: Rep, restaurant: Choice)
@@ -71,6 +72,7 @@ type Step =
   | ask(rep: Rep, more: Choice)
   | relocate(restaurant: Choice, site: Site)
   | cover(rep: Rep, areas: [Area?; 2])
+  | begin(rep: Rep, visit: Choice)
 
 const rep_names: List<Text> = ["ann", "bo"]
 
@@ -371,20 +373,21 @@ fn Winery.cancel(edit self, id: Text) {
   }
 }
 
-// A visit that's made out of turn has the lineup that it shows when it's read by itself.
-fn Winery.call(edit self, rep: Text, choice: Choice, amount: Amount, outcome: Outcome) {
+// Pours up to `wines` of the lineup at one visit on the board, and returns the visit's id. A visit
+// that's made out of turn has the lineup that it shows when it's read by itself.
+fn Winery.taste(edit self, rep: Text, choice: Choice, amount: Amount, wines: Size) -> Text? {
   board = @ask(rep, 2)
-  if board.int_at("visits.size") == 0 { return }
+  if board.int_at("visits.size") == 0 { return none }
 
   visit = board.text_at("visits.{choice % board.int_at("visits.size")}.id")
-  for item in lineup_at(@reps[rep].get("/visits/{visit}"), "lineup") {
+  for item in lineup_at(@reps[rep].get("/visits/{visit}"), "lineup").first_items(wines) {
     id = item.bottle
       else @open(visit, item.label(), :now)
       else panic("the lineup's bottle was refused")
     expect @pour(visit, id, min(amount.ml, @books.bottles[id].left()), :now)
   }
 
-  @report(visit, outcome)
+  visit
 }
 
 fn Winery.change_wine(edit self, id: Text, change: WineChange) {
@@ -460,7 +463,9 @@ fn Winery.wine(self, choice: Choice) -> Text { @books.wines.keys()[choice % @boo
 fn Winery.play(edit self, step: Step) {
   (reps, restaurants) = (@reps.keys(), @books.restaurants.keys())
   match step {
-    :call(rep, visit, amount, outcome) => @call(reps[rep], visit, amount, outcome)
+    :call(rep, visit, amount, outcome) => {
+      @report(@taste(reps[rep], visit, amount, wines: 8) else return, outcome)
+    }
     :book(rep, restaurant) => @book(reps[rep], restaurants[restaurant])
     :retry(booking) => @retry(booking)
     :open(visit, wine, year, when) => {
@@ -485,6 +490,7 @@ fn Winery.play(edit self, step: Step) {
     :ask(rep, more) => _ = @ask(reps[rep], 1 + more)
     :relocate(restaurant, site) => @relocate(restaurants[restaurant], site)
     :cover(rep, areas) => @cover(reps[rep], areas)
+    :begin(rep, visit) => _ = @taste(reps[rep], visit, :tasting, wines: 1)
   }
 }
 
@@ -524,6 +530,7 @@ test "the server agrees with the books through any run of working days" (steps: 
 type Errand =
   | ask(more: Choice)
   | book(restaurant: Choice)
+  | begin(visit: Choice)
   | call(visit: Choice)
   | cancel(visit: Choice)
   | other(Step)
@@ -533,6 +540,7 @@ fn Errand.step(self) -> Step {
   match self {
     :ask(more) => :ask(0, more)
     :book(restaurant) => :book(0, restaurant)
+    :begin(visit) => :begin(0, visit)
     :call(visit) => :call(0, visit, :tasting, undecided)
     :cancel(visit) => :cancel(visit)
     :other(step) => step
