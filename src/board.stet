@@ -68,6 +68,13 @@ pub fn pours_at(state: State, visit_id: Str) -> List<Pour> {
   state.pours.all_with_key(it => it.visit, visit_id).values()
 }
 
+// A booked visit that has a pour is under way.
+fn has_pour(state: State, visit_id: Str) -> Bool {
+  claim result == terms.has_pour(state, visit_id)
+
+  not pours_at(state, visit_id).is_empty()
+}
+
 // The vintages that have been poured at a visit.
 pub fn tasted_at(state: State, visit_id: Str) -> List<WineYear> {
   claim every label in result { terms.was_tasted(state, visit_id, label) }
@@ -266,13 +273,15 @@ pub fn start_day(state: State, rep: Str, now: Moment) -> Day {
 }
 
 fn timing_of(state: State, day: Day, id: Str, visit: Visit) -> Timing {
-  has_pour = not pours_at(state, id).is_empty()
-  day.position.timing(itinerary.stop_at(state.restaurant(visit.restaurant).profile, has_pour))
+  profile = state.restaurant(visit.restaurant).profile
+  day.position.timing(itinerary.stop_at(profile, has_pour(state, id)))
 }
 
-// Finds which of these booked visits goes next. Ties go to the first of them.
+// Finds which of these booked visits goes next. Those under way come before the rest, and ties go
+// to the first in the list.
 pub fn next_visit(state: State, day: Day, visits: [(Text, Visit)]) -> Size? {
-  visits.find_min_by(((id, visit)) => timing_of(state, day, id, visit).turn())
+  visits.find_where(((id, _)) => has_pour(state, id))
+    else visits.find_min_by(((id, visit)) => timing_of(state, day, id, visit).turn())
 }
 
 // Plays a booked visit forward, and returns how it's expected to go.
@@ -402,5 +411,5 @@ pub fn cancel(edit state: State, id: Str, visit: Visit, now: Moment) {
 // Cancels a restaurant's booked visit, unless it has a pour and so still needs its report.
 pub fn cancel_unless_poured(edit state: State, restaurant_id: Str, now: Moment) {
   (id, visit) = state.visits.find(it => it.booked_restaurant, restaurant_id) else return
-  if pours_at(state, id).is_empty() { cancel(edit state, id, visit, now) }
+  if not has_pour(state, id) { cancel(edit state, id, visit, now) }
 }

@@ -165,7 +165,7 @@ test "a visit with a pour needs no drive, but the next call sets out from its ar
     bottle = created(open_bottle(w.ann, visits[1], w.chenin))
     expect w.times() == ["A Mon 1 09:00", "B Mon 1 11:00", "C Mon 1 13:00"]
     expect pour_from(w.ann, visits[1], bottle).status() == 200
-    expect w.times() == ["A Mon 1 09:00", "B Mon 1 10:00", "C Mon 1 12:00"]
+    expect w.times() == ["B Mon 1 09:00", "A Mon 1 11:00", "C Mon 1 12:00"]
   })
 }
 
@@ -335,5 +335,19 @@ test "a visit under way goes first even if another then misses its hours, until 
     expect w.times() == ["B Mon 1 09:00", "A Tue 2 09:00"]
     expect w.ann.post("{at_b}/cancel", "").status() == 204
     expect w.times() == ["A Mon 1 09:00"]
+  })
+}
+
+test "visits under way need no drive, from a report or from each other, and stay so overnight" {
+  with_week(w => {
+    at_b = w.book_a_and_b()
+    (at_c, at_x) =
+      (book_visit(w.ann, w.add("C", area: "Elgin")), book_visit(w.ann, w.add("X", area: "Elgin")))
+    expect pour_from(w.ann, at_c, w.start_tasting(at_b)).status() == 200
+    w.report_at(at_x, "09:30")
+    expect w.times() == ["B Mon 1 09:30", "C Mon 1 10:30", "A Mon 1 12:30"]
+
+    set_clock(local(2, "09:00"))
+    expect w.times() == ["B Tue 2 09:00", "C Tue 2 10:00", "A Tue 2 12:00"]
   })
 }
