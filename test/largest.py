@@ -38,7 +38,7 @@ def call(token, method, path, body=None, expected=(200, 201)):
     reply = local.connection.getresponse()
     text = reply.read()
     assert reply.status in expected, (method, path, reply.status, text)
-    return json.loads(text)
+    return json.loads(text) if text else None
 
 
 def timed(token, method, path, body=None):
@@ -88,6 +88,20 @@ def fill_bag(manager, rep, wines, restaurants):
         bottle = call(rep, "POST", f"{visit}/bottles", label)["id"]
         call(rep, "POST", f"{visit}/pours", {"bottle": bottle, "ml": 60})
         call(rep, "POST", f"{visit}/report", {"declined": [label], "note": "n" * 4000})
+
+
+def pour_out_of_turn(rep, visits, wine):
+    """Every visit but the first gets 100 pours, and the first is canceled and replaced."""
+    paths = [f"/visits/{visit['id']}" for visit in visits]
+    bottle = call(rep, "POST", f"{paths[-1]}/bottles", {"wine": wine, "year": 2000})["id"]
+    with ThreadPoolExecutor(16) as pool:
+        list(pool.map(lambda path: call(rep, "POST", f"{path}/pours", {"bottle": bottle, "ml": 1}), paths[1:] * 100))
+    ids = [visit["id"] for visit in visits]
+    assert [visit["id"] for visit in timed(rep, "GET", "/calls")["visits"]] == ids[1:] + ids[:1]
+
+    call(rep, "POST", f"{paths[0]}/cancel", expected=[204])
+    board = timed(rep, "POST", "/calls", {"count": CALLS})["visits"]
+    assert [visit["id"] for visit in board[:-1]] == ids[1:]
 
 
 def add_history(rep, wines, restaurants):
@@ -152,7 +166,8 @@ try:
 
     full_bag = timed(ann, "POST", "/calls", {"count": CALLS})["visits"]
     assert [[item["source"] for item in visit["lineup"]] for visit in full_bag] == [["open"] * 8] * CALLS
-    assert len(timed(bo, "POST", "/calls", {"count": CALLS})["visits"]) == CALLS
+    empty_bag = timed(bo, "POST", "/calls", {"count": CALLS})["visits"]
+    assert len(empty_bag) == CALLS
 
     labels = [{"wine": wines[i // 2], "year": 2000 + i % 2} for i in range(200)]
     orders = [{**label, "bottles": 100_000, "amount": 10_000_000} for label in labels[:100]]
@@ -168,6 +183,8 @@ try:
     server = start()
     assert without_times(call(ann, "GET", "/calls")) == without_times(board)
     assert call(manager, "GET", "/summary") == summary
+
+    pour_out_of_turn(log_in("bo"), empty_bag, wines[0])
 
     booked = call(manager, "GET", "/visits?status=booked")["items"]
     add_history(log_in("cy"), wines, set(restaurants) - {visit["restaurant"]["id"] for visit in booked})
