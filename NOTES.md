@@ -1,10 +1,7 @@
 # Notes
 
 ## Open questions about the spec
-- **Should a visit that has a pour go first on the board?** It doesn't, but keeps its turn by booking.
-  So while someone pours out of turn in Paarl, an earlier booking in Stellenbosch can be expected now.
-- **Should a report just before midnight still count toward a drive?** It doesn't once the day has
-  changed. After a report at 23:30, a call in another area moves from 00:30 to 00:00 at midnight.
+None.
 
 ## What must always hold
 1. I'm never told to pour from a bottle that's past its keeping time.
@@ -22,6 +19,9 @@
    I've already poured there.
 9. The board never chooses me a restaurant outside my areas.
 10. No lineup on my board names a bottle that will have spoiled by the time I'm expected.
+11. A visit where I'm pouring is never below one where I haven't poured.
+12. While I'm pouring in one area, the board never expects me in another within two hours, unless I've
+    poured there too.
 
 ## Other rules
 - A bottle is past its keeping time from the instant that the time is up. A change to a wine's keeping
@@ -66,7 +66,8 @@
 - A board is in the order that it can be driven, with an hour for a call and another for a drive to a
   different area. Each lineup on it is for the time when its call is expected to begin.
 - A report places its representative until midnight, South African time, in the area that its
-  restaurant has now. A canceled visit places nobody, even if it has a pour.
+  restaurant has now. From midnight it doesn't count toward a drive, even if it was made at 23:30. A
+  canceled visit places nobody, even if it has a pour.
 - The board books a restaurant that's more than an hour's wait away only if nothing can begin sooner.
   Whether it's resting is judged now, and not at the time of its call.
 - The board sends nobody to a restaurant before its follow-up is due, for 14 days after a report with

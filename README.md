@@ -77,13 +77,22 @@ with a drive no sooner than an hour after their last report. They arrive at each
 after the previous one begins, or two with a drive.
 
 A call begins, at its `expected_at`, as soon after that as its hours allow. It's *within reach* if the
-wait is an hour at most. A visit that already has a pour needs no drive and no wait. Next on the board
-is the earliest booked of the visits within reach, or else the one that can begin soonest.
+wait is an hour at most.
+
+A booked visit that has a pour is *under way*, until it's reported or canceled. Opening a bottle isn't
+enough. Visits under way go first on the board, in the order that they were booked. Each needs no drive
+and no wait, but takes its hour. After those, next is the earliest booked of the visits within reach, or
+else the one that can begin soonest.
+
+The board only knows where a representative is from what they record. It doesn't know that they've
+arrived until they pour, or that they've left until they report or cancel. So a visit can lose first
+place before its first pour, and one that's left unreported after a pour stays on top, even the next day.
 
 ## How calls are chosen
 `POST /calls` builds the day in the same way, from the restaurants that are in the representative's
-areas or have none. A booked visit within reach goes next, or else the best restaurant within reach is
-booked. Failing both, it takes whatever can begin soonest, and a booked visit wins a tie.
+areas or have none. Visits under way go first. Then a booked visit within reach goes next, or else the
+best restaurant within reach is booked. Failing both, it takes whatever can begin soonest, and a booked
+visit wins a tie.
 
 The best restaurant would taste the most open bottles that spoil within a day of its call's beginning.
 Ties go to one with any open bottle to pour, then to one that needs no drive, then to the most open
@@ -139,6 +148,9 @@ changes count however much later they came.
   before now, or less than an hour after the one before. One that needs a drive is expected at least two
   hours after the one before, or if it's the first, an hour after each of today's reports. A call is
   timed for the first moment that its hours allow after arriving.
+- A board has every one of the representative's booked visits, and none that has a pour is below one
+  that hasn't. While a visit is under way in one area, no call without a pour is expected in another
+  less than two hours from now.
 - Asking for calls books no restaurant outside the representative's areas.
 - The function that chooses a lineup fills its places from open bottles first, and then with the
   likeliest wines that have a vintage to offer. It names only wanted wines, none twice and none that's
@@ -168,8 +180,9 @@ and bottles, a visit that has ended stays as it is, and there aren't too many wi
   answer, with each figure under its own name.
 - Which of several usable bottles or vintages a lineup names, the order of its open bottles, the rest
   of the forecast, weighing restaurants, and follow-ups.
-- The order of a board, that it has every booked visit, what's within reach, and that a first drive
-  takes no longer than it has to. The same goes for how areas are matched, and when a day begins.
+- The rest of a board's order, that calls are chosen for a day in that order, what's within reach, and
+  that a first drive takes no longer than it has to. The same goes for how areas are matched, and when a
+  day begins.
 - That a late opening is accepted if it was needed, and that closing a restaurant ends its visit just as
   a cancellation does.
 - Signing in, who may see which lists, and that no other reply gives away a representative's bottles,
