@@ -104,7 +104,7 @@ fn view(state: State, rep: Str, now: Moment) -> Board {
       }
     }
 
-    invariant has_pours_first(state, visits)
+    // No visit that has a pour is still waiting once one that has none is shown.
     invariant (every shown in visits { terms.has_pour(state, shown.id) })
       or every (id, _) in waiting { not terms.has_pour(state, id) }
 
