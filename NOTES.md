@@ -1,19 +1,23 @@
 # Notes
 
 ## Open questions about the spec
-None.
+- May a pour or a discard be dated before its bottle was handed over? For now whoever has the bottle
+  may do that, since a handover can't be dated, and may be recorded after the bottle changed hands.
+  That wine then counts as gone from that time, for the giver's late openings too.
+- Should a receiver see which visit each earlier pour was at? For now a bottle's history is shown whole,
+  with the ids of the giver's visits. The visits themselves still get 404.
 
 ## What must always hold
 1. I'm never told to pour from a bottle that's past its keeping time.
 2. Whatever a restaurant has tasted it can decline, and I'm never told to pour a vintage where it has
    been declined.
 3. I can never record a new bottle for a time when one of my open ones would have done, even if I've
-   poured that one away since.
+   poured that one away or handed it over since.
 4. Every milliliter of every opened bottle is poured, remaining or discarded, in whatever order I
    record things, and no record of it is ever changed or lost.
 5. Two of us are never sent to the same restaurant at once.
 6. Only the manager sets up wines, restaurants and people, and no other representative can see or
-   use my bottles and visits.
+   use my visits, or a bottle while I have it.
 7. When a restaurant is made inactive, my visit there is canceled, unless I've recorded a pour at it.
 8. The board never expects me at a restaurant outside its hours, or sooner than I can get there, unless
    I've already poured there.
@@ -22,6 +26,8 @@ None.
 11. A visit where I'm pouring is never below one where I haven't poured.
 12. While I'm pouring in one area, the board never expects me in another within two hours, unless I've
     poured there too.
+13. An unfinished bottle is always in exactly one person's bag.
+14. Handing a bottle over never changes what's in it, or when it spoils.
 
 ## Other rules
 - A bottle is past its keeping time from the instant that the time is up. A change to a wine's keeping
@@ -39,7 +45,11 @@ None.
   declined. Wine that was poured anyway is recorded as a discard.
 - A late opening is judged by the wines and restaurants as they're described now. It's also refused if
   a bottle of that wine that would have done was opened within its keeping time, since that's probably
-  the same bottle.
+  the same bottle. That goes by who opened the bottle, whoever has it now.
+- A late opening is judged by the bottles that its representative had at its time. A bottle is the
+  receiver's from the very instant of its handover, and not before.
+- Someone who has handed a bottle over can't record a forgotten pour from it until it's handed back.
+  Their visits still show what they poured from it.
 - A bottle's history lists its pours and its discards in the order that they were recorded.
 - Spoiled wine is "remaining" until someone records its discard, but counts as waste at once. Waste is
   discarded plus spoiled wine, at its share of the bottle's cost. Sample cost is the whole cost of
@@ -53,6 +63,7 @@ None.
 - In a summary, a bottle belongs to the period in which it was opened, and a visit to that of its
   report. A period includes `from` and not `to`. A wine's visits are those at which it was poured,
   ordered or declined. Canceled visits aren't counted, though their pours are.
+- A bottle, with all of its wine, waste and cost, counts for whoever opened it, whoever has had it since.
 - A follow-up is due at the report's `follow_up_at`, which has to be within 366 days, or else in 7 days
   if a vintage was poured and left undecided. Any representative may make it, and the restaurant's
   next report settles it.
@@ -81,8 +92,8 @@ None.
   to open another wine there, and later calls count on that bottle.
 - Only the change from active to inactive cancels a visit, so an upgrade leaves those at restaurants
   that were already inactive. The manager can cancel them.
-- The manager may cancel anyone's visit and discard from anyone's bottle, but can't open, pour or
-  report for them.
+- The manager may cancel anyone's visit, and discard from or hand over anyone's bottle, but can't open,
+  pour or report for them. The manager can be handed a bottle too.
 - A login lasts 30 days.
 - A write that's retried with its idempotency key within a day isn't done again, and gets its first
   reply. But a retried booking gets the board or the visit as it is now.
