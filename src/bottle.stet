@@ -9,7 +9,7 @@ pub const max_unfinished = 200
 
 // The size and the cost are as they were when it was opened.
 pub type Bottle {
-  pub readonly rep: Text,
+  pub readonly rep: Text,  // who has it now, or had it last
   pub readonly label: WineYear,
   pub readonly cost: Price,
   pub readonly opened_at: Moment,
@@ -17,6 +17,7 @@ pub type Bottle {
   pub readonly poured_ml: Level,
   pub readonly remaining_ml: Level,
   pub readonly discarded_ml: Level,
+  first_rep: Text? = none,  // none until it's handed over
 }
   // Every milliliter is poured, remaining or discarded.
   claim @poured_ml + @remaining_ml + @discarded_ml == @size_ml
@@ -37,6 +38,7 @@ pub data Discard { bottle: Text, ml: Milliliters, reason: DiscardReason, by: Tex
 
 pub fn open(rep: Str, wine_id: Str, wine: Wine, vintage: Vintage, at: Moment) -> Bottle {
   claim result.remaining_ml == result.size_ml == wine.bottle_ml
+  claim result.opened_by() == result.rep == rep
 
   Bottle {
     rep,
@@ -50,9 +52,21 @@ pub fn open(rep: Str, wine_id: Str, wine: Wine, vintage: Vintage, at: Moment) ->
   }
 }
 
+pub fn Bottle.opened_by(self) -> Text { @first_rep else @rep }
+
 // All that's settled when it's opened.
 pub fn Bottle.origin(self) -> (Text, WineYear, Price, Moment, Milliliters) {
-  (@rep, @label, @cost, @opened_at, @size_ml)
+  (@opened_by(), @label, @cost, @opened_at, @size_ml)
+}
+
+pub fn Bottle.levels(self) -> (Level, Level, Level) { (@poured_ml, @remaining_ml, @discarded_ml) }
+
+pub fn Bottle.hand_to(edit self, receiver: Str) {
+  claim @rep == receiver
+  claim @origin() == (old self).origin() and @levels() == (old self).levels()
+
+  @first_rep = @opened_by()
+  @rep = receiver
 }
 
 // This isn't stored, so that a correction to the wine's keeping time reaches its open bottles.

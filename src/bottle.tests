@@ -18,3 +18,11 @@ test "a bottle is low once it can't fill a tasting" {
   expect bottle.pour(690) and bottle.condition(chenin, noon) == :open
   expect bottle.pour(1) and bottle.condition(chenin, noon) == :low
 }
+
+test "a bottle remembers who opened it, however often it's handed on" {
+  var bottle = chenin_bottle()
+  for receiver in ["bo", "cy", "ann", "bo"] {
+    bottle.hand_to(receiver)
+    expect bottle.rep == receiver and bottle.opened_by() == "ann"
+  }
+}

@@ -162,8 +162,8 @@ pub State is saved_state.Stored {
     endings_kept = visits.all_old_rows(before.visits, visit => visit.ending is none)
     tx.guard_rule("a visit that has ended stays as it is", endings_kept)
 
-    own_bottles = bottles.all_changes(before.bottles, (_, _, later) => {
-      later is some(bottle) and (is_manager or bottle.rep == tx.user_id)
+    own_bottles = bottles.all_changes(before.bottles, (_, earlier, later) => {
+      later is some(bottle) and (is_manager or (earlier?.rep else bottle.rep) == tx.user_id)
     })
 
     tx.guard_rule("a bottle is changed only by its representative or the manager", own_bottles)
@@ -175,6 +175,13 @@ pub State is saved_state.Stored {
     origin_kept =
       tx.keeps_rule("a bottle is never removed, and its origin never changes", bottles_kept)
     proved require origin_kept
+
+    same_levels = bottles.all_changes(before.bottles, (_, earlier, later) => {
+      earlier is none or earlier?.rep == later?.rep or earlier?.levels() == later?.levels()
+    })
+
+    levels_kept = tx.keeps_rule("a handover never changes what's in a bottle", same_levels)
+    proved require levels_kept
 
     pours_match = pours.totals_match(
       before.pours,

@@ -122,6 +122,30 @@ test "a bottle is changed only by its representative or the manager" {
     == "a bottle is changed only by its representative or the manager"
 }
 
+fn hand_to_bo(edit state: State) {
+  expect state.bottles.update("first", bottle => bottle.hand_to("bo"))
+}
+
+test "a bottle can be given, but not taken" {
+  expect refusal(each("ann", "manager"), state => hand_to_bo(edit state)) == ""
+  expect refusal("bo", state => hand_to_bo(edit state))
+    == "a bottle is changed only by its representative or the manager"
+}
+
+test "a handover can't take wine out of a bottle, even with a record of it" {
+  broken = refusal("ann", state => {
+    if each(true, false) {
+      add_pour(edit state, "more", 50, 50)
+    } else {
+      add_discard(edit state, "more", 50, 50)
+    }
+
+    hand_to_bo(edit state)
+  })
+
+  expect broken == "a handover never changes what's in a bottle"
+}
+
 test "a bottle can't be removed, or made out to be fresher" {
   fresher = sample("", "chenin", age: -1h).bottle
   expect refusal("ann", state => state.bottles.put("first", fresher))

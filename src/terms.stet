@@ -293,7 +293,7 @@ pub spec fn opens_only_when_needed(before: State, after: State, tx: Tx) -> Bool 
     if before.bottles.row(id) is none and after.bottles.row(id) is some(bottle) {
       any visit_id: Text {
         before.visits.row(visit_id) is some(visit)
-          and bottle.rep == visit.rep
+          and bottle.opened_by() == bottle.rep == visit.rep
           and may_record(tx, visit, bottle.opened_at)
           and if bottle.opened_at < tx.now {
             was_needed(before, visit_id, visit, bottle.label, bottle.opened_at)

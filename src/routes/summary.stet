@@ -41,7 +41,7 @@ fn Tallies.add_bottle(edit self, bottle: Bottle, wine: Wine, now: Moment) {
 
   @total.add_bottle(bottle, wine, now)
   @by_wine.get_or_insert(bottle.label.wine, Tally()).add_bottle(bottle, wine, now)
-  @by_rep.get_or_insert(bottle.rep, Tally()).add_bottle(bottle, wine, now)
+  @by_rep.get_or_insert(bottle.opened_by(), Tally()).add_bottle(bottle, wine, now)
 }
 
 fn wines_at(state: State, visit_id: Str, report: Report) -> Set<Text> {

@@ -20,7 +20,7 @@ spec fn Cell.of_bottle(self, bottle: Bottle, wine: Wine, now: Moment) -> Int {
   is_counted = match @scope {
     :total => true
     :wine(id) => bottle.label.wine == id
-    :rep(id) => bottle.rep == id
+    :rep(id) => bottle.opened_by() == id
   }
 
   if is_counted { @count.of_bottle(bottle, wine, now) } else { 0 }
