@@ -5,8 +5,8 @@ import server/request_search
 import server/scenarios { TestClient }
 import ./hours { ClockTime, Span, Weekday }
 import ./scene {
-  add_rep, add_restaurant, add_wine, created, credentials, log_in, open_bottle, pour_from,
-  with_server,
+  add_rep, add_restaurant, add_wine, created, credentials, hand_over, log_in, open_bottle,
+  pour_from, with_server,
 }
 
 with scenarios
@@ -64,6 +64,8 @@ fn set_up_rep(name: Str) -> Customer {
   spare_id = created(manager.post("/reps", credentials("{name}-spare")))
   spare = log_in("{name}-spare")
   _ = next_call(spare)
+  expect hand_over(rep, bottle, "{name}-spare").status() == 200
+  expect hand_over(spare, bottle, name).status() == 200
 
   Customer {
     people: [rep],
@@ -86,6 +88,7 @@ test "each route keeps representatives apart, and the manager's routes refuse th
     :shared("GET /wines"),
     :shared("GET /restaurants/*"),
     :shared_input("POST /restaurants/:id/visits", "id"),
+    :shared_input("POST /bottles/:id/handover", "to"),  // Anyone can be handed a bottle.
   ])
 }
 

@@ -73,6 +73,10 @@ pub fn pour_from(rep: TestClient, visit: Str, bottle: Str, ml: Int = 60) -> Repl
   rep.post("{visit}/pours", json.object().put("bottle", bottle).put("ml", ml).finish())
 }
 
+pub fn hand_over(rep: TestClient, bottle: Str, to: Str) -> Reply {
+  rep.post("/bottles/{bottle}/handover", json.object().put("to", to).finish())
+}
+
 pub fn declining(wine: Str, year: Year = 2025) -> Text {
   json.object().put("declined", [WineYear { wine, year }]).finish()
 }

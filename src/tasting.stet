@@ -5,6 +5,7 @@ import ./board
 import ./bottle { max_unfinished, Discard, DiscardReason, Pour }
 import ./fields { Milliliters }
 import ./hindsight
+import ./lineup
 import ./state { list_key, State }
 import ./terms
 import ./visit { max_pours, Visit }
@@ -22,6 +23,10 @@ pub fn time_of(reported: Moment?, visit: Visit, now: Moment) -> Moment {
   }
 
   at
+}
+
+fn is_bag_full(state: State, rep: Str) -> Bool {
+  state.bottles.count_by(it => it.list, list_key(rep, "unfinished")) >= max_unfinished
 }
 
 // Opens a bottle of a wine that the visit's lineup says to open, and returns its id. The lineup
@@ -77,13 +82,19 @@ pub fn open_bottle(
     fail error.conflict("the lineup doesn't need a new bottle of that wine", code: "not_needed")
   }
 
-  if state.bottles.count_by(it => it.list, list_key(visit.rep, "unfinished")) >= max_unfinished {
+  if is_bag_full(state, visit.rep) {
     fail error.conflict("discard some of your bottles first", code: "bag_full")
   }
 
   id = tx.new_id()
   state.bottles.insert(id, bottle.open(visit.rep, label.wine, wine, vintage, at))
   id
+}
+
+fn nothing_left() -> error.Error { error.conflict("the bottle is empty", code: "empty") }
+
+fn past_keeping_time() -> error.Error {
+  error.conflict("the bottle is past its keeping time", code: "spoiled")
 }
 
 fn more_than_is_left() -> error.Error {
@@ -120,9 +131,7 @@ pub fn pour(edit state: State, edit tx: Tx, visit: Visit, pour: Pour) {
   if bottle.rep != visit.rep { fail error.not_found() }
   if pour.at < bottle.opened_at { fail bad_time("the bottle wasn't open yet") }
 
-  if pour.at >= bottle.spoils_at(state.wine(bottle.label.wine)) {
-    fail error.conflict("the bottle is past its keeping time", code: "spoiled")
-  }
+  if pour.at >= bottle.spoils_at(state.wine(bottle.label.wine)) { fail past_keeping_time() }
 
   if state.restaurant(visit.restaurant).declined.has(bottle.label) {
     fail error.conflict("the restaurant has declined that vintage", code: "declined")
@@ -178,8 +187,7 @@ pub fn discard(
     fail bad_time("must be between the bottle's opening and now")
   }
 
-  left = Milliliters.of(bottle.remaining_ml)
-    else fail error.conflict("the bottle is empty", code: "empty")
+  left = Milliliters.of(bottle.remaining_ml) else fail nothing_left()
   ml = amount else left
   if not bottle.discard(ml) { fail more_than_is_left() }
   state.bottles.put(bottle_id, bottle)
@@ -190,4 +198,48 @@ pub fn discard(
     by: tx.user_id,
     at: reported else tx.now,
   })
+}
+
+// Puts a bottle in the receiver's bag, with all that's left in it.
+pub fn hand_over(edit state: State, edit tx: Tx, bottle_id: Str, receiver: Str) {
+  // It's accepted just when it's someone else's, unfinished and unspoiled, and their bag has room.
+  claim if (old state).bottles.row(bottle_id) is some(was)
+      and (old state).wines.row(was.label.wine) is some(wine) {
+    succeeds
+      == (was.rep != receiver
+        and was.remaining_ml > 0
+        and lineup.is_within_keeping_time(was, wine, tx.now)
+        and (old state).bottles.rows_with(it => it.list, list_key(receiver, "unfinished")).size()
+          < 200)
+  }
+
+  // Just that bottle changes hands. It holds as much as it did, and spoils when it would have.
+  claim if succeeds {
+    state.bottles.differs_only_at((old state).bottles, bottle_id)
+      and (old state).bottles.row(bottle_id) is some(was)
+      and state.bottles.row(bottle_id) is some(now)
+      and now.rep == receiver
+      and now.remaining_ml == was.remaining_ml
+      and now.label == was.label
+      and now.opened_at == was.opened_at
+      and state.wines.row(now.label.wine) == (old state).wines.row(was.label.wine)
+  }
+
+  var bottle = state.bottle(bottle_id)
+  if bottle.rep == receiver {
+    fail error.conflict("they already have that bottle", code: "same_rep")
+  }
+
+  match bottle.condition(state.wine(bottle.label.wine), tx.now) {
+    :empty => fail nothing_left()
+    :spoiled => fail past_keeping_time()
+    :open | :low => {}
+  }
+
+  if is_bag_full(state, receiver) {
+    fail error.conflict("they have too many unfinished bottles", code: "bag_full")
+  }
+
+  bottle.hand_to(receiver)
+  state.bottles.put(bottle_id, bottle)
 }

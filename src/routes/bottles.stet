@@ -1,4 +1,5 @@
 // Sample bottles, and what becomes of their wine.
+import error
 import format
 import json { Json }
 import server/http { Created, Reply, Request, Response, SignedIn }
@@ -17,6 +18,7 @@ pub fn add_routes(edit router: http.Router<Text>) {
   router.write("POST /visits/:id/bottles", open)
   router.write("POST /visits/:id/pours", pour)
   router.write("POST /bottles/:id/discards", discard)
+  router.write("POST /bottles/:id/handover", hand_over)
 }
 
 pub data BottleView {
@@ -96,6 +98,24 @@ fn discard(caller: SignedIn<Text>, request: Request, id: Str, discarding: Discar
     tasting.discard(edit state, edit tx, id, discarding.ml, discarding.reason, discarding.at)
     http.json_of(200, view(state, id, state.bottle(id), tx.now))
   })
+}
+
+data Handing is Json { to: Text }
+
+// The manager may do this too, with anyone's bottle.
+fn hand_over(caller: SignedIn<Text>, request: Request, id: Str, handing: Handing) -> Response {
+  database.write(request, caller, (state, tx) => {
+    _ = access.bottle(state, access.writer_for(tx), id)
+    receiver = tx.members.by_name(handing.to) else fail unknown_rep()
+    if receiver.disabled { fail unknown_rep() }
+
+    tasting.hand_over(edit state, edit tx, id, receiver.id)
+    http.json_of(200, view(state, id, state.bottle(id), tx.now))
+  })
+}
+
+fn unknown_rep() -> error.Error {
+  error.bad_request("nobody has that name, or they're disabled", code: "unknown_rep")
 }
 
 data PourEntry { visit: Text, ml: Int, at: Moment }

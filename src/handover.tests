@@ -1,0 +1,225 @@
+// Handing a bottle to a colleague. All times are South African, and begin on Monday 1 March 2027.
+import json
+import server/scenarios { Reply, TestClient, anonymous, checkpoint, kill, move_clock, start }
+import ./samples { local }
+import ./scene {
+  add_restaurant, add_wine, book_visit, created, credentials, hand_over, log_in, open_bottle,
+  pour_from, refusal, with_server,
+}
+
+with scenarios
+
+// Restaurants A and C want only Chenin, which keeps for 48 hours, and B only Syrah. Ann opened
+// `bottle` at A at 09:00, and poured 60 ml. It's now 10:00.
+data Team {
+  manager: TestClient,
+  ann: TestClient,
+  bo: TestClient,
+  cy: TestClient,
+  ids: Map<Text, Text>,  // by name
+  chenin: Text,
+  a: Text,
+  b: Text,
+  c: Text,
+  at_a: Text,
+  bottle: Text,
+}
+
+fn set_clock(to: Moment) { move_clock(to - Moment.from_ms(checkpoint().at)) }
+
+fn with_team(scene: fn(Team)) {
+  with_server(() => {
+    set_clock(local(1, "08:00"))
+    manager = log_in("manager")
+    names: List<Text> = ["ann", "bo", "cy"]
+    ids = Map.of(names, name => (name, created(manager.post("/reps", credentials(name)))))
+    (ann, bo, cy) = (log_in("ann"), log_in("bo"), log_in("cy"))
+    wine = `{"name":"Chenin","keeps_hours":48,"vintages":[{"year":2025,"bottle_cost":90}]}`
+    chenin = created(manager.post("/wines", wine))
+    a = add_restaurant(manager, "A", [chenin])
+    b = add_restaurant(manager, "B", [add_wine(manager, "Syrah")])
+    c = add_restaurant(manager, "C", [chenin])
+
+    set_clock(local(1, "09:00"))
+    at_a = book_visit(ann, a)
+    bottle = created(open_bottle(ann, at_a, chenin))
+    expect pour_from(ann, at_a, bottle).status() == 200
+    expect ann.post("{at_a}/report", `{}`).status() == 200
+
+    set_clock(local(1, "10:00"))
+    scene(Team { manager, ann, bo, cy, ids, chenin, a, b, c, at_a, bottle })
+  })
+}
+
+fn Team.hand(self, giver: TestClient, to: Str) {
+  expect hand_over(giver, @bottle, to).status() == 200
+}
+
+fn Team.discard_rest(self, rep: TestClient) -> Reply {
+  rep.post("/bottles/{@bottle}/discards", `{"reason":"leftover"}`)
+}
+
+fn Team.disable(self, name: Str) {
+  expect @manager.post("/reps/{@ids[name]}/disable", "").status() == 204
+}
+
+fn ids_in(reply: Reply, list: Str) -> List<Text> {
+  List.filled_by(reply.int_at("{list}.size"), i => reply.text_at("{list}.{i}.id"))
+}
+
+fn bottles_of(rep: TestClient, query: Str = "") -> List<Text> {
+  ids_in(rep.get("/bottles{query}"), "items")
+}
+
+test "a bottle that's handed over is in the receiver's lineup, and theirs to pour" {
+  with_team(t => {
+    visit = book_visit(t.bo, t.c)
+    expect t.bo.get(visit).text_at("lineup.0.source") == "new"
+
+    spoils_at = t.ann.get("/bottles/{t.bottle}").text_at("spoils_at")
+    handed = hand_over(t.ann, t.bottle, "bo")
+    expect handed.status() == 200 and handed.text_at("rep") == t.ids["bo"]
+    expect handed.int_at("remaining_ml") == 690
+    expect handed.text_at("spoils_at") == spoils_at and spoils_at.starts_with("2027-03-03T07:00:")
+
+    expect t.bo.get(visit).text_at("lineup.0.source") == "open"
+    expect t.bo.get(visit).text_at("lineup.0.bottle") == t.bottle
+    expect refusal(open_bottle(t.bo, visit, t.chenin)) == "409 not_needed"
+    expect pour_from(t.bo, visit, t.bottle).int_at("remaining_ml") == 630
+  })
+}
+
+test "to its giver, a bottle is like anyone else's" {
+  with_team(t => {
+    visit = book_visit(t.ann, t.c)
+    expect t.ann.get(visit).text_at("lineup.0.bottle") == t.bottle
+
+    t.hand(t.ann, "Bo")
+    expect t.ann.get(visit).text_at("lineup.0.source") == "new"
+    expect bottles_of(t.ann).is_empty()
+    expect t.ann.get("/bottles/{t.bottle}").status() == 404
+    expect pour_from(t.ann, visit, t.bottle).status() == 404
+    expect t.discard_rest(t.ann).status() == 404
+    expect hand_over(t.ann, t.bottle, each("ann", "cy", "nobody")).status() == 404
+
+    set_clock(local(1, "10:30"))
+    expect open_bottle(t.ann, visit, t.chenin).status() == 201
+  })
+}
+
+test "the receiver's choice of calls counts on the bottle" {
+  with_team(t => {
+    is_handed = each(true, false)
+    if is_handed { t.hand(t.ann, "bo") }
+    board = t.bo.post("/calls", `{"count":1}`)
+    expect board.text_at("visits.0.restaurant.id") == if is_handed { t.c } else { t.b }
+    if is_handed { expect board.text_at("visits.0.lineup.0.bottle") == t.bottle }
+  })
+}
+
+test "a bottle can be handed on and back, until it spoils" {
+  with_team(t => {
+    t.hand(t.ann, "bo")
+    t.hand(t.bo, "cy")
+    t.hand(t.cy, "ann")
+    expect bottles_of(t.ann) == [t.bottle]
+    expect bottles_of(t.bo).is_empty() and bottles_of(t.cy).is_empty()
+    expect t.ann.get("/bottles").int_at("items.0.remaining_ml") == 690
+
+    t.hand(t.ann, "bo")
+    set_clock(json.decode<Moment>(t.bo.get("/bottles/{t.bottle}").json_at("spoils_at")))
+    expect ids_in(t.bo.get("/calls"), "pour_away") == [t.bottle]
+    expect ids_in(t.ann.get("/calls"), "pour_away").is_empty()
+    expect refusal(hand_over(t.bo, t.bottle, "cy")) == "409 spoiled"
+  })
+}
+
+test "a handover is refused for the first cause that applies" {
+  with_team(t => {
+    t.disable("cy")
+    expect hand_over(t.bo, t.bottle, "bo").status() == 404
+    expect hand_over(t.manager, "missing", "nobody").status() == 404
+
+    is_emptied = each(true, false)
+    if is_emptied { expect t.discard_rest(t.ann).status() == 200 }
+    if each(true, false) { move_clock(48h) }
+    for name in ["cy", "nobody"] {
+      expect refusal(hand_over(t.ann, t.bottle, name)) == "400 unknown_rep"
+    }
+
+    expect refusal(hand_over(t.ann, t.bottle, "ann")) == "409 same_rep"
+    expect refusal(hand_over(t.manager, t.bottle, "ann")) == "409 same_rep"
+    if is_emptied {
+      expect refusal(hand_over(t.ann, t.bottle, "bo")) == "409 empty"
+    }
+
+    expect bottles_of(t.ann) == [t.bottle]
+  })
+}
+
+test "the manager can hand over the bottle of someone who's disabled" {
+  with_team(t => {
+    t.disable("ann")
+    expect refusal(hand_over(t.manager, t.bottle, "ann")) == "400 unknown_rep"
+    t.hand(t.manager, "bo")
+
+    kill()
+    start([])
+    if each(false, true) { expect t.discard_rest(t.bo).status() == 200 }
+    expect bottles_of(t.manager, "?rep={t.ids["bo"]}") == [t.bottle]
+    expect bottles_of(t.manager, "?rep={t.ids["ann"]}").is_empty()
+    expect t.manager.get("/bottles").text_at("items.0.rep") == t.ids["bo"]
+  })
+}
+
+test "a bottle still counts for whoever opened it" {
+  with_team(t => {
+    t.hand(t.ann, "bo")
+    visit = book_visit(t.bo, t.c)
+    expect pour_from(t.bo, visit, t.bottle).status() == 200
+    expect t.bo.post("{visit}/report", `{}`).status() == 200
+    expect t.discard_rest(t.bo).status() == 200
+
+    summary = t.manager.get("/summary")
+    expect ids_in(summary, "by_rep") == [t.ids["ann"], t.ids["bo"]]
+    counts = ["bottles_opened", "poured_ml", "discarded_ml", "waste_ml", "visits"]
+    expect counts.map(name => summary.int_at("by_rep.0.{name}")) == [1, 120, 630, 630, 1]
+    expect counts.map(name => summary.int_at("by_rep.1.{name}")) == [0, 0, 0, 0, 1]
+    costs = ["0.sample_cost", "0.waste_cost", "1.sample_cost", "1.waste_cost"]
+    expect costs.map(path => summary.json_at("by_rep.{path}")) == ["90.00", "75.60", "0.00", "0.00"]
+  })
+}
+
+test "a name finds a receiver just when it would log them in" {
+  with_team(t => {
+    expect t.manager.post("/reps", `{"name":"Zoë","password":"bo password"}`).status() == 201
+    name = each<Text>("BO", "ZOË", "Zoe\u{308}", "Zoe", " bo", "bo ", "", "b".repeat(60_000))
+    login = json.object().put("name", name).put("password", "bo password").finish()
+    (session, handed) = (anonymous().post("/login", login), hand_over(t.ann, t.bottle, name))
+    if session.status() == 200 {
+      expect handed.text_at("rep") == session.text_at("id")
+    } else {
+      expect refusal(handed) == "400 unknown_rep"
+    }
+  })
+}
+
+test "the manager can be handed a bottle, even with less than a tasting left" {
+  with_team(t => {
+    expect t.ann.post("/bottles/{t.bottle}/discards", `{"reason":"spilled","ml":689}`).status()
+      == 200
+    expect hand_over(t.ann, t.bottle, "manager").text_at("condition") == "low"
+    expect pour_from(t.manager, book_visit(t.manager, t.c), t.bottle, 1).status() == 200
+  })
+}
+
+test "the receiver sees a bottle's history, but not the visits in it" {
+  with_team(t => {
+    pours = t.ann.get("/bottles/{t.bottle}").json_at("pours")
+    t.hand(t.ann, "bo")
+    history = t.bo.get("/bottles/{t.bottle}")
+    expect history.json_at("pours") == pours and not history.contains(t.a)
+    expect t.bo.get(t.at_a).status() == 404
+    expect t.ann.get(t.at_a).int_at("pours.0.ml") == 60
+  })
+}
