@@ -17,7 +17,10 @@ pub type Bottle {
   pub readonly poured_ml: Level,
   pub readonly remaining_ml: Level,
   pub readonly discarded_ml: Level,
-  first_rep: Text? = none,  // none until it's handed over
+
+  // These are none until it's handed over.
+  first_rep: Text? = none,
+  pub readonly received_at: Moment? = none,
 }
   // Every milliliter is poured, remaining or discarded.
   claim @poured_ml + @remaining_ml + @discarded_ml == @size_ml
@@ -36,9 +39,12 @@ pub DiscardReason is Json
 // The record of wine that was poured away, and of who recorded that.
 pub data Discard { bottle: Text, ml: Milliliters, reason: DiscardReason, by: Text, at: Moment }
 
+// The record that someone gave a bottle up, and of when they'd received it, unless they opened it.
+pub data Handover { bottle: Text, from: Text, received_at: Moment?, at: Moment }
+
 pub fn open(rep: Str, wine_id: Str, wine: Wine, vintage: Vintage, at: Moment) -> Bottle {
   claim result.remaining_ml == result.size_ml == wine.bottle_ml
-  claim result.opened_by() == result.rep == rep
+  claim result.opened_by() == result.rep == rep and result.received_at is none
 
   Bottle {
     rep,
@@ -61,12 +67,12 @@ pub fn Bottle.origin(self) -> (Text, WineYear, Price, Moment, Milliliters) {
 
 pub fn Bottle.levels(self) -> (Level, Level, Level) { (@poured_ml, @remaining_ml, @discarded_ml) }
 
-pub fn Bottle.hand_to(edit self, receiver: Str) {
-  claim @rep == receiver
+pub fn Bottle.hand_to(edit self, receiver: Str, at: Moment) {
+  claim @rep == receiver and @received_at == at
   claim @origin() == (old self).origin() and @levels() == (old self).levels()
 
   @first_rep = @opened_by()
-  @rep = receiver
+  (@rep, @received_at) = (receiver, at)
 }
 
 // This isn't stored, so that a correction to the wine's keeping time reaches its open bottles.

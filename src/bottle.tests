@@ -22,7 +22,7 @@ test "a bottle is low once it can't fill a tasting" {
 test "a bottle remembers who opened it, however often it's handed on" {
   var bottle = chenin_bottle()
   for receiver in ["bo", "cy", "ann", "bo"] {
-    bottle.hand_to(receiver)
+    bottle.hand_to(receiver, noon)
     expect bottle.rep == receiver and bottle.opened_by() == "ann"
   }
 }

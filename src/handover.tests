@@ -223,3 +223,78 @@ test "the receiver sees a bottle's history, but not the visits in it" {
     expect t.ann.get(t.at_a).int_at("pours.0.ml") == 60
   })
 }
+
+// Records late that a Chenin was opened at that time on Monday.
+fn Team.open_at(self, rep: TestClient, visit: Str, clock: Str) -> Reply {
+  at = local(1, clock)
+  opening = json.object().put("wine", @chenin).put("year", 2025).put("at", "{at}").finish()
+  rep.post("{visit}/bottles", opening)
+}
+
+test "a late opening is refused if a bottle would have done then, though it's been handed over" {
+  with_team(t => {
+    visit = book_visit(t.ann, t.c)
+    set_clock(local(1, "11:00"))
+    t.hand(each(t.ann, t.manager), "bo")
+    if each(false, true) { expect t.discard_rest(t.bo).status() == 200 }
+
+    set_clock(local(1, "12:00"))
+    kill()
+    start([])
+    expect refusal(t.open_at(t.ann, visit, "10:59")) == "409 not_needed"
+    expect t.open_at(t.ann, visit, "11:01").status() == 201
+  })
+}
+
+test "a late opening isn't refused for a bottle that was only received afterward" {
+  with_team(t => {
+    visit = book_visit(t.bo, t.c)
+    set_clock(local(1, "11:00"))
+    t.hand(t.ann, "bo")
+
+    set_clock(local(1, "12:00"))
+    expect refusal(t.open_at(t.bo, visit, "11:01")) == "409 not_needed"
+    expect t.open_at(t.bo, visit, "10:59").status() == 201
+  })
+}
+
+test "a bottle that's handed on and back counts for each person while they had it" {
+  with_team(t => {
+    (anns, bos) = (book_visit(t.ann, t.a), book_visit(t.bo, t.c))
+    for (clock, to) in [("11:00", "bo"), ("12:00", "cy"), ("13:00", "ann")] {
+      set_clock(local(1, clock))
+      t.hand(t.manager, to)
+    }
+
+    set_clock(local(1, "14:00"))
+    (clock, holder) = each(("10:30", "ann"), ("11:30", "bo"), ("12:30", "cy"), ("13:30", "ann"))
+    expect t.open_at(t.ann, anns, clock).status() == if holder == "ann" { 409 } else { 201 }
+    expect t.open_at(t.bo, bos, clock).status() == if holder == "bo" { 409 } else { 201 }
+  })
+}
+
+test "an opening can't be recorded again, with an earlier time, once its bottle is handed over" {
+  with_team(t => {
+    (anns, bos) = (book_visit(t.ann, t.a), book_visit(t.bo, t.c))
+    t.hand(t.ann, "cy")
+    set_clock(local(1, "11:00"))
+    expect hand_over(t.bo, created(open_bottle(t.bo, bos, t.chenin)), "ann").status() == 200
+
+    set_clock(local(1, "12:00"))
+    expect refusal(t.open_at(t.bo, bos, "10:30")) == "409 not_needed"
+    expect t.open_at(t.ann, anns, "10:30").status() == 201
+  })
+}
+
+test "the receiver may date a pour or a discard before the handover" {
+  with_team(t => {
+    visit = book_visit(t.bo, t.c)
+    set_clock(local(1, "11:00"))
+    t.hand(t.ann, "bo")
+
+    late = json.object().put("ml", 60).put("at", "{local(1, "10:30")}")
+    expect t.bo.post("{visit}/pours", (copy late).put("bottle", t.bottle).finish()).status() == 200
+    spilled = t.bo.post("/bottles/{t.bottle}/discards", late.put("reason", "spilled").finish())
+    expect spilled.int_at("remaining_ml") == 570
+  })
+}

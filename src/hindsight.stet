@@ -1,4 +1,5 @@
-// Judging an opening that's recorded late, by what each bottle held at the time that it gives.
+// Judging an opening that's recorded late, by who had each bottle at the time that it gives, and
+// what it held then.
 import ./board
 import ./bottle { Bottle, Discard, Pour }
 import ./lineup { Bag, Sample }
@@ -83,25 +84,34 @@ proof fn no_discards_left(discards: SpecMap<Text, Discard>, bottle_id: Str, at: 
   claim terms.discarded_since(discards, bottle_id, at) == 0
 }
 
-fn bottles_of(state: State, rep: Str) -> List<(Text, Bottle)> {
+// The bottles that a representative had at that time, and those that they opened later.
+fn bottles_of(state: State, rep: Str, at: Moment) -> List<(Text, Bottle)> {
   claim every (id, bottle) in result { state.bottles.row(id) == bottle }
   claim every id: Text {
-    if state.bottles.row(id) is some(bottle) and bottle.rep == rep { result.has((id, bottle)) }
+    if state.bottles.row(id) is some(bottle) and terms.had_bottle(state, rep, id, at) {
+      result.has((id, bottle))
+    }
   }
 
-  state.bottles.all_with_key(it => it.list, list_key(rep, "unfinished")).to_list()
+  kept = state.bottles.all_with_key(it => it.list, list_key(rep, "unfinished")).to_list()
     + state.bottles.all_with_key(it => it.list, list_key(rep, "empty")).to_list()
+  given = state.handovers
+    .all_with_key(it => it.from, rep)
+    .values()
+    .filter(it => (it.received_at else at) <= at < it.at)
+  kept.filter(((_, bottle)) => (bottle.received_at else at) <= at)
+    + given.map<(Text, Bottle)>(it => (it.bottle, state.bottle(it.bottle)))
 }
 
 // The bag that an opening of this wine at that time is judged by.
 fn bag_at(state: State, rep: Str, wine_id: Str, at: Moment) -> Bag {
   claim terms.has_every_wine(result, state)
   claim every id: Text {
-    if state.bottles.row(id)?.rep == rep { is_put_back(result, state, id, wine_id, at) }
+    if terms.had_bottle(state, rep, id, at) { is_put_back(result, state, id, wine_id, at) }
   }
 
   var shelves = board.empty_bag(state)
-  bottles = bottles_of(state, rep)
+  bottles = bottles_of(state, rep, at)
   for done, (id, bottle) in bottles {
     invariant every (earlier, _) in bottles[..done] {
       is_put_back(shelves, state, earlier, wine_id, at)

@@ -3,7 +3,7 @@ import unicode
 import server/saved_state { Tx }
 import server/store
 import ./area { Areas, Territory }
-import ./bottle { Bottle, Discard, Pour }
+import ./bottle { Bottle, Discard, Handover, Pour }
 import ./hours
 import ./restaurant { Restaurant }
 import ./terms
@@ -87,6 +87,12 @@ pub DiscardIndexes is store.Indexes<Text, Discard> {
   fn add_keys(edit self, _id: Text, discard: Discard) { @bottle.add(discard.bottle) }
 }
 
+pub data HandoverIndexes { from: store.Index<Text> }
+
+pub HandoverIndexes is store.Indexes<Text, Handover> {
+  fn add_keys(edit self, _id: Text, handover: Handover) { @from.add(handover.from) }
+}
+
 pub type State {
   pub wines: store.Table<Text, Wine, store.InMemory, WineIndexes> = store.Table(),
   pub restaurants: store.Table<Text, Restaurant, store.InMemory, RestaurantIndexes> = store.Table(),
@@ -94,6 +100,7 @@ pub type State {
   pub bottles: store.Table<Text, Bottle, store.InMemory, BottleIndexes> = store.Table(),
   pub pours: store.Table<Text, Pour, store.InMemory, PourIndexes> = store.Table(),
   pub discards: store.Table<Text, Discard, store.InMemory, DiscardIndexes> = store.Table(),
+  pub handovers: store.Table<Text, Handover, store.InMemory, HandoverIndexes> = store.Table(),
   pub territories: store.Table<Text, Territory> = store.Table(),  // by the representative's id
 }
 
@@ -119,7 +126,7 @@ pub State is saved_state.Stored {
 
   fn rules(before: State, after: State, edit tx: Tx) {
     // A new table won't compile until it's listed here.
-    State { wines, restaurants, visits, bottles, pours, discards, territories } = after
+    State { wines, restaurants, visits, bottles, pours, discards, handovers, territories } = after
 
     is_manager = tx.role >= manager_role
     wines_kept = wines.all_changes(before.wines, (_, _, wine) => is_manager and wine is not none)
@@ -212,10 +219,15 @@ pub State is saved_state.Stored {
     records_kept = tx.keeps_rule("a record of wine is final", only_added)
     proved require records_kept
 
+    none_altered = handovers.all_old_rows(before.handovers, _ => false)
+    handovers_kept = tx.keeps_rule("a record of a handover is final", none_altered)
+    proved require handovers_kept
+
     // These are proved of every route, and not checked again as it runs.
     if not tx.skips_proof {
       proved require terms.opens_only_when_needed(before, after, tx)
       proved require terms.pours_only_what_it_may(before, after, tx)
+      proved require terms.remembers_who_had_bottles(before, after, tx)
       proved require terms.records_decisions(before, after)
       proved require terms.adds_no_wasted_trip(before, after)
       proved require terms.closing_spares_poured_visits(before, after)

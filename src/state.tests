@@ -6,6 +6,7 @@ import ./visit { Ending }
 
 const booked = Visit { rep: "ann", restaurant: "oak", booked_at: noon }
 const canceled = Visit { ..booked, ending: Ending { at: noon } }
+const gift = Handover { bottle: "first", from: "cy", received_at: none, at: noon }
 
 // Takes wine out of the first bottle, and records a pour that needn't match.
 fn add_pour(edit state: State, id: Str, taken: Milliliters, recorded: Milliliters) {
@@ -38,6 +39,7 @@ fn sample_state() -> State {
   state.bottles.insert("first", chenin_bottle())
   add_pour(edit state, "taste", 60, 60)
   add_discard(edit state, "spill", 5, 5)
+  state.handovers.insert("gift", gift)
   state
 }
 
@@ -123,7 +125,7 @@ test "a bottle is changed only by its representative or the manager" {
 }
 
 fn hand_to_bo(edit state: State) {
-  expect state.bottles.update("first", bottle => bottle.hand_to("bo"))
+  expect state.bottles.update("first", bottle => bottle.hand_to("bo", noon))
 }
 
 test "a bottle can be given, but not taken" {
@@ -144,6 +146,14 @@ test "a handover can't take wine out of a bottle, even with a record of it" {
   })
 
   expect broken == "a handover never changes what's in a bottle"
+}
+
+test "a record of a handover is final" {
+  rule = "a record of a handover is final"
+  expect refusal("ann", state => state.handovers.insert("another", gift)) == ""
+  expect refusal("ann", state => state.handovers.put("gift", Handover { ..gift, from: "bo" }))
+    == rule
+  expect refusal("manager", state => state.handovers.remove("gift")) == rule
 }
 
 test "a bottle can't be removed, or made out to be fresher" {

@@ -2,7 +2,7 @@
 import error
 import server/saved_state { Tx }
 import ./board
-import ./bottle { max_unfinished, Discard, DiscardReason, Pour }
+import ./bottle { max_unfinished, Discard, DiscardReason, Handover, Pour }
 import ./fields { Milliliters }
 import ./hindsight
 import ./lineup
@@ -219,6 +219,7 @@ pub fn hand_over(edit state: State, edit tx: Tx, bottle_id: Str, receiver: Str) 
       and (old state).bottles.row(bottle_id) is some(was)
       and state.bottles.row(bottle_id) is some(now)
       and now.rep == receiver
+      and now.received_at == tx.now
       and now.remaining_ml == was.remaining_ml
       and now.label == was.label
       and now.opened_at == was.opened_at
@@ -240,6 +241,13 @@ pub fn hand_over(edit state: State, edit tx: Tx, bottle_id: Str, receiver: Str) 
     fail error.conflict("they have too many unfinished bottles", code: "bag_full")
   }
 
-  bottle.hand_to(receiver)
+  state.handovers.insert(tx.new_id(), Handover {
+    bottle: bottle_id,
+    from: bottle.rep,
+    received_at: bottle.received_at,
+    at: tx.now,
+  })
+
+  bottle.hand_to(receiver, tx.now)
   state.bottles.put(bottle_id, bottle)
 }

@@ -208,7 +208,23 @@ pub spec fn bears_on(state: State, bottle: Bottle, opening: Str, at: Moment) -> 
       or (bottle.label.wine == opening and bottle.opened_at < at + 1h * wine.keeps_hours))
 }
 
-// Like `has_usable`, but for those bottles, with what they held at the time.
+// Whether the representative had the bottle at that time. Until its first handover, it's its
+// opener's.
+pub spec fn had_bottle(state: State, rep: Str, id: Str, at: Moment) -> Bool {
+  (state.bottles.row(id) is some(bottle)
+      and bottle.rep == rep
+      and if bottle.received_at is some(since) { since <= at })
+    or any key: Text {
+      state.handovers.row(key) is some(handover)
+        and handover.bottle == id
+        and handover.from == rep
+        and at < handover.at
+        and if handover.received_at is some(since) { since <= at }
+    }
+}
+
+// Like `has_usable`, but for those of them that the representative had at the time, with what they
+// held then.
 pub spec fn had_usable(
   state: State,
   wine_id: Str,
@@ -219,7 +235,7 @@ pub spec fn had_usable(
 ) -> Bool {
   any id: Text {
     state.bottles.row(id) is some(bottle)
-      and bottle.rep == rep
+      and had_bottle(state, rep, id, at)
       and bottle.label.wine == wine_id
       and bears_on(state, bottle, opening, at)
       and state.wines.row(wine_id) is some(wine)
@@ -294,6 +310,7 @@ pub spec fn opens_only_when_needed(before: State, after: State, tx: Tx) -> Bool 
       any visit_id: Text {
         before.visits.row(visit_id) is some(visit)
           and bottle.opened_by() == bottle.rep == visit.rep
+          and bottle.received_at is none
           and may_record(tx, visit, bottle.opened_at)
           and if bottle.opened_at < tx.now {
             was_needed(before, visit_id, visit, bottle.label, bottle.opened_at)
@@ -312,6 +329,16 @@ pub spec fn pours_only_what_it_may(before: State, after: State, tx: Tx) -> Bool 
       before.visits.row(pour.visit) is some(visit)
         and may_record(tx, visit, pour.at)
         and may_pour(before, visit, pour)
+    }
+  }
+}
+
+// No change alters who had a bottle at any earlier time, so giving one away can't excuse an
+// opening, and being given one can't forbid it.
+pub spec fn remembers_who_had_bottles(before: State, after: State, tx: Tx) -> Bool {
+  every id: Text, rep: Text, at: Moment {
+    if before.bottles.row(id) is not none and at < tx.now {
+      had_bottle(after, rep, id, at) == had_bottle(before, rep, id, at)
     }
   }
 }
