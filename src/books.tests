@@ -62,7 +62,8 @@ pub data Restaurant {
 }
 
 pub data Bottle {
-  rep: Text,
+  rep: Text,  // who has it
+  opener: Text,
   label: Label,
   opened_at: Moment,
   size: Int,
@@ -94,6 +95,7 @@ pub data Visit {
 
 pub data Pour { visit: Text, bottle: Text, ml: Int, at: Moment }
 pub data Discard { bottle: Text, ml: Int, reason: Text, at: Moment }
+pub data Handover { bottle: Text, to: Text, at: Moment }
 
 pub data Books {
   wines: Map<Text, Wine> = Map(),
@@ -102,6 +104,7 @@ pub data Books {
   bottles: Map<Text, Bottle> = Map(),
   pours: List<Pour> = [],
   discards: List<Discard> = [],
+  handovers: List<Handover> = [],
   areas: Map<Text, List<Text>> = Map(),  // by representative
 }
 
@@ -117,7 +120,8 @@ fn Books.cost(self, label: Label) -> Money? {
 
 pub fn Books.open(edit self, id: Text, rep: Text, label: Label, opened_at: Moment) {
   cost = @cost(label) else panic("a vintage was opened that isn't on sale")
-  @bottles[id] = Bottle { rep, label, opened_at, size: @wines[label.wine].bottle_ml, cost }
+  size = @wines[label.wine].bottle_ml
+  @bottles[id] = Bottle { rep, opener: rep, label, opened_at, size, cost }
 }
 
 pub fn Books.pour(edit self, visit: Text, bottle: Text, ml: Int, at: Moment) {
@@ -129,6 +133,11 @@ pub fn Books.pour(edit self, visit: Text, bottle: Text, ml: Int, at: Moment) {
 pub fn Books.discard(edit self, discard: Discard) {
   @discards.push(discard)
   @bottles[discard.bottle].discarded += discard.ml
+}
+
+pub fn Books.hand_over(edit self, handover: Handover) {
+  @handovers.push(handover)
+  @bottles[handover.bottle].rep = handover.to
 }
 
 pub fn Books.report(edit self, id: Text, report: Report, at: Moment) {
@@ -334,9 +343,9 @@ fn Books.is_needed(self, visit: Visit, wine: Text, at: Moment) -> Bool {
 // The books that an opening of this wine is judged by, which leave out whatever happened later. The
 // exceptions are faulty wine, and a bottle of the same wine that this one would have made needless.
 fn Books.before_opening(self, wine: Text, at: Moment) -> Books {
-  var then = Books { ..self, pours: [], discards: [] }
+  var then = Books { ..self, pours: [], discards: [], handovers: [] }
   for id, bottle in @bottles {
-    then.bottles[id] = Bottle { ..bottle, poured: 0, discarded: 0 }
+    then.bottles[id] = Bottle { ..bottle, rep: bottle.opener, poured: 0, discarded: 0 }
   }
 
   for id in @visits.keys() { then.visits[id].tasted = [] }
@@ -347,6 +356,8 @@ fn Books.before_opening(self, wine: Text, at: Moment) -> Books {
   for discard in @discards.filter(it => it.at <= at or it.reason == "faulty") {
     then.discard(discard)
   }
+
+  for handover in @handovers.filter(it => it.at <= at) { then.hand_over(handover) }
 
   spoils_at = at + 1h * @wines[wine].keeps_hours
   then.bottles.retain(
@@ -406,6 +417,23 @@ pub fn Bottle.discard_refusals(self, ml: Int, at: Moment, now: Moment) -> Refusa
     ("400 bad_time", at < @opened_at or at > now),
     ("409 empty", @left() == 0),
     ("409 too_much", ml > @left()),
+  ]
+}
+
+// A handover gets the first of these that applies. A giver of none is the manager.
+pub fn Books.handover_refusals(
+  self,
+  bottle: Bottle,
+  giver: Text?,
+  to: Text,
+  now: Moment,
+) -> Refusals {
+  [
+    ("404 not_found", giver is some(rep) and rep != bottle.rep),
+    ("409 same_rep", to == bottle.rep),
+    ("409 empty", bottle.left() == 0),
+    ("409 spoiled", now >= @spoils_at(bottle)),
+    ("409 bag_full", @bottles.count((_, it) => it.rep == to and it.left() > 0) >= 200),
   ]
 }
 
@@ -472,7 +500,7 @@ pub fn Books.figures(self, scope: Scope, now: Moment) -> Figures {
   }
 
   bottles = @bottles.values()
-    .filter(it => scope.has(it.rep, it.opened_at) and scope.has_wine(it.label.wine))
+    .filter(it => scope.has(it.opener, it.opened_at) and scope.has_wine(it.label.wine))
   (opened_ml, discarded_ml) = (bottles.sum(it => it.size), bottles.sum(it => it.discarded))
   (waste_ml, sample_cost) = (bottles.sum(it => @wasted(it, now)), bottles.sum(it => it.cost))
   Figures {

@@ -1,12 +1,12 @@
-// Two representatives work through generated days on the real server. After each step, their boards
-// and the manager's summary are checked against the books in books.tests.
+// Two representatives work through generated days on the real server. After each step, their
+// boards, their bags and the manager's summary are checked against the books in books.tests.
 import json
 import server/scenarios { Reply, TestClient, checkpoint, move_clock, power_loss, start }
 import ./books {
-  Books, Call, Cost, Discard, Figures, Item, Label, Money, Order, Profile, Refusals, Report,
-  Restaurant, Scope, Span, Visit, Wine, weekdays,
+  Books, Call, Cost, Discard, Figures, Handover, Item, Label, Money, Order, Profile, Refusals,
+  Report, Restaurant, Scope, Span, Visit, Wine, weekdays,
 }
-import ./scene { created, credentials, log_in, refusal, set_areas, with_server }
+import ./scene { created, credentials, hand_over, log_in, refusal, set_areas, with_server }
 
 type Rep = Int where 0 <= it <= 1
 type Hours = Int where 1 <= it <= 20
@@ -73,6 +73,9 @@ type Step =
   | relocate(restaurant: Choice, site: Site)
   | cover(rep: Rep, areas: [Area?; 2])
   | begin(rep: Rep, visit: Choice)
+  | hand_over(bottle: Choice, giver: Giver, to: Rep)
+
+type Giver = holder | receiver | manager
 
 const rep_names: List<Text> = ["ann", "bo"]
 
@@ -345,6 +348,25 @@ fn Winery.discard(edit self, id: Text, amount: Int?, reason: Reason, when: When)
   @books.discard(Discard { bottle: id, ml, reason: reason.name, at: discarded_at })
 }
 
+fn Winery.hand_over(edit self, id: Text, giver: Giver, to: Rep) {
+  (bottle, receiver) = (@books.bottles[id], @reps.keys()[to])
+  rep: Text? = match giver {
+    :holder => bottle.rep
+    :receiver => receiver
+    :manager => none
+  }
+
+  reply = hand_over(if rep is some(it) { @reps[it] } else { @manager }, id, rep_names[to])
+  if @books.handover_refusals(bottle, rep, receiver, now()).first_where(it => it.1) is some(first) {
+    expect refusal(reply) == first.0
+    return
+  }
+
+  expect reply.text_at("rep") == receiver and reply.int_at("remaining_ml") == bottle.left()
+  expect time_at(reply, "spoils_at") == @books.spoils_at(bottle)
+  @books.hand_over(Handover { bottle: id, to: receiver, at: now() })
+}
+
 fn Winery.report_on(edit self, id: Text, labels: [Label], outcome: Outcome) {
   (visit, report) = (@books.visits[id], outcome.report(labels))
   reply = @reps[visit.rep].post("/visits/{id}/report", json.encode(report))
@@ -491,6 +513,7 @@ fn Winery.play(edit self, step: Step) {
     :relocate(restaurant, site) => @relocate(restaurants[restaurant], site)
     :cover(rep, areas) => @cover(reps[rep], areas)
     :begin(rep, visit) => _ = @taste(reps[rep], visit, :tasting, wines: 1)
+    :hand_over(bottle, giver, to) => @hand_over(@bottle(bottle) else return, giver, to)
   }
 }
 
@@ -498,6 +521,13 @@ fn Winery.check(self) {
   for rep, client in @reps { @check_board(rep, now(), client.get("/calls")) }
   for id, visit in @books.booked() {
     expect lineup_at(@reps[visit.rep].get("/visits/{id}"), "lineup") == @books.lineup(visit, now())
+  }
+
+  for rep, client in @reps {
+    bag = client.get("/bottles?status=unfinished&limit=200")
+    ids = List.filled_by(bag.int_at("items.size"), i => bag.text_at("items.{i}.id"))
+    expect ids.reversed()
+      == @books.bottles.filter((_, it) => it.rep == rep and it.left() > 0).keys()
   }
 
   @check_summaries()
@@ -586,4 +616,30 @@ test "wine can be recorded in any order" (places: FirstTwo, records: [Record; 60
   set_time_limit(5m)
   morning: List<Step> = [:change_restaurant(0, :places(places)), :book(0, 0), :wait(10)]
   check_days(morning + records.map(record => record.step()))
+}
+
+// Here each of them has a visit booked, and bottles go back and forth between records that are
+// dated before, between and after the handovers.
+type Exchange =
+  | open(visit: FirstTwo, wine: FirstTwo, when: When)
+  | pour(visit: FirstTwo, bottle: FirstTwo, amount: Amount, when: When)
+  | discard(bottle: Choice, reason: Reason, when: When)
+  | hand_over(bottle: Choice, to: Rep)
+  | wait
+
+fn Exchange.step(self) -> Step {
+  match self {
+    :open(visit, wine, when) => :open(visit, 2 + wine, 2025, when)
+    :pour(visit, bottle, amount, when) => :pour(visit, bottle, amount, when)
+    :discard(bottle, reason, when) => :discard(bottle, none, reason, when)
+    :hand_over(bottle, to) => :hand_over(bottle, :holder, to)
+    :wait => :wait(2)
+  }
+}
+
+test "late records are judged by who had each bottle" (places: FirstTwo, exchanges: [Exchange; 60])
+    with scenarios {
+  set_time_limit(5m)
+  morning: List<Step> = [:change_restaurant(0, :places(places)), :book(0, 0), :book(1, 1), :wait(4)]
+  check_days(morning + exchanges.map(exchange => exchange.step()))
 }
