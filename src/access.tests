@@ -3,8 +3,8 @@
 import server/scenarios { TestClient }
 import server/two_worlds
 import ./scene {
-  add_rep, add_restaurant, add_wine, book_visit, created, log_in, open_bottle, ordering, pour_from,
-  with_server,
+  add_rep, add_restaurant, add_wine, book_visit, created, hand_over, log_in, open_bottle, ordering,
+  pour_from, with_server,
 }
 
 with scenarios
@@ -57,5 +57,22 @@ test "Bo can't tell what Ann's order was worth" {
       () => ann.post("{anns_visit}/report", ordering(wine).replace(":1800", ":900")),
     )
     expect pour_from(bo, bos_visit, created(open_bottle(bo, bos_visit, wine))).status() == 200
+  })
+}
+
+test "Bo can't tell what becomes of a bottle that he has handed to Ann" {
+  two_worlds.run(with_server, worlds => {
+    Colleagues { ann, bo, wine, anns_visit, bos_visit } = colleagues()
+    bottle = created(open_bottle(bo, bos_visit, wine))
+    expect pour_from(bo, bos_visit, bottle).status() == 200
+    expect hand_over(bo, bottle, "ann").status() == 200
+    _ = worlds.secretly_either(
+      owner: ann,
+      outsiders: [bo],
+      () => pour_from(ann, anns_visit, bottle, 60),
+      () => pour_from(ann, anns_visit, bottle, 690),
+    )
+    expect hand_over(bo, bottle, "bo").status() == 404
+    expect open_bottle(bo, bos_visit, wine).status() == 201
   })
 }

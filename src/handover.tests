@@ -1,5 +1,6 @@
 // Handing a bottle to a colleague. All times are South African, and begin on Monday 1 March 2027.
 import json
+import tasks
 import server/scenarios { Reply, TestClient, anonymous, checkpoint, kill, move_clock, start }
 import ./samples { local }
 import ./scene {
@@ -296,5 +297,78 @@ test "the receiver may date a pour or a discard before the handover" {
     expect t.bo.post("{visit}/pours", (copy late).put("bottle", t.bottle).finish()).status() == 200
     spilled = t.bo.post("/bottles/{t.bottle}/discards", late.put("reason", "spilled").finish())
     expect spilled.int_at("remaining_ml") == 570
+  })
+}
+
+// Opens bottles, and leaves a drop in each.
+fn Team.fill_bag(self, rep: TestClient, visit: Str, count: Int) {
+  for _ in 0..count {
+    discards = "/bottles/{created(open_bottle(rep, visit, @chenin))}/discards"
+    expect rep.post(discards, `{"reason":"spilled","ml":749}`).status() == 200
+  }
+}
+
+test "two handovers at once can't both take the last place in a bag" {
+  set_time_limit(120s)
+  with_team(t => {
+    t.fill_bag(t.bo, book_visit(t.bo, t.c), 199)
+    bottles = [t.bottle, created(open_bottle(t.cy, book_visit(t.cy, t.a), t.chenin))]
+    givers = [t.ann, t.cy]
+    replies =
+      simulate(only: [], () => tasks.map_index(2, i => hand_over(givers[i], bottles[i], "bo")))
+    late = replies.find_where(reply => reply.status() != 200) else panic("both were accepted")
+    expect refusal(replies[late]) == "409 bag_full" and replies[1 - late].status() == 200
+    expect bottles_of(givers[late]) == [bottles[late]]
+  })
+}
+
+test "a full bag is the last cause for refusal, and empty bottles don't fill it" {
+  with_team(t => {
+    t.fill_bag(t.bo, book_visit(t.bo, t.c), 200)
+    newest = bottles_of(t.bo)[0]
+    expect refusal(hand_over(t.ann, t.bottle, "bo")) == "409 bag_full"
+    expect refusal(hand_over(t.bo, newest, "bo")) == "409 same_rep"
+
+    expect t.bo.post("/bottles/{newest}/discards", `{"reason":"leftover"}`).status() == 200
+    t.hand(t.ann, "bo")
+    t.hand(t.bo, "ann")
+    expect open_bottle(t.bo, book_visit(t.bo, t.a), t.chenin).status() == 201
+
+    move_clock(47h)
+    expect refusal(hand_over(t.ann, t.bottle, "bo")) == "409 spoiled"
+    expect t.discard_rest(t.ann).status() == 200
+    expect refusal(hand_over(t.ann, t.bottle, "bo")) == "409 empty"
+  })
+}
+
+test "a bottle that's poured and handed to two people at once ends up in one bag" {
+  with_team(t => {
+    visit = book_visit(t.ann, t.c)
+    statuses = simulate(only: [], () => tasks.map_index(3, i => match i {
+      0 => hand_over(t.ann, t.bottle, "bo").status()
+      1 => hand_over(t.ann, t.bottle, "cy").status()
+      else => pour_from(t.ann, visit, t.bottle).status()
+    }))
+
+    expect statuses[..2].sorted() == [200, 404] and statuses[2] is 200 | 404
+    expect bottles_of(t.ann).is_empty()
+    for i, rep in [t.bo, t.cy] { expect bottles_of(rep).size == Int(statuses[i] == 200) }
+    expect t.manager.get("/bottles/{t.bottle}").int_at("remaining_ml")
+      == if statuses[2] == 200 { 630 } else { 690 }
+  })
+}
+
+test "whatever fails, an acknowledged handover is kept and a retry isn't done again" {
+  with_team(t => {
+    phone = t.ann.with_header("idempotency-key", "gift")
+    reply = simulate(() => hand_over(phone, t.bottle, "bo"))
+    holders = [t.ann, t.bo].map(rep => bottles_of(rep).size)
+    expect holders.sum() == 1
+    if reply.end is :status(200) { expect holders == [0, 1] }
+
+    t.hand(phone, "bo")
+    t.hand(t.bo, "ann")
+    t.hand(phone, "bo")
+    expect bottles_of(t.ann) == [t.bottle] and bottles_of(t.bo).is_empty()
   })
 }
