@@ -151,50 +151,55 @@ def record_late_and_close(manager, rep, wines, restaurant):
     assert call(rep, "GET", visit)["status"] == "canceled"
 
 
-unmanaged = subprocess.run([os.environ["PROGRAM"]], capture_output=True, timeout=60)
-assert unmanaged.returncode == 1 and b"MANAGER_NAME" in unmanaged.stderr, unmanaged
+def main():
+    unmanaged = subprocess.run([os.environ["PROGRAM"]], capture_output=True, timeout=60)
+    assert unmanaged.returncode == 1 and b"MANAGER_NAME" in unmanaged.stderr, unmanaged
 
-server = start()
-try:
-    manager = log_in("manager")
-    for name in ["ann", "bo", "cy"]:
-        rep = call(manager, "POST", "/reps", {"name": name, "password": PASSWORD})["id"]
-        assert timed(manager, "PUT", f"/reps/{rep}/areas", {"areas": AREAS})["areas"] == AREAS
-    ann, bo = log_in("ann"), log_in("bo")
-    wines, restaurants = add_catalog(manager)
-    fill_bag(manager, ann, wines, restaurants)
-
-    full_bag = timed(ann, "POST", "/calls", {"count": CALLS})["visits"]
-    assert [[item["source"] for item in visit["lineup"]] for visit in full_bag] == [["open"] * 8] * CALLS
-    empty_bag = timed(bo, "POST", "/calls", {"count": CALLS})["visits"]
-    assert len(empty_bag) == CALLS
-
-    labels = [{"wine": wines[i // 2], "year": 2000 + i % 2} for i in range(200)]
-    orders = [{**label, "bottles": 100_000, "amount": 10_000_000} for label in labels[:100]]
-    timed(ann, "POST", f"/visits/{full_bag[0]['id']}/report", {"orders": orders, "declined": labels[100:]})
-    for path in ["/reps", "/wines", "/restaurants", "/visits", "/bottles", "/follow-ups"]:
-        timed(manager, "GET", f"{path}?limit=200")
-    board, summary = timed(ann, "GET", "/calls"), timed(manager, "GET", "/summary")
-    assert summary["total"]["poured_ml"] == BOTTLES * 60
-    assert summary["total"]["sample_cost_per_sale"] == BOTTLES * 10_000_000
-
-    server.kill()
-    server.wait()
     server = start()
-    assert without_times(call(ann, "GET", "/calls")) == without_times(board)
-    assert call(manager, "GET", "/summary") == summary
+    try:
+        manager = log_in("manager")
+        for name in ["ann", "bo", "cy"]:
+            rep = call(manager, "POST", "/reps", {"name": name, "password": PASSWORD})["id"]
+            assert timed(manager, "PUT", f"/reps/{rep}/areas", {"areas": AREAS})["areas"] == AREAS
+        ann, bo = log_in("ann"), log_in("bo")
+        wines, restaurants = add_catalog(manager)
+        fill_bag(manager, ann, wines, restaurants)
 
-    pour_out_of_turn(log_in("bo"), empty_bag, wines[0])
+        full_bag = timed(ann, "POST", "/calls", {"count": CALLS})["visits"]
+        assert [[item["source"] for item in visit["lineup"]] for visit in full_bag] == [["open"] * 8] * CALLS
+        empty_bag = timed(bo, "POST", "/calls", {"count": CALLS})["visits"]
+        assert len(empty_bag) == CALLS
 
-    booked = call(manager, "GET", "/visits?status=booked")["items"]
-    add_history(log_in("cy"), wines, set(restaurants) - {visit["restaurant"]["id"] for visit in booked})
-    assert len(timed(log_in("cy"), "POST", "/calls", {})["visits"]) == 3
-    assert len(timed(log_in("cy"), "GET", "/calls")["visits"]) == 3
+        labels = [{"wine": wines[i // 2], "year": 2000 + i % 2} for i in range(200)]
+        orders = [{**label, "bottles": 100_000, "amount": 10_000_000} for label in labels[:100]]
+        timed(ann, "POST", f"/visits/{full_bag[0]['id']}/report", {"orders": orders, "declined": labels[100:]})
+        for path in ["/reps", "/wines", "/restaurants", "/visits", "/bottles", "/follow-ups"]:
+            timed(manager, "GET", f"{path}?limit=200")
+        board, summary = timed(ann, "GET", "/calls"), timed(manager, "GET", "/summary")
+        assert summary["total"]["poured_ml"] == BOTTLES * 60
+        assert summary["total"]["sample_cost_per_sale"] == BOTTLES * 10_000_000
 
-    booked = {visit["restaurant"]["id"] for visit in call(manager, "GET", "/visits?status=booked")["items"]}
-    record_late_and_close(manager, log_in("cy"), wines[-5:], min(set(restaurants) - booked))
+        server.kill()
+        server.wait()
+        server = start()
+        assert without_times(call(ann, "GET", "/calls")) == without_times(board)
+        assert call(manager, "GET", "/summary") == summary
 
-    server.terminate()
-    assert server.wait(20) == 0, "the server didn't stop cleanly"
-finally:
-    server.kill()
+        pour_out_of_turn(log_in("bo"), empty_bag, wines[0])
+
+        booked = call(manager, "GET", "/visits?status=booked")["items"]
+        add_history(log_in("cy"), wines, set(restaurants) - {visit["restaurant"]["id"] for visit in booked})
+        assert len(timed(log_in("cy"), "POST", "/calls", {})["visits"]) == 3
+        assert len(timed(log_in("cy"), "GET", "/calls")["visits"]) == 3
+
+        booked = {visit["restaurant"]["id"] for visit in call(manager, "GET", "/visits?status=booked")["items"]}
+        record_late_and_close(manager, log_in("cy"), wines[-5:], min(set(restaurants) - booked))
+
+        server.terminate()
+        assert server.wait(20) == 0, "the server didn't stop cleanly"
+    finally:
+        server.kill()
+
+
+if __name__ == "__main__":
+    main()
