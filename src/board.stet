@@ -39,6 +39,13 @@ fn bag(state: State, rep: Str) -> Bag {
   claim terms.has_all_bottles_of(result, state, rep)
   claim terms.has_only_bottles_of(result, state, rep)
 
+  // So an unfinished bottle is in exactly one person's bag.
+  claim every id: Text {
+    if state.bottles.row(id) is some(bottle) and bottle.remaining_ml > 0 {
+      terms.is_in(result, Sample { id, bottle }) == (bottle.rep == rep)
+    }
+  }
+
   var shelves = empty_bag(state)
   for row in state.bottles.all_with_key(it => it.list, list_key(rep, "unfinished")) {
     invariant terms.has_every_wine(shelves, state)

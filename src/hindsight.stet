@@ -84,6 +84,41 @@ proof fn no_discards_left(discards: SpecMap<Text, Discard>, bottle_id: Str, at: 
   claim terms.discarded_since(discards, bottle_id, at) == 0
 }
 
+fn kept_since(state: State, rep: Str, at: Moment) -> List<(Text, Bottle)> {
+  claim every (id, bottle) in result { state.bottles.row(id) == bottle }
+  claim every id: Text {
+    if state.bottles.row(id) is some(bottle)
+        and bottle.rep == rep
+        and (bottle.received_at else at) <= at {
+      result.has((id, bottle))
+    }
+  }
+
+  own = state.bottles.all_with_key(it => it.list, list_key(rep, "unfinished")).to_list()
+    + state.bottles.all_with_key(it => it.list, list_key(rep, "empty")).to_list()
+  prove every id: Text {
+    if state.bottles.row(id) is some(bottle) and bottle.rep == rep { own.has((id, bottle)) }
+  }
+
+  own.filter(((_, bottle)) => (bottle.received_at else at) <= at)
+}
+
+fn given_up_since(state: State, rep: Str, at: Moment) -> List<(Text, Bottle)> {
+  claim every (id, bottle) in result { state.bottles.row(id) == bottle }
+  claim every key: Text {
+    if state.handovers.row(key) is some(handover)
+        and handover.from == rep
+        and (handover.received_at else at) <= at < handover.at
+        and state.bottles.row(handover.bottle) is some(bottle) {
+      result.has((handover.bottle, bottle))
+    }
+  }
+
+  handovers = state.handovers.all_with_key(it => it.from, rep).values()
+  since = handovers.filter(it => (it.received_at else at) <= at < it.at)
+  since.map<(Text, Bottle)>(it => (it.bottle, state.bottle(it.bottle)))
+}
+
 // The bottles that a representative had at that time, and those that they opened later.
 fn bottles_of(state: State, rep: Str, at: Moment) -> List<(Text, Bottle)> {
   claim every (id, bottle) in result { state.bottles.row(id) == bottle }
@@ -93,14 +128,7 @@ fn bottles_of(state: State, rep: Str, at: Moment) -> List<(Text, Bottle)> {
     }
   }
 
-  kept = state.bottles.all_with_key(it => it.list, list_key(rep, "unfinished")).to_list()
-    + state.bottles.all_with_key(it => it.list, list_key(rep, "empty")).to_list()
-  given = state.handovers
-    .all_with_key(it => it.from, rep)
-    .values()
-    .filter(it => (it.received_at else at) <= at < it.at)
-  kept.filter(((_, bottle)) => (bottle.received_at else at) <= at)
-    + given.map<(Text, Bottle)>(it => (it.bottle, state.bottle(it.bottle)))
+  kept_since(state, rep, at) + given_up_since(state, rep, at)
 }
 
 // The bag that an opening of this wine at that time is judged by.
