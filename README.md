@@ -48,6 +48,7 @@ code and a `message`. Send an `Idempotency-Key` header to make a write safe to r
 | `POST /visits/:id/report` | Ends a visit: `orders?` (each `wine`, `year`, `bottles`, `amount`), `declined?` (each `wine`, `year`), `follow_up_at?`, `note?` |
 | `POST /visits/:id/cancel` | Ends a visit with no report |
 | `POST /bottles/:id/discards` | `reason` (spoiled, faulty, spilled or leftover), `ml?` (all that's left), `at?` |
+| `POST /bottles/:id/handover` | Gives a bottle to a colleague: `to`, the name that they log in with |
 | `GET /visits`, `GET /visits/:id` | Yours, or everyone's for the manager. Filter by `rep` and `status` (booked, reported or canceled) |
 | `GET /bottles`, `GET /bottles/:id` | The same, where `status` is unfinished or empty. One bottle comes with its pours and discards |
 | `GET /wines`, `GET /restaurants`, `GET /restaurants/:id` | What the manager has entered, and each restaurant's declines and orders |
@@ -106,6 +107,22 @@ lineups are each for their `expected_at`, so one may say `new` for a wine whose 
 or spoiled by then. To make a visit early or out of turn, read it by itself. That gives its lineup for
 now, which is what an opening is judged by.
 
+## Handing a bottle over
+You can hand a bottle that you have to anyone with an account, and the manager can hand over anyone's.
+It moves at once, with all that's left in it, and spoils when it would have. The reply is the bottle,
+whose `rep` is always whoever has it now, or had it last. Bags, lineups, calls and lists of bottles go
+by that, so the giver gets 404 for it. In the summary, it still counts for whoever opened it.
+
+The first of these that applies refuses it:
+
+| Refusal | Cause |
+|-|-|
+| 400 `unknown_rep` | Nobody has that name, or they're disabled |
+| 409 `same_rep` | They already have the bottle |
+| 409 `empty` | Nothing is left |
+| 409 `spoiled` | It's past its keeping time |
+| 409 `bag_full` | They already have 200 unfinished bottles |
+
 ## Recording late
 Whoever records late should send `at` on openings, pours and discards alike, since anything without
 one is taken to have happened when it was recorded. An opening's or a pour's may be from the visit's
@@ -115,11 +132,15 @@ A late opening is judged by what each bottle held at its `at`. Wine that was pou
 that instant was still there. But `faulty` wine was never fit to pour, so it counts as gone whatever its
 time, and a corked bottle's replacement can be recorded late.
 
+It's also judged by who had each bottle at its `at`. One that you've handed over since still counts
+against it, and one that you've been handed since doesn't. A pour or a discard can't be recorded once
+you've handed its bottle over, so record those first.
+
 No pour or discard, however it's dated, can take more than the bottle has left now. So a forgotten pour
 is refused once the rest of its bottle has been discarded.
 
 ## What's proved, and what's tested
-A bottle *will do* if it's the representative's own, is within its keeping time, holds a tasting, and
+A bottle *will do* if the representative has it, and it's within its keeping time, holds a tasting, and
 is of a wanted wine, in a vintage that's on sale and that the restaurant hasn't declined or ordered.
 The proofs cover calls that don't panic, and take the store's tables and indexes on trust.
 
@@ -127,19 +148,25 @@ The proofs cover calls that don't panic, and take the store's tables and indexes
 - A bottle is only opened for one of the caller's booked visits, in a vintage that might be bought
   there, when none of their bottles of that wine will do, and when the other wanted wines that were
   poured or have such a bottle leave it a place.
-- A pour is only saved at the caller's booked visit, from their own bottle, within its keeping time,
-  and of a vintage that hasn't been declined there.
+- A pour is only saved at the caller's booked visit, from a bottle that they have, within its keeping
+  time, and of a vintage that hasn't been declined there.
 - A bottle's poured, remaining and discarded milliliters add up to its size, and its pours and
   discards add up to those totals. No bottle is removed, and no pour or discard is changed or removed.
+- A handover never changes what's in a bottle, its wine, its cost, or when or by whom it was opened.
+  Nothing changes who had a bottle at an earlier time.
 - A report's declines and orders reach its restaurant, and a decline is never lost.
 - Making a restaurant inactive leaves no visit booked there that has no pour, and doesn't touch one that
   has. Nobody can book an inactive restaurant.
 
 A late record is judged at the time that it gives, except that `faulty` discards and the manager's
-changes count however much later they came.
+changes count however much later they came, and that a pour goes by who has its bottle now.
 
 **Proved of the functions that the routes call:**
-- A representative's bag has all of their unfinished bottles, and no others.
+- A representative's bag has all of the unfinished bottles that they have, and no others, so each is in
+  exactly one bag.
+- A handover is accepted just when the receiver doesn't have the bottle, something is left in it, it's
+  within its keeping time, and their bag has room. It moves just that bottle, from that instant, and
+  doesn't change when it spoils.
 - In a visit's lineup, and in every lineup on a board, each `bottle` that's named will do and no
   vintage has been declined. A visit's lineup, and a board's first, never say to open a wine that has
   a bottle that will do. For a board, all of that is as of each call's `expected_at`, and a bottle from
@@ -163,8 +190,9 @@ changes count however much later they came.
 - A report's vintages are accepted just when each is on sale, or else was poured at that visit if it's
   ordered, or at any visit to that restaurant if it's declined.
 - Each count in a summary, in all, by wine and by representative, is the sum over the period's bottles
-  and visits. Waste, its cost, its percentage and sample cost per sale follow from those as NOTES.md
-  says, rounding included. Waste is never more than was opened, in milliliters or in rand.
+  and visits, with each bottle under whoever opened it. Waste, its cost, its percentage and sample cost
+  per sale follow from those as NOTES.md says, rounding included. Waste is never more than was opened,
+  in milliliters or in rand.
 - Looking up another representative's bottle or visit, or pouring from their bottle, gets the same
   refusal as if it didn't exist.
 - Of the calls that the planner has weighed, it picks one within reach if there is one, and otherwise
@@ -173,7 +201,8 @@ changes count however much later they came.
 
 **Checked on every write:** a restaurant has at most one booked visit, only the manager changes wines,
 restaurants' descriptions and representatives' areas, a representative changes only their own visits
-and bottles, a visit that has ended stays as it is, and there aren't too many wines or restaurants.
+and the bottles that they have, a visit that has ended stays as it is, and there aren't too many wines
+or restaurants.
 
 **Only tested:**
 - That each route gives those functions the right caller, time and input, and sends all of their
@@ -185,12 +214,15 @@ and bottles, a visit that has ended stays as it is, and there aren't too many wi
   day begins.
 - That a late opening is accepted if it was needed, and that closing a restaurant ends its visit just as
   a cancellation does.
+- That a bottle only goes to someone who has that name and isn't disabled, and which refusal a handover
+  gets.
 - Signing in, who may see which lists, and that no other reply gives away a representative's bottles,
   pours or order amounts. What a restaurant has tasted, declined and ordered, and that it's booked,
-  are no secret.
+  are no secret. A bottle's history goes with it when it's handed over, and `bag_full` tells a giver
+  that the receiver's bag is full.
 - Surviving crashes, retries and requests at the same time, and that a retry's lineups are up to date.
 
 The first four rest mostly on generated working days, in which representatives follow the board or
-ignore it, record things late, retry and cancel, while the manager changes wines, restaurants, areas
-and hours. Every choice of a call, expected time, lineup, refusal and summary figure is checked against
-books that share no code with the server.
+ignore it, hand bottles over, record things late, retry and cancel, while the manager changes wines,
+restaurants, areas and hours. Every choice of a call, expected time, lineup, refusal and summary figure
+is checked against books that share no code with the server.
