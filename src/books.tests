@@ -379,18 +379,19 @@ pub fn Books.booking_refusals(self, rep: Text, restaurant: Text) -> Refusals {
 
 pub fn Books.opening_refusals(
   self,
-  visit: Visit,
+  visit_id: Text,
   label: Label,
   at: Moment,
   now: Moment,
 ) -> Refusals {
+  (visit, then) = (@visits[visit_id], @before_opening(label.wine, at))
   place = @restaurants[visit.restaurant]
   [
     ("409 visit_ended", visit.ended_at is not none),
     ("400 bad_time", at < visit.booked_at or at > now),
     ("409 not_on_sale", @cost(label) is none),
     ("409 decided", (place.declined + place.ordered).has(label)),
-    ("409 not_needed", not @before_opening(label.wine, at).is_needed(visit, label.wine, at)),
+    ("409 not_needed", not then.is_needed(then.visits[visit_id], label.wine, at)),
   ]
 }
 

@@ -308,7 +308,9 @@ fn Winery.open(edit self, visit_id: Text, label: Label, when: When) -> Text? {
   opening = Opening { wine: label.wine, year: label.year, at: when.time(visit.booked_at) }
   at = opening.at else now()
   reply = @reps[visit.rep].post("/visits/{visit_id}/bottles", json.encode(opening))
-  if not is_accepted(reply, 201, @books.opening_refusals(visit, label, at, now())) { return none }
+  if not is_accepted(reply, 201, @books.opening_refusals(visit_id, label, at, now())) {
+    return none
+  }
 
   opened_at = time_at(reply, "opened_at")
   expect at <= opened_at <= (opening.at else now())
@@ -642,4 +644,16 @@ test "late records are judged by who had each bottle" (places: FirstTwo, exchang
   set_time_limit(5m)
   morning: List<Step> = [:change_restaurant(0, :places(places)), :book(0, 0), :book(1, 1), :wait(4)]
   check_days(morning + exchanges.map(exchange => exchange.step()))
+}
+
+test "a late opening gains no place from a pour that came after it" with scenarios {
+  check_days([
+    :change_restaurant(0, :places(0)),
+    :book(0, 0),
+    :book(1, 1),
+    :open(0, 3, 2025, :now),
+    :hand_over(0, :holder, 0),
+    :pour(1, 0, :tasting, :now),
+    :open(1, 3, 2025, :after(0)),
+  ])
 }
