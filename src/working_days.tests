@@ -642,7 +642,14 @@ fn Exchange.step(self) -> Step {
 test "late records are judged by who had each bottle" (places: FirstTwo, exchanges: [Exchange; 60])
     with scenarios {
   set_time_limit(5m)
-  morning: List<Step> = [:change_restaurant(0, :places(places)), :book(0, 0), :book(1, 1), :wait(4)]
+  morning: List<Step> = [
+    :change_restaurant(0, :favors(2)),
+    :change_restaurant(0, :places(places)),
+    :book(0, 0),
+    :book(1, 1),
+    :wait(4),
+  ]
+
   check_days(morning + exchanges.map(exchange => exchange.step()))
 }
 
