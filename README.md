@@ -146,8 +146,8 @@ The proofs cover calls that don't panic, and take the store's tables and indexes
 
 **Proved of every route,** including any that's added later:
 - A bottle is only opened for one of the caller's booked visits, in a vintage that might be bought
-  there, when none of their bottles of that wine will do, and when the other wanted wines that were
-  poured or have such a bottle leave it a place.
+  there, and when none of their bottles of that wine will do. The lineup also has to have a place left,
+  after the other wanted wines that were poured there or have a bottle that will do.
 - A pour is only saved at the caller's booked visit, from a bottle that they have, within its keeping
   time, and of a vintage that hasn't been declined there.
 - A bottle's poured, remaining and discarded milliliters add up to its size, and its pours and
@@ -158,46 +158,52 @@ The proofs cover calls that don't panic, and take the store's tables and indexes
 - Making a restaurant inactive leaves no visit booked there that has no pour, and doesn't touch one that
   has. Nobody can book an inactive restaurant.
 
-A late record is judged at the time that it gives, except that `faulty` discards and the manager's
-changes count however much later they came, and that a pour goes by who has its bottle now.
+A late record is judged at the time that it gives, with three exceptions. The manager's changes and
+`faulty` discards count however much later they came. A bottle of the same wine that was opened
+afterward, within the keeping time, counts against an opening. A pour goes by who has its bottle now.
+Times are taken on trust, so a discard that's dated earlier can excuse an opening, even if a colleague
+records it after a handover.
 
 **Proved of the functions that the routes call:**
 - A representative's bag has all of the unfinished bottles that they have, and no others, so each is in
   exactly one bag.
-- A handover is accepted just when the receiver doesn't have the bottle, something is left in it, it's
-  within its keeping time, and their bag has room. It moves just that bottle, from that instant, and
-  doesn't change when it spoils.
+- Once its receiver has been found, a handover is accepted just when they don't have the bottle,
+  something is left in it, it's within its keeping time, and their bag has room. It moves just that
+  bottle, from that instant, and doesn't change when it spoils. Finding the receiver is only tested.
 - In a visit's lineup, and in every lineup on a board, each `bottle` that's named will do and no
   vintage has been declined. A visit's lineup, and a board's first, never say to open a wine that has
   a bottle that will do. For a board, all of that is as of each call's `expected_at`, and a bottle from
   an earlier call is shown as spoiling later than that.
 - Each call on a board that has no pour is expected within its restaurant's hours. None is expected
   before now, or less than an hour after the one before. One that needs a drive is expected at least two
-  hours after the one before, or if it's the first, an hour after each of today's reports. A call is
-  timed for the first moment that its hours allow after arriving.
+  hours after the one before, or if it's the first, an hour after each of today's reports.
+- The function that times one call picks the first moment that its hours allow after arriving. That a
+  board expects no call later than it has to is only tested.
 - A board has every one of the representative's booked visits, and none that has a pour is below one
   that hasn't. While a visit is under way in one area, no call without a pour is expected in another
   less than two hours from now.
 - Asking for calls books no restaurant outside the representative's areas.
 - The function that chooses a lineup fills its places from open bottles first, and then with the
   likeliest wines that have a vintage to offer. It names only wanted wines, none twice and none that's
-  been poured. For a board's later calls, that's relative to a forecast bag, which is only proved to
-  make no stored bottle out to be fresher or fuller than it is.
+  been poured. For a board's later calls, it goes by a forecast of what the earlier ones will leave in
+  the bag. All that's proved of the forecast is that it makes no bottle fresher or fuller than it is.
 - An opening that isn't late is accepted if the visit's lineup calls for it and the bag has room. A
   pour that keeps the rule above is accepted if the bottle has that much now and the visit has room,
   and a discard just when the bottle has that much now and any `at` is in range. An opening adds one
   full bottle, the others take just the amount given, and a discard is saved with its reason and time.
-- A report's vintages are accepted just when each is on sale, or else was poured at that visit if it's
-  ordered, or at any visit to that restaurant if it's declined.
+- A report may order a vintage just when it's on sale or was poured at that visit, and decline one just
+  when it's on sale or was ever poured at that restaurant. A separate check, which is only tested,
+  refuses a report that names a vintage twice.
 - Each count in a summary, in all, by wine and by representative, is the sum over the period's bottles
   and visits, with each bottle under whoever opened it. Waste, its cost, its percentage and sample cost
   per sale follow from those as NOTES.md says, rounding included. Waste is never more than was opened,
   in milliliters or in rand.
 - Looking up another representative's bottle or visit, or pouring from their bottle, gets the same
   refusal as if it didn't exist.
-- Of the calls that the planner has weighed, it picks one within reach if there is one, and otherwise
-  one of the soonest. Among those, it picks one that saves the most bottles about to spoil, and never
-  one with nothing open to pour if another has something.
+- The function that compares possible calls picks one within reach if there is one, and otherwise one
+  of the soonest. Among those, it picks one that saves the most bottles about to spoil, and never one
+  with nothing open to pour if another has something. Which restaurants it's given, how many bottles
+  each would save, and that its pick is the one booked are only tested.
 
 **Checked on every write:** a restaurant has at most one booked visit, only the manager changes wines,
 restaurants' descriptions and representatives' areas, a representative changes only their own visits
@@ -208,14 +214,12 @@ or restaurants.
 - That each route gives those functions the right caller, time and input, and sends all of their
   answer, with each figure under its own name.
 - Which of several usable bottles or vintages a lineup names, the order of its open bottles, the rest
-  of the forecast, weighing restaurants, and follow-ups.
-- The rest of a board's order, that calls are chosen for a day in that order, what's within reach, and
-  that a first drive takes no longer than it has to. The same goes for how areas are matched, and when a
-  day begins.
+  of the forecast, which bottles are in `pour_away`, and follow-ups.
+- The rest of a board's order, that calls are chosen for a day in that order, what's within reach, how
+  areas are matched, and when a day begins.
 - That a late opening is accepted if it was needed, and that closing a restaurant ends its visit just as
   a cancellation does.
-- That a bottle only goes to someone who has that name and isn't disabled, and which refusal a handover
-  gets.
+- That a bottle never goes to someone who's disabled, and which refusal a handover gets.
 - Signing in, who may see which lists, and that no other reply gives away a representative's bottles,
   pours or order amounts. What a restaurant has tasted, declined and ordered, and that it's booked,
   are no secret. A bottle's history goes with it when it's handed over, and `bag_full` tells a giver
