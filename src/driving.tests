@@ -1,11 +1,11 @@
 // Boards that can be driven. All times are South African, and each test begins on Monday at 09:00.
 import json
 import time
-import server/scenarios { Reply, TestClient, checkpoint, move_clock }
+import server/scenarios { Reply, TestClient }
 import ./samples { local }
 import ./scene {
   add_rep, add_restaurant, add_wine, book_visit, created, log_in, open_bottle, pour_from, refusal,
-  set_area, set_hours, span, with_server,
+  set_area, set_clock, set_hours, span, with_server,
 }
 import ./wine { KeepingHours }
 
@@ -13,8 +13,6 @@ with scenarios
 
 // The Chenin keeps for 48 hours.
 data Week { manager: TestClient, ann: TestClient, chenin: Text }
-
-fn set_clock(to: Moment) { move_clock(to - Moment.from_ms(checkpoint().at)) }
 
 fn with_week(scene: fn(Week)) {
   with_server(() => {

@@ -1,11 +1,11 @@
 // Handing a bottle to a colleague. All times are South African, and begin on Monday 1 March 2027.
 import json
 import tasks
-import server/scenarios { Reply, TestClient, anonymous, checkpoint, kill, move_clock, start }
+import server/scenarios { Reply, TestClient, anonymous, kill, move_clock, start }
 import ./samples { local }
 import ./scene {
   add_restaurant, add_wine, book_visit, created, credentials, hand_over, log_in, open_bottle,
-  pour_from, refusal, with_server,
+  pour_from, refusal, set_clock, with_server,
 }
 
 with scenarios
@@ -25,8 +25,6 @@ data Team {
   at_a: Text,
   bottle: Text,
 }
-
-fn set_clock(to: Moment) { move_clock(to - Moment.from_ms(checkpoint().at)) }
 
 fn with_team(scene: fn(Team)) {
   with_server(() => {
