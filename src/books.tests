@@ -221,7 +221,7 @@ pub fn Books.lineup(self, visit: Visit, at: Moment) -> List<Item> {
 
   open.sort_by(id => @spoils_at(@bottles[id]))
   items = open.map(id => @item(@bottles[id].label, id)) + new
-  items.first_items(max(profile.lineup_size - poured.size, 0))
+  items.first_items(max(profile.lineup_size - poured.intersection(Set.of(profile.wines)).size, 0))
 }
 
 // One call on a board.

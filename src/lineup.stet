@@ -120,10 +120,10 @@ fn vintage_to_open(wine_id: Str, wine: Wine, restaurant: Restaurant) -> WineYear
 }
 
 // Chooses what's still to be poured at a visit. `poured` has the ids of the wines that already
-// have been, once each, and they count toward the lineup's size.
+// have been, and those that the restaurant wants count toward the lineup's size.
 pub fn choose(bag: Bag, restaurant: Restaurant, poured: [Text], at: Moment) -> Lineup {
   spec wanted = restaurant.profile.wines
-  spec room = max(restaurant.profile.lineup_size - poured.size, 0)
+  spec room = max(restaurant.profile.lineup_size - wanted.count(id => poured.has(id)), 0)
 
   // Each bottle will do, so none is past its keeping time. Its wine is wanted and not yet poured.
   claim every pick in result.from_open {
@@ -156,7 +156,7 @@ pub fn choose(bag: Bag, restaurant: Restaurant, poured: [Text], at: Moment) -> L
 
   // While there's room, and so before anything is opened, every wine that can be poured from an
   // open bottle is.
-  claim if result.from_open.size + poured.size < restaurant.profile.lineup_size {
+  claim if result.from_open.size < room {
     every id in restaurant.profile.wines {
       if bag.get(id) is some(shelf) and not poured.has(id) and has_usable(shelf, restaurant, at) {
         any pick in result.from_open { shelf.samples.has(pick.sample) }
@@ -229,12 +229,11 @@ pub fn may_open(bag: Bag, restaurant: Restaurant, poured: [Text], id: Text, at: 
     places_taken(bag, restaurant, poured, id, at) < restaurant.profile.lineup_size
   }
 
-  // A replacement is allowed whenever open bottles and the other poured wines leave it a place.
+  // A replacement is allowed whenever the other wanted wines leave it a place.
   spec rest = poured.filter(other => other != id)
   claim if poured.has(id)
       and openable(wanted, bag, restaurant, rest, at).has(id)
-      and rest.size + pourable(wanted, bag, restaurant, rest, at).size
-        < restaurant.profile.lineup_size {
+      and places_taken(bag, restaurant, poured, id, at) < restaurant.profile.lineup_size {
     result
   }
 

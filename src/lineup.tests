@@ -1,3 +1,4 @@
+import ./restaurant { LineupSize }
 import ./samples { bag_of, buyer_of, chenin, label, noon, sample }
 
 // Shows a lineup as the ids of its open bottles, and then the vintages to open.
@@ -53,4 +54,28 @@ test "the wines that have been poured keep their places" {
   expect shown(bag, oak, poured: ["a"]) == "new b 2025, new c 2025"
   expect shown(bag, oak, poured: ["a", "b", "c"]) == ""
   expect shown(bag, oak, poured: ["a", "b", "c", "x"]) == ""
+}
+
+type WineNumber = Int where 0 <= it <= 3
+
+fn wine_ids(numbers: [WineNumber]) -> List<Text> {
+  Set.of(numbers.map<Text>(number => ["a", "b", "c", "d"][number])).keys()
+}
+
+test "pouring an unwanted wine changes no lineup, and no opening" (
+  wanted: [WineNumber; 3],
+  open: [WineNumber; 2],
+  poured: [WineNumber; 2],
+  lineup_size: LineupSize,
+) {
+  var oak = buyer_of(wine_ids(wanted))
+  oak.profile.lineup_size = lineup_size
+  bag = bag_of(wine_ids(open).map(id => sample("{id}1", id)))
+  all_poured = wine_ids(poured) + ["x"]
+  asked_for = all_poured.filter(id => oak.profile.wines.has(id))
+
+  expect shown(bag, oak, all_poured) == shown(bag, oak, asked_for)
+  for id in bag.keys() {
+    expect may_open(bag, oak, all_poured, id, noon) == may_open(bag, oak, asked_for, id, noon)
+  }
 }
