@@ -28,6 +28,7 @@
     poured there too.
 13. An unfinished bottle is always in exactly one person's bag.
 14. Handing a bottle over never changes what's in it, or when it spoils.
+15. Pouring a wine that a restaurant doesn't want never takes a place in its lineup.
 
 ## Other rules
 - A bottle is past its keeping time from the instant that the time is up. A change to a wine's keeping
@@ -41,6 +42,8 @@
 - The lineup names the newest such vintage to open, but any of them may be opened.
 - A wine leaves the lineup once it's poured, but its bottle may be replaced if it will no longer do,
   so long as the restaurant wants the wine and no open bottle could take its place.
+- A poured wine takes a place in the lineup only if it's among the restaurant's wines now, even for a
+  late opening. Any other pour counts in every other way.
 - A pour needn't be in the lineup, but it's refused if the bottle had spoiled or the vintage was
   declined. Wine that was poured anyway is recorded as a discard.
 - A late opening is judged by the wines and restaurants as they're described now. It's also refused if

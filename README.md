@@ -183,10 +183,11 @@ records it after a handover.
   that hasn't. While a visit is under way in one area, no call without a pour is expected in another
   less than two hours from now.
 - Asking for calls books no restaurant outside the representative's areas.
-- The function that chooses a lineup fills its places from open bottles first, and then with the
-  likeliest wines that have a vintage to offer. It names only wanted wines, none twice and none that's
-  been poured. For a board's later calls, it goes by a forecast of what the earlier ones will leave in
-  the bag. All that's proved of the forecast is that it makes no bottle fresher or fuller than it is.
+- The function that chooses a lineup gives a poured wine a place only if the restaurant wants it. It
+  fills the other places from open bottles first, and then with the likeliest wines that have a vintage
+  to offer. It names only wanted wines, none twice and none that's been poured. For a board's later
+  calls, it goes by a forecast of what the earlier ones will leave in the bag. All that's proved of the
+  forecast is that it makes no bottle fresher or fuller than it is.
 - An opening that isn't late is accepted if the visit's lineup calls for it and the bag has room. A
   pour that keeps the rule above is accepted if the bottle has that much now and the visit has room,
   and a discard just when the bottle has that much now and any `at` is in range. An opening adds one

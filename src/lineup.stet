@@ -175,7 +175,8 @@ pub fn choose(bag: Bag, restaurant: Restaurant, poured: [Text], at: Moment) -> L
   claim result.to_open.map(label => label.wine)
     == openable(wanted, bag, restaurant, poured, at).first_items(room - result.from_open.size)
 
-  places = max(restaurant.profile.lineup_size - poured.size, 0)
+  taken = restaurant.profile.wines.count(id => poured.has(id))
+  places = max(restaurant.profile.lineup_size - taken, 0)
   var from_open = List<Pick>(), to_open = List<WineYear>()
   for done, id in restaurant.profile.wines {
     invariant from_open.size == pourable(wanted[..done], bag, restaurant, poured, at).size
@@ -273,12 +274,11 @@ proof fn places_are_poured_or_pourable(
 ) {
   spec wanted = restaurant.profile.wines
 
-  require every other in poured { other == id or others.has(other) }
+  require every other: Text { others.has(other) == (other != id and poured.has(other)) }
 
-  claim places_taken(bag, restaurant, poured, id, at)
-    <= others.size + pourable(wanted, bag, restaurant, others, at).size
-
-  prove every other: Text { wanted.count_of(other) <= 1 }
-  prove wanted.all_distinct(other => other)
-  pigeonhole(wanted.filter(other => others.has(other)), other => other, others)
+  claim if not (bag.get(id) is some(shelf) and has_usable(shelf, restaurant, at)) {
+    places_taken(bag, restaurant, poured, id, at)
+      == wanted.count(other => others.has(other))
+        + pourable(wanted, bag, restaurant, others, at).size
+  }
 }
