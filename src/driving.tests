@@ -349,3 +349,68 @@ test "visits under way need no drive, from a report or from each other, and stay
     expect w.times() == ["B Tue 2 09:00", "C Tue 2 10:00", "A Tue 2 12:00"]
   })
 }
+
+// Ann has booked A, in Paarl, whose hours on Monday begin at 10:30. B is in Hermanus. Returns the
+// path of her visit.
+fn Week.book_paarl(self, until: Str) -> Text {
+  _ = @add("B", area: "Hermanus")
+  book_visit(@ann, @add("A", [span("mon", "10:30", until)], "Paarl"))
+}
+
+test "no call is booked that would make a booked visit miss its day" {
+  with_week(w => {
+    visit = w.book_paarl(until: "11:00")
+    expect w.ask_for(2) == ["A Mon 1 10:30 new"]
+    expect w.manager.get("/visits").int_at("items.size") == 1
+
+    set_clock(local(1, "10:30"))
+    expect pour_from(w.ann, visit, created(open_bottle(w.ann, visit, w.chenin))).status() == 200
+    expect w.ask_for(2) == ["A Mon 1 10:30 poured", "B Mon 1 12:30 open"]
+  })
+}
+
+test "a call may move a booked visit within its day" {
+  with_week(w => {
+    _ = w.book_paarl(until: "12:00")
+    expect w.ask_for(2) == ["B Mon 1 09:00 new", "A Mon 1 11:00 earlier_call"]
+  })
+}
+
+test "booking stops at the first call that would put any visit off, and keeps those before it" {
+  with_week(w => {
+    _ = book_visit(w.ann, w.add("A", [span("mon", "11:30", "13:00")]))
+    _ = book_visit(w.ann, w.add("B", [span("mon", "12:30", "13:00")]))
+
+    // D would hold A up until 12:00, which is too late for B. E would do no harm, but isn't next.
+    _ = w.add("C")
+    _ = w.add("D", [span("mon", "11:00", "12:00")])
+    _ = w.add("E", [span("tue", "09:00", "12:00")])
+    expect w.ask_for(5)
+      == ["C Mon 1 09:00 new", "A Mon 1 11:30 earlier_call", "B Mon 1 12:30 earlier_call"]
+  })
+}
+
+test "a visit can't be moved past midnight in South Africa, but can past midnight UTC" {
+  with_week(w => {
+    hours = [
+      span("mon", "23:30", "24:00"),
+      span("tue", "00:00", "00:30"),
+      span("tue", "01:45", "03:00"),
+    ]
+    _ = book_visit(w.ann, w.add("A", hours, "Paarl"))
+    _ = w.add("B", area: "Hermanus")
+
+    set_clock(local(1, "22:00"))
+    expect w.ask_for(2) == ["A Mon 1 23:30 new"]
+    set_clock(local(2, "00:30"))
+    expect w.ask_for(2) == ["B Tue 2 00:30 new", "A Tue 2 02:30 earlier_call"]
+  })
+}
+
+test "booking your own choice may still put a visit off" {
+  with_week(w => {
+    _ = w.book_paarl(until: "11:00")
+    _ = book_visit(w.ann, w.add("C", area: "Hermanus"))
+    expect w.times() == ["C Mon 1 09:00", "A Mon 8 10:30"]
+  })
+}
