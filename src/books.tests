@@ -38,7 +38,7 @@ pub Profile is Json
 
 pub fn plain(area: Str) -> Text { area.trim().lower_ascii() }
 
-fn local_date(at: Moment) -> time.Date { time.date(at + 2h) }
+pub fn local_date(at: Moment) -> time.Date { time.date(at + 2h) }
 
 pub fn Profile.sees_callers(self, at: Moment) -> Bool {
   day = weekdays[local_date(at).weekday() - 1]
@@ -294,7 +294,7 @@ fn Books.next(self, booked: [Option], unbooked: [Option]) -> Option? {
     else @best(unbooked.filter(it => it.begins_at == soonest))
 }
 
-// A representative's board, once they've asked for `count` calls, if each is made as it says.
+// A representative's board, once it's been topped up to `count` calls, if each is made as it says.
 pub fn Books.board(self, rep: Text, now: Moment, count: Int = 0) -> List<Call> {
   var plan = copy self, board = List<Call>()
   var waiting = @booked().filter((_, visit) => visit.rep == rep), free = @bookable(rep, now)
@@ -327,6 +327,19 @@ pub fn Books.board(self, rep: Text, now: Moment, count: Int = 0) -> List<Call> {
       lineup,
     })
   }
+}
+
+// Their board once they've asked for `count` calls, which stops short of putting a visit off.
+pub fn Books.board_on_asking(self, rep: Text, now: Moment, count: Int) -> List<Call> {
+  had = @board(rep, now)
+  var size = had.size
+  while size < count {
+    dates = Map.of(@board(rep, now, size + 1), it => (it.restaurant, local_date(it.expected_at)))
+    if had.any(it => dates[it.restaurant] > local_date(it.expected_at)) { break }
+    size += 1
+  }
+
+  @board(rep, now, size)
 }
 
 fn Books.is_needed(self, visit: Visit, wine: Text, at: Moment) -> Bool {

@@ -4,7 +4,7 @@ import json
 import server/scenarios { Reply, TestClient, checkpoint, move_clock, power_loss, start }
 import ./books {
   Books, Call, Cost, Discard, Figures, Handover, Item, Label, Money, Order, Profile, Refusals,
-  Report, Restaurant, Scope, Span, Visit, Wine, weekdays,
+  Report, Restaurant, Scope, Span, Visit, Wine, local_date, weekdays,
 }
 import ./scene { created, credentials, hand_over, log_in, refusal, set_areas, with_server }
 
@@ -238,11 +238,21 @@ fn Winery.new_booking(self, rep: Text, path: Text, body: Text) -> Booking {
 }
 
 fn Winery.ask(edit self, rep: Text, count: Int) -> Reply {
+  had = calls_on(@reps[rep].get("/calls"))
   booking = @new_booking(rep, "/calls", json.object().put("count", count).finish())
   board = booking.send()
   @bookings.push(booking)
   calls = calls_on(board)
-  expect calls == @books.board(rep, answered_at(calls, booking.at), count)
+
+  // Whatever the books say, each visit that they had is still on the board, and on no later day.
+  for was in had {
+    expect calls.any(
+      it => it.restaurant == was.restaurant
+        and local_date(it.expected_at) <= local_date(was.expected_at)
+    )
+  }
+
+  expect calls == @books.board_on_asking(rep, answered_at(calls, booking.at), count)
 
   for call in 0..board.int_at("visits.size") {
     (id, place) = (board.text_at("visits.{call}.id"), board.text_at("visits.{call}.restaurant.id"))
@@ -590,6 +600,31 @@ test "boards follow areas and hours" (sites: [Site; 5], errands: [(Errand, Erran
       Step.wait(hours),
     ])
   )
+}
+
+// Here each restaurant sees callers for just one of the next few hours, so a call easily crowds out
+// another. Ann books one or two, and asks for more. They're all canceled before the next day.
+data TightDay { slots: [(Area?, Choice); 5], own: [Choice; 2], more: Choice }
+
+fn TightDay.steps(self) -> List<Step> {
+  map = List.filled_by(5, i => {
+    (area, delay) = @slots[i]
+    Step.relocate(i, Site {
+      area,
+      shifts: [Shift { day: none, from: 11 + delay, length: 0 }, none],
+    })
+  })
+
+  map
+    + @own.map(restaurant => Step.book(0, restaurant))
+    + [Step.ask(0, @more)]
+    + List.filled(5, Step.cancel(0))
+    + List.filled(2, Step.wait(12))
+}
+
+test "asking for calls never puts a visit off" (days: [TightDay; 6]) with scenarios {
+  set_time_limit(5m)
+  check_days(days.flat_map(day => day.steps()))
 }
 
 // Those days seldom bring several records of one wine together. Here, they're all for two wines at
