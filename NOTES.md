@@ -29,6 +29,7 @@
 13. An unfinished bottle is always in exactly one person's bag.
 14. Handing a bottle over never changes what's in it, or when it spoils.
 15. Pouring a wine that a restaurant doesn't want never takes a place in its lineup.
+16. Asking for calls never puts a visit that I already had off to a later day.
 
 ## Other rules
 - A bottle is past its keeping time from the instant that the time is up. A change to a wine's keeping

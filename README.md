@@ -40,7 +40,7 @@ code and a `message`. Send an `Idempotency-Key` header to make a write safe to r
 |-|-|
 | `POST /login`, `POST /logout` | `name`, `password`. The reply has a bearer `token` |
 | `PUT /me/password` | `old_password`, `password` |
-| `POST /calls` | Books the best calls until you have `count?` (3), and returns your board |
+| `POST /calls` | Books the best calls until you have `count?` (3) or the next would put a visit off, and returns your board |
 | `GET /calls` | Your board: `visits` in order, each with its lineup, `expected_at` and `restaurant.area`, and spoiled bottles to `pour_away` |
 | `POST /restaurants/:id/visits` | Books a restaurant of your own choice, as for an appointment |
 | `POST /visits/:id/bottles` | Opens a bottle that the lineup calls for: `wine`, `year`, `at?` |
@@ -94,6 +94,11 @@ place before its first pour, and one that's left unreported after a pour stays o
 areas or have none. Visits under way go first. Then a booked visit within reach goes next, or else the
 best restaurant within reach is booked. Failing both, it takes whatever can begin soonest, and a booked
 visit wins a tie.
+
+Booking stops just before the first call that would put a visit that you already had on a later day, in
+South African time, than your board gave before you asked. The reply is then your board as usual, with
+fewer visits than `count`. A visit may still move within its day, and booking a restaurant of your own
+choice may move it further.
 
 The best restaurant would taste the most open bottles that spoil within a day of its call's beginning.
 Ties go to one with any open bottle to pour, then to one that needs no drive, then to the most open

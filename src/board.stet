@@ -378,7 +378,27 @@ fn next_call(
   best_prospect(state, day, unbooked)?.restaurant_id
 }
 
-// Books the best calls for whoever is making the change, until they have `count` or none is left.
+// The day on which a representative's board expects each of their visits, by the visit's id.
+fn expected_days(state: State, rep: Str, now: Moment) -> Map<Text, Moment> {
+  var day = start_day(state, rep, now), waiting = booked(state, rep), days = Map<Text, Moment>()
+  while next_visit(state, day, waiting) is some(place) {
+    (id, visit) = waiting.remove(place)
+    days[id] = hours.start_of_day(play_visit(state, edit day, id, visit).begins_at)
+  }
+
+  days
+}
+
+// Whether their board expects any of these visits on a later day than the one that it's given.
+fn puts_off(state: State, rep: Str, now: Moment, planned: Map<Text, Moment>) -> Bool {
+  if planned.is_empty() { return false }
+
+  days = expected_days(state, rep, now)
+  planned.any((id, day) => days[id] > day)
+}
+
+// Books the best calls for whoever is making the change, until they have `count`, none is left, or
+// the next would put a visit that they already had off to a later day.
 pub fn fill(edit state: State, edit tx: Tx, count: Int) {
   // Nobody is sent outside their areas.
   claim every id: Text {
@@ -391,6 +411,7 @@ pub fn fill(edit state: State, edit tx: Tx, count: Int) {
   room = count - waiting.size
   if room <= 0 { return }
 
+  planned = expected_days(state, tx.user_id, tx.now)
   var day = start_day(state, tx.user_id, tx.now), unbooked = candidates(state, tx.user_id, tx.now)
   for _ in 0..room {
     invariant every it in unbooked { terms.is_in_territory(old state, tx.user_id, it.id) }
@@ -401,9 +422,13 @@ pub fn fill(edit state: State, edit tx: Tx, count: Int) {
     }
 
     id = next_call(state, edit day, edit waiting, unbooked) else return
+    var with_call = copy state
+    _ = book(edit with_call, edit tx, id)
+    if puts_off(with_call, tx.user_id, tx.now, planned) { return }
+
+    state = with_call
     unbooked.retain(other => other.id != id)
     _ = day.make_call(state.restaurant(id), [])
-    _ = book(edit state, edit tx, id)
   }
 }
 
