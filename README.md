@@ -214,7 +214,8 @@ records it after a handover.
 **Checked on every write:** a restaurant has at most one booked visit, only the manager changes wines,
 restaurants' descriptions and representatives' areas, a representative changes only their own visits
 and the bottles that they have, a visit that has ended stays as it is, and there aren't too many wines
-or restaurants.
+or restaurants. Before a request for calls books one, it checks that no visit would be put off to a
+later day, and it's proved to keep no booking that fails that check.
 
 **Only tested:**
 - That each route gives those functions the right caller, time and input, and sends all of their
@@ -222,7 +223,8 @@ or restaurants.
 - Which of several usable bottles or vintages a lineup names, the order of its open bottles, the rest
   of the forecast, which bottles are in `pour_away`, and follow-ups.
 - The rest of a board's order, that calls are chosen for a day in that order, what's within reach, how
-  areas are matched, and when a day begins.
+  areas are matched, and when a day begins. That the check for a visit that's put off goes by the days
+  that the board shows, and that booking stops no sooner than it has to.
 - That a late opening is accepted if it was needed, and that closing a restaurant ends its visit just as
   a cancellation does.
 - That a bottle never goes to someone who's disabled, and which refusal a handover gets.

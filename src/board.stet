@@ -407,6 +407,9 @@ pub fn fill(edit state: State, edit tx: Tx, count: Int) {
     }
   }
 
+  // No visit that they already had is put off to a later day.
+  claim not puts_off(state, tx.user_id, tx.now, expected_days(old state, tx.user_id, tx.now))
+
   var waiting = booked(state, tx.user_id)
   room = count - waiting.size
   if room <= 0 { return }
@@ -414,6 +417,7 @@ pub fn fill(edit state: State, edit tx: Tx, count: Int) {
   planned = expected_days(state, tx.user_id, tx.now)
   var day = start_day(state, tx.user_id, tx.now), unbooked = candidates(state, tx.user_id, tx.now)
   for _ in 0..room {
+    invariant not puts_off(state, tx.user_id, tx.now, planned)
     invariant every it in unbooked { terms.is_in_territory(old state, tx.user_id, it.id) }
     invariant every id: Text {
       if (old state).visits.row(id) is none and state.visits.row(id) is some(visit) {
