@@ -191,8 +191,29 @@ test "a bottle still counts for whoever opened it" {
 
 test "a name finds a receiver just when it would log them in" {
   with_team(t => {
-    expect t.manager.post("/reps", `{"name":"Zoë","password":"bo password"}`).status() == 201
-    name = each<Text>("BO", "ZOË", "Zoe\u{308}", "Zoe", " bo", "bo ", "", "b".repeat(60_000))
+    for added in ["Zoë", "Bo@winery.example", "zoë+wine@winery.example"] {
+      account = json.object().put("name", added).put("password", "bo password").finish()
+      expect t.manager.post("/reps", account).status() == 201
+    }
+
+    name = each<Text>(
+      "BO",
+      "ZOË",
+      "Zoe\u{308}",
+      "Zoe",
+      " bo",
+      "bo ",
+      "",
+      "b".repeat(60_000),
+      "bo@WINERY.example",
+      " bo@winery.example",
+      "bo@winery.example.",
+      "b.o@winery.example",
+      "bo+wine@winery.example",
+      "ZOE\u{308}+wine@winery.example",
+      "zoë@winery.example",
+      "bo@",
+    )
     login = json.object().put("name", name).put("password", "bo password").finish()
     (session, handed) = (anonymous().post("/login", login), hand_over(t.ann, t.bottle, name))
     if session.status() == 200 {
@@ -200,6 +221,23 @@ test "a name finds a receiver just when it would log them in" {
     } else {
       expect refusal(handed) == "400 unknown_rep"
     }
+  })
+}
+
+test "someone whose name is an email address can be handed a bottle, until they're disabled" {
+  with_team(t => {
+    id = created(t.manager.post("/reps", credentials("cy@winery.example")))
+    cy = log_in("cy@winery.example")
+    if each(false, true) { start([]) }
+
+    expect hand_over(t.ann, t.bottle, "Cy@Winery.Example").status() == 200
+    expect cy.get("/bottles/{t.bottle}").text_at("rep") == id
+    expect refusal(hand_over(cy, t.bottle, "cy@winery.example")) == "409 same_rep"
+    t.hand(cy, "ann")
+
+    expect refusal(hand_over(t.ann, t.bottle, "cy@other.example")) == "400 unknown_rep"
+    expect t.manager.post("/reps/{id}/disable", "").status() == 204
+    expect refusal(hand_over(t.ann, t.bottle, "cy@winery.example")) == "400 unknown_rep"
   })
 }
 
