@@ -106,7 +106,10 @@ data Handing is Json { to: Text }
 fn hand_over(caller: SignedIn<Text>, request: Request, id: Str, handing: Handing) -> Response {
   database.write(request, caller, (state, tx) => {
     _ = access.bottle(state, access.writer_for(tx), id)
-    receiver = tx.members.by_name(handing.to) else fail unknown_rep()
+
+    // As for logging in, an email address needn't be confirmed. Only a manager can add an account,
+    // so no stranger can have taken one.
+    receiver = tx.members.any_by_name(handing.to) else fail unknown_rep()
     if receiver.disabled { fail unknown_rep() }
 
     tasting.hand_over(edit state, edit tx, id, receiver.id)
