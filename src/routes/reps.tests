@@ -1,5 +1,8 @@
-import server/scenarios { anonymous }
-import ../scene { add_rep, created, credentials, log_in, refusal, set_areas, with_server }
+import server/scenarios { anonymous, start }
+import ../scene {
+  add_rep, add_restaurant, book_visit, created, credentials, log_in, refusal, set_areas,
+  with_server, with_winery,
+}
 
 with scenarios
 
@@ -74,5 +77,43 @@ test "the manager gives a representative up to 50 areas that aren't blank" {
         .map(i => "{reps.text_at("items.{i}.name")} {reps.json_at("items.{i}.areas")}")
         .sorted()
       == [`ann ["Paarl ","Franschhoek"]`, "manager []"]
+  })
+}
+
+fn restart_as(name: Str) {
+  start(["MANAGER_NAME={name}", "MANAGER_PASSWORD={name} password"])
+}
+
+fn id_of(name: Str) -> Text { anonymous().post("/login", credentials(name)).text_at("id") }
+
+test "a new manager can shut out the one who left, but not the other way around" {
+  with_server(() => {
+    (first, first_id) = (log_in("manager"), id_of("manager"))
+    restart_as("second")
+    (second, second_id) = (log_in("second"), id_of("second"))
+    for manager in [first, second] {
+      expect refusal(manager.post("/reps/{second_id}/disable", "")) == "403 outranked"
+    }
+
+    expect second.post("/reps/{first_id}/disable", "").status() == 204
+    expect first.get("/summary").status() == 401
+    expect refusal(anonymous().post("/login", credentials("manager"))) == "403 shut_out"
+    restart_as("manager")
+    expect refusal(anonymous().post("/login", credentials("manager"))) == "403 shut_out"
+
+    restart_as("third")
+    third = log_in("third")
+    expect third.put("/reps/{second_id}/password", `{"password":"for one day"}`).status() == 204
+    expect third.post("/reps/{second_id}/disable", "").status() == 204
+  })
+}
+
+test "disabling an earlier manager cancels their visits, as for a representative" {
+  with_winery(w => {
+    visit = book_visit(w.manager, add_restaurant(w.manager, "Oak", [w.rose]))
+    restart_as("second")
+    second = log_in("second")
+    expect second.post("/reps/{id_of("manager")}/disable", "").status() == 204
+    expect second.get(visit).text_at("status") == "canceled"
   })
 }
