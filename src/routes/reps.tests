@@ -117,3 +117,53 @@ test "disabling an earlier manager cancels their visits, as for a representative
     expect second.get(visit).text_at("status") == "canceled"
   })
 }
+
+// Ann is a representative. The others are managers once the server has been started with their
+// name.
+type Person = ann | manager | second | third | fourth
+
+type Action = disable | enable | reset_password
+type Event = restart(Person) | act(by: Person, action: Action, on: Person)
+
+test "a manager has power over just those before them, through any restarts" (events: [Event; 40]) {
+  with_winery(_ => {
+    var ranks: List<Person> = [:ann, :manager], disabled = Set<Person>()
+    var ids = Map.of(ranks, person => (person, id_of(person.name)))
+    for event in events {
+      match event {
+        :restart(person) => {
+          restart_as(person.name)
+          if not ranks.has(person) {
+            ranks.push(person)
+            ids[person] = id_of(person.name)
+          }
+        }
+        :act(by, action, on) => {
+          (some(rank), some(other_rank)) = (ranks.find(by), ranks.find(on)) else continue
+          if disabled.has(by) {
+            expect refusal(anonymous().post("/login", credentials(by.name))) == "403 shut_out"
+            continue
+          }
+
+          (client, path) = (log_in(by.name), "/reps/{ids[on]}")
+          reply = if action is :reset_password {
+            client.put(
+              "{path}/password",
+              json.object().put("password", "{on.name} password").finish(),
+            )
+          } else {
+            client.post("{path}/{action.name}", "")
+          }
+
+          if rank > other_rank {
+            expect reply.status() == 204
+            if action is :disable { disabled.add(on) }
+            if action is :enable { disabled.retain(person => person != on) }
+          } else {
+            expect refusal(reply) == if by is :ann { "403 forbidden" } else { "403 outranked" }
+          }
+        }
+      }
+    }
+  })
+}
