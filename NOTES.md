@@ -98,6 +98,8 @@
   that were already inactive. The manager can cancel them.
 - The manager may cancel anyone's visit, and discard from or hand over anyone's bottle, but can't open,
   pour or report for them. The manager can be handed a bottle too.
+- Older data may have several managers of the same rank, who can't disable, enable or reset each other.
+  A newly added manager outranks them all.
 - A login lasts 30 days.
 - A write that's retried with its idempotency key within a day isn't done again, and gets its first
   reply. But a retried booking gets the board or the visit as it is now.

@@ -10,7 +10,7 @@ sales manager sees waste, follow-up visits and sample cost per sale.
     MANAGER_NAME=manager MANAGER_PASSWORD='a long password' tmp/main
 
 It listens on `HOST` and `PORT` (127.0.0.1 and 8080), and keeps its data in the folder `DATA` (data).
-The manager's two settings are only needed the first time. Here's a first sale, from another shell:
+The manager's two settings are only needed to add a manager. Here's a first sale, from another shell:
 
 ```sh
 api() { curl -s "127.0.0.1:8080$2" -H "Authorization: Bearer $1" ${3:+--json "$3"}; }
@@ -30,6 +30,15 @@ api $ann /visits/$visit/report '{"orders":[{"wine":"'$wine'","year":2025,"bottle
 
 api $manager /summary
 ```
+
+## Replacing a manager
+1. Restart with the new manager's `MANAGER_NAME` and `MANAGER_PASSWORD`. The name has to be one that no
+   account has had, since restarting with a name that's been used changes nothing.
+2. Log in as the new manager, find the old one in `GET /reps`, and send `POST /reps/:id/disable`. Until
+   then, they keep their access.
+
+A manager can disable, enable and reset the password of every earlier manager, just as for a
+representative. Doing any of those to yourself, or to a later manager, gets 403 `outranked`.
 
 ## Routes
 Bodies are JSON, money is in rand, and times are RFC 3339. A field marked `?` may be left out. A list
@@ -228,6 +237,7 @@ later day, and it's proved to keep no booking that fails that check.
 - That a late opening is accepted if it was needed, and that closing a restaurant ends its visit just as
   a cancellation does.
 - That a bottle never goes to someone who's disabled, and which refusal a handover gets.
+- Which managers can shut out which.
 - Signing in, who may see which lists, and that no other reply gives away a representative's bottles,
   pours or order amounts. What a restaurant has tasted, declined and ordered, and that it's booked,
   are no secret. A bottle's history goes with it when it's handed over, and `bag_full` tells a giver

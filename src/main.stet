@@ -40,6 +40,13 @@ fn sign_in(request: http.SignInRequest) -> auth.SignIn<Text> {
   members.identify_caller(request, database.members())
 }
 
+// A new manager outranks all the earlier ones, and so can shut out one who has left.
+fn new_manager_role() -> Int {
+  highest =
+    database.members().list().items.map(member => member.role).max() else return manager_role
+  highest + 1
+}
+
 pub fn main() {
   system.private_file_modes()  // so that this machine's other users can't read what it saves
   host = settings.host("HOST") else "127.0.0.1"
@@ -49,7 +56,8 @@ pub fn main() {
   // Check the settings first, since opening the data may upgrade it, and that can't be undone.
   http_config.validate(host)
   with saved_state.Store = database.open() {
-    members.add_admin_from_env("MANAGER_NAME", "MANAGER_PASSWORD", database, role: manager_role)
+    role = new_manager_role()
+    members.add_admin_from_env("MANAGER_NAME", "MANAGER_PASSWORD", database, role: role)
     if database.members().list(limit: 1).items.is_empty() {
       fail error.other("nobody could log in, so set MANAGER_NAME and MANAGER_PASSWORD")
     }

@@ -10,7 +10,9 @@ import ./terms
 import ./visit { Visit }
 import ./wine { Wine }
 
+// The first manager's role. Each later one has a higher role.
 pub const manager_role = 1
+
 pub const max_wines = 500
 pub const max_restaurants = 5_000
 
