@@ -323,16 +323,86 @@ test "an opening can't be recorded again, with an earlier time, once its bottle 
   })
 }
 
-test "the receiver may date a pour or a discard before the handover" {
-  with_team(t => {
-    visit = book_visit(t.bo, t.c)
-    set_clock(local(1, "11:00"))
-    t.hand(t.ann, "bo")
+fn Team.pour_at(self, rep: TestClient, visit: Str, at: Moment) -> Reply {
+  rep.post(
+    "{visit}/pours",
+    json.object().put("bottle", @bottle).put("ml", 60).put("at", at).finish(),
+  )
+}
 
-    late = json.object().put("ml", 60).put("at", "{local(1, "10:30")}")
-    expect t.bo.post("{visit}/pours", (copy late).put("bottle", t.bottle).finish()).status() == 200
-    spilled = t.bo.post("/bottles/{t.bottle}/discards", late.put("reason", "spilled").finish())
-    expect spilled.int_at("remaining_ml") == 570
+fn Team.discard_at(self, rep: TestClient, reason: Str, at: Moment, ml: Int? = none) -> Reply {
+  discard = json.object().put("reason", reason).put("ml", ml).put("at", at).finish()
+  rep.post("/bottles/{@bottle}/discards", discard)
+}
+
+// Ann books D and Bo books C, and at 12:00 she hands him the bottle. Returns their visits' paths.
+fn Team.hand_over_at_noon(self) -> (Text, Text) {
+  visits = (book_visit(@ann, add_restaurant(@manager, "D", [@chenin])), book_visit(@bo, @c))
+  set_clock(local(1, "12:00"))
+  @hand(@ann, "bo")
+  visits
+}
+
+test "the receiver can't date a pour or a discard before the handover" {
+  with_team(t => {
+    (anns, bos) = t.hand_over_at_noon()
+    set_clock(local(1, "13:00"))
+    expect refusal(t.pour_at(t.bo, bos, local(1, "12:00") - each(1s, 1ms))) == "400 bad_time"
+    for reason in ["leftover", "faulty"] {
+      expect refusal(t.discard_at(t.bo, reason, local(1, "10:30"))) == "400 bad_time"
+    }
+
+    expect t.bo.get("/bottles/{t.bottle}").int_at("remaining_ml") == 690
+    expect refusal(t.open_at(t.ann, anns, "11:00")) == "409 not_needed"
+    expect t.pour_at(t.bo, bos, local(1, "12:00")).status() == 200
+    expect t.discard_at(t.bo, "spilled", local(1, "12:00")).status() == 200
+  })
+}
+
+test "a bottle that's handed back can be used for any time when one had it, and no other" {
+  with_team(t => {
+    (anns, _) = t.hand_over_at_noon()
+    expect t.pour_at(t.ann, anns, local(1, "11:00")).status() == 404
+    set_clock(local(1, "14:00"))
+    t.hand(t.bo, "ann")
+
+    set_clock(local(1, "15:00"))
+    for (clock, was_hers) in [
+      ("11:00", true),
+      ("14:00", true),
+      ("12:00", false),
+      ("13:00", false),
+    ] {
+      at = local(1, clock)
+      for reply in [t.pour_at(t.ann, anns, at), t.discard_at(t.ann, "spilled", at, 10)] {
+        if was_hers {
+          expect reply.status() == 200
+        } else {
+          expect refusal(reply) == "400 bad_time"
+        }
+      }
+    }
+
+    expect t.discard_at(t.manager, "spilled", local(1, "13:00"), 10).status() == 200
+  })
+}
+
+test "the manager may date a discard before receiving the bottle, but not a pour" {
+  with_team(t => {
+    visit = book_visit(t.manager, t.c)
+    set_clock(local(1, "12:00"))
+    t.hand(t.ann, "manager")
+    expect refusal(t.pour_at(t.manager, visit, local(1, "11:00"))) == "400 bad_time"
+    expect refusal(t.discard_at(t.manager, "spilled", local(1, "08:59"))) == "400 bad_time"
+    expect t.discard_at(t.manager, "spilled", local(1, "11:00")).status() == 200
+  })
+}
+
+test "wine that the receiver finds faulty counts as gone for the giver's late opening" {
+  with_team(t => {
+    (anns, _) = t.hand_over_at_noon()
+    expect t.discard_at(t.bo, "faulty", local(1, "12:00")).status() == 200
+    expect t.open_at(t.ann, anns, "11:00").status() == 201
   })
 }
 
