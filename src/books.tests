@@ -408,29 +408,45 @@ pub fn Books.opening_refusals(
   ]
 }
 
+fn Books.holder(self, bottle: Text, at: Moment) -> Text {
+  @handovers.last_where(it => it.bottle == bottle and it.at <= at)?.to else @bottles[bottle].opener
+}
+
 pub fn Books.pour_refusals(
   self,
   visit: Visit,
-  bottle: Bottle,
+  id: Text,
   ml: Int,
   at: Moment,
   now: Moment,
 ) -> Refusals {
+  bottle = @bottles[id]
   [
     ("409 visit_ended", visit.ended_at is not none),
     ("404 not_found", bottle.rep != visit.rep),
     ("400 bad_time", at < visit.booked_at or at < bottle.opened_at or at > now),
+    ("400 bad_time", @holder(id, at) != visit.rep),
     ("409 spoiled", at >= @spoils_at(bottle)),
     ("409 declined", @restaurants[visit.restaurant].declined.has(bottle.label)),
     ("409 too_much", ml > bottle.left()),
   ]
 }
 
-pub fn Bottle.discard_refusals(self, ml: Int, at: Moment, now: Moment) -> Refusals {
+// A discard is by whoever has the bottle now, unless it's by the manager.
+pub fn Books.discard_refusals(
+  self,
+  id: Text,
+  by_manager: Bool,
+  ml: Int,
+  at: Moment,
+  now: Moment,
+) -> Refusals {
+  bottle = @bottles[id]
   [
-    ("400 bad_time", at < @opened_at or at > now),
-    ("409 empty", @left() == 0),
-    ("409 too_much", ml > @left()),
+    ("400 bad_time", at < bottle.opened_at or at > now),
+    ("400 bad_time", not by_manager and @holder(id, at) != bottle.rep),
+    ("409 empty", bottle.left() == 0),
+    ("409 too_much", ml > bottle.left()),
   ]
 }
 

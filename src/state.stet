@@ -229,6 +229,7 @@ pub State is saved_state.Stored {
     if not tx.skips_proof {
       proved require terms.opens_only_when_needed(before, after, tx)
       proved require terms.pours_only_what_it_may(before, after, tx)
+      proved require terms.discards_only_what_it_may(before, after, tx)
       proved require terms.remembers_who_had_bottles(before, after, tx)
       proved require terms.records_decisions(before, after)
       proved require terms.adds_no_wasted_trip(before, after)

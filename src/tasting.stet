@@ -6,7 +6,7 @@ import ./bottle { max_unfinished, Discard, DiscardReason, Handover, Pour }
 import ./fields { Milliliters }
 import ./hindsight
 import ./lineup
-import ./state { list_key, State }
+import ./state { list_key, manager_role, State }
 import ./terms
 import ./visit { max_pours, Visit }
 import ./wine { Vintage, WineYear }
@@ -156,10 +156,13 @@ pub fn discard(
   reported: Moment?,
 ) {
   // Any amount that's left now can be discarded, at any time from the bottle's opening until now.
+  // Anyone but a manager has to have had it then.
   claim if (old state).bottles.row(bottle_id) is some(was) {
     succeeds
       == (1 <= (amount else was.remaining_ml) <= was.remaining_ml
-        and if reported is some(at) { was.opened_at <= at <= tx.now })
+        and if reported is some(at) { was.opened_at <= at <= tx.now }
+        and (tx.role >= manager_role
+          or terms.had_bottle(old state, tx.user_id, bottle_id, reported else tx.now)))
   }
 
   // It's recorded with that reason and time.

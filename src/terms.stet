@@ -8,7 +8,7 @@ import ./itinerary { Position, Stop }
 import ./lineup { Bag, Lineup, Sample }
 import ./planner { Day }
 import ./restaurant { Restaurant }
-import ./state { State }
+import ./state { manager_role, State }
 import ./visit { Visit }
 import ./wine { WineYear }
 
@@ -284,11 +284,12 @@ pub spec fn places_taken_by(
   )
 }
 
-// The bottle is the representative's, was open and within its keeping time, and is of a vintage
-// that the restaurant hasn't declined.
+// The bottle is the representative's and was at the time, was open and within its keeping time, and
+// is of a vintage that the restaurant hasn't declined.
 pub spec fn may_pour(state: State, visit: Visit, pour: Pour) -> Bool {
   state.bottles.row(pour.bottle) is some(bottle)
     and bottle.rep == visit.rep
+    and had_bottle(state, visit.rep, pour.bottle, pour.at)
     and bottle.opened_at <= pour.at
     and state.wines.row(bottle.label.wine) is some(wine)
     and lineup.is_within_keeping_time(bottle, wine, pour.at)
@@ -329,6 +330,20 @@ pub spec fn pours_only_what_it_may(before: State, after: State, tx: Tx) -> Bool 
       before.visits.row(pour.visit) is some(visit)
         and may_record(tx, visit, pour.at)
         and may_pour(before, visit, pour)
+    }
+  }
+}
+
+// Each discard that a change adds is for now, or for a time since its bottle was opened. Unless
+// it's a manager's, the change's user has the bottle, and had it then.
+pub spec fn discards_only_what_it_may(before: State, after: State, tx: Tx) -> Bool {
+  every id: Text {
+    if before.discards.row(id) is none and after.discards.row(id) is some(discard) {
+      before.bottles.row(discard.bottle) is some(bottle)
+        and (discard.at == tx.now or bottle.opened_at <= discard.at <= tx.now)
+        and (tx.role >= manager_role
+          or (bottle.rep == tx.user_id
+            and had_bottle(before, tx.user_id, discard.bottle, discard.at)))
     }
   }
 }

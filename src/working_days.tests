@@ -62,7 +62,7 @@ type Step =
   | retry(booking: Choice)
   | open(visit: Choice, wine: Choice, year: Year, when: When)
   | pour(visit: Choice, bottle: Choice, amount: Amount, when: When)
-  | discard(bottle: Choice, amount: Amount?, reason: Reason, when: When)
+  | discard(bottle: Choice, amount: Amount?, reason: Reason, when: When, by_manager: Bool)
   | report(visit: Choice, outcome: Outcome)
   | hear_back(rep: Rep, restaurant: Choice, bottle: Choice, is_withdrawn: Bool, outcome: Outcome)
   | cancel(visit: Choice)
@@ -335,7 +335,7 @@ fn Winery.pour(edit self, visit_id: Text, bottle: Text, ml: Int, when: When) -> 
   visit = @books.visits[visit_id]
   (at, sent_at) = (when.time(visit.booked_at), now())
   reply = @reps[visit.rep].post("/visits/{visit_id}/pours", json.encode(Pouring { bottle, ml, at }))
-  refusals = @books.pour_refusals(visit, @books.bottles[bottle], ml, at else now(), now())
+  refusals = @books.pour_refusals(visit, bottle, ml, at else now(), now())
   if not is_accepted(reply, 200, refusals) { return false }
 
   poured_at = time_at(@reps[visit.rep].get("/visits/{visit_id}"), "pours.{visit.tasted.size}.at")
@@ -346,13 +346,15 @@ fn Winery.pour(edit self, visit_id: Text, bottle: Text, ml: Int, when: When) -> 
 
 data Discarding is json.Json { reason: Reason, ml: Int?, at: Moment? }
 
-fn Winery.discard(edit self, id: Text, amount: Int?, reason: Reason, when: When) {
+fn Winery.discard(edit self, id: Text, amount: Int?, reason: Reason, when: When, by_manager: Bool) {
   bottle = @books.bottles[id]
   (at, sent_at) = (when.time(bottle.opened_at), now())
   body = json.encode(Discarding { reason, ml: amount, at })
-  reply = @reps[bottle.rep].post("/bottles/{id}/discards", body)
+  client = if by_manager { @manager } else { @reps[bottle.rep] }
+  reply = client.post("/bottles/{id}/discards", body)
   ml = amount else bottle.left()
-  if not is_accepted(reply, 200, bottle.discard_refusals(ml, at else now(), now())) { return }
+  refusals = @books.discard_refusals(id, by_manager, ml, at else now(), now())
+  if not is_accepted(reply, 200, refusals) { return }
 
   earlier = @books.discards.count(it => it.bottle == id)
   discarded_at = time_at(@reps[bottle.rep].get("/bottles/{id}"), "discards.{earlier}.at")
@@ -508,8 +510,8 @@ fn Winery.play(edit self, step: Step) {
     :pour(visit, bottle, amount, when) => {
       _ = @pour(@visit(visit) else return, @bottle(bottle) else return, amount.ml, when)
     }
-    :discard(bottle, amount, reason, when) => {
-      @discard(@bottle(bottle) else return, amount?.ml, reason, when)
+    :discard(bottle, amount, reason, when, by_manager) => {
+      @discard(@bottle(bottle) else return, amount?.ml, reason, when, by_manager)
     }
     :report(visit, outcome) => @report(@visit(visit) else return, outcome)
     :hear_back(rep, restaurant, bottle, is_withdrawn, outcome) => {
@@ -645,7 +647,8 @@ fn Record.step(self) -> Step {
   match self {
     :open(wine, time) => :open(0, wine, 2025, dated(time))
     :pour(bottle, amount, time) => :pour(0, bottle, amount, dated(time))
-    :discard(bottle, amount, reason, time) => :discard(bottle, amount, reason, dated(time))
+    :discard(bottle, amount, reason, time) =>
+      :discard(bottle, amount, reason, dated(time), by_manager: false)
   }
 }
 
@@ -660,7 +663,7 @@ test "wine can be recorded in any order" (places: FirstTwo, records: [Record; 60
 type Exchange =
   | open(visit: FirstTwo, wine: FirstTwo, when: When)
   | pour(visit: FirstTwo, bottle: FirstTwo, amount: Amount, when: When)
-  | discard(bottle: Choice, reason: Reason, when: When)
+  | discard(bottle: Choice, reason: Reason, when: When, by_manager: Bool)
   | hand_over(bottle: Choice, to: Rep)
   | wait
 
@@ -668,7 +671,7 @@ fn Exchange.step(self) -> Step {
   match self {
     :open(visit, wine, when) => :open(visit, 2 + wine, 2025, when)
     :pour(visit, bottle, amount, when) => :pour(visit, bottle, amount, when)
-    :discard(bottle, reason, when) => :discard(bottle, none, reason, when)
+    :discard(bottle, reason, when, by_manager) => :discard(bottle, none, reason, when, by_manager)
     :hand_over(bottle, to) => :hand_over(bottle, :holder, to)
     :wait => :wait(2)
   }
