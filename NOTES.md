@@ -1,11 +1,7 @@
 # Notes
 
 ## Open questions about the spec
-- May a pour or a discard be dated before its bottle was handed over? For now whoever has the bottle
-  may do that, since a handover can't be dated, and may be recorded after the bottle changed hands.
-  That wine then counts as gone from that time, for the giver's late openings too.
-- Should a receiver see which visit each earlier pour was at? For now a bottle's history is shown whole,
-  with the ids of the giver's visits. The visits themselves still get 404.
+None.
 
 ## What must always hold
 1. I'm never told to pour from a bottle that's past its keeping time.
@@ -30,6 +26,8 @@
 14. Handing a bottle over never changes what's in it, or when it spoils.
 15. Pouring a wine that a restaurant doesn't want never takes a place in its lineup.
 16. Asking for calls never puts a visit that I already had off to a later day.
+17. I can never record a pour or a discard for a time when I didn't have the bottle, except for a
+    manager's discard.
 
 ## Other rules
 - A bottle is past its keeping time from the instant that the time is up. A change to a wine's keeping
@@ -54,7 +52,11 @@
   receiver's from the very instant of its handover, and not before.
 - Someone who has handed a bottle over can't record a forgotten pour from it until it's handed back.
   Their visits still show what they poured from it.
-- A bottle's history lists its pours and its discards in the order that they were recorded.
+- A bottle's history lists its pours and its discards in the order that they were recorded. Whoever
+  has the bottle sees all of it, with the ids of other people's visits, though those still get 404.
+- A saved pour or discard counts from the time that it gives, whoever had the bottle then.
+- If the server's clock is set back to before a handover, even the receiver's undated pours and discards
+  get `bad_time` until it catches up.
 - Spoiled wine is "remaining" until someone records its discard, but counts as waste at once. Waste is
   discarded plus spoiled wine, at its share of the bottle's cost. Sample cost is the whole cost of
   every bottle that was opened. Each bottle's waste cost, the waste percentage and sample cost per

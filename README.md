@@ -127,6 +127,9 @@ It moves at once, with all that's left in it, and spoils when it would have. The
 whose `rep` is always whoever has it now, or had it last. Bags, lineups, calls and lists of bottles go
 by that, so the giver gets 404 for it. In the summary, it still counts for whoever opened it.
 
+A handover can't be dated, so record it before the receiver uses the bottle. They can't record a pour or
+a discard for any time before it.
+
 The first of these that applies refuses it:
 
 | Refusal | Cause |
@@ -141,6 +144,9 @@ The first of these that applies refuses it:
 Whoever records late should send `at` on openings, pours and discards alike, since anything without
 one is taken to have happened when it was recorded. An opening's or a pour's may be from the visit's
 booking to now, and a discard's from the bottle's opening to now.
+
+A pour or a discard also has to be for a time when you had the bottle, or it gets 400 `bad_time`. It's
+the receiver's from the very instant of a handover. Only a manager's discard is let off that.
 
 A late opening is judged by what each bottle held at its `at`. Wine that was poured or discarded after
 that instant was still there. But `faulty` wine was never fit to pour, so it counts as gone whatever its
@@ -162,8 +168,9 @@ The proofs cover calls that don't panic, and take the store's tables and indexes
 - A bottle is only opened for one of the caller's booked visits, in a vintage that might be bought
   there, and when none of their bottles of that wine will do. The lineup also has to have a place left,
   after the other wanted wines that were poured there or have a bottle that will do.
-- A pour is only saved at the caller's booked visit, from a bottle that they have, within its keeping
-  time, and of a vintage that hasn't been declined there.
+- A pour is only saved at the caller's booked visit, from a bottle that they have and had at its time,
+  within its keeping time, and of a vintage that hasn't been declined there.
+- A discard is only saved for a manager, or for someone who has the bottle and had it at its time.
 - A bottle's poured, remaining and discarded milliliters add up to its size, and its pours and
   discards add up to those totals. No bottle is removed, and no pour or discard is changed or removed.
 - A handover never changes what's in a bottle, its wine, its cost, or when or by whom it was opened.
@@ -174,9 +181,9 @@ The proofs cover calls that don't panic, and take the store's tables and indexes
 
 A late record is judged at the time that it gives, with three exceptions. The manager's changes and
 `faulty` discards count however much later they came. A bottle of the same wine that was opened
-afterward, within the keeping time, counts against an opening. A pour goes by who has its bottle now.
-Times are taken on trust, so a discard that's dated earlier can excuse an opening, even if a colleague
-records it after a handover.
+afterward, within the keeping time, counts against an opening. A pour or a discard also goes by who has
+its bottle now. Times are taken on trust, so your own discard or a manager's can excuse an opening by
+being dated earlier, and so can anyone's `faulty` one.
 
 **Proved of the functions that the routes call:**
 - A representative's bag has all of the unfinished bottles that they have, and no others, so each is in
@@ -204,8 +211,9 @@ records it after a handover.
   forecast is that it makes no bottle fresher or fuller than it is.
 - An opening that isn't late is accepted if the visit's lineup calls for it and the bag has room. A
   pour that keeps the rule above is accepted if the bottle has that much now and the visit has room,
-  and a discard just when the bottle has that much now and any `at` is in range. An opening adds one
-  full bottle, the others take just the amount given, and a discard is saved with its reason and time.
+  and a discard just when the bottle has that much now, any `at` is in range, and the caller is a
+  manager or had the bottle then. An opening adds one full bottle, the others take just the amount
+  given, and a discard is saved with its reason and time.
 - A report may order a vintage just when it's on sale or was poured at that visit, and decline one just
   when it's on sale or was ever poured at that restaurant. A separate check, which is only tested,
   refuses a report that names a vintage twice.

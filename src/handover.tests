@@ -398,6 +398,15 @@ test "the manager may date a discard before receiving the bottle, but not a pour
   })
 }
 
+test "a clock that's set back to before a handover gets no pour or discard into that time" {
+  with_team(t => {
+    (_, bos) = t.hand_over_at_noon()
+    set_clock(local(1, "11:00"))
+    expect refusal(pour_from(t.bo, bos, t.bottle)) == "400 bad_time"
+    expect refusal(t.discard_rest(t.bo)) == "400 bad_time"
+  })
+}
+
 test "wine that the receiver finds faulty counts as gone for the giver's late opening" {
   with_team(t => {
     (anns, _) = t.hand_over_at_noon()

@@ -1,5 +1,5 @@
-// Judging an opening that's recorded late, by who had each bottle at the time that it gives, and
-// what it held then.
+// Judging what's recorded late, by who had each bottle at the time that it gives, and what it held
+// then.
 import ./board
 import ./bottle { Bottle, Discard, Pour }
 import ./lineup { Bag, Sample }
@@ -129,6 +129,18 @@ fn bottles_of(state: State, rep: Str, at: Moment) -> List<(Text, Bottle)> {
   }
 
   kept_since(state, rep, at) + given_up_since(state, rep, at)
+}
+
+// Whether a representative had this bottle at that time. Until its first handover, it's its
+// opener's.
+pub fn had_bottle(state: State, rep: Str, id: Str, at: Moment) -> Bool {
+  claim result == terms.had_bottle(state, rep, id, at)
+
+  bottle = state.bottle(id)
+  if bottle.rep == rep and (bottle.received_at else at) <= at { return true }
+
+  handovers = state.handovers.all_with_key(it => it.from, rep).values()
+  handovers.any(it => it.bottle == id and (it.received_at else at) <= at < it.at)
 }
 
 // The bag that an opening of this wine at that time is judged by.

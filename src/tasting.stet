@@ -1,6 +1,7 @@
 // Recording what's done with bottles. Each function refuses what the rules don't allow.
 import error
 import server/saved_state { Tx }
+import ./access
 import ./board
 import ./bottle { max_unfinished, Discard, DiscardReason, Handover, Pour }
 import ./fields { Milliliters }
@@ -97,6 +98,8 @@ fn past_keeping_time() -> error.Error {
   error.conflict("the bottle is past its keeping time", code: "spoiled")
 }
 
+fn not_yours_then() -> error.Error { bad_time("you didn't have the bottle then") }
+
 fn more_than_is_left() -> error.Error {
   error.conflict("the bottle doesn't have that much left", code: "too_much")
 }
@@ -130,6 +133,7 @@ pub fn pour(edit state: State, edit tx: Tx, visit: Visit, pour: Pour) {
   var bottle = error.found(state.bottles.get(pour.bottle))
   if bottle.rep != visit.rep { fail error.not_found() }
   if pour.at < bottle.opened_at { fail bad_time("the bottle wasn't open yet") }
+  if not hindsight.had_bottle(state, visit.rep, pour.bottle, pour.at) { fail not_yours_then() }
 
   if pour.at >= bottle.spoils_at(state.wine(bottle.label.wine)) { fail past_keeping_time() }
 
@@ -186,21 +190,18 @@ pub fn discard(
   }
 
   var bottle = state.bottle(bottle_id)
-  if reported is some(at) and not bottle.opened_at <= at <= tx.now {
+  at = reported else tx.now
+  if reported is not none and not bottle.opened_at <= at <= tx.now {
     fail bad_time("must be between the bottle's opening and now")
   }
+
+  if not access.writer_for(tx).may_discard_at(state, bottle_id, at) { fail not_yours_then() }
 
   left = Milliliters.of(bottle.remaining_ml) else fail nothing_left()
   ml = amount else left
   if not bottle.discard(ml) { fail more_than_is_left() }
   state.bottles.put(bottle_id, bottle)
-  state.discards.insert(tx.new_id(), Discard {
-    bottle: bottle_id,
-    ml,
-    reason,
-    by: tx.user_id,
-    at: reported else tx.now,
-  })
+  state.discards.insert(tx.new_id(), Discard { bottle: bottle_id, ml, reason, by: tx.user_id, at })
 }
 
 // Puts a bottle in the receiver's bag, with all that's left in it.
