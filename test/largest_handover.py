@@ -1,6 +1,7 @@
 #!/usr/bin/env python3
 """Hands a full bag over at the limits. It's apart from largest.py, which takes nearly a minute."""
 import sys
+import time
 
 sys.dont_write_bytecode = True
 from largest import BOTTLES, CALLS, PASSWORD, add_catalog, call, fill_bag, log_in, start, timed
@@ -27,6 +28,8 @@ try:
     booked = call(ann, "POST", f"/restaurants/{restaurants[-1]}/visits")
     summary = call(manager, "GET", "/summary")
 
+    bos = call(bo, "POST", f"/restaurants/{restaurants[-2]}/visits")
+    time.sleep(0.01)  # so that both bookings are earlier than any handover
     handed = hand_over_bag(ann, "bo")
     assert len(handed) == BOTTLES
     server.kill()
@@ -44,7 +47,16 @@ try:
     extra = call(ann, "POST", openings, label)["id"]
     assert call(ann, "POST", f"/bottles/{extra}/handover", {"to": "bo"}, expected=[409])["error"] == "bag_full"
 
+    # The bottles were Ann's at that time, so only she can use them then, once they're handed back.
+    then = {"ml": 1, "at": bos["booked_at"]}
+    pour, discard = {"bottle": handed[-1], **then}, {"reason": "spilled", **then}
+    discards = f"/bottles/{handed[-1]}/discards"
+    assert call(bo, "POST", f"/visits/{bos['id']}/pours", pour, expected=[400])["error"] == "bad_time"
+    assert call(bo, "POST", discards, discard, expected=[400])["error"] == "bad_time"
+
     call(ann, "POST", f"/bottles/{extra}/discards", {"reason": "leftover"})
     assert hand_over_bag(bo, "ann") == handed
+    timed(ann, "POST", f"/visits/{booked['id']}/pours", pour)
+    timed(ann, "POST", discards, discard)
 finally:
     server.kill()
