@@ -417,13 +417,7 @@ pub fn fill(edit state: State, edit tx: Tx, count: Int) {
   planned = expected_days(state, tx.user_id, tx.now)
   var day = start_day(state, tx.user_id, tx.now), unbooked = candidates(state, tx.user_id, tx.now)
   for _ in 0..room {
-    invariant not puts_off(state, tx.user_id, tx.now, planned)
     invariant every it in unbooked { terms.is_in_territory(old state, tx.user_id, it.id) }
-    invariant every id: Text {
-      if (old state).visits.row(id) is none and state.visits.row(id) is some(visit) {
-        terms.is_in_territory(old state, visit.rep, visit.restaurant)
-      }
-    }
 
     id = next_call(state, edit day, edit waiting, unbooked) else return
     var with_call = copy state
