@@ -127,8 +127,8 @@ It moves at once, with all that's left in it, and spoils when it would have. The
 whose `rep` is always whoever has it now, or had it last. Bags, lineups, calls and lists of bottles go
 by that, so the giver gets 404 for it. In the summary, it still counts for whoever opened it.
 
-A handover can't be dated, so record it before the receiver uses the bottle. They can't record a pour or
-a discard for any time before it.
+A handover can't be dated, so record it before the receiver uses the bottle. Until then, it counts as
+the giver's.
 
 The first of these that applies refuses it:
 
@@ -182,8 +182,8 @@ The proofs cover calls that don't panic, and take the store's tables and indexes
 A late record is judged at the time that it gives, with three exceptions. The manager's changes and
 `faulty` discards count however much later they came. A bottle of the same wine that was opened
 afterward, within the keeping time, counts against an opening. A pour or a discard also goes by who has
-its bottle now. Times are taken on trust, so your own discard or a manager's can excuse an opening by
-being dated earlier, and so can anyone's `faulty` one.
+its bottle now. Times are taken on trust, so a discard that's dated earlier can excuse an opening,
+if it's by a manager or by whoever had the bottle then.
 
 **Proved of the functions that the routes call:**
 - A representative's bag has all of the unfinished bottles that they have, and no others, so each is in
