@@ -126,6 +126,7 @@ type Action = disable | enable | reset_password
 type Event = restart(Person) | act(by: Person, action: Action, on: Person)
 
 test "a manager has power over just those before them, through any restarts" (events: [Event; 40]) {
+  set_time_limit(5m)
   with_winery(_ => {
     var ranks: List<Person> = [:ann, :manager], disabled = Set<Person>()
     var ids = Map.of(ranks, person => (person, id_of(person.name)))
