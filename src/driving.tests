@@ -306,6 +306,22 @@ test "a wine that's still to be opened at a visit under way is new, and later ca
   })
 }
 
+test "a visit under way keeps its lineup when its restaurant is made inactive" {
+  with_week(w => {
+    syrah = add_wine(w.manager, "Syrah")
+    restaurants = ["A", "B"].map(name => add_restaurant(w.manager, name, [w.chenin, syrah]))
+    visits = restaurants.map(id => book_visit(w.ann, id))
+    _ = w.start_tasting(visits[0])
+    expect w.manager.patch("/restaurants/{restaurants[0]}", `{"is_active":false}`).status() == 200
+    expect w.times() == ["A Mon 1 09:00", "B Mon 1 10:00"]
+
+    board = w.ann.get("/calls")
+    expect wines(board, 0) == ["Syrah new"]
+    expect wines(board, 1) == ["Chenin open", "Syrah earlier_call"]
+    expect open_bottle(w.ann, visits[0], syrah).status() == 201
+  })
+}
+
 test "calls are chosen for a day that begins with the visit under way" {
   with_week(w => {
     at_b = w.book_a_and_b()

@@ -137,6 +137,20 @@ test "a bottle is only its representative's" {
   })
 }
 
+test "nobody else can pour or report at a visit, not even the manager" {
+  with_two_calls(w => {
+    bottle = created(open_bottle(w.ann, w.at_a, w.chenin))
+    bo = add_rep(w.manager, "bo")
+    for (other, expected) in [(w.manager, "403 not_yours"), (bo, "404 not_found")] {
+      expect refusal(pour_from(other, w.at_a, bottle)) == expected
+      expect refusal(other.post("{w.at_a}/report", `{}`)) == expected
+    }
+
+    expect w.ann.get(w.at_a).text_at("status") == "booked"
+    expect w.ann.get("/bottles/{bottle}").int_at("remaining_ml") == 750
+  })
+}
+
 test "a pour comes out of the bottle, and takes its wine off the lineup" {
   with_winery(w => {
     oak = book_visit(w.ann, add_restaurant(w.manager, "Oak", [w.rose, w.shiraz]))
@@ -265,6 +279,26 @@ test "a discard can be dated from its bottle's opening until now" {
     history = w.ann.get("/bottles/{bottle}")
     expect history.text_at("discards.0.at") == "2027-03-01T10:00:00.000Z"
     expect history.text_at("discards.1.at").starts_with("2027-03-01T14:00:")
+  })
+}
+
+test "a bottle's history is in the order that it was recorded, however it's dated" {
+  with_two_calls(w => {
+    bottle = created(open_bottle(w.ann, w.at_a, w.chenin))
+    move_clock(3h)
+    for (ml, time) in [(50, "11:00"), (40, "10:00")] {
+      pour = json.object().put("bottle", bottle).put("ml", ml).put("at", "2027-03-01T{time}:00Z")
+      expect w.ann.post("{w.at_a}/pours", pour.finish()).status() == 200
+    }
+
+    for (ml, time) in [(20, "11:30"), (10, "09:30")] {
+      expect w.discard(bottle, "spilled", ml, time).status() == 200
+    }
+
+    history = w.ann.get("/bottles/{bottle}")
+    expect [0, 1].map(i => history.int_at("pours.{i}.ml")) == [50, 40]
+    expect [0, 1].map(i => history.int_at("discards.{i}.ml")) == [20, 10]
+    expect history.int_at("remaining_ml") == 630
   })
 }
 

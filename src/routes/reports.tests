@@ -1,8 +1,9 @@
 import json
 import server/scenarios { TestClient, kill, move_clock, start }
+import ../samples { label, local }
 import ../scene {
   add_rep, add_restaurant, add_wine, book_visit, created, declining, open_bottle, ordering,
-  pour_from, refusal, with_winery, Winery,
+  pour_from, refusal, set_clock, with_two_calls, with_winery, Winery,
 }
 
 with scenarios
@@ -33,6 +34,23 @@ test "a declined vintage is never offered there again, by anyone, but the next o
   })
 }
 
+test "a declined vintage can still be ordered, and stays declined" {
+  with_two_calls(w => {
+    bottle = created(open_bottle(w.ann, w.at_a, w.chenin))
+    expect pour_from(w.ann, w.at_a, bottle).status() == 200
+    expect w.ann.post("{w.at_a}/report", declining(w.chenin)).status() == 200
+    expect w.ann.post("{book_visit(w.ann, w.a)}/report", ordering(w.chenin)).status() == 200
+
+    restaurant = w.ann.get("/restaurants/{w.a}")
+    for list in ["declined", "ordered"] {
+      expect restaurant.json_at(list) == json.encode([label(w.chenin)])
+    }
+
+    expect w.manager.get("/summary").int_at("total.sales") == 1
+    expect refusal(pour_from(w.ann, book_visit(w.ann, w.a), bottle)) == "409 declined"
+  })
+}
+
 test "a report is kept with its visit, and ends it" {
   with_winery(w => {
     oak = book_visit(w.ann, add_restaurant(w.manager, "Oak", [w.shiraz, w.rose]))
@@ -46,6 +64,8 @@ test "a report is kept with its visit, and ends it" {
   })
 }
 
+fn following_up_at(time: Str) -> Text { json.object().put("follow_up_at", time).finish() }
+
 test "a report that makes no sense is refused" {
   with_winery(w => {
     path = "{book_visit(w.ann, add_restaurant(w.manager, "Oak", [w.shiraz]))}/report"
@@ -54,9 +74,20 @@ test "a report that makes no sense is refused" {
     expect refusal(w.ann.post(path, declining("unknown"))) == "400 unknown_vintage"
     expect refusal(w.ann.post(path, declining(w.shiraz, 2019))) == "400 unknown_vintage"
     for time in ["2027-02-28T09:00:00Z", "9999-12-31T23:59:59Z"] {
-      expect refusal(w.ann.post(path, json.object().put("follow_up_at", time).finish()))
-        == "400 bad_time"
+      expect refusal(w.ann.post(path, following_up_at(time))) == "400 bad_time"
     }
+  })
+}
+
+test "a follow-up has to be later than now, and within 366 days" {
+  with_two_calls(w => {
+    set_clock(local(1, "09:00"))
+    for time in ["2027-03-01T08:59:00+02:00", "2028-03-01T09:01:00+02:00"] {
+      expect refusal(w.ann.post("{w.at_a}/report", following_up_at(time))) == "400 bad_time"
+    }
+
+    expect w.ann.post("{w.at_a}/report", following_up_at("2028-03-01T08:59:00+02:00")).status()
+      == 200
   })
 }
 

@@ -52,6 +52,18 @@ test "the manager resets a password, and its owner changes it" {
   })
 }
 
+test "logging out ends one session, and changing a password ends them all" {
+  with_winery(w => {
+    (first, second, third) = (w.ann, log_in("ann"), log_in("ann"))
+    expect first.post("/logout", "").status() == 204
+    expect [first, second, third].map(ann => ann.get("/calls").status()) == [401, 200, 200]
+
+    changed = second.put("/me/password", `{"old_password":"ann password","password":"a new one"}`)
+    renewed = anonymous().with_login(changed)
+    expect [second, third, renewed].map(ann => ann.get("/calls").status()) == [401, 401, 200]
+  })
+}
+
 test "the manager gives a representative up to 50 areas that aren't blank" {
   with_server(() => {
     manager = log_in("manager")
