@@ -1,193 +1,18 @@
-// Booking visits, and gathering what their lineups depend on from the stored rows.
+// Booking visits, and ordering them on a board.
 import error
 import server/saved_state { Tx }
 import ./area { AreaKey }
-import ./bottle { Pour }
+import ./bags
 import ./hours
 import ./itinerary { Position, Stop, Timing }
-import ./lineup { Bag, Lineup, Sample, Shelf }
 import ./planner { Call, Day, Prospect }
+import ./pour_log
 import ./state { list_key, State }
 import ./terms
 import ./visit { max_booked, Ending, Visit }
-import ./wine { WineYear }
 
 // Without this, the restaurant that was just canceled would be the next one chosen.
 const rest_after_canceling = 24h
-
-pub fn empty_bag(state: State) -> Bag {
-  claim terms.has_every_wine(result, state)
-  claim every _, shelf in result { shelf.samples.is_empty() }
-
-  var shelves = Bag()
-  for row in state.wines.all() {
-    invariant every id: Text {
-      _rest.rows_left().has(id) or shelves.get(id)?.wine == state.wines.row(id)
-    }
-
-    shelves[row.key()] = Shelf { wine: row.value() }
-  }
-
-  shelves
-}
-
-fn bag(state: State, rep: Str) -> Bag {
-  require not rep.is_empty()  // In the index, that stands for everyone.
-
-  // It has all of the representative's unfinished bottles, and only those.
-  claim terms.has_every_wine(result, state)
-  claim terms.has_all_bottles_of(result, state, rep)
-  claim terms.has_only_bottles_of(result, state, rep)
-
-  // So an unfinished bottle is in exactly one person's bag.
-  claim every id: Text {
-    if state.bottles.row(id) is some(bottle) and bottle.remaining_ml > 0 {
-      terms.is_in(result, Sample { id, bottle }) == (bottle.rep == rep)
-    }
-  }
-
-  var shelves = empty_bag(state)
-  for row in state.bottles.all_with_key(it => it.list, list_key(rep, "unfinished")) {
-    invariant terms.has_every_wine(shelves, state)
-    invariant terms.has_only_bottles_of(shelves, state, rep)
-    invariant every id: Text {
-      if state.bottles.row(id) is some(own) and own.rep == rep and own.remaining_ml > 0 {
-        _rest.rows_left().has(id) or terms.is_in(shelves, Sample { id, bottle: own })
-      }
-    }
-
-    bottle = row.value()
-    shelves[bottle.label.wine].samples.push(Sample { id: row.key(), bottle })
-  }
-
-  shelves
-}
-
-pub fn pours_at(state: State, visit_id: Str) -> List<Pour> {
-  claim every pour in result {
-    pour.visit == visit_id and any id: Text { state.pours.row(id) == pour }
-  }
-
-  claim every id: Text {
-    if state.pours.row(id) is some(pour) and pour.visit == visit_id { result.has(pour) }
-  }
-
-  state.pours.all_with_key(it => it.visit, visit_id).values()
-}
-
-// A booked visit that has a pour is under way.
-fn has_pour(state: State, visit_id: Str) -> Bool {
-  claim result == terms.has_pour(state, visit_id)
-
-  not pours_at(state, visit_id).is_empty()
-}
-
-// The vintages that have been poured at a visit.
-pub fn tasted_at(state: State, visit_id: Str) -> List<WineYear> {
-  claim every label in result { terms.was_tasted(state, visit_id, label) }
-  claim every label: WineYear {
-    if terms.was_tasted(state, visit_id, label) { result.has(label) }
-  }
-
-  Set.of(pours_at(state, visit_id).map(pour => state.bottle(pour.bottle).label)).keys()
-}
-
-// The vintages that have been poured at any of a restaurant's visits.
-pub fn ever_tasted_at(state: State, restaurant_id: Str) -> Set<WineYear> {
-  claim every label: WineYear {
-    result.has(label) == terms.has_ever_tasted(state, restaurant_id, label)
-  }
-
-  var tasted = Set<WineYear>()
-  ids = state.visits.all_with_key(it => it.restaurant, restaurant_id).keys()
-  for done, id in ids {
-    invariant every label: WineYear {
-      tasted.has(label) == any earlier in ids[..done] { terms.was_tasted(state, earlier, label) }
-    }
-
-    tasted.extend(tasted_at(state, id))
-  }
-
-  tasted
-}
-
-fn wines_poured_at(state: State, visit_id: Str) -> List<Text> {
-  claim every id in result { terms.was_poured(state, visit_id, id) }
-  claim every id: Text {
-    if terms.was_poured(state, visit_id, id) { result.has(id) }
-  }
-
-  claim every id: Text { result.count_of(id) <= 1 }
-
-  Set.of(tasted_at(state, visit_id).map<Text>(label => label.wine)).keys()
-}
-
-// What's left to pour at a booked visit, if it's made at that time.
-pub fn lineup_for(state: State, id: Str, visit: Visit, at: Moment) -> Lineup {
-  claim state.restaurants.row(visit.restaurant) is some(restaurant)
-    and terms.is_safe(state, result, visit.rep, restaurant, at)
-
-  // A wine that has a usable bottle isn't opened, and nor is any other until it has a place.
-  claim every bottle_id: Text {
-    if state.restaurants.row(visit.restaurant) is some(restaurant)
-        and state.bottles.row(bottle_id) is some(bottle)
-        and terms.is_usable(state, bottle, visit.rep, restaurant, at) {
-      every label in result.to_open {
-        label.wine != bottle.label.wine
-          and (terms.was_poured(state, id, bottle.label.wine)
-            or any pick in result.from_open { pick.sample.bottle.label.wine == bottle.label.wine })
-      }
-    }
-  }
-
-  // What's to be opened is wanted, on sale and undecided, and no wine has been poured already.
-  claim every label in result.to_open {
-    state.restaurants.row(visit.restaurant) is some(restaurant)
-      and terms.might_buy(state, restaurant, label)
-      and not terms.was_poured(state, id, label.wine)
-  }
-
-  claim every pick in result.from_open {
-    not terms.was_poured(state, id, pick.sample.bottle.label.wine)
-  }
-
-  // No wine is named twice.
-  claim every wine: Text {
-    lineup.times_named(result.from_open, result.to_open, wine) <= 1
-  }
-
-  lineup.choose(
-    bag(state, visit.rep),
-    state.restaurant(visit.restaurant),
-    wines_poured_at(state, id),
-    at,
-  )
-}
-
-// Whether a visit needs a new bottle of this wine.
-pub fn needs_new_bottle(state: State, id: Str, visit: Visit, wine_id: Str, at: Moment) -> Bool {
-  claim if result {
-    state.restaurants.row(visit.restaurant) is some(place)
-      and place.profile.wines.has(wine_id)
-      and not terms.has_usable(state, wine_id, visit.rep, place, at)
-      and terms.places_taken(state, id, visit.rep, place, wine_id, at) < place.profile.lineup_size
-  }
-
-  // It agrees with what the visit's lineup says to open.
-  claim if lineup_for(state, id, visit, at) returns shown
-      and shown.to_open.any(label => label.wine == wine_id) {
-    result
-  }
-
-  restaurant = state.restaurant(visit.restaurant)
-  (shelves, poured) = (bag(state, visit.rep), wines_poured_at(state, id))
-  prove every other in restaurant.profile.wines {
-    terms.has_usable(state, other, visit.rep, restaurant, at)
-      == (shelves.get(other) is some(shelf) and lineup.has_usable(shelf, restaurant, at))
-  }
-
-  lineup.may_open(shelves, restaurant, poured, wine_id, at)
-}
 
 // A representative's booked visits, in the order that they were booked.
 pub fn booked(state: State, rep: Str) -> List<(Text, Visit)> {
@@ -276,18 +101,18 @@ pub fn start_day(state: State, rep: Str, now: Moment) -> Day {
   claim result.rep == rep and terms.is_forecast(result, state, now)
   claim result.position == position(state, rep, now)
 
-  Day { rep, bag: bag(state, rep), position: position(state, rep, now) }
+  Day { rep, bag: bags.bag_of(state, rep), position: position(state, rep, now) }
 }
 
 fn timing_of(state: State, day: Day, id: Str, visit: Visit) -> Timing {
   profile = state.restaurant(visit.restaurant).profile
-  day.position.timing(itinerary.stop_at(profile, has_pour(state, id)))
+  day.position.timing(itinerary.stop_at(profile, pour_log.has_pour(state, id)))
 }
 
 // Finds which of these booked visits goes next. Those under way come before the rest, and ties go
 // to the first in the list.
 pub fn next_visit(state: State, day: Day, visits: [(Text, Visit)]) -> Size? {
-  visits.find_where(((id, _)) => has_pour(state, id))
+  visits.find_where(((id, _)) => pour_log.has_pour(state, id))
     else visits.find_min_by(((id, visit)) => timing_of(state, day, id, visit).turn())
 }
 
@@ -317,7 +142,7 @@ pub fn play_visit(state: State, edit day: Day, id: Str, visit: Visit) -> Call {
       }
   }
 
-  day.make_call(state.restaurant(visit.restaurant), wines_poured_at(state, id))
+  day.make_call(state.restaurant(visit.restaurant), pour_log.wines_poured_at(state, id))
 }
 
 // A restaurant that the board may choose.
@@ -441,5 +266,5 @@ pub fn cancel(edit state: State, id: Str, visit: Visit, now: Moment) {
 // Cancels a restaurant's booked visit, unless it has a pour and so still needs its report.
 pub fn cancel_unless_poured(edit state: State, restaurant_id: Str, now: Moment) {
   (id, visit) = state.visits.find(it => it.booked_restaurant, restaurant_id) else return
-  if not has_pour(state, id) { cancel(edit state, id, visit, now) }
+  if not pour_log.has_pour(state, id) { cancel(edit state, id, visit, now) }
 }

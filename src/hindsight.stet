@@ -1,8 +1,9 @@
 // Judging what's recorded late, by who had each bottle at the time that it gives, and what it held
 // then.
-import ./board
+import ./bags
 import ./bottle { Bottle, Discard, Pour }
 import ./lineup { Bag, Sample }
+import ./pour_log
 import ./state { list_key, State }
 import ./terms
 import ./visit { Visit }
@@ -150,7 +151,7 @@ fn bag_at(state: State, rep: Str, wine_id: Str, at: Moment) -> Bag {
     if terms.had_bottle(state, rep, id, at) { is_put_back(result, state, id, wine_id, at) }
   }
 
-  var shelves = board.empty_bag(state)
+  var shelves = bags.empty_bag(state)
   bottles = bottles_of(state, rep, at)
   for done, (id, bottle) in bottles {
     invariant every (earlier, _) in bottles[..done] {
@@ -186,7 +187,7 @@ fn wines_poured_by(state: State, visit_id: Str, at: Moment) -> List<Text> {
     if terms.was_poured_by(state, visit_id, id, at) { result.has(id) }
   }
 
-  pours = board.pours_at(state, visit_id).filter(pour => pour.at <= at)
+  pours = pour_log.pours_at(state, visit_id).filter(pour => pour.at <= at)
   Set.of(pours.map<Text>(pour => state.bottle(pour.bottle).label.wine)).keys()
 }
 

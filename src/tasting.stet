@@ -2,7 +2,6 @@
 import error
 import server/saved_state { Tx }
 import ./access
-import ./board
 import ./bottle { max_unfinished, Discard, DiscardReason, Handover, Pour }
 import ./fields { Milliliters }
 import ./hindsight
@@ -10,6 +9,7 @@ import ./lineup
 import ./state { list_key, manager_role, State }
 import ./terms
 import ./visit { max_pours, Visit }
+import ./visit_lineup
 import ./wine { Vintage, WineYear }
 
 fn bad_time(message: error.Sentence) -> error.Error {
@@ -46,7 +46,7 @@ pub fn open_bottle(
 
   // Whatever the lineup says to open now can be, while the bag has room.
   claim if at >= tx.now
-      and board.lineup_for(old state, visit_id, visit, at) returns shown
+      and visit_lineup.lineup_for(old state, visit_id, visit, at) returns shown
       and shown.to_open.has(label)
       and (old state).bottles.rows_with(it => it.list, list_key(visit.rep, "unfinished")).size()
         < 200 {
@@ -76,7 +76,7 @@ pub fn open_bottle(
   is_needed = if at < tx.now {
     hindsight.needed_new_bottle(state, visit_id, visit, label.wine, at)
   } else {
-    board.needs_new_bottle(state, visit_id, visit, label.wine, at)
+    visit_lineup.needs_new_bottle(state, visit_id, visit, label.wine, at)
   }
 
   if not is_needed {

@@ -3,7 +3,7 @@ import error
 import server/http { Request, Response, SignedIn }
 import server/verbs { Verbs }
 import ../access
-import ../board
+import ../pour_log
 import ../report { Report }
 import ../state { database, State }
 import ../terms
@@ -38,11 +38,11 @@ fn check_vintages(state: State, id: Str, visit: Visit, sent: Report) {
 
   claim if state.visits.row(id) == visit { succeeds == (may_order and may_decline) }
 
-  tasted = board.tasted_at(state, id)
+  tasted = pour_log.tasted_at(state, id)
   unorderable = sent.declined.filter(label => not can_order(state, tasted, label))
   are_known = sent.orders.all(order => can_order(state, tasted, order.label()))
     and (unorderable.is_empty()
-      or board.ever_tasted_at(state, visit.restaurant).has_all(Set.of(unorderable)))
+      or pour_log.ever_tasted_at(state, visit.restaurant).has_all(Set.of(unorderable)))
   error.check(are_known, "a vintage isn't known", code: "unknown_vintage")
 }
 
@@ -63,7 +63,7 @@ fn submit(caller: SignedIn<Text>, request: Request, id: Str, sent: Report) -> Re
     check(state, id, visit, sent, tx.now)
 
     var restaurant = state.restaurant(visit.restaurant)
-    report.apply(edit restaurant, sent, board.tasted_at(state, id), visit.rep, tx.now)
+    report.apply(edit restaurant, sent, pour_log.tasted_at(state, id), visit.rep, tx.now)
     state.restaurants.put(visit.restaurant, restaurant)
 
     ended = Visit { ..visit, ending: Ending { at: tx.now, report: sent } }

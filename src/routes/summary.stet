@@ -6,9 +6,9 @@ import format
 import json { Json }
 import server/http { Request, Staff }
 import server/verbs { Verbs }
-import ../board
 import ../bottle { Bottle }
 import ../fields { Rand }
+import ../pour_log
 import ../report { Report }
 import ../state { database, State }
 import ../tally { Count, Percent, Tally }
@@ -47,7 +47,7 @@ fn Tallies.add_bottle(edit self, bottle: Bottle, wine: Wine, now: Moment) {
 fn wines_at(state: State, visit_id: Str, report: Report) -> Set<Text> {
   claim every id: Text { result.has(id) == is_about(state, visit_id, report, id) }
 
-  labels = board.tasted_at(state, visit_id) + report.labels()
+  labels = pour_log.tasted_at(state, visit_id) + report.labels()
   Set.of(labels.map<Text>(label => label.wine))
 }
 

@@ -1,13 +1,14 @@
 // A visit as it's sent to clients.
 import json { Json }
-import ../board
 import ../bottle { Pour }
 import ../lineup { Lineup }
+import ../pour_log
 import ../report { Report }
 import ../restaurant { Profile }
 import ../state { State }
 import ../terms
 import ../visit { Status, Visit }
+import ../visit_lineup
 import ../wine { WineYear, Year }
 
 pub data VisitView {
@@ -119,7 +120,7 @@ pub fn with_lineup(state: State, id: Str, visit: Visit, lineup: Lineup) -> Visit
     booked_at: visit.booked_at,
     ended_at: visit.ending?.at,
     lineup: tastings(state, lineup),
-    pours: board.pours_at(state, id).map(pour => pour_view(state, pour)),
+    pours: pour_log.pours_at(state, id).map(pour => pour_view(state, pour)),
     report: visit.ending?.report,
   }
 }
@@ -130,7 +131,7 @@ pub fn view(state: State, id: Str, visit: Visit, now: Moment) -> VisitView {
   claim result.is_safe(state, now) and result.is_thrifty(state, now)
 
   lineup = if visit.ending is none {
-    board.lineup_for(state, id, visit, now)
+    visit_lineup.lineup_for(state, id, visit, now)
   } else {
     Lineup { from_open: [], to_open: [] }
   }
