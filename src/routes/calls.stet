@@ -4,10 +4,13 @@ import server/http { Request, Response, SignedIn }
 import server/verbs { Verbs }
 import ../area { AreaKey }
 import ../board
+import ../booking
+import ../dispatch
 import ../itinerary { Position }
 import ../state { database, list_key, State }
 import ../terms
 import ../visit { max_booked }
+import ../whereabouts
 import ./bottles { BottleView }
 import ./visit_view { VisitView }
 
@@ -64,7 +67,7 @@ fn view(state: State, rep: Str, now: Moment) -> Board {
   claim every visit in result.visits { visit.rep == rep and is_fresh(state, visit, now) }
 
   // Each call is within its hours, and there's time to get to it, unless it already has a pour.
-  claim drive(state, board.position(state, rep, now), result.visits) is not none
+  claim drive(state, whereabouts.position(state, rep, now), result.visits) is not none
 
   // No booked visit is left off, and nobody is called away from a tasting.
   claim every id: Text {
@@ -86,12 +89,12 @@ fn view(state: State, rep: Str, now: Moment) -> Board {
   }
 
   var day = board.start_day(state, rep, now), visits = List<VisitView>()
-  var waiting = board.booked(state, rep)
+  var waiting = booking.booked(state, rep)
   while board.next_visit(state, day, waiting) is some(place) {
     invariant day.rep == rep and terms.is_forecast(day, state, now)
     invariant every (id, visit) in waiting { visit.rep == rep and state.visits.row(id) == visit }
     invariant every shown in visits { shown.rep == rep and is_fresh(state, shown, now) }
-    invariant drive(state, board.position(state, rep, now), visits) == day.position
+    invariant drive(state, whereabouts.position(state, rep, now), visits) == day.position
     invariant if visits.first() is some(next) {
       next.expected_at is some(at) and next.is_thrifty(state, at)
     } else {
@@ -146,7 +149,7 @@ data Wanted is Json { count: CallCount = 3 }
 
 fn ask(caller: SignedIn<Text>, request: Request, wanted: Wanted) -> Response {
   reply = database.write(request, caller, (state, tx) => {
-    board.fill(edit state, edit tx, wanted.count)
+    dispatch.fill(edit state, edit tx, wanted.count)
     http.json_of(200, view(state, tx.user_id, tx.now))
   })
 

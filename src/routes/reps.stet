@@ -6,7 +6,7 @@ import server/http { Created, Reply, Request, Response, Staff }
 import server/members { Member }
 import server/verbs { Verbs }
 import ../area { Areas, Territory }
-import ../board
+import ../booking
 import ../state { database, manager_role, State }
 import ./paging { Listing, Paging }
 
@@ -74,12 +74,12 @@ fn disable(manager: Staff<Text>, request: Request, id: Str) -> Response {
   database.write(request, manager, (state, tx) => {
     members.disable(edit tx, id, members.as_staff(manager), database)
     spec restaurants = state.restaurants
-    for (visit_id, visit) in board.booked(state, id) {
+    for (visit_id, visit) in booking.booked(state, id) {
       invariant every place: Text {
         state.restaurants.row(place)?.profile == restaurants.row(place)?.profile
       }
 
-      board.cancel(edit state, visit_id, visit, tx.now)
+      booking.cancel(edit state, visit_id, visit, tx.now)
     }
 
     http.empty(204)

@@ -4,7 +4,7 @@ import format
 import json { Json }
 import server/http { Created, Reply, Request, Response, SignedIn, Staff }
 import server/verbs { Verbs }
-import ../board
+import ../booking
 import ../restaurant { Profile, Restaurant }
 import ../state { database, State }
 import ../wine { WineYear }
@@ -66,7 +66,7 @@ fn change(manager: Staff<Text>, request: Request, id: Str, patch: http.Patch<Pro
     check(state, id, restaurant)
     state.restaurants.put(id, restaurant)
     if was_active and not restaurant.profile.is_active {
-      board.cancel_unless_poured(edit state, id, tx.now)
+      booking.cancel_unless_poured(edit state, id, tx.now)
     }
 
     http.json_of(200, view(id, state.restaurant(id)))

@@ -3,7 +3,7 @@ import json
 import server/http { Created, Reply, Request, Response, SignedIn }
 import server/verbs { Verbs }
 import ../access
-import ../board
+import ../booking
 import ../state { database, list_key }
 import ../visit { Status }
 import ./paging { Listing, Paging, listing }
@@ -18,7 +18,7 @@ pub fn add_routes(edit router: http.Router<Text>) {
 
 fn book(caller: SignedIn<Text>, request: Request, id: Str) -> Response {
   reply = database.write(request, caller, (state, tx) => {
-    visit_id = board.book(edit state, edit tx, id)
+    visit_id = booking.book(edit state, edit tx, id)
     visit = access.visit(state, access.writer_for(tx), visit_id)
     Created(view(state, visit_id, visit, tx.now)).respond()
   })
@@ -33,7 +33,7 @@ fn book(caller: SignedIn<Text>, request: Request, id: Str) -> Response {
 fn cancel(caller: SignedIn<Text>, request: Request, id: Str) -> Response {
   database.write(request, caller, (state, tx) => {
     visit = access.booked_visit(state, access.writer_for(tx), id)
-    board.cancel(edit state, id, visit, tx.now)
+    booking.cancel(edit state, id, visit, tx.now)
     http.empty(204)
   })
 }
