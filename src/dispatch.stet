@@ -1,14 +1,13 @@
 // Choosing and booking the calls that a representative asks for. planner.stet compares them.
 import server/saved_state { Tx }
 import ./area
-import ./board
+import ./board { Walk }
 import ./booking
 import ./hours
 import ./itinerary { Stop }
 import ./planner { Day, Prospect }
 import ./state { State }
 import ./terms
-import ./visit { Visit }
 
 // A restaurant that the board may choose.
 data Candidate { id: Text, stop: Stop }
@@ -43,44 +42,28 @@ fn best_prospect(state: State, day: Day, unbooked: [Candidate]) -> Prospect? {
   }))
 }
 
-// Plays the `waiting` visits forward until it's the turn of a restaurant that isn't booked, and
+// Walks on through the booked visits until it's the turn of a restaurant that isn't booked, and
 // returns its id. Returns none if none is worth a call.
-fn next_call(
-  state: State,
-  edit day: Day,
-  edit waiting: List<(Text, Visit)>,
-  unbooked: [Candidate],
-) -> Text? {
+fn next_call(state: State, edit walk: Walk, unbooked: [Candidate]) -> Text? {
   claim if result is some(chosen) {
     any it in unbooked { it.id == chosen }
   }
 
-  while board.next_visit(state, day, waiting) is some(place) {
-    (id, visit) = waiting[place]
-    timing = board.timing_of(state, day, id, visit)
+  while walk.next_timing(state) is some(timing) {
     if not timing.is_within_reach {
-      prospect = try best_prospect(state, day, unbooked)
+      prospect = try best_prospect(state, walk.day, unbooked)
       if prospect.timing.turn() < timing.turn() { return prospect.restaurant_id }
     }
 
-    _ = board.play_visit(state, edit day, id, visit)
-    _ = waiting.remove(place)
+    _ = walk.advance(state)
   }
 
-  best_prospect(state, day, unbooked)?.restaurant_id
+  best_prospect(state, walk.day, unbooked)?.restaurant_id
 }
 
 // The day on which a representative's board expects each of their visits, by the visit's id.
 fn expected_days(state: State, rep: Str, now: Moment) -> Map<Text, Moment> {
-  var day = board.start_day(state, rep, now)
-  var waiting = booking.booked(state, rep)
-  var days = Map<Text, Moment>()
-  while board.next_visit(state, day, waiting) is some(place) {
-    (id, visit) = waiting.remove(place)
-    days[id] = hours.start_of_day(board.play_visit(state, edit day, id, visit).begins_at)
-  }
-
-  days
+  Map.of(board.entries(state, rep, now), it => (it.id, hours.start_of_day(it.call.begins_at)))
 }
 
 // Whether their board expects any of these visits on a later day than the one that it's given.
@@ -104,23 +87,22 @@ pub fn fill(edit state: State, edit tx: Tx, count: Int) {
   // No visit that they already had is put off to a later day.
   claim not puts_off(state, tx.user_id, tx.now, expected_days(old state, tx.user_id, tx.now))
 
-  var waiting = booking.booked(state, tx.user_id)
-  room = count - waiting.size
+  room = count - booking.booked(state, tx.user_id).size
   if room <= 0 { return }
 
   planned = expected_days(state, tx.user_id, tx.now)
-  var day = board.start_day(state, tx.user_id, tx.now)
+  var walk = board.start(state, tx.user_id, tx.now)
   var unbooked = candidates(state, tx.user_id, tx.now)
   for _ in 0..room {
     invariant every it in unbooked { terms.is_in_territory(old state, tx.user_id, it.id) }
 
-    id = next_call(state, edit day, edit waiting, unbooked) else return
+    id = next_call(state, edit walk, unbooked) else return
     var with_call = copy state
     _ = booking.book(edit with_call, edit tx, id)
     if puts_off(with_call, tx.user_id, tx.now, planned) { return }
 
     state = with_call
     unbooked.retain(other => other.id != id)
-    _ = day.make_call(state.restaurant(id), [])
+    _ = walk.day.make_call(state.restaurant(id), [])
   }
 }
