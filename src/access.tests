@@ -3,8 +3,8 @@
 import server/scenarios { TestClient }
 import server/two_worlds
 import ./scene {
-  add_rep, add_restaurant, add_wine, book_visit, created, hand_over, log_in, open_bottle, ordering,
-  pour_from, with_server,
+  add_rep, add_restaurant, add_wine, book_visit, created, discard_from, hand_over, log_in,
+  open_and_pour, open_bottle, ordering, pour_from, with_server,
 }
 
 with scenarios
@@ -42,7 +42,7 @@ test "Bo can't tell how much Ann has poured" {
       () => pour_from(ann, anns_visit, bottle, 750),
     )
     expect pour_from(bo, bos_visit, bottle).status() == 404
-    expect bo.post("/bottles/{bottle}/discards", `{"reason":"spilled"}`).status() == 404
+    expect discard_from(bo, bottle, "spilled").status() == 404
   })
 }
 
@@ -56,15 +56,14 @@ test "Bo can't tell what Ann's order was worth" {
       () => ann.post("{anns_visit}/report", ordering(wine)),
       () => ann.post("{anns_visit}/report", ordering(wine).replace(":1800", ":900")),
     )
-    expect pour_from(bo, bos_visit, created(open_bottle(bo, bos_visit, wine))).status() == 200
+    _ = open_and_pour(bo, bos_visit, wine)
   })
 }
 
 test "Bo can't tell what becomes of a bottle that he has handed to Ann" {
   two_worlds.run(with_server, worlds => {
     Colleagues { ann, bo, wine, anns_visit, bos_visit } = colleagues()
-    bottle = created(open_bottle(bo, bos_visit, wine))
-    expect pour_from(bo, bos_visit, bottle).status() == 200
+    bottle = open_and_pour(bo, bos_visit, wine)
     expect hand_over(bo, bottle, "ann").status() == 200
     _ = worlds.secretly_either(
       owner: ann,

@@ -4,8 +4,8 @@ import time
 import server/scenarios { Reply, TestClient }
 import ./samples { local }
 import ./scene {
-  add_rep, add_restaurant, add_wine, book_visit, created, log_in, open_bottle, pour_from, refusal,
-  set_area, set_clock, set_hours, span, with_server,
+  add_rep, add_restaurant, add_wine, ask_for, book_visit, created, log_in, open_and_pour,
+  open_bottle, pour_from, refusal, set_area, set_clock, set_hours, span, tastings, with_server,
 }
 import ./wine { KeepingHours }
 
@@ -73,8 +73,7 @@ test "a board's lineup is for when its call begins, and a visit's own is for now
     set_clock(local(1, "08:59"))
     at_x = book_visit(w.ann, w.add("X"))
     set_clock(local(1, "09:00"))
-    opening = json.object().put("wine", w.chenin).put("year", 2025).put("at", local(1, "09:00"))
-    _ = created(w.ann.post("{at_x}/bottles", opening.finish()))
+    _ = created(open_bottle(w.ann, at_x, w.chenin, at: local(1, "09:00")))
     expect w.ann.post("{at_x}/report", `{}`).status() == 200
 
     a = w.add("A", [span("wed", "09:00", "12:00")])
@@ -167,15 +166,11 @@ test "a visit with a pour needs no drive, but the next call sets out from its ar
   })
 }
 
-fn Week.ask_for(self, count: Int) -> List<Text> {
-  calls(@ann.post("/calls", json.object().put("count", count).finish()))
-}
-
 test "a call is booked ahead of a visit that's out of reach" {
   with_week(w => {
     _ = book_visit(w.ann, w.add("A", [span("thu", "09:00", "12:00")]))
     _ = w.add("B")
-    expect w.ask_for(2) == ["B Mon 1 09:00 new", "A Thu 4 09:00 new"]
+    expect calls(ask_for(w.ann, 2)) == ["B Mon 1 09:00 new", "A Thu 4 09:00 new"]
   })
 }
 
@@ -185,7 +180,7 @@ test "with nothing within reach, the soonest calls are booked" {
     _ = w.add("B", [span("mon", "09:00", "12:00")])
     _ = w.add("C", [span("tue", "09:00", "12:00")])
     set_clock(local(5, "18:00"))
-    expect w.ask_for(2) == ["B Mon 8 09:00 new", "A Mon 8 14:00 earlier_call"]
+    expect calls(ask_for(w.ann, 2)) == ["B Mon 8 09:00 new", "A Mon 8 14:00 earlier_call"]
   })
 }
 
@@ -194,7 +189,7 @@ test "a booked visit wins a tie for the soonest, and the next call is chosen fro
     _ = book_visit(w.ann, w.add("A", [span("tue", "09:00", "12:00")]))
     _ = w.add("B", [span("tue", "09:00", "10:00")])
     _ = w.add("C", [span("tue", "11:00", "12:00")])
-    expect w.ask_for(2) == ["A Tue 2 09:00 new", "C Tue 2 11:00 earlier_call"]
+    expect calls(ask_for(w.ann, 2)) == ["A Tue 2 09:00 new", "C Tue 2 11:00 earlier_call"]
   })
 }
 
@@ -202,7 +197,7 @@ test "a restaurant that's resting now isn't chosen for a time when it won't be" 
   with_week(w => {
     a = w.add("A", [span("thu", "09:00", "12:00")])
     expect w.ann.post("{book_visit(w.ann, a)}/cancel", "").status() == 204
-    expect w.ask_for(1) == []
+    expect calls(ask_for(w.ann, 1)) == []
   })
 }
 
@@ -222,13 +217,11 @@ fn check_next_call(wanted_at_a: Str, syrah_keeps_hours: KeepingHours, expected: 
     }
 
     visit = book_visit(w.ann, x)
-    for wine in both {
-      expect pour_from(w.ann, visit, created(open_bottle(w.ann, visit, wine))).status() == 200
-    }
+    for wine in both { _ = open_and_pour(w.ann, visit, wine) }
 
     w.report_at(visit, "09:30")
     set_clock(local(1, "09:45"))
-    expect w.ask_for(1) == [expected]
+    expect calls(ask_for(w.ann, 1)) == [expected]
   })
 }
 
@@ -254,20 +247,13 @@ fn Week.book_a_and_b(self, hours_at_a: [Text] = []) -> Text {
   book_visit(@ann, @add("B", area: "Paarl"))
 }
 
-// Opens a Chenin and pours it, and returns the bottle's id.
-fn Week.start_tasting(self, visit: Str) -> Text {
-  bottle = created(open_bottle(@ann, visit, @chenin))
-  expect pour_from(@ann, visit, bottle).status() == 200
-  bottle
-}
-
 test "a visit that's under way keeps first place when an earlier booking comes within reach" {
   with_week(w => {
     at_b = w.book_a_and_b([span("mon", "10:30", "12:00")])
     expect w.times() == ["B Mon 1 09:00", "A Mon 1 11:00"]
 
     set_clock(local(1, "09:30"))
-    _ = w.start_tasting(at_b)
+    _ = open_and_pour(w.ann, at_b, w.chenin)
     expect w.times() == ["B Mon 1 09:30", "A Mon 1 11:30"]
 
     w.report_at(at_b, "09:45")
@@ -285,24 +271,16 @@ test "a pour out of turn puts a visit first, and an opening doesn't" {
   })
 }
 
-// Sums up one call's lineup, as in "Chenin open".
-fn wines(board: Reply, call: Int) -> List<Text> {
-  lineup = "visits.{call}.lineup"
-  List.filled_by(board.int_at("{lineup}.size"), i => {
-    "{board.text_at("{lineup}.{i}.name")} {board.text_at("{lineup}.{i}.source")}"
-  })
-}
-
 test "a wine that's still to be opened at a visit under way is new, and later calls count on it" {
   with_week(w => {
     both = [w.chenin, add_wine(w.manager, "Syrah", 96)]
     visits = ["A", "B"].map(name => book_visit(w.ann, add_restaurant(w.manager, name, both)))
-    _ = w.start_tasting(visits[1])
+    _ = open_and_pour(w.ann, visits[1], w.chenin)
     expect w.times() == ["B Mon 1 09:00", "A Mon 1 10:00"]
 
     board = w.ann.get("/calls")
-    expect wines(board, 0) == ["Syrah new"]
-    expect wines(board, 1) == ["Chenin open", "Syrah earlier_call"]
+    expect tastings(board, "visits.0.lineup") == ["Syrah new"]
+    expect tastings(board, "visits.1.lineup") == ["Chenin open", "Syrah earlier_call"]
   })
 }
 
@@ -311,13 +289,13 @@ test "a visit under way keeps its lineup when its restaurant is made inactive" {
     syrah = add_wine(w.manager, "Syrah")
     restaurants = ["A", "B"].map(name => add_restaurant(w.manager, name, [w.chenin, syrah]))
     visits = restaurants.map(id => book_visit(w.ann, id))
-    _ = w.start_tasting(visits[0])
+    _ = open_and_pour(w.ann, visits[0], w.chenin)
     expect w.manager.patch("/restaurants/{restaurants[0]}", `{"is_active":false}`).status() == 200
     expect w.times() == ["A Mon 1 09:00", "B Mon 1 10:00"]
 
     board = w.ann.get("/calls")
-    expect wines(board, 0) == ["Syrah new"]
-    expect wines(board, 1) == ["Chenin open", "Syrah earlier_call"]
+    expect tastings(board, "visits.0.lineup") == ["Syrah new"]
+    expect tastings(board, "visits.1.lineup") == ["Chenin open", "Syrah earlier_call"]
     expect open_bottle(w.ann, visits[0], syrah).status() == 201
   })
 }
@@ -327,15 +305,16 @@ test "calls are chosen for a day that begins with the visit under way" {
     at_b = w.book_a_and_b()
     _ = w.add("C", area: "Stellenbosch")
     _ = w.add("D", area: "Paarl")
-    _ = w.start_tasting(at_b)
-    expect w.ask_for(3) == ["B Mon 1 09:00 poured", "A Mon 1 11:00 open", "C Mon 1 12:00 open"]
+    _ = open_and_pour(w.ann, at_b, w.chenin)
+    expect calls(ask_for(w.ann, 3))
+      == ["B Mon 1 09:00 poured", "A Mon 1 11:00 open", "C Mon 1 12:00 open"]
   })
 }
 
 test "of several visits under way, the earliest booked goes first" {
   with_week(w => {
     at_b = w.book_a_and_b()
-    bottle = w.start_tasting(book_visit(w.ann, w.add("C", area: "Paarl")))
+    bottle = open_and_pour(w.ann, book_visit(w.ann, w.add("C", area: "Paarl")), w.chenin)
     set_clock(local(1, "09:30"))
     expect pour_from(w.ann, at_b, bottle).status() == 200
     expect w.times() == ["B Mon 1 09:30", "C Mon 1 10:30", "A Mon 1 12:30"]
@@ -345,7 +324,7 @@ test "of several visits under way, the earliest booked goes first" {
 test "a visit under way goes first even if another then misses its hours, until it's canceled" {
   with_week(w => {
     at_b = w.book_a_and_b([span("mon", "09:00", "10:00"), span("tue", "09:00", "10:00")])
-    _ = w.start_tasting(at_b)
+    _ = open_and_pour(w.ann, at_b, w.chenin)
     expect w.times() == ["B Mon 1 09:00", "A Tue 2 09:00"]
     expect w.ann.post("{at_b}/cancel", "").status() == 204
     expect w.times() == ["A Mon 1 09:00"]
@@ -357,7 +336,7 @@ test "visits under way need no drive, from a report or from each other, and stay
     at_b = w.book_a_and_b()
     (at_c, at_x) =
       (book_visit(w.ann, w.add("C", area: "Elgin")), book_visit(w.ann, w.add("X", area: "Elgin")))
-    expect pour_from(w.ann, at_c, w.start_tasting(at_b)).status() == 200
+    expect pour_from(w.ann, at_c, open_and_pour(w.ann, at_b, w.chenin)).status() == 200
     w.report_at(at_x, "09:30")
     expect w.times() == ["B Mon 1 09:30", "C Mon 1 10:30", "A Mon 1 12:30"]
 
@@ -376,19 +355,19 @@ fn Week.book_paarl(self, until: Str) -> Text {
 test "no call is booked that would make a booked visit miss its day" {
   with_week(w => {
     visit = w.book_paarl(until: "11:00")
-    expect w.ask_for(2) == ["A Mon 1 10:30 new"]
+    expect calls(ask_for(w.ann, 2)) == ["A Mon 1 10:30 new"]
     expect w.manager.get("/visits").int_at("items.size") == 1
 
     set_clock(local(1, "10:30"))
-    expect pour_from(w.ann, visit, created(open_bottle(w.ann, visit, w.chenin))).status() == 200
-    expect w.ask_for(2) == ["A Mon 1 10:30 poured", "B Mon 1 12:30 open"]
+    _ = open_and_pour(w.ann, visit, w.chenin)
+    expect calls(ask_for(w.ann, 2)) == ["A Mon 1 10:30 poured", "B Mon 1 12:30 open"]
   })
 }
 
 test "a call may move a booked visit within its day" {
   with_week(w => {
     _ = w.book_paarl(until: "12:00")
-    expect w.ask_for(2) == ["B Mon 1 09:00 new", "A Mon 1 11:00 earlier_call"]
+    expect calls(ask_for(w.ann, 2)) == ["B Mon 1 09:00 new", "A Mon 1 11:00 earlier_call"]
   })
 }
 
@@ -401,7 +380,7 @@ test "booking stops at the first call that would put any visit off, and keeps th
     _ = w.add("C")
     _ = w.add("D", [span("mon", "11:00", "12:00")])
     _ = w.add("E", [span("tue", "09:00", "12:00")])
-    expect w.ask_for(5)
+    expect calls(ask_for(w.ann, 5))
       == ["C Mon 1 09:00 new", "A Mon 1 11:30 earlier_call", "B Mon 1 12:30 earlier_call"]
   })
 }
@@ -417,9 +396,9 @@ test "a visit can't be moved past midnight in South Africa, but can past midnigh
     _ = w.add("B", area: "Hermanus")
 
     set_clock(local(1, "22:00"))
-    expect w.ask_for(2) == ["A Mon 1 23:30 new"]
+    expect calls(ask_for(w.ann, 2)) == ["A Mon 1 23:30 new"]
     set_clock(local(2, "00:30"))
-    expect w.ask_for(2) == ["B Tue 2 00:30 new", "A Tue 2 02:30 earlier_call"]
+    expect calls(ask_for(w.ann, 2)) == ["B Tue 2 00:30 new", "A Tue 2 02:30 earlier_call"]
   })
 }
 

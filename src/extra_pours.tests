@@ -3,8 +3,8 @@ import json
 import server/scenarios { Reply, TestClient }
 import ./samples { local }
 import ./scene {
-  add_rep, add_restaurant, add_wine, book_visit, created, log_in, open_bottle, pour_from, refusal,
-  set_clock, with_server,
+  add_rep, add_restaurant, add_wine, book_visit, discard_from, log_in, open_and_pour, open_bottle,
+  pour_from, refusal, set_clock, tastings, with_server,
 }
 
 with scenarios
@@ -35,27 +35,12 @@ fn with_call(lineup_size: Int, scene: fn(Call)) {
     expect manager.patch("/restaurants/{a}", places).status() == 200
 
     at_x = book_visit(ann, add_restaurant(manager, "X", [rose]))
-    rose_bottle = created(open_bottle(ann, at_x, rose))
-    expect pour_from(ann, at_x, rose_bottle).status() == 200
+    rose_bottle = open_and_pour(ann, at_x, rose)
     expect ann.post("{at_x}/report", `{}`).status() == 200
 
     set_clock(local(1, "10:00"))
     visit = book_visit(ann, a)
     scene(Call { manager, ann, chenin, syrah, merlot, rose, rose_bottle, a, visit })
-  })
-}
-
-// Returns the bottle's id.
-fn Call.open_and_pour(self, wine: Str) -> Text {
-  bottle = created(open_bottle(@ann, @visit, wine))
-  expect pour_from(@ann, @visit, bottle).status() == 200
-  bottle
-}
-
-// Sums up each tasting, as in "new Chenin".
-fn tastings(reply: Reply, path: Str) -> List<Text> {
-  List.filled_by(reply.int_at("{path}.size"), i => {
-    "{reply.text_at("{path}.{i}.source")} {reply.text_at("{path}.{i}.name")}"
   })
 }
 
@@ -68,26 +53,22 @@ fn Call.lineup(self) -> List<Text> {
 
 test "a corked bottle can be replaced after an extra pour, at once or late" {
   with_call(3, c => {
-    bottles = [c.chenin, c.syrah, c.merlot].map(wine => c.open_and_pour(wine))
+    bottles = [c.chenin, c.syrah, c.merlot].map(wine => open_and_pour(c.ann, c.visit, wine))
     expect pour_from(c.ann, c.visit, c.rose_bottle).status() == 200
-    expect c.ann.post("/bottles/{bottles[2]}/discards", `{"reason":"faulty"}`).status() == 200
+    expect discard_from(c.ann, bottles[2], "faulty").status() == 200
 
-    var opening = json.object().put("wine", c.merlot).put("year", 2025)
-    if each(false, true) {
-      set_clock(local(1, "11:00"))
-      opening = opening.put("at", local(1, "10:30"))
-    }
-
-    expect c.ann.post("{c.visit}/bottles", opening.finish()).status() == 201
+    at: Moment? = each(none, some(local(1, "10:30")))
+    if at is not none { set_clock(local(1, "11:00")) }
+    expect open_bottle(c.ann, c.visit, c.merlot, at: at).status() == 201
   })
 }
 
 test "an extra pour leaves the lineup as it was" {
   with_call(1, c => {
     expect pour_from(c.ann, c.visit, c.rose_bottle, 10).status() == 200
-    expect c.lineup() == ["new Chenin"]
+    expect c.lineup() == ["Chenin new"]
     expect refusal(open_bottle(c.ann, c.visit, c.syrah)) == "409 not_needed"
-    _ = c.open_and_pour(c.chenin)
+    _ = open_and_pour(c.ann, c.visit, c.chenin)
     expect c.lineup() == []
   })
 }
@@ -98,7 +79,7 @@ test "a poured wine takes a place just while the restaurant wants it" {
     for wines in [[c.chenin, c.rose], [c.chenin, c.syrah]] {
       wanted = json.object().put("wines", wines).finish()
       expect c.manager.patch("/restaurants/{c.a}", wanted).status() == 200
-      expect c.lineup() == if wines.has(c.rose) { [] } else { ["new Chenin"] }
+      expect c.lineup() == if wines.has(c.rose) { [] } else { ["Chenin new"] }
     }
   })
 }

@@ -4,8 +4,8 @@ import tasks
 import server/scenarios { Reply, TestClient, anonymous, kill, move_clock, start }
 import ./samples { local }
 import ./scene {
-  add_restaurant, add_wine, book_visit, created, credentials, hand_over, log_in, open_bottle,
-  pour_from, refusal, set_clock, with_server,
+  add_restaurant, add_wine, ask_for, book_visit, column, created, credentials, discard_from,
+  hand_over, log_in, open_and_pour, open_bottle, pour_from, refusal, set_clock, with_server,
 }
 
 with scenarios
@@ -41,8 +41,7 @@ fn with_team(scene: fn(Team)) {
 
     set_clock(local(1, "09:00"))
     at_a = book_visit(ann, a)
-    bottle = created(open_bottle(ann, at_a, chenin))
-    expect pour_from(ann, at_a, bottle).status() == 200
+    bottle = open_and_pour(ann, at_a, chenin)
     expect ann.post("{at_a}/report", `{}`).status() == 200
 
     set_clock(local(1, "10:00"))
@@ -54,20 +53,12 @@ fn Team.hand(self, giver: TestClient, to: Str) {
   expect hand_over(giver, @bottle, to).status() == 200
 }
 
-fn Team.discard_rest(self, rep: TestClient) -> Reply {
-  rep.post("/bottles/{@bottle}/discards", `{"reason":"leftover"}`)
-}
-
 fn Team.disable(self, name: Str) {
   expect @manager.post("/reps/{@ids[name]}/disable", "").status() == 204
 }
 
-fn ids_in(reply: Reply, list: Str) -> List<Text> {
-  List.filled_by(reply.int_at("{list}.size"), i => reply.text_at("{list}.{i}.id"))
-}
-
 fn bottles_of(rep: TestClient, query: Str = "") -> List<Text> {
-  ids_in(rep.get("/bottles{query}"), "items")
+  column(rep.get("/bottles{query}"), "items", "id")
 }
 
 test "a bottle that's handed over is in the receiver's lineup, and theirs to pour" {
@@ -98,7 +89,7 @@ test "to its giver, a bottle is like anyone else's" {
     expect bottles_of(t.ann).is_empty()
     expect t.ann.get("/bottles/{t.bottle}").status() == 404
     expect pour_from(t.ann, visit, t.bottle).status() == 404
-    expect t.discard_rest(t.ann).status() == 404
+    expect discard_from(t.ann, t.bottle, "leftover").status() == 404
     expect hand_over(t.ann, t.bottle, each("ann", "cy", "nobody")).status() == 404
 
     set_clock(local(1, "10:30"))
@@ -110,7 +101,7 @@ test "the receiver's choice of calls counts on the bottle" {
   with_team(t => {
     is_handed = each(true, false)
     if is_handed { t.hand(t.ann, "bo") }
-    board = t.bo.post("/calls", `{"count":1}`)
+    board = ask_for(t.bo, 1)
     expect board.text_at("visits.0.restaurant.id") == if is_handed { t.c } else { t.b }
     if is_handed { expect board.text_at("visits.0.lineup.0.bottle") == t.bottle }
   })
@@ -127,8 +118,8 @@ test "a bottle can be handed on and back, until it spoils" {
 
     t.hand(t.ann, "bo")
     set_clock(json.decode<Moment>(t.bo.get("/bottles/{t.bottle}").json_at("spoils_at")))
-    expect ids_in(t.bo.get("/calls"), "pour_away") == [t.bottle]
-    expect ids_in(t.ann.get("/calls"), "pour_away").is_empty()
+    expect column(t.bo.get("/calls"), "pour_away", "id") == [t.bottle]
+    expect column(t.ann.get("/calls"), "pour_away", "id").is_empty()
     expect refusal(hand_over(t.bo, t.bottle, "cy")) == "409 spoiled"
   })
 }
@@ -140,7 +131,10 @@ test "a handover is refused for the first cause that applies" {
     expect hand_over(t.manager, "missing", "nobody").status() == 404
 
     is_emptied = each(true, false)
-    if is_emptied { expect t.discard_rest(t.ann).status() == 200 }
+    if is_emptied {
+      expect discard_from(t.ann, t.bottle, "leftover").status() == 200
+    }
+
     if each(true, false) { move_clock(48h) }
     for name in ["cy", "nobody"] {
       expect refusal(hand_over(t.ann, t.bottle, name)) == "400 unknown_rep"
@@ -164,7 +158,10 @@ test "the manager can hand over the bottle of someone who's disabled" {
 
     kill()
     start([])
-    if each(false, true) { expect t.discard_rest(t.bo).status() == 200 }
+    if each(false, true) {
+      expect discard_from(t.bo, t.bottle, "leftover").status() == 200
+    }
+
     expect bottles_of(t.manager, "?rep={t.ids["bo"]}") == [t.bottle]
     expect bottles_of(t.manager, "?rep={t.ids["ann"]}").is_empty()
     expect t.manager.get("/bottles").text_at("items.0.rep") == t.ids["bo"]
@@ -177,10 +174,10 @@ test "a bottle still counts for whoever opened it" {
     visit = book_visit(t.bo, t.c)
     expect pour_from(t.bo, visit, t.bottle).status() == 200
     expect t.bo.post("{visit}/report", `{}`).status() == 200
-    expect t.discard_rest(t.bo).status() == 200
+    expect discard_from(t.bo, t.bottle, "leftover").status() == 200
 
     summary = t.manager.get("/summary")
-    expect ids_in(summary, "by_rep") == [t.ids["ann"], t.ids["bo"]]
+    expect column(summary, "by_rep", "id") == [t.ids["ann"], t.ids["bo"]]
     counts = ["bottles_opened", "poured_ml", "discarded_ml", "waste_ml", "visits"]
     expect counts.map(name => summary.int_at("by_rep.0.{name}")) == [1, 120, 630, 630, 1]
     expect counts.map(name => summary.int_at("by_rep.1.{name}")) == [0, 0, 0, 0, 1]
@@ -243,8 +240,7 @@ test "someone whose name is an email address can be handed a bottle, until they'
 
 test "the manager can be handed a bottle, even with less than a tasting left" {
   with_team(t => {
-    expect t.ann.post("/bottles/{t.bottle}/discards", `{"reason":"spilled","ml":689}`).status()
-      == 200
+    expect discard_from(t.ann, t.bottle, "spilled", 689).status() == 200
     expect hand_over(t.ann, t.bottle, "manager").text_at("condition") == "low"
     expect pour_from(t.manager, book_visit(t.manager, t.c), t.bottle, 1).status() == 200
   })
@@ -261,25 +257,20 @@ test "the receiver sees a bottle's history, but not the visits in it" {
   })
 }
 
-// Records late that a Chenin was opened at that time on Monday.
-fn Team.open_at(self, rep: TestClient, visit: Str, clock: Str) -> Reply {
-  at = local(1, clock)
-  opening = json.object().put("wine", @chenin).put("year", 2025).put("at", "{at}").finish()
-  rep.post("{visit}/bottles", opening)
-}
-
 test "a late opening is refused if a bottle would have done then, though it's been handed over" {
   with_team(t => {
     visit = book_visit(t.ann, t.c)
     set_clock(local(1, "11:00"))
     t.hand(each(t.ann, t.manager), "bo")
-    if each(false, true) { expect t.discard_rest(t.bo).status() == 200 }
+    if each(false, true) {
+      expect discard_from(t.bo, t.bottle, "leftover").status() == 200
+    }
 
     set_clock(local(1, "12:00"))
     kill()
     start([])
-    expect refusal(t.open_at(t.ann, visit, "10:59")) == "409 not_needed"
-    expect t.open_at(t.ann, visit, "11:01").status() == 201
+    expect refusal(open_bottle(t.ann, visit, t.chenin, at: local(1, "10:59"))) == "409 not_needed"
+    expect open_bottle(t.ann, visit, t.chenin, at: local(1, "11:01")).status() == 201
   })
 }
 
@@ -290,8 +281,8 @@ test "a late opening isn't refused for a bottle that was only received afterward
     t.hand(t.ann, "bo")
 
     set_clock(local(1, "12:00"))
-    expect refusal(t.open_at(t.bo, visit, "11:01")) == "409 not_needed"
-    expect t.open_at(t.bo, visit, "10:59").status() == 201
+    expect refusal(open_bottle(t.bo, visit, t.chenin, at: local(1, "11:01"))) == "409 not_needed"
+    expect open_bottle(t.bo, visit, t.chenin, at: local(1, "10:59")).status() == 201
   })
 }
 
@@ -305,8 +296,10 @@ test "a bottle that's handed on and back counts for each person while they had i
 
     set_clock(local(1, "14:00"))
     (clock, holder) = each(("10:30", "ann"), ("11:30", "bo"), ("12:30", "cy"), ("13:30", "ann"))
-    expect t.open_at(t.ann, anns, clock).status() == if holder == "ann" { 409 } else { 201 }
-    expect t.open_at(t.bo, bos, clock).status() == if holder == "bo" { 409 } else { 201 }
+    expect open_bottle(t.ann, anns, t.chenin, at: local(1, clock)).status()
+      == if holder == "ann" { 409 } else { 201 }
+    expect open_bottle(t.bo, bos, t.chenin, at: local(1, clock)).status()
+      == if holder == "bo" { 409 } else { 201 }
   })
 }
 
@@ -318,21 +311,9 @@ test "an opening can't be recorded again, with an earlier time, once its bottle 
     expect hand_over(t.bo, created(open_bottle(t.bo, bos, t.chenin)), "ann").status() == 200
 
     set_clock(local(1, "12:00"))
-    expect refusal(t.open_at(t.bo, bos, "10:30")) == "409 not_needed"
-    expect t.open_at(t.ann, anns, "10:30").status() == 201
+    expect refusal(open_bottle(t.bo, bos, t.chenin, at: local(1, "10:30"))) == "409 not_needed"
+    expect open_bottle(t.ann, anns, t.chenin, at: local(1, "10:30")).status() == 201
   })
-}
-
-fn Team.pour_at(self, rep: TestClient, visit: Str, at: Moment) -> Reply {
-  rep.post(
-    "{visit}/pours",
-    json.object().put("bottle", @bottle).put("ml", 60).put("at", at).finish(),
-  )
-}
-
-fn Team.discard_at(self, rep: TestClient, reason: Str, at: Moment, ml: Int? = none) -> Reply {
-  discard = json.object().put("reason", reason).put("ml", ml).put("at", at).finish()
-  rep.post("/bottles/{@bottle}/discards", discard)
 }
 
 // Ann books D and Bo books C, and at 12:00 she hands him the bottle. Returns their visits' paths.
@@ -347,22 +328,23 @@ test "the receiver can't date a pour or a discard before the handover" {
   with_team(t => {
     (anns, bos) = t.hand_over_at_noon()
     set_clock(local(1, "13:00"))
-    expect refusal(t.pour_at(t.bo, bos, local(1, "12:00") - each(1s, 1ms))) == "400 bad_time"
+    expect refusal(pour_from(t.bo, bos, t.bottle, at: local(1, "12:00") - each(1s, 1ms)))
+      == "400 bad_time"
     for reason in ["leftover", "faulty"] {
-      expect refusal(t.discard_at(t.bo, reason, local(1, "10:30"))) == "400 bad_time"
+      expect refusal(discard_from(t.bo, t.bottle, reason, at: local(1, "10:30"))) == "400 bad_time"
     }
 
     expect t.bo.get("/bottles/{t.bottle}").int_at("remaining_ml") == 690
-    expect refusal(t.open_at(t.ann, anns, "11:00")) == "409 not_needed"
-    expect t.pour_at(t.bo, bos, local(1, "12:00")).status() == 200
-    expect t.discard_at(t.bo, "spilled", local(1, "12:00")).status() == 200
+    expect refusal(open_bottle(t.ann, anns, t.chenin, at: local(1, "11:00"))) == "409 not_needed"
+    expect pour_from(t.bo, bos, t.bottle, at: local(1, "12:00")).status() == 200
+    expect discard_from(t.bo, t.bottle, "spilled", at: local(1, "12:00")).status() == 200
   })
 }
 
 test "a bottle that's handed back can be used for any time when one had it, and no other" {
   with_team(t => {
     (anns, _) = t.hand_over_at_noon()
-    expect t.pour_at(t.ann, anns, local(1, "11:00")).status() == 404
+    expect pour_from(t.ann, anns, t.bottle, at: local(1, "11:00")).status() == 404
     set_clock(local(1, "14:00"))
     t.hand(t.bo, "ann")
 
@@ -374,7 +356,10 @@ test "a bottle that's handed back can be used for any time when one had it, and 
       ("13:00", false),
     ] {
       at = local(1, clock)
-      for reply in [t.pour_at(t.ann, anns, at), t.discard_at(t.ann, "spilled", at, 10)] {
+      for reply in [
+        pour_from(t.ann, anns, t.bottle, at: at),
+        discard_from(t.ann, t.bottle, "spilled", 10, at),
+      ] {
         if was_hers {
           expect reply.status() == 200
         } else {
@@ -383,7 +368,7 @@ test "a bottle that's handed back can be used for any time when one had it, and 
       }
     }
 
-    expect t.discard_at(t.manager, "spilled", local(1, "13:00"), 10).status() == 200
+    expect discard_from(t.manager, t.bottle, "spilled", 10, local(1, "13:00")).status() == 200
   })
 }
 
@@ -392,9 +377,10 @@ test "the manager may date a discard before receiving the bottle, but not a pour
     visit = book_visit(t.manager, t.c)
     set_clock(local(1, "12:00"))
     t.hand(t.ann, "manager")
-    expect refusal(t.pour_at(t.manager, visit, local(1, "11:00"))) == "400 bad_time"
-    expect refusal(t.discard_at(t.manager, "spilled", local(1, "08:59"))) == "400 bad_time"
-    expect t.discard_at(t.manager, "spilled", local(1, "11:00")).status() == 200
+    expect refusal(pour_from(t.manager, visit, t.bottle, at: local(1, "11:00"))) == "400 bad_time"
+    expect refusal(discard_from(t.manager, t.bottle, "spilled", at: local(1, "08:59")))
+      == "400 bad_time"
+    expect discard_from(t.manager, t.bottle, "spilled", at: local(1, "11:00")).status() == 200
   })
 }
 
@@ -403,23 +389,23 @@ test "a clock that's set back to before a handover gets no pour or discard into 
     (_, bos) = t.hand_over_at_noon()
     set_clock(local(1, "11:00"))
     expect refusal(pour_from(t.bo, bos, t.bottle)) == "400 bad_time"
-    expect refusal(t.discard_rest(t.bo)) == "400 bad_time"
+    expect refusal(discard_from(t.bo, t.bottle, "leftover")) == "400 bad_time"
   })
 }
 
 test "wine that the receiver finds faulty counts as gone for the giver's late opening" {
   with_team(t => {
     (anns, _) = t.hand_over_at_noon()
-    expect t.discard_at(t.bo, "faulty", local(1, "12:00")).status() == 200
-    expect t.open_at(t.ann, anns, "11:00").status() == 201
+    expect discard_from(t.bo, t.bottle, "faulty", at: local(1, "12:00")).status() == 200
+    expect open_bottle(t.ann, anns, t.chenin, at: local(1, "11:00")).status() == 201
   })
 }
 
 // Opens bottles, and leaves a drop in each.
 fn Team.fill_bag(self, rep: TestClient, visit: Str, count: Int) {
   for _ in 0..count {
-    discards = "/bottles/{created(open_bottle(rep, visit, @chenin))}/discards"
-    expect rep.post(discards, `{"reason":"spilled","ml":749}`).status() == 200
+    bottle = created(open_bottle(rep, visit, @chenin))
+    expect discard_from(rep, bottle, "spilled", 749).status() == 200
   }
 }
 
@@ -444,14 +430,14 @@ test "a full bag is the last cause for refusal, and empty bottles don't fill it"
     expect refusal(hand_over(t.ann, t.bottle, "bo")) == "409 bag_full"
     expect refusal(hand_over(t.bo, newest, "bo")) == "409 same_rep"
 
-    expect t.bo.post("/bottles/{newest}/discards", `{"reason":"leftover"}`).status() == 200
+    expect discard_from(t.bo, newest, "leftover").status() == 200
     t.hand(t.ann, "bo")
     t.hand(t.bo, "ann")
     expect open_bottle(t.bo, book_visit(t.bo, t.a), t.chenin).status() == 201
 
     move_clock(47h)
     expect refusal(hand_over(t.ann, t.bottle, "bo")) == "409 spoiled"
-    expect t.discard_rest(t.ann).status() == 200
+    expect discard_from(t.ann, t.bottle, "leftover").status() == 200
     expect refusal(hand_over(t.ann, t.bottle, "bo")) == "409 empty"
   })
 }

@@ -5,8 +5,8 @@ import server/request_search
 import server/scenarios { TestClient }
 import ./hours { ClockTime, Span, Weekday }
 import ./scene {
-  add_rep, add_restaurant, add_wine, created, credentials, hand_over, log_in, open_bottle,
-  pour_from, with_server,
+  add_rep, add_restaurant, add_wine, ask_for, created, credentials, discard_from, hand_over, log_in,
+  open_and_pour, pour_from, with_server,
 }
 
 with scenarios
@@ -28,7 +28,7 @@ fn with_catalog(scene: fn()) {
 
 // Books the representative's next call, and returns its path and the first wine in its lineup.
 fn next_call(rep: TestClient) -> (Text, Text) {
-  board = rep.post("/calls", `{"count":1}`)
+  board = ask_for(rep, 1)
   ("/visits/{board.text_at("visits.0.id")}", board.text_at("visits.0.lineup.0.wine"))
 }
 
@@ -54,9 +54,8 @@ fn set_up_rep(name: Str) -> Customer {
   add_cafe(manager)
   rep = add_rep(manager, name)
   (visit, wine) = next_call(rep)
-  bottle = created(open_bottle(rep, visit, wine))
-  expect pour_from(rep, visit, bottle).status() == 200
-  expect rep.post("/bottles/{bottle}/discards", `{"reason":"spilled","ml":5}`).status() == 200
+  bottle = open_and_pour(rep, visit, wine)
+  expect discard_from(rep, bottle, "spilled", 5).status() == 200
   expect rep.post("{visit}/report", json.object().put("note", "A note by {name}").finish()).status()
     == 200
   expect pour_from(rep, next_call(rep).0, bottle).status() == 200

@@ -1,7 +1,9 @@
-// Steps for the tests that run the real server on a simulated network, disk and clock.
-import json
+// Steps for the tests that run the real server on a simulated network, disk and clock. Tests give
+// their times by `local`, in South African time. Replies give theirs in UTC, two hours earlier.
+import json { Json }
 import server/scenarios { Reply, TestClient, anonymous, as_user, checkpoint, move_clock }
 import ./main
+import ./samples { local }
 import ./wine { KeepingHours, Vintage, Wine, WineYear, Year }
 
 pub fn with_server(scene: fn()) {
@@ -26,6 +28,17 @@ pub fn refusal(reply: Reply) -> Text { "{reply.status()} {reply.text_at("error")
 pub fn created(reply: Reply) -> Text {
   expect reply.status() == 201
   reply.text_at("id")
+}
+
+// One field of each item in a list.
+pub fn column(reply: Reply, list: Str, field: Str) -> List<Text> {
+  List.filled_by(reply.int_at("{list}.size"), i => reply.text_at("{list}.{i}.{field}"))
+}
+
+// Sums up each tasting in a lineup, as in "Chenin open".
+pub fn tastings(reply: Reply, lineup: Str) -> List<Text> {
+  (names, sources) = (column(reply, lineup, "name"), column(reply, lineup, "source"))
+  List.filled_by(names.size, i => "{names[i]} {sources[i]}")
 }
 
 // Adds a wine whose one vintage is 2025, at R100 a bottle.
@@ -67,12 +80,57 @@ pub fn book_visit(rep: TestClient, restaurant: Str) -> Text {
   "/visits/{created(rep.post("/restaurants/{restaurant}/visits", ""))}"
 }
 
-pub fn open_bottle(rep: TestClient, visit: Str, wine: Str, year: Int = 2025) -> Reply {
-  rep.post("{visit}/bottles", json.object().put("wine", wine).put("year", year).finish())
+pub fn ask_for(rep: TestClient, count: Int) -> Reply {
+  rep.post("/calls", json.object().put("count", count).finish())
 }
 
-pub fn pour_from(rep: TestClient, visit: Str, bottle: Str, ml: Int = 60) -> Reply {
-  rep.post("{visit}/pours", json.object().put("bottle", bottle).put("ml", ml).finish())
+// An opening, a pour or a discard that has an `at` is being recorded late.
+data Opening is Json { wine: Text, year: Int, at: Moment? }
+data Pouring is Json { bottle: Text, ml: Int, at: Moment? }
+data Discarding is Json { reason: Text, ml: Int?, at: Moment? }
+
+pub fn open_bottle(
+  rep: TestClient,
+  visit: Str,
+  wine: Str,
+  year: Int = 2025,
+  at: Moment? = none,
+) -> Reply {
+  rep.post("{visit}/bottles", json.encode(Opening { wine, year, at }))
+}
+
+pub fn pour_from(
+  rep: TestClient,
+  visit: Str,
+  bottle: Str,
+  ml: Int = 60,
+  at: Moment? = none,
+) -> Reply {
+  rep.post("{visit}/pours", json.encode(Pouring { bottle, ml, at }))
+}
+
+// With no `ml`, this discards all that's left.
+pub fn discard_from(
+  rep: TestClient,
+  bottle: Str,
+  reason: Str,
+  ml: Int? = none,
+  at: Moment? = none,
+) -> Reply {
+  rep.post("/bottles/{bottle}/discards", json.encode(Discarding { reason, ml, at }))
+}
+
+// Opens a bottle and pours from it, and returns its id.
+pub fn open_and_pour(
+  rep: TestClient,
+  visit: Str,
+  wine: Str,
+  year: Int = 2025,
+  ml: Int = 60,
+) -> Text {
+  bottle = created(open_bottle(rep, visit, wine, year))
+  expect pour_from(rep, visit, bottle, ml).status() == 200
+  bottle
 }
 
 pub fn hand_over(rep: TestClient, bottle: Str, to: Str) -> Reply {
@@ -93,6 +151,7 @@ pub data Winery { manager: TestClient, ann: TestClient, shiraz: Text, rose: Text
 
 pub fn with_winery(scene: fn(Winery)) {
   with_server(() => {
+    set_clock(local(1, "09:00"))
     manager = log_in("manager")
     (shiraz, rose) = (add_wine(manager, "Shiraz", 72), add_wine(manager, "Rosé", 24))
     scene(Winery { manager, ann: add_rep(manager, "ann"), shiraz, rose })
@@ -112,6 +171,7 @@ pub data TwoCalls {
 
 pub fn with_two_calls(scene: fn(TwoCalls)) {
   with_server(() => {
+    set_clock(local(1, "09:00"))
     manager = log_in("manager")
     (ann, chenin) = (add_rep(manager, "ann"), add_wine(manager, "Chenin"))
     (a, b) = (add_restaurant(manager, "A", [chenin]), add_restaurant(manager, "B", [chenin]))

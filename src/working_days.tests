@@ -6,7 +6,10 @@ import ./books {
   Books, Call, Cost, Discard, Figures, Handover, Item, Label, Money, Order, Profile, Refusals,
   Report, Restaurant, Scope, Span, Visit, Wine, local_date, weekdays,
 }
-import ./scene { created, credentials, hand_over, log_in, refusal, set_areas, with_server }
+import ./scene {
+  column, created, credentials, discard_from, hand_over, log_in, open_bottle, pour_from, refusal,
+  set_areas, with_server,
+}
 
 type Rep = Int where 0 <= it <= 1
 type Hours = Int where 1 <= it <= 20
@@ -157,7 +160,7 @@ fn Winery.check_board(self, rep: Text, sent_at: Moment, board: Reply) {
   spoiled = @books.bottles.filter(
     (_, it) => it.rep == rep and it.left() > 0 and @books.spoils_at(it) <= now()
   )
-  pour_away = List.filled_by(board.int_at("pour_away.size"), i => board.text_at("pour_away.{i}.id"))
+  pour_away = column(board, "pour_away", "id")
   expect pour_away == spoiled.keys()
 
   // These are the spec's own rules, in case the books choose as wrongly as the server does.
@@ -310,31 +313,26 @@ fn When.time(self, earliest: Moment) -> Moment? {
   if self is :after(lateness) { earliest + 3h * lateness } else { none }
 }
 
-data Opening is json.Json { wine: Text, year: Int, at: Moment? }
-
 // Returns the bottle's id, or none if it's refused.
 fn Winery.open(edit self, visit_id: Text, label: Label, when: When) -> Text? {
   visit = @books.visits[visit_id]
-  opening = Opening { wine: label.wine, year: label.year, at: when.time(visit.booked_at) }
-  at = opening.at else now()
-  reply = @reps[visit.rep].post("/visits/{visit_id}/bottles", json.encode(opening))
-  if not is_accepted(reply, 201, @books.opening_refusals(visit_id, label, at, now())) {
+  (at, sent_at) = (when.time(visit.booked_at), now())
+  reply = open_bottle(@reps[visit.rep], "/visits/{visit_id}", label.wine, label.year, at)
+  if not is_accepted(reply, 201, @books.opening_refusals(visit_id, label, at else sent_at, now())) {
     return none
   }
 
   opened_at = time_at(reply, "opened_at")
-  expect at <= opened_at <= (opening.at else now())
+  expect (at else sent_at) <= opened_at <= (at else now())
   @books.open(created(reply), visit.rep, label, opened_at)
   created(reply)
 }
-
-data Pouring is json.Json { bottle: Text, ml: Int, at: Moment? }
 
 // Returns false if it's refused.
 fn Winery.pour(edit self, visit_id: Text, bottle: Text, ml: Int, when: When) -> Bool {
   visit = @books.visits[visit_id]
   (at, sent_at) = (when.time(visit.booked_at), now())
-  reply = @reps[visit.rep].post("/visits/{visit_id}/pours", json.encode(Pouring { bottle, ml, at }))
+  reply = pour_from(@reps[visit.rep], "/visits/{visit_id}", bottle, ml, at)
   refusals = @books.pour_refusals(visit, bottle, ml, at else now(), now())
   if not is_accepted(reply, 200, refusals) { return false }
 
@@ -344,14 +342,11 @@ fn Winery.pour(edit self, visit_id: Text, bottle: Text, ml: Int, when: When) -> 
   true
 }
 
-data Discarding is json.Json { reason: Reason, ml: Int?, at: Moment? }
-
 fn Winery.discard(edit self, id: Text, amount: Int?, reason: Reason, when: When, by_manager: Bool) {
   bottle = @books.bottles[id]
   (at, sent_at) = (when.time(bottle.opened_at), now())
-  body = json.encode(Discarding { reason, ml: amount, at })
   client = if by_manager { @manager } else { @reps[bottle.rep] }
-  reply = client.post("/bottles/{id}/discards", body)
+  reply = discard_from(client, id, reason.name, amount, at)
   ml = amount else bottle.left()
   refusals = @books.discard_refusals(id, by_manager, ml, at else now(), now())
   if not is_accepted(reply, 200, refusals) { return }
@@ -539,7 +534,7 @@ fn Winery.check(self) {
 
   for rep, client in @reps {
     bag = client.get("/bottles?status=unfinished&limit=200")
-    ids = List.filled_by(bag.int_at("items.size"), i => bag.text_at("items.{i}.id"))
+    ids = column(bag, "items", "id")
     expect ids.reversed()
       == @books.bottles.filter((_, it) => it.rep == rep and it.left() > 0).keys()
   }

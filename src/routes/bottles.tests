@@ -1,21 +1,12 @@
 import tasks
 import server/scenarios { move_clock }
+import ../samples { local }
 import ../scene {
-  add_rep, add_restaurant, book_visit, created, open_bottle, pour_from, refusal, with_two_calls,
-  with_winery, TwoCalls, Winery,
+  TwoCalls, add_rep, add_restaurant, book_visit, created, discard_from, open_bottle, pour_from,
+  refusal, with_two_calls, with_winery,
 }
 
 with scenarios
-
-// In every scene, it's just after 09:00 on 1 March 2027 when the server starts.
-fn opening_at(wine: Str, time: Str) -> Text {
-  json.object().put("wine", wine).put("year", 2025).put("at", "2027-03-01T{time}:00Z").finish()
-}
-
-// Ann records that she opened a Rosé at that time. Returns the reply's status.
-fn open_rose_at(w: Winery, visit: Str, time: Str) -> Int {
-  w.ann.post("{visit}/bottles", opening_at(w.rose, time)).status()
-}
 
 test "an open bottle is used at every restaurant until it spoils" {
   with_winery(w => {
@@ -74,11 +65,11 @@ test "an opening that's recorded late keeps from when it happened" {
     oak = book_visit(w.ann, add_restaurant(w.manager, "Oak", [w.rose]))
     move_clock(8h)
     for time in ["08:00", "18:00"] {
-      expect refusal(w.ann.post("{oak}/bottles", opening_at(w.rose, time))) == "400 bad_time"
+      expect refusal(open_bottle(w.ann, oak, w.rose, at: local(1, time))) == "400 bad_time"
     }
 
-    opened = w.ann.post("{oak}/bottles", opening_at(w.rose, "10:00"))
-    expect opened.text_at("spoils_at") == "2027-03-02T10:00:00.000Z"
+    opened = open_bottle(w.ann, oak, w.rose, at: local(1, "10:00"))
+    expect opened.text_at("spoils_at") == "2027-03-02T08:00:00.000Z"
   })
 }
 
@@ -91,8 +82,8 @@ test "a late opening is refused if a bottle would have done then, though it's be
     expect pour_from(w.ann, fig, bottle, each(691, 750)).status() == 200
 
     move_clock(3h)
-    expect open_rose_at(w, oak, "11:00") == 409
-    expect open_rose_at(w, oak, "13:00") == 201
+    expect open_bottle(w.ann, oak, w.rose, at: local(1, "11:00")).status() == 409
+    expect open_bottle(w.ann, oak, w.rose, at: local(1, "13:00")).status() == 201
   })
 }
 
@@ -105,7 +96,7 @@ test "a late opening doesn't lose its place to a wine that was opened or poured 
     move_clock(3h)
     shiraz = created(open_bottle(w.ann, fig, w.shiraz))
     if each(false, true) { expect pour_from(w.ann, oak, shiraz).status() == 200 }
-    expect open_rose_at(w, oak, "10:00") == 201
+    expect open_bottle(w.ann, oak, w.rose, at: local(1, "10:00")).status() == 201
   })
 }
 
@@ -113,10 +104,9 @@ test "a late opening is refused if it would still have been good when its wine w
   with_winery(w => {
     oak = book_visit(w.ann, add_restaurant(w.manager, "Oak", [w.rose]))
     move_clock(30h)
-    next_day = opening_at(w.rose, "11:00").replace("03-01", "03-02")
-    expect w.ann.post("{oak}/bottles", next_day).status() == 201
-    expect open_rose_at(w, oak, "11:01") == 409
-    expect open_rose_at(w, oak, "11:00") == 201
+    expect open_bottle(w.ann, oak, w.rose, at: local(2, "11:00")).status() == 201
+    expect open_bottle(w.ann, oak, w.rose, at: local(1, "11:01")).status() == 409
+    expect open_bottle(w.ann, oak, w.rose, at: local(1, "11:00")).status() == 201
   })
 }
 
@@ -193,14 +183,17 @@ test "a spoiled bottle can't be poured, but a pour from before it spoiled can be
   with_winery(w => {
     oak = book_visit(w.ann, add_restaurant(w.manager, "Oak", [w.rose]))
     move_clock(2h)
-    bottle = created(w.ann.post("{oak}/bottles", opening_at(w.rose, "10:00")))
+    bottle = created(open_bottle(w.ann, oak, w.rose, at: local(1, "10:00")))
     move_clock(30h)
     expect refusal(pour_from(w.ann, oak, bottle)) == "409 spoiled"
 
-    late = `{"bottle":"ID","ml":60,"at":"2027-03-WHEN+02:00"}`.replace("ID", bottle)
-    expect refusal(w.ann.post("{oak}/pours", late.replace("WHEN", "01T11:59:59"))) == "400 bad_time"
-    expect refusal(w.ann.post("{oak}/pours", late.replace("WHEN", "02T12:00:00"))) == "409 spoiled"
-    expect w.ann.post("{oak}/pours", late.replace("WHEN", "02T11:59:59")).int_at("poured_ml") == 60
+    (opened_at, spoiled_at) = (local(1, "10:00"), local(2, "10:00"))
+    expect refusal(pour_from(w.ann, oak, bottle, at: opened_at - 1s)) == "400 bad_time"
+    expect refusal(pour_from(w.ann, oak, bottle, at: spoiled_at)) == "409 spoiled"
+
+    // A time can be sent with any offset.
+    late = json.object().put("bottle", bottle).put("ml", 60).put("at", "2027-03-02T09:59:59+02:00")
+    expect w.ann.post("{oak}/pours", late.finish()).int_at("poured_ml") == 60
   })
 }
 
@@ -225,12 +218,11 @@ test "a bottle's history accounts for all of it" {
   with_winery(w => {
     oak = book_visit(w.ann, add_restaurant(w.manager, "Oak", [w.rose]))
     bottle = created(open_bottle(w.ann, oak, w.rose))
-    discards = "/bottles/{bottle}/discards"
     expect pour_from(w.ann, oak, bottle, 100).status() == 200
-    expect w.ann.post(discards, `{"reason":"spilled","ml":25}`).int_at("remaining_ml") == 625
-    expect refusal(w.ann.post(discards, `{"reason":"spilled","ml":626}`)) == "409 too_much"
-    expect w.manager.post(discards, `{"reason":"leftover"}`).text_at("condition") == "empty"
-    expect refusal(w.ann.post(discards, `{"reason":"leftover"}`)) == "409 empty"
+    expect discard_from(w.ann, bottle, "spilled", 25).int_at("remaining_ml") == 625
+    expect refusal(discard_from(w.ann, bottle, "spilled", 626)) == "409 too_much"
+    expect discard_from(w.manager, bottle, "leftover").text_at("condition") == "empty"
+    expect refusal(discard_from(w.ann, bottle, "leftover")) == "409 empty"
 
     history = w.ann.get("/bottles/{bottle}")
     expect ["pours.0.ml", "discards.0.ml", "discards.1.ml"].map(path => history.int_at(path))
@@ -240,45 +232,32 @@ test "a bottle's history accounts for all of it" {
   })
 }
 
-fn TwoCalls.open_at(self, visit: Str, time: Str) -> scenarios.Reply {
-  @ann.post("{visit}/bottles", opening_at(@chenin, time))
-}
-
 // Ann opens a bottle at A at 10:00, and the clock moves on to 14:00. Returns the bottle's id.
 fn TwoCalls.open_in_the_morning(self) -> Text {
   move_clock(1h)
-  bottle = created(@open_at(@at_a, "10:00"))
+  bottle = created(open_bottle(@ann, @at_a, @chenin, at: local(1, "10:00")))
   move_clock(4h)
   bottle
-}
-
-fn TwoCalls.discard(
-  self,
-  bottle: Str,
-  reason: Str,
-  ml: Int? = none,
-  time: Str? = none,
-) -> scenarios.Reply {
-  at = time.map<Text>(it => "2027-03-01T{it}:00Z")
-  body = json.object().put("reason", reason).put("ml", ml).put("at", at).finish()
-  @ann.post("/bottles/{bottle}/discards", body)
 }
 
 test "a discard can be dated from its bottle's opening until now" {
   with_two_calls(w => {
     bottle = w.open_in_the_morning()
     for time in ["09:30", "15:00"] {
-      expect refusal(w.discard(bottle, "spilled", 10, time)) == "400 bad_time"
+      expect refusal(discard_from(w.ann, bottle, "spilled", 10, local(1, time))) == "400 bad_time"
     }
 
-    spilled = w.discard(bottle, "spilled", 10, "10:00")
+    spilled = discard_from(w.ann, bottle, "spilled", 10, local(1, "10:00"))
     expect spilled.status() == 200
     expect spilled.int_at("remaining_ml") == 740 and spilled.int_at("discarded_ml") == 10
-    expect w.discard(bottle, "leftover").status() == 200
+
+    // A null is the same as a field that's left out.
+    rest = `{"reason":"leftover","ml":null,"at":null}`
+    expect w.ann.post("/bottles/{bottle}/discards", rest).int_at("discarded_ml") == 750
 
     history = w.ann.get("/bottles/{bottle}")
-    expect history.text_at("discards.0.at") == "2027-03-01T10:00:00.000Z"
-    expect history.text_at("discards.1.at").starts_with("2027-03-01T14:00:")
+    expect history.text_at("discards.0.at") == "2027-03-01T08:00:00.000Z"
+    expect history.text_at("discards.1.at").starts_with("2027-03-01T12:00:")
   })
 }
 
@@ -287,12 +266,11 @@ test "a bottle's history is in the order that it was recorded, however it's date
     bottle = created(open_bottle(w.ann, w.at_a, w.chenin))
     move_clock(3h)
     for (ml, time) in [(50, "11:00"), (40, "10:00")] {
-      pour = json.object().put("bottle", bottle).put("ml", ml).put("at", "2027-03-01T{time}:00Z")
-      expect w.ann.post("{w.at_a}/pours", pour.finish()).status() == 200
+      expect pour_from(w.ann, w.at_a, bottle, ml, local(1, time)).status() == 200
     }
 
     for (ml, time) in [(20, "11:30"), (10, "09:30")] {
-      expect w.discard(bottle, "spilled", ml, time).status() == 200
+      expect discard_from(w.ann, bottle, "spilled", ml, local(1, time)).status() == 200
     }
 
     history = w.ann.get("/bottles/{bottle}")
@@ -305,20 +283,20 @@ test "a bottle's history is in the order that it was recorded, however it's date
 test "no pour or discard takes more than is left now, however it's dated" {
   with_two_calls(w => {
     bottle = w.open_in_the_morning()
-    expect w.discard(bottle, "spilled", 700).status() == 200
-    expect refusal(w.discard(bottle, "spilled", 51, "11:00")) == "409 too_much"
-    expect w.discard(bottle, "leftover", time: "12:00").int_at("discarded_ml") == 750
-
-    forgotten = `{"bottle":"ID","ml":1,"at":"2027-03-01T11:00:00Z"}`.replace("ID", bottle)
-    expect refusal(w.ann.post("{w.at_a}/pours", forgotten)) == "409 too_much"
+    expect discard_from(w.ann, bottle, "spilled", 700).status() == 200
+    expect refusal(discard_from(w.ann, bottle, "spilled", 51, local(1, "11:00"))) == "409 too_much"
+    expect discard_from(w.ann, bottle, "leftover", at: local(1, "12:00")).int_at("discarded_ml")
+      == 750
+    expect refusal(pour_from(w.ann, w.at_a, bottle, 1, local(1, "11:00"))) == "409 too_much"
   })
 }
 
 test "a late opening is refused if a bottle would have done then, though it's been discarded since" {
   with_two_calls(w => {
-    expect w.discard(w.open_in_the_morning(), each("leftover", "spilled", "spoiled")).status()
+    expect discard_from(w.ann, w.open_in_the_morning(), each("leftover", "spilled", "spoiled"))
+        .status()
       == 200
-    late = w.open_at(w.at_b, "11:00")
+    late = open_bottle(w.ann, w.at_b, w.chenin, at: local(1, "11:00"))
     expect late.status() == 409 and late.text_at("error") == "not_needed"
     expect open_bottle(w.ann, w.at_b, w.chenin).status() == 201
   })
@@ -327,20 +305,20 @@ test "a late opening is refused if a bottle would have done then, though it's be
 test "wine is gone from the very instant of its discard" {
   with_two_calls(w => {
     bottle = w.open_in_the_morning()
-    spilled = w.discard(bottle, "spilled", 700, "11:00")
+    spilled = discard_from(w.ann, bottle, "spilled", 700, local(1, "11:00"))
     expect spilled.status() == 200 and spilled.int_at("remaining_ml") == 50
-    expect w.ann.get("/bottles/{bottle}").text_at("discards.0.at") == "2027-03-01T11:00:00.000Z"
+    expect w.ann.get("/bottles/{bottle}").text_at("discards.0.at") == "2027-03-01T09:00:00.000Z"
 
-    early = w.open_at(w.at_b, "10:30")
+    early = open_bottle(w.ann, w.at_b, w.chenin, at: local(1, "10:30"))
     expect early.status() == 409 and early.text_at("error") == "not_needed"
-    expect w.open_at(w.at_b, "11:00").status() == 201
+    expect open_bottle(w.ann, w.at_b, w.chenin, at: local(1, "11:00")).status() == 201
   })
 }
 
 test "a corked bottle's replacement can be recorded late" {
   with_two_calls(w => {
-    expect w.discard(w.open_in_the_morning(), "faulty").status() == 200
-    expect w.open_at(w.at_a, "10:15").status() == 201
+    expect discard_from(w.ann, w.open_in_the_morning(), "faulty").status() == 200
+    expect open_bottle(w.ann, w.at_a, w.chenin, at: local(1, "10:15")).status() == 201
   })
 }
 
@@ -348,7 +326,7 @@ test "a corked bottle can be replaced at the same visit" {
   with_winery(w => {
     oak = book_visit(w.ann, add_restaurant(w.manager, "Oak", [w.rose]))
     corked = created(open_bottle(w.ann, oak, w.rose))
-    expect w.ann.post("/bottles/{corked}/discards", `{"reason":"faulty"}`).status() == 200
+    expect discard_from(w.ann, corked, "faulty").status() == 200
     expect open_bottle(w.ann, oak, w.rose).status() == 201
   })
 }
@@ -365,7 +343,7 @@ test "a wine that's been poured keeps its place for a new bottle, unless an open
     expect w.manager.patch("/restaurants/{oak_id}", `{"lineup_size":1}`).status() == 200
     oak = book_visit(w.ann, oak_id)
     expect pour_from(w.ann, oak, shiraz).status() == 200
-    expect w.ann.post("/bottles/{shiraz}/discards", `{"reason":"faulty"}`).status() == 200
+    expect discard_from(w.ann, shiraz, "faulty").status() == 200
 
     expect refusal(open_bottle(w.ann, oak, w.rose)) == "409 not_needed"
     expect open_bottle(w.ann, oak, w.shiraz).status() == if is_rose_open { 409 } else { 201 }
@@ -380,8 +358,8 @@ test "a visit has at most 100 pours, and a bag at most 200 unfinished bottles" {
     expect refusal(pour_from(w.ann, oak, shiraz, 1)) == "409 too_many_pours"
 
     for _ in 1..200 {
-      discards = "/bottles/{created(open_bottle(w.ann, oak, w.rose))}/discards"
-      expect w.ann.post(discards, `{"reason":"spilled","ml":749}`).status() == 200
+      bottle = created(open_bottle(w.ann, oak, w.rose))
+      expect discard_from(w.ann, bottle, "spilled", 749).status() == 200
     }
 
     expect refusal(open_bottle(w.ann, oak, w.rose)) == "409 bag_full"

@@ -1,19 +1,13 @@
 import tasks
 import server/scenarios { Reply, TestClient, day, move_clock }
 import ../scene {
-  add_rep, add_restaurant, book_visit, created, credentials, log_in, open_bottle, ordering,
-  pour_from, set_area, set_areas, with_winery,
+  add_rep, add_restaurant, ask_for, book_visit, column, created, credentials, log_in, open_bottle,
+  ordering, pour_from, set_area, set_areas, with_winery,
 }
 
 with scenarios
 
-fn ask_for(rep: TestClient, count: Int) -> Reply {
-  rep.post("/calls", json.object().put("count", count).finish())
-}
-
-fn names(board: Reply) -> List<Text> {
-  List.filled_by(board.int_at("visits.size"), i => board.text_at("visits.{i}.restaurant.name"))
-}
+fn names(board: Reply) -> List<Text> { column(board, "visits", "restaurant.name") }
 
 test "a representative is sent where their open bottle can be poured, until it spoils" {
   with_winery(w => {

@@ -1,17 +1,15 @@
 import server/scenarios { day, move_clock }
-import ../scene {
-  add_restaurant, book_visit, created, open_bottle, ordering, pour_from, with_winery,
-}
+import ../scene { add_restaurant, book_visit, open_and_pour, ordering, with_winery }
 
 with scenarios
 
 test "a follow-up is listed from when it's promised until it's made" {
   with_winery(w => {
     oak = book_visit(w.ann, add_restaurant(w.manager, "Oak", [w.shiraz]))
-    expect pour_from(w.ann, oak, created(open_bottle(w.ann, oak, w.shiraz))).status() == 200
+    _ = open_and_pour(w.ann, oak, w.shiraz)
     expect w.ann.post("{oak}/report", "\{}").json_at("is_follow_up") == "false"
     fig = book_visit(w.ann, add_restaurant(w.manager, "Fig", []))
-    expect w.ann.post("{fig}/report", `{"follow_up_at":"2027-03-03T10:00:00+02:00"}`).status()
+    expect w.ann.post("{fig}/report", `{"follow_up_at":"2027-03-03T08:00:00+02:00"}`).status()
       == 200
 
     promised = w.manager.get("/follow-ups")

@@ -1,9 +1,9 @@
 import json
 import server/scenarios { TestClient, kill, move_clock, start }
-import ../samples { label, local }
+import ../samples { label }
 import ../scene {
-  add_rep, add_restaurant, add_wine, book_visit, created, declining, open_bottle, ordering,
-  pour_from, refusal, set_clock, with_two_calls, with_winery, Winery,
+  Winery, add_rep, add_restaurant, add_wine, book_visit, created, declining, open_and_pour,
+  open_bottle, ordering, pour_from, refusal, with_two_calls, with_winery,
 }
 
 with scenarios
@@ -36,8 +36,7 @@ test "a declined vintage is never offered there again, by anyone, but the next o
 
 test "a declined vintage can still be ordered, and stays declined" {
   with_two_calls(w => {
-    bottle = created(open_bottle(w.ann, w.at_a, w.chenin))
-    expect pour_from(w.ann, w.at_a, bottle).status() == 200
+    bottle = open_and_pour(w.ann, w.at_a, w.chenin)
     expect w.ann.post("{w.at_a}/report", declining(w.chenin)).status() == 200
     expect w.ann.post("{book_visit(w.ann, w.a)}/report", ordering(w.chenin)).status() == 200
 
@@ -81,7 +80,6 @@ test "a report that makes no sense is refused" {
 
 test "a follow-up has to be later than now, and within 366 days" {
   with_two_calls(w => {
-    set_clock(local(1, "09:00"))
     for time in ["2027-03-01T08:59:00+02:00", "2028-03-01T09:01:00+02:00"] {
       expect refusal(w.ann.post("{w.at_a}/report", following_up_at(time))) == "400 bad_time"
     }
@@ -94,7 +92,7 @@ test "a follow-up has to be later than now, and within 366 days" {
 test "a vintage that was tasted can be declined after it's taken off sale" {
   with_winery(w => {
     oak = book_visit(w.ann, add_restaurant(w.manager, "Oak", [w.shiraz]))
-    expect pour_from(w.ann, oak, created(open_bottle(w.ann, oak, w.shiraz))).status() == 200
+    _ = open_and_pour(w.ann, oak, w.shiraz)
     expect w.manager.patch("/wines/{w.shiraz}", `{"vintages":[]}`).status() == 200
     expect w.ann.post("{oak}/report", declining(w.shiraz)).status() == 200
   })
@@ -114,7 +112,7 @@ fn next_week(w: Winery, was_canceled: Bool = false) -> NextWeek {
   sell_only(w, chenin, 2024)
   a = add_restaurant(w.manager, "A", [chenin])
   first = book_visit(w.ann, a)
-  expect pour_from(w.ann, first, created(open_bottle(w.ann, first, chenin, 2024))).status() == 200
+  _ = open_and_pour(w.ann, first, chenin, 2024)
   if was_canceled {
     expect w.ann.post("{first}/cancel", "").status() == 204
   } else {

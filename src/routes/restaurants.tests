@@ -2,8 +2,8 @@ import json
 import tasks
 import server/scenarios
 import ../scene {
-  add_rep, add_restaurant, add_wine, created, log_in, open_bottle, ordering, pour_from, refusal,
-  set_area, set_hours, span, with_server, with_two_calls, TwoCalls,
+  TwoCalls, add_rep, add_restaurant, add_wine, created, log_in, open_and_pour, open_bottle,
+  ordering, pour_from, refusal, set_area, set_hours, span, with_server, with_two_calls,
 }
 
 with scenarios
@@ -104,7 +104,7 @@ test "making a restaurant inactive cancels its visit for good" {
     expect w.board() == ["B new"]
 
     // It rests for a day, as after any cancellation.
-    expect closed.text_at("rests_until").starts_with("2027-03-02T09:00:")
+    expect closed.text_at("rests_until").starts_with("2027-03-02T07:00:")
     expect w.set_a_active(true).status() == 200
     expect w.board() == ["B new"]
     expect w.ann.post("/calls", `{}`).int_at("visits.size") == 1
@@ -113,7 +113,7 @@ test "making a restaurant inactive cancels its visit for good" {
 
 test "a visit with a pour outlasts its restaurant's closing, and can be reported" {
   with_two_calls(w => {
-    expect pour_from(w.ann, w.at_a, created(open_bottle(w.ann, w.at_a, w.chenin))).status() == 200
+    _ = open_and_pour(w.ann, w.at_a, w.chenin)
     expect w.set_a_active(false).status() == 200
     expect w.ann.get(w.at_a).text_at("status") == "booked"
     expect w.ann.post("{w.at_a}/report", ordering(w.chenin)).status() == 200

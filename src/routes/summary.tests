@@ -1,7 +1,7 @@
 import server/scenarios { day, move_clock }
 import ../scene {
-  add_rep, add_restaurant, book_visit, created, open_bottle, ordering, pour_from, refusal,
-  with_winery, Winery,
+  Winery, add_rep, add_restaurant, book_visit, discard_from, open_and_pour, ordering, refusal,
+  with_winery,
 }
 
 with scenarios
@@ -11,9 +11,7 @@ with scenarios
 fn make_two_sales(w: Winery) {
   oak = add_restaurant(w.manager, "Oak", [w.shiraz, w.rose])
   first = book_visit(w.ann, oak)
-  for wine in [w.shiraz, w.rose] {
-    expect pour_from(w.ann, first, created(open_bottle(w.ann, first, wine)), 150).status() == 200
-  }
+  for wine in [w.shiraz, w.rose] { _ = open_and_pour(w.ann, first, wine, ml: 150) }
 
   expect w.ann.post("{first}/report", ordering(w.shiraz)).status() == 200
   expect w.ann.post("{book_visit(w.ann, oak)}/cancel", "").status() == 204
@@ -25,9 +23,8 @@ fn make_two_sales(w: Winery) {
     == 200
   bo = add_rep(w.manager, "bo")
   second = book_visit(bo, oak)
-  bottle = created(open_bottle(bo, second, w.rose))
-  expect pour_from(bo, second, bottle, 60).status() == 200
-  expect bo.post("/bottles/{bottle}/discards", `{"reason":"spilled","ml":100}`).status() == 200
+  bottle = open_and_pour(bo, second, w.rose)
+  expect discard_from(bo, bottle, "spilled", 100).status() == 200
   expect bo.post("{second}/report", ordering(w.rose)).status() == 200
 }
 
@@ -68,7 +65,7 @@ test "pouring a spoiled bottle away doesn't count it twice" {
   with_winery(w => {
     make_two_sales(w)
     spoiled = w.ann.get("/calls").text_at("pour_away.0.id")
-    expect w.ann.post("/bottles/{spoiled}/discards", `{"reason":"spoiled"}`).status() == 200
+    expect discard_from(w.ann, spoiled, "spoiled").status() == 200
     summary = w.manager.get("/summary")
     expect summary.int_at("total.spoiled_ml") == 0 and summary.int_at("total.waste_ml") == 700
   })
