@@ -1,16 +1,16 @@
 // Each of these plays a scene with and without one of Ann's secrets, and fails if Bo is sent
 // anything different.
-import server/scenarios { TestClient }
+import server/scenarios
 import server/two_worlds
 import ./scene {
-  add_rep, add_restaurant, add_wine, book_visit, created, discard_from, hand_over, log_in,
+  Person, add_rep, add_restaurant, add_wine, book_visit, created, discard_from, hand_over, log_in,
   open_and_pour, open_bottle, ordering, pour_from, with_server,
 }
 
 with scenarios
 
 // Each of them has booked a restaurant that wants the same wine.
-data Colleagues { ann: TestClient, bo: TestClient, wine: Text, anns_visit: Text, bos_visit: Text }
+data Colleagues { ann: Person, bo: Person, wine: Text, anns_visit: Text, bos_visit: Text }
 
 fn colleagues() -> Colleagues {
   manager = log_in("manager")
@@ -24,7 +24,11 @@ test "Bo can't tell that Ann has opened a bottle" {
   set_time_limit(120s)
   two_worlds.run(with_server, worlds => {
     Colleagues { ann, bo, wine, anns_visit, bos_visit } = colleagues()
-    opened = worlds.secretly(owner: ann, outsiders: [bo], () => open_bottle(ann, anns_visit, wine))
+    opened = worlds.secretly(
+      owner: ann.client,
+      outsiders: [bo.client],
+      () => open_bottle(ann, anns_visit, wine),
+    )
     expect pour_from(bo, bos_visit, created(opened), 751).status() == 404
     expect open_bottle(bo, bos_visit, wine).status() == 201
     worlds.also_get(["/bottles?limit=1", "/bottles?rep=&status=unfinished"])
@@ -36,8 +40,8 @@ test "Bo can't tell how much Ann has poured" {
     Colleagues { ann, bo, wine, anns_visit, bos_visit } = colleagues()
     bottle = created(open_bottle(ann, anns_visit, wine))
     _ = worlds.secretly_either(
-      owner: ann,
-      outsiders: [bo],
+      owner: ann.client,
+      outsiders: [bo.client],
       () => pour_from(ann, anns_visit, bottle, 60),
       () => pour_from(ann, anns_visit, bottle, 750),
     )
@@ -51,8 +55,8 @@ test "Bo can't tell what Ann's order was worth" {
   two_worlds.run(with_server, worlds => {
     Colleagues { ann, bo, wine, anns_visit, bos_visit } = colleagues()
     _ = worlds.secretly_either(
-      owner: ann,
-      outsiders: [bo],
+      owner: ann.client,
+      outsiders: [bo.client],
       () => ann.post("{anns_visit}/report", ordering(wine)),
       () => ann.post("{anns_visit}/report", ordering(wine).replace(":1800", ":900")),
     )
@@ -66,8 +70,8 @@ test "Bo can't tell what becomes of a bottle that he has handed to Ann" {
     bottle = open_and_pour(bo, bos_visit, wine)
     expect hand_over(bo, bottle, "ann").status() == 200
     _ = worlds.secretly_either(
-      owner: ann,
-      outsiders: [bo],
+      owner: ann.client,
+      outsiders: [bo.client],
       () => pour_from(ann, anns_visit, bottle, 60),
       () => pour_from(ann, anns_visit, bottle, 690),
     )

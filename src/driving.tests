@@ -1,10 +1,10 @@
 // Boards that can be driven. All times are South African, and each test begins on Monday at 09:00.
 import json
 import time
-import server/scenarios { Reply, TestClient }
+import server/scenarios { Reply }
 import ./samples { local }
 import ./scene {
-  add_rep, add_restaurant, add_wine, ask_for, book_visit, created, log_in, open_and_pour,
+  Person, add_rep, add_restaurant, add_wine, ask_for, book_visit, created, log_in, open_and_pour,
   open_bottle, pour_from, refusal, set_area, set_clock, set_hours, span, tastings, with_server,
 }
 import ./wine { KeepingHours }
@@ -12,7 +12,7 @@ import ./wine { KeepingHours }
 with scenarios
 
 // The Chenin keeps for 48 hours.
-data Week { manager: TestClient, ann: TestClient, chenin: Text }
+data Week { manager: Person, ann: Person, chenin: Text }
 
 fn with_week(scene: fn(Week)) {
   with_server(() => {

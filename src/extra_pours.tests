@@ -1,10 +1,10 @@
 // Pouring a wine that the restaurant doesn't want. All times are South African, on Monday.
 import json
-import server/scenarios { Reply, TestClient }
+import server/scenarios { Reply }
 import ./samples { local }
 import ./scene {
-  add_rep, add_restaurant, add_wine, book_visit, discard_from, log_in, open_and_pour, open_bottle,
-  pour_from, refusal, set_clock, tastings, with_server,
+  Person, add_rep, add_restaurant, add_wine, book_visit, discard_from, log_in, open_and_pour,
+  open_bottle, pour_from, refusal, set_clock, tastings, with_server,
 }
 
 with scenarios
@@ -12,8 +12,8 @@ with scenarios
 // Restaurant `a` wants Chenin, Syrah and Merlot. Ann opened `rose_bottle` elsewhere at 09:00. It's
 // now 10:00, and she has booked `visit` at A.
 data Call {
-  manager: TestClient,
-  ann: TestClient,
+  manager: Person,
+  ann: Person,
   chenin: Text,
   syrah: Text,
   merlot: Text,

@@ -1,10 +1,10 @@
 // Handing a bottle to a colleague. All times are South African, and begin on Monday 1 March 2027.
 import json
 import tasks
-import server/scenarios { Reply, TestClient, anonymous, kill, move_clock, start }
+import server/scenarios { Reply, anonymous, kill, move_clock, start }
 import ./samples { local }
 import ./scene {
-  add_restaurant, add_wine, ask_for, book_visit, column, created, credentials, discard_from,
+  Person, add_rep, add_restaurant, add_wine, ask_for, book_visit, column, created, discard_from,
   hand_over, log_in, open_and_pour, open_bottle, pour_from, refusal, set_clock, with_server,
 }
 
@@ -13,11 +13,10 @@ with scenarios
 // Restaurants A and C want only Chenin, which keeps for 48 hours, and B only Syrah. Ann opened
 // `bottle` at A at 09:00, and poured 60 ml. It's now 10:00.
 data Team {
-  manager: TestClient,
-  ann: TestClient,
-  bo: TestClient,
-  cy: TestClient,
-  ids: Map<Text, Text>,  // by name
+  manager: Person,
+  ann: Person,
+  bo: Person,
+  cy: Person,
   chenin: Text,
   a: Text,
   b: Text,
@@ -30,9 +29,7 @@ fn with_team(scene: fn(Team)) {
   with_server(() => {
     set_clock(local(1, "08:00"))
     manager = log_in("manager")
-    names: List<Text> = ["ann", "bo", "cy"]
-    ids = Map.of(names, name => (name, created(manager.post("/reps", credentials(name)))))
-    (ann, bo, cy) = (log_in("ann"), log_in("bo"), log_in("cy"))
+    (ann, bo, cy) = (add_rep(manager, "ann"), add_rep(manager, "bo"), add_rep(manager, "cy"))
     wine = `{"name":"Chenin","keeps_hours":48,"vintages":[{"year":2025,"bottle_cost":90}]}`
     chenin = created(manager.post("/wines", wine))
     a = add_restaurant(manager, "A", [chenin])
@@ -45,19 +42,17 @@ fn with_team(scene: fn(Team)) {
     expect ann.post("{at_a}/report", `{}`).status() == 200
 
     set_clock(local(1, "10:00"))
-    scene(Team { manager, ann, bo, cy, ids, chenin, a, b, c, at_a, bottle })
+    scene(Team { manager, ann, bo, cy, chenin, a, b, c, at_a, bottle })
   })
 }
 
-fn Team.hand(self, giver: TestClient, to: Str) {
-  expect hand_over(giver, @bottle, to).status() == 200
+fn Team.hand(self, giver: Person, to: Str) { expect hand_over(giver, @bottle, to).status() == 200 }
+
+fn Team.disable(self, rep: Person) {
+  expect @manager.post("/reps/{rep.id}/disable", "").status() == 204
 }
 
-fn Team.disable(self, name: Str) {
-  expect @manager.post("/reps/{@ids[name]}/disable", "").status() == 204
-}
-
-fn bottles_of(rep: TestClient, query: Str = "") -> List<Text> {
+fn bottles_of(rep: Person, query: Str = "") -> List<Text> {
   column(rep.get("/bottles{query}"), "items", "id")
 }
 
@@ -68,7 +63,7 @@ test "a bottle that's handed over is in the receiver's lineup, and theirs to pou
 
     spoils_at = t.ann.get("/bottles/{t.bottle}").text_at("spoils_at")
     handed = hand_over(t.ann, t.bottle, "bo")
-    expect handed.status() == 200 and handed.text_at("rep") == t.ids["bo"]
+    expect handed.status() == 200 and handed.text_at("rep") == t.bo.id
     expect handed.int_at("remaining_ml") == 690
     expect handed.text_at("spoils_at") == spoils_at and spoils_at.starts_with("2027-03-03T07:00:")
 
@@ -126,7 +121,7 @@ test "a bottle can be handed on and back, until it spoils" {
 
 test "a handover is refused for the first cause that applies" {
   with_team(t => {
-    t.disable("cy")
+    t.disable(t.cy)
     expect hand_over(t.bo, t.bottle, "bo").status() == 404
     expect hand_over(t.manager, "missing", "nobody").status() == 404
 
@@ -152,7 +147,7 @@ test "a handover is refused for the first cause that applies" {
 
 test "the manager can hand over the bottle of someone who's disabled" {
   with_team(t => {
-    t.disable("ann")
+    t.disable(t.ann)
     expect refusal(hand_over(t.manager, t.bottle, "ann")) == "400 unknown_rep"
     t.hand(t.manager, "bo")
 
@@ -162,9 +157,9 @@ test "the manager can hand over the bottle of someone who's disabled" {
       expect discard_from(t.bo, t.bottle, "leftover").status() == 200
     }
 
-    expect bottles_of(t.manager, "?rep={t.ids["bo"]}") == [t.bottle]
-    expect bottles_of(t.manager, "?rep={t.ids["ann"]}").is_empty()
-    expect t.manager.get("/bottles").text_at("items.0.rep") == t.ids["bo"]
+    expect bottles_of(t.manager, "?rep={t.bo.id}") == [t.bottle]
+    expect bottles_of(t.manager, "?rep={t.ann.id}").is_empty()
+    expect t.manager.get("/bottles").text_at("items.0.rep") == t.bo.id
   })
 }
 
@@ -177,7 +172,7 @@ test "a bottle still counts for whoever opened it" {
     expect discard_from(t.bo, t.bottle, "leftover").status() == 200
 
     summary = t.manager.get("/summary")
-    expect column(summary, "by_rep", "id") == [t.ids["ann"], t.ids["bo"]]
+    expect column(summary, "by_rep", "id") == [t.ann.id, t.bo.id]
     counts = ["bottles_opened", "poured_ml", "discarded_ml", "waste_ml", "visits"]
     expect counts.map(name => summary.int_at("by_rep.0.{name}")) == [1, 120, 630, 630, 1]
     expect counts.map(name => summary.int_at("by_rep.1.{name}")) == [0, 0, 0, 0, 1]
@@ -223,17 +218,16 @@ test "a name finds a receiver just when it would log them in" {
 
 test "someone whose name is an email address can be handed a bottle, until they're disabled" {
   with_team(t => {
-    id = created(t.manager.post("/reps", credentials("cy@winery.example")))
-    cy = log_in("cy@winery.example")
+    cy = add_rep(t.manager, "cy@winery.example")
     if each(false, true) { start([]) }
 
     expect hand_over(t.ann, t.bottle, "Cy@Winery.Example").status() == 200
-    expect cy.get("/bottles/{t.bottle}").text_at("rep") == id
+    expect cy.get("/bottles/{t.bottle}").text_at("rep") == cy.id
     expect refusal(hand_over(cy, t.bottle, "cy@winery.example")) == "409 same_rep"
     t.hand(cy, "ann")
 
     expect refusal(hand_over(t.ann, t.bottle, "cy@other.example")) == "400 unknown_rep"
-    expect t.manager.post("/reps/{id}/disable", "").status() == 204
+    t.disable(cy)
     expect refusal(hand_over(t.ann, t.bottle, "cy@winery.example")) == "400 unknown_rep"
   })
 }
@@ -402,7 +396,7 @@ test "wine that the receiver finds faulty counts as gone for the giver's late op
 }
 
 // Opens bottles, and leaves a drop in each.
-fn Team.fill_bag(self, rep: TestClient, visit: Str, count: Int) {
+fn Team.fill_bag(self, rep: Person, visit: Str, count: Int) {
   for _ in 0..count {
     bottle = created(open_bottle(rep, visit, @chenin))
     expect discard_from(rep, bottle, "spilled", 749).status() == 200
@@ -461,7 +455,7 @@ test "a bottle that's poured and handed to two people at once ends up in one bag
 
 test "whatever fails, an acknowledged handover is kept and a retry isn't done again" {
   with_team(t => {
-    phone = t.ann.with_header("idempotency-key", "gift")
+    phone = t.ann.with_key("gift")
     reply = simulate(() => hand_over(phone, t.bottle, "bo"))
     holders = [t.ann, t.bo].map(rep => bottles_of(rep).size)
     expect holders.sum() == 1

@@ -2,10 +2,10 @@
 import json
 import server/access_test { Customer }
 import server/request_search
-import server/scenarios { TestClient }
+import server/scenarios
 import ./hours { ClockTime, Span, Weekday }
 import ./scene {
-  add_rep, add_restaurant, add_wine, ask_for, created, credentials, discard_from, hand_over, log_in,
+  Person, add_rep, add_restaurant, add_wine, ask_for, created, discard_from, hand_over, log_in,
   open_and_pour, pour_from, with_server,
 }
 
@@ -27,13 +27,13 @@ fn with_catalog(scene: fn()) {
 }
 
 // Books the representative's next call, and returns its path and the first wine in its lineup.
-fn next_call(rep: TestClient) -> (Text, Text) {
+fn next_call(rep: Person) -> (Text, Text) {
   board = ask_for(rep, 1)
   ("/visits/{board.text_at("visits.0.id")}", board.text_at("visits.0.lineup.0.wine"))
 }
 
 // The tests can't make up a time of day, so this shows them a restaurant that has hours.
-fn add_cafe(manager: TestClient) {
+fn add_cafe(manager: Person) {
   (from, to) = (ClockTime { minutes: 9 * 60 }, ClockTime { minutes: 17 * 60 })
   cafe = json.object()
     .put("name", "Café {manager.get("/restaurants").int_at("items.size")}")
@@ -60,15 +60,14 @@ fn set_up_rep(name: Str) -> Customer {
     == 200
   expect pour_from(rep, next_call(rep).0, bottle).status() == 200
 
-  spare_id = created(manager.post("/reps", credentials("{name}-spare")))
-  spare = log_in("{name}-spare")
+  spare = add_rep(manager, "{name}-spare")
   _ = next_call(spare)
   expect hand_over(rep, bottle, "{name}-spare").status() == 200
   expect hand_over(spare, bottle, name).status() == 200
 
   Customer {
-    people: [rep],
-    staff: [manager],
+    people: [rep.client],
+    staff: [manager.client],
     staff_only: [
       "/reps/*",
       "/follow-ups",
@@ -77,7 +76,7 @@ fn set_up_rep(name: Str) -> Customer {
       "POST /restaurants",
       "PATCH /restaurants/:id",
     ],
-    leavers: [(spare, manager.new_request("POST", "/reps/{spare_id}/disable", ""))],
+    leavers: [(spare.client, manager.client.new_request("POST", "/reps/{spare.id}/disable", ""))],
   }
 }
 

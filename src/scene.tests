@@ -17,8 +17,22 @@ pub fn credentials(name: Str) -> Text {
   json.object().put("name", name).put("password", "{name} password").finish()
 }
 
-pub fn log_in(name: Str) -> TestClient {
-  as_user(name).with_login(anonymous().post("/login", credentials(name)))
+// A representative or a manager who has logged in.
+pub data Person { id: Text, client: TestClient }
+
+pub fn Person.get(self, path: Str) -> Reply { @client.get(path) }
+pub fn Person.post(self, path: Str, body: Str) -> Reply { @client.post(path, body) }
+pub fn Person.put(self, path: Str, body: Str) -> Reply { @client.put(path, body) }
+pub fn Person.patch(self, path: Str, body: Str) -> Reply { @client.patch(path, body) }
+
+// The same person, sending every request under one idempotency key.
+pub fn Person.with_key(self, key: Str) -> Person {
+  Person { ..self, client: @client.with_header("idempotency-key", key) }
+}
+
+pub fn log_in(name: Str) -> Person {
+  session = anonymous().post("/login", credentials(name))
+  Person { id: session.text_at("id"), client: as_user(name).with_login(session) }
 }
 
 // Sums up a refusal, as in "409 duplicate".
@@ -42,17 +56,19 @@ pub fn tastings(reply: Reply, lineup: Str) -> List<Text> {
 }
 
 // Adds a wine whose one vintage is 2025, at R100 a bottle.
-pub fn add_wine(manager: TestClient, name: Str, keeps_hours: KeepingHours = 48) -> Text {
+pub fn add_wine(manager: Person, name: Str, keeps_hours: KeepingHours = 48) -> Text {
   wine = Wine { name, keeps_hours, vintages: [Vintage { year: 2025, bottle_cost: 100 }] }
   created(manager.post("/wines", json.encode(wine)))
 }
 
-pub fn add_rep(manager: TestClient, name: Str) -> TestClient {
-  _ = created(manager.post("/reps", credentials(name)))
-  log_in(name)
+pub fn add_rep(manager: Person, name: Str) -> Person {
+  id = created(manager.post("/reps", credentials(name)))
+  rep = log_in(name)
+  expect rep.id == id
+  rep
 }
 
-pub fn add_restaurant(manager: TestClient, name: Str, wines: [Text]) -> Text {
+pub fn add_restaurant(manager: Person, name: Str, wines: [Text]) -> Text {
   created(
     manager.post("/restaurants", json.object().put("name", name).put("wines", wines).finish())
   )
@@ -63,24 +79,24 @@ pub fn span(day: Str, from: Str, to: Str) -> Text {
   json.object().put("day", day).put("from", from).put("to", to).finish()
 }
 
-pub fn set_hours(manager: TestClient, restaurant: Str, spans: [Text]) -> Reply {
+pub fn set_hours(manager: Person, restaurant: Str, spans: [Text]) -> Reply {
   manager.patch("/restaurants/{restaurant}", "\{\"hours\":[{spans.join(",")}]}")
 }
 
-pub fn set_area(manager: TestClient, restaurant: Str, area: Str) -> Reply {
+pub fn set_area(manager: Person, restaurant: Str, area: Str) -> Reply {
   manager.patch("/restaurants/{restaurant}", json.object().put("area", area).finish())
 }
 
-pub fn set_areas(manager: TestClient, rep_id: Str, areas: [Text]) -> Reply {
+pub fn set_areas(manager: Person, rep_id: Str, areas: [Text]) -> Reply {
   manager.put("/reps/{rep_id}/areas", json.object().put("areas", areas).finish())
 }
 
 // Books a visit, and returns its path.
-pub fn book_visit(rep: TestClient, restaurant: Str) -> Text {
+pub fn book_visit(rep: Person, restaurant: Str) -> Text {
   "/visits/{created(rep.post("/restaurants/{restaurant}/visits", ""))}"
 }
 
-pub fn ask_for(rep: TestClient, count: Int) -> Reply {
+pub fn ask_for(rep: Person, count: Int) -> Reply {
   rep.post("/calls", json.object().put("count", count).finish())
 }
 
@@ -90,7 +106,7 @@ data Pouring is Json { bottle: Text, ml: Int, at: Moment? }
 data Discarding is Json { reason: Text, ml: Int?, at: Moment? }
 
 pub fn open_bottle(
-  rep: TestClient,
+  rep: Person,
   visit: Str,
   wine: Str,
   year: Int = 2025,
@@ -99,19 +115,13 @@ pub fn open_bottle(
   rep.post("{visit}/bottles", json.encode(Opening { wine, year, at }))
 }
 
-pub fn pour_from(
-  rep: TestClient,
-  visit: Str,
-  bottle: Str,
-  ml: Int = 60,
-  at: Moment? = none,
-) -> Reply {
+pub fn pour_from(rep: Person, visit: Str, bottle: Str, ml: Int = 60, at: Moment? = none) -> Reply {
   rep.post("{visit}/pours", json.encode(Pouring { bottle, ml, at }))
 }
 
 // With no `ml`, this discards all that's left.
 pub fn discard_from(
-  rep: TestClient,
+  rep: Person,
   bottle: Str,
   reason: Str,
   ml: Int? = none,
@@ -121,19 +131,13 @@ pub fn discard_from(
 }
 
 // Opens a bottle and pours from it, and returns its id.
-pub fn open_and_pour(
-  rep: TestClient,
-  visit: Str,
-  wine: Str,
-  year: Int = 2025,
-  ml: Int = 60,
-) -> Text {
+pub fn open_and_pour(rep: Person, visit: Str, wine: Str, year: Int = 2025, ml: Int = 60) -> Text {
   bottle = created(open_bottle(rep, visit, wine, year))
   expect pour_from(rep, visit, bottle, ml).status() == 200
   bottle
 }
 
-pub fn hand_over(rep: TestClient, bottle: Str, to: Str) -> Reply {
+pub fn hand_over(rep: Person, bottle: Str, to: Str) -> Reply {
   rep.post("/bottles/{bottle}/handover", json.object().put("to", to).finish())
 }
 
@@ -147,7 +151,7 @@ pub fn ordering(wine: Str) -> Text {
 }
 
 // Ann is a representative. The Shiraz keeps for 72 hours, and the Rosé for 24.
-pub data Winery { manager: TestClient, ann: TestClient, shiraz: Text, rose: Text }
+pub data Winery { manager: Person, ann: Person, shiraz: Text, rose: Text }
 
 pub fn with_winery(scene: fn(Winery)) {
   with_server(() => {
@@ -160,14 +164,7 @@ pub fn with_winery(scene: fn(Winery)) {
 
 // Restaurants A and B want only Chenin, which keeps for 48 hours. Ann has booked A and then B, and
 // `at_a` and `at_b` are the paths of those visits.
-pub data TwoCalls {
-  manager: TestClient,
-  ann: TestClient,
-  chenin: Text,
-  a: Text,
-  at_a: Text,
-  at_b: Text,
-}
+pub data TwoCalls { manager: Person, ann: Person, chenin: Text, a: Text, at_a: Text, at_b: Text }
 
 pub fn with_two_calls(scene: fn(TwoCalls)) {
   with_server(() => {

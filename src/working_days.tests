@@ -1,14 +1,14 @@
 // Two representatives work through generated days on the real server. After each step, their
 // boards, their bags and the manager's summary are checked against the books in books.tests.
 import json
-import server/scenarios { Reply, TestClient, checkpoint, move_clock, power_loss, start }
+import server/scenarios { Reply, checkpoint, move_clock, power_loss, start }
 import ./books {
   Books, Call, Cost, Discard, Figures, Handover, Item, Label, Money, Order, Profile, Refusals,
   Report, Restaurant, Scope, Span, Visit, Wine, local_date, weekdays,
 }
 import ./scene {
-  column, created, credentials, discard_from, hand_over, log_in, open_bottle, pour_from, refusal,
-  set_areas, with_server,
+  Person, add_rep, column, created, discard_from, hand_over, log_in, open_bottle, pour_from,
+  refusal, set_areas, with_server,
 }
 
 type Rep = Int where 0 <= it <= 1
@@ -83,20 +83,13 @@ type Giver = holder | receiver | manager
 const rep_names: List<Text> = ["ann", "bo"]
 
 // A request for calls or for one `visit`, which `phone` can send again under the same key.
-data Booking {
-  rep: Text,
-  phone: TestClient,
-  path: Text,
-  body: Text,
-  at: Moment,
-  visit: Text? = none,
-}
+data Booking { rep: Text, phone: Person, path: Text, body: Text, at: Moment, visit: Text? = none }
 
 fn Booking.send(self) -> Reply { @phone.post(@path, @body) }
 
 data Winery {
-  manager: TestClient,
-  reps: Map<Text, TestClient>,
+  manager: Person,
+  reps: Map<Text, Person>,
   logged_in_at: Moment,
   books: Books,
   bookings: List<Booking> = [],  // those that were accepted
@@ -108,10 +101,10 @@ fn time_at(reply: Reply, path: Str) -> Moment { json.decode<Moment>(reply.json_a
 
 fn set_up() -> Winery {
   manager = log_in("manager")
-  var reps = Map<Text, TestClient>(), books = Books {}
+  var reps = Map<Text, Person>(), books = Books {}
   for name in rep_names {
-    id = created(manager.post("/reps", credentials(name)))
-    reps[id] = log_in(name)
+    rep = add_rep(manager, name)
+    reps[rep.id] = rep
   }
 
   for keeps_hours in [12, 24, 48, 96] {
@@ -236,7 +229,7 @@ fn is_accepted(reply: Reply, status: Int, refusals: Refusals) -> Bool {
 }
 
 fn Winery.new_booking(self, rep: Text, path: Text, body: Text) -> Booking {
-  phone = @reps[rep].with_header("idempotency-key", "booking-{@bookings.size}")
+  phone = @reps[rep].with_key("booking-{@bookings.size}")
   Booking { rep, phone, path, body, at: now() }
 }
 

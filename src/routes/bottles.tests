@@ -201,7 +201,7 @@ test "whatever fails, an acknowledged pour is kept and a retry isn't counted twi
   with_winery(w => {
     oak = book_visit(w.ann, add_restaurant(w.manager, "Oak", [w.rose]))
     bottle = created(open_bottle(w.ann, oak, w.rose))
-    phones = [w.ann.with_header("idempotency-key", "a"), w.ann.with_header("idempotency-key", "b")]
+    phones = [w.ann.with_key("a"), w.ann.with_key("b")]
     replies = simulate(() => tasks.map_index(2, i => pour_from(phones[i], oak, bottle, 50 + i)))
 
     saved = w.ann.get(oak)

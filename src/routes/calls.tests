@@ -1,8 +1,8 @@
 import tasks
-import server/scenarios { Reply, TestClient, day, move_clock }
+import server/scenarios { Reply, day, move_clock }
 import ../scene {
-  add_rep, add_restaurant, ask_for, book_visit, column, created, credentials, log_in, open_bottle,
-  ordering, pour_from, set_area, set_areas, with_winery,
+  add_rep, add_restaurant, ask_for, book_visit, column, created, open_bottle, ordering, pour_from,
+  set_area, set_areas, with_winery,
 }
 
 with scenarios
@@ -93,20 +93,19 @@ test "the board only chooses restaurants in a representative's areas, or in none
     (a, b) = (ids[0], ids[1])
     expect set_area(w.manager, a, "Stellenbosch").status() == 200
     expect set_area(w.manager, b, "Paarl").status() == 200
-    id = created(w.manager.post("/reps", credentials("bo")))
-    bo = log_in("bo")
+    bo = add_rep(w.manager, "bo")
 
-    expect set_areas(w.manager, id, ["paarl"]).status() == 200
-    expect set_areas(bo, id, ["paarl"]).status() == 403
+    expect set_areas(w.manager, bo.id, ["paarl"]).status() == 200
+    expect set_areas(bo, bo.id, ["paarl"]).status() == 403
     expect names(ask_for(bo, 3)) == ["B", "C"]
 
     _ = book_visit(bo, a)
-    expect set_areas(w.manager, id, ["Franschhoek"]).status() == 200
+    expect set_areas(w.manager, bo.id, ["Franschhoek"]).status() == 200
     expect names(bo.get("/calls")) == ["B", "C", "A"]
 
     expect set_area(w.manager, add_restaurant(w.manager, "D", [w.rose]), "Paarl").status() == 200
     expect names(ask_for(bo, 4)) == ["B", "C", "A"]
-    expect set_areas(w.manager, id, []).status() == 200
+    expect set_areas(w.manager, bo.id, []).status() == 200
     expect names(ask_for(bo, 4)) == ["B", "C", "A", "D"]
   })
 }
@@ -122,7 +121,7 @@ test "a retry books nothing more, and names no bottle that has spoiled since" {
     first_wine = if is_from_board { "visits.0.lineup.0" } else { "lineup.0" }
 
     move_clock(23h)
-    phone = w.ann.with_header("idempotency-key", "a")
+    phone = w.ann.with_key("a")
     first = phone.post(path, "\{}")
     expect first.text_at("{first_wine}.bottle") == bottle
 

@@ -1,8 +1,8 @@
 import json
-import server/scenarios { TestClient, kill, move_clock, start }
+import server/scenarios { kill, move_clock, start }
 import ../samples { label }
 import ../scene {
-  Winery, add_rep, add_restaurant, add_wine, book_visit, created, declining, open_and_pour,
+  Person, Winery, add_rep, add_restaurant, add_wine, book_visit, created, declining, open_and_pour,
   open_bottle, ordering, pour_from, refusal, with_two_calls, with_winery,
 }
 
@@ -105,7 +105,7 @@ fn sell_only(w: Winery, wine: Str, year: Int) {
 
 // Ann poured the 2024 Chenin at restaurant A a week ago, and it has since gone off sale. Bo has
 // booked the next `visit` there.
-data NextWeek { bo: TestClient, chenin: Text, a: Text, visit: Text }
+data NextWeek { bo: Person, chenin: Text, a: Text, visit: Text }
 
 fn next_week(w: Winery, was_canceled: Bool = false) -> NextWeek {
   chenin = add_wine(w.manager, "Chenin")

@@ -24,14 +24,13 @@ test "only the manager adds a representative" {
 test "a disabled representative is shut out until they're enabled" {
   with_server(() => {
     manager = log_in("manager")
-    id = created(manager.post("/reps", credentials("ann")))
-    ann = log_in("ann")
+    ann = add_rep(manager, "ann")
 
-    expect manager.post("/reps/{id}/disable", "").status() == 204
+    expect manager.post("/reps/{ann.id}/disable", "").status() == 204
     expect ann.get("/wines").status() == 401
     expect anonymous().post("/login", credentials("ann")).status() == 403
 
-    expect manager.post("/reps/{id}/enable", "").status() == 204
+    expect manager.post("/reps/{ann.id}/enable", "").status() == 204
     expect log_in("ann").get("/wines").status() == 200
   })
 }
@@ -39,7 +38,7 @@ test "a disabled representative is shut out until they're enabled" {
 test "the manager resets a password, and its owner changes it" {
   with_server(() => {
     manager = log_in("manager")
-    id = created(manager.post("/reps", credentials("ann")))
+    id = add_rep(manager, "ann").id
     expect manager.put("/reps/{id}/password", `{"password":"for one day"}`).status() == 204
     expect anonymous().post("/login", credentials("ann")).status() == 401
 
@@ -59,8 +58,8 @@ test "logging out ends one session, and changing a password ends them all" {
     expect [first, second, third].map(ann => ann.get("/calls").status()) == [401, 200, 200]
 
     changed = second.put("/me/password", `{"old_password":"ann password","password":"a new one"}`)
-    renewed = anonymous().with_login(changed)
-    expect [second, third, renewed].map(ann => ann.get("/calls").status()) == [401, 401, 200]
+    expect [second, third].map(ann => ann.get("/calls").status()) == [401, 401]
+    expect anonymous().with_login(changed).get("/calls").status() == 200
   })
 }
 
@@ -96,18 +95,16 @@ fn restart_as(name: Str) {
   start(["MANAGER_NAME={name}", "MANAGER_PASSWORD={name} password"])
 }
 
-fn id_of(name: Str) -> Text { anonymous().post("/login", credentials(name)).text_at("id") }
-
 test "a new manager can shut out the one who left, but not the other way around" {
   with_server(() => {
-    (first, first_id) = (log_in("manager"), id_of("manager"))
+    first = log_in("manager")
     restart_as("second")
-    (second, second_id) = (log_in("second"), id_of("second"))
+    second = log_in("second")
     for manager in [first, second] {
-      expect refusal(manager.post("/reps/{second_id}/disable", "")) == "403 outranked"
+      expect refusal(manager.post("/reps/{second.id}/disable", "")) == "403 outranked"
     }
 
-    expect second.post("/reps/{first_id}/disable", "").status() == 204
+    expect second.post("/reps/{first.id}/disable", "").status() == 204
     expect first.get("/summary").status() == 401
     expect refusal(anonymous().post("/login", credentials("manager"))) == "403 shut_out"
     restart_as("manager")
@@ -115,8 +112,8 @@ test "a new manager can shut out the one who left, but not the other way around"
 
     restart_as("third")
     third = log_in("third")
-    expect third.put("/reps/{second_id}/password", `{"password":"for one day"}`).status() == 204
-    expect third.post("/reps/{second_id}/disable", "").status() == 204
+    expect third.put("/reps/{second.id}/password", `{"password":"for one day"}`).status() == 204
+    expect third.post("/reps/{second.id}/disable", "").status() == 204
   })
 }
 
@@ -125,30 +122,30 @@ test "disabling an earlier manager cancels their visits, as for a representative
     visit = book_visit(w.manager, add_restaurant(w.manager, "Oak", [w.rose]))
     restart_as("second")
     second = log_in("second")
-    expect second.post("/reps/{id_of("manager")}/disable", "").status() == 204
+    expect second.post("/reps/{w.manager.id}/disable", "").status() == 204
     expect second.get(visit).text_at("status") == "canceled"
   })
 }
 
 // Ann is a representative. The others are managers once the server has been started with their
 // name.
-type Person = ann | manager | second | third | fourth
+type Account = ann | manager | second | third | fourth
 
 type Action = disable | enable | reset_password
-type Event = restart(Person) | act(by: Person, action: Action, on: Person)
+type Event = restart(Account) | act(by: Account, action: Action, on: Account)
 
 test "a manager has power over just those before them, through any restarts" (events: [Event; 40]) {
   set_time_limit(5m)
   with_winery(_ => {
-    var ranks: List<Person> = [:ann, :manager], disabled = Set<Person>()
-    var ids = Map.of(ranks, person => (person, id_of(person.name)))
+    var ranks: List<Account> = [:ann, :manager], disabled = Set<Account>()
+    var ids = Map.of(ranks, person => (person, log_in(person.name).id))
     for event in events {
       match event {
         :restart(person) => {
           restart_as(person.name)
           if not ranks.has(person) {
             ranks.push(person)
-            ids[person] = id_of(person.name)
+            ids[person] = log_in(person.name).id
           }
         }
         :act(by, action, on) => {

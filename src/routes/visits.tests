@@ -1,8 +1,6 @@
 import tasks
 import server/scenarios
-import ../scene {
-  add_rep, add_restaurant, book_visit, created, credentials, log_in, refusal, with_winery,
-}
+import ../scene { add_rep, add_restaurant, book_visit, refusal, with_winery }
 
 with scenarios
 
@@ -52,13 +50,13 @@ test "the manager sees everyone's visits, and a representative their own" {
     bo = add_rep(w.manager, "bo")
     anns = book_visit(w.ann, add_restaurant(w.manager, "Oak", []))
     _ = book_visit(bo, add_restaurant(w.manager, "Fig", []))
-    ann_id = w.ann.get(anns).text_at("rep")
+    expect w.ann.get(anns).text_at("rep") == w.ann.id
 
     expect bo.get(anns).status() == 404 and bo.post("{anns}/cancel", "").status() == 404
     expect bo.get("/visits").int_at("items.size") == 1
-    expect bo.get("/visits?rep={ann_id}").status() == 403
+    expect bo.get("/visits?rep={w.ann.id}").status() == 403
     expect w.manager.get("/visits").int_at("items.size") == 2
-    expect w.manager.get("/visits?rep={ann_id}").text_at("items.0.restaurant.name") == "Oak"
+    expect w.manager.get("/visits?rep={w.ann.id}").text_at("items.0.restaurant.name") == "Oak"
 
     expect w.manager.post("{anns}/cancel", "").status() == 204
     expect w.manager.get("/visits?status=booked").int_at("items.size") == 1
@@ -67,10 +65,10 @@ test "the manager sees everyone's visits, and a representative their own" {
 
 test "disabling a representative frees the restaurants that they had booked" {
   with_winery(w => {
-    bo_id = created(w.manager.post("/reps", credentials("bo")))
+    bo = add_rep(w.manager, "bo")
     oak = add_restaurant(w.manager, "Oak", [w.shiraz])
-    _ = book_visit(log_in("bo"), oak)
-    expect w.manager.post("/reps/{bo_id}/disable", "").status() == 204
+    _ = book_visit(bo, oak)
+    expect w.manager.post("/reps/{bo.id}/disable", "").status() == 204
     _ = book_visit(w.ann, oak)
   })
 }
