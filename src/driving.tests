@@ -4,35 +4,14 @@ import time
 import server/scenarios { Reply }
 import ./samples { local }
 import ./scene {
-  Person, add_rep, add_restaurant, add_wine, ask_for, book_visit, created, log_in, open_and_pour,
-  open_bottle, pour_from, refusal, set_area, set_clock, set_hours, span, tastings, with_server,
+  Winery, add_rep, add_restaurant, add_wine, ask_for, book_visit, created, open_and_pour,
+  open_bottle, pour_from, refusal, set_area, set_clock, set_hours, span, tastings, with_winery,
 }
 import ./wine { KeepingHours }
 
 with scenarios
 
-// The Chenin keeps for 48 hours.
-data Week { manager: Person, ann: Person, chenin: Text }
-
-fn with_week(scene: fn(Week)) {
-  with_server(() => {
-    set_clock(local(1, "08:00"))
-    manager = log_in("manager")
-    week = Week { manager, ann: add_rep(manager, "ann"), chenin: add_wine(manager, "Chenin") }
-    set_clock(local(1, "09:00"))
-    scene(week)
-  })
-}
-
-// Adds a restaurant that wants only Chenin.
-fn Week.add(self, name: Str, hours: [Text] = [], area: Str = "") -> Text {
-  id = add_restaurant(@manager, name, [@chenin])
-  expect set_area(@manager, id, area).status() == 200
-  @change_hours(id, hours)
-  id
-}
-
-fn Week.change_hours(self, id: Str, hours: [Text]) {
+fn Winery.change_hours(self, id: Str, hours: [Text]) {
   expect set_hours(@manager, id, hours).status() == 200
 }
 
@@ -48,12 +27,11 @@ fn calls(board: Reply) -> List<Text> {
   })
 }
 
-fn Week.board(self) -> List<Text> { calls(@ann.get("/calls")) }
+fn Winery.board(self) -> List<Text> { calls(@ann.get("/calls")) }
 
 test "a call waits for its restaurant's hours, unless it already has a pour" {
-  with_week(w => {
-    visit =
-      book_visit(w.ann, w.add("A", [span("mon", "10:00", "12:00"), span("thu", "14:00", "24:00")]))
+  with_winery(w => {
+    visit = w.book_buyer("A", [span("mon", "10:00", "12:00"), span("thu", "14:00", "24:00")])
     expect w.board() == ["A Mon 1 10:00 new"]
     set_clock(local(1, "11:59"))
     expect w.board() == ["A Mon 1 11:59 new"]
@@ -68,15 +46,15 @@ test "a call waits for its restaurant's hours, unless it already has a pour" {
 }
 
 test "a board's lineup is for when its call begins, and a visit's own is for now" {
-  with_week(w => {
+  with_winery(w => {
     // The opening is dated, so that the bottle spoils at the very instant when A's hours begin.
     set_clock(local(1, "08:59"))
-    at_x = book_visit(w.ann, w.add("X"))
+    at_x = w.book_buyer("X")
     set_clock(local(1, "09:00"))
     _ = created(open_bottle(w.ann, at_x, w.chenin, at: local(1, "09:00")))
     expect w.ann.post("{at_x}/report", `{}`).status() == 200
 
-    a = w.add("A", [span("wed", "09:00", "12:00")])
+    a = w.add_buyer("A", [span("wed", "09:00", "12:00")])
     visit = book_visit(w.ann, a)
     expect w.board() == ["A Wed 3 09:00 new"]
     alone = w.ann.get(visit)
@@ -89,9 +67,9 @@ test "a board's lineup is for when its call begins, and a visit's own is for now
 }
 
 test "with no visit within reach, the soonest goes next, and then the earliest booked" {
-  with_week(w => {
+  with_winery(w => {
     for (name, day) in [("A", "thu"), ("B", "tue"), ("C", "tue")] {
-      _ = book_visit(w.ann, w.add(name, [span(day, "09:00", "12:00")]))
+      _ = w.book_buyer(name, [span(day, "09:00", "12:00")])
     }
 
     expect w.board() == ["B Tue 2 09:00 new", "C Tue 2 10:00 earlier_call", "A Thu 4 09:00 new"]
@@ -99,12 +77,17 @@ test "with no visit within reach, the soonest goes next, and then the earliest b
 }
 
 // The same, with no sources.
-fn Week.times(self) -> List<Text> { @board().map<Text>(call => call.cut_last(' ').0) }
+fn Winery.times(self) -> List<Text> { @board().map<Text>(call => call.cut_last(' ').0) }
 
 test "a call in another area takes a drive, and one that's out of reach lets others go first" {
-  with_week(w => {
-    c = w.add("C", [span("mon", "13:00", "15:00")], "Paarl")
-    for id in [w.add("A", area: "Stellenbosch"), w.add("B", area: "stellenbosch "), c, w.add("D")] {
+  with_winery(w => {
+    c = w.add_buyer("C", [span("mon", "13:00", "15:00")], "Paarl")
+    for id in [
+      w.add_buyer("A", area: "Stellenbosch"),
+      w.add_buyer("B", area: "stellenbosch "),
+      c,
+      w.add_buyer("D"),
+    ] {
       _ = book_visit(w.ann, id)
     }
 
@@ -119,18 +102,20 @@ test "a call in another area takes a drive, and one that's out of reach lets oth
   })
 }
 
-fn Week.report_at(self, visit: Str, clock: Str) {
+fn Winery.report_at(self, visit: Str, clock: Str) {
   set_clock(local(1, clock))
   expect @ann.post("{visit}/report", `{}`).status() == 200
 }
 
 test "a first drive begins at the last report, from the last area that was reported" {
-  with_week(w => {
+  with_winery(w => {
     // They're reported in the opposite order to their booking.
-    visits = [w.add("X"), w.add("Y", area: "Stellenbosch"), w.add("Z", area: "Paarl")].map(
-      id => book_visit(w.ann, id)
-    )
-    _ = book_visit(w.ann, w.add("A", area: "Paarl"))
+    visits = [
+      w.add_buyer("X"),
+      w.add_buyer("Y", area: "Stellenbosch"),
+      w.add_buyer("Z", area: "Paarl"),
+    ].map(id => book_visit(w.ann, id))
+    _ = w.book_buyer("A", area: "Paarl")
     for (i, clock) in [(2, "09:10"), (1, "09:20"), (0, "09:30")] { w.report_at(visits[i], clock) }
     expect w.times() == ["A Mon 1 10:30"]
 
@@ -140,9 +125,9 @@ test "a first drive begins at the last report, from the last area that was repor
 }
 
 test "only a report places someone, and only whoever made it, until midnight" {
-  with_week(w => {
-    (x, bo) = (w.add("X", area: "Stellenbosch"), add_rep(w.manager, "bo"))
-    _ = book_visit(w.ann, w.add("A", area: "Paarl"))
+  with_winery(w => {
+    (x, bo) = (w.add_buyer("X", area: "Stellenbosch"), add_rep(w.manager, "bo"))
+    _ = w.book_buyer("A", area: "Paarl")
     expect w.ann.post("{book_visit(w.ann, x)}/cancel", "").status() == 204
     expect bo.post("{book_visit(bo, x)}/report", `{}`).status() == 200
     expect w.times() == ["A Mon 1 09:00"]
@@ -155,9 +140,9 @@ test "only a report places someone, and only whoever made it, until midnight" {
 }
 
 test "a visit with a pour needs no drive, but the next call sets out from its area" {
-  with_week(w => {
+  with_winery(w => {
     visits = [("A", "Stellenbosch"), ("B", "Paarl"), ("C", "Stellenbosch")].map(
-      ((name, area)) => book_visit(w.ann, w.add(name, area: area))
+      ((name, area)) => w.book_buyer(name, area: area)
     )
     bottle = created(open_bottle(w.ann, visits[1], w.chenin))
     expect w.times() == ["A Mon 1 09:00", "B Mon 1 11:00", "C Mon 1 13:00"]
@@ -167,35 +152,35 @@ test "a visit with a pour needs no drive, but the next call sets out from its ar
 }
 
 test "a call is booked ahead of a visit that's out of reach" {
-  with_week(w => {
-    _ = book_visit(w.ann, w.add("A", [span("thu", "09:00", "12:00")]))
-    _ = w.add("B")
+  with_winery(w => {
+    _ = w.book_buyer("A", [span("thu", "09:00", "12:00")])
+    _ = w.add_buyer("B")
     expect calls(ask_for(w.ann, 2)) == ["B Mon 1 09:00 new", "A Thu 4 09:00 new"]
   })
 }
 
 test "with nothing within reach, the soonest calls are booked" {
-  with_week(w => {
-    _ = w.add("A", [span("mon", "14:00", "17:00")])
-    _ = w.add("B", [span("mon", "09:00", "12:00")])
-    _ = w.add("C", [span("tue", "09:00", "12:00")])
+  with_winery(w => {
+    _ = w.add_buyer("A", [span("mon", "14:00", "17:00")])
+    _ = w.add_buyer("B", [span("mon", "09:00", "12:00")])
+    _ = w.add_buyer("C", [span("tue", "09:00", "12:00")])
     set_clock(local(5, "18:00"))
     expect calls(ask_for(w.ann, 2)) == ["B Mon 8 09:00 new", "A Mon 8 14:00 earlier_call"]
   })
 }
 
 test "a booked visit wins a tie for the soonest, and the next call is chosen from where it ends" {
-  with_week(w => {
-    _ = book_visit(w.ann, w.add("A", [span("tue", "09:00", "12:00")]))
-    _ = w.add("B", [span("tue", "09:00", "10:00")])
-    _ = w.add("C", [span("tue", "11:00", "12:00")])
+  with_winery(w => {
+    _ = w.book_buyer("A", [span("tue", "09:00", "12:00")])
+    _ = w.add_buyer("B", [span("tue", "09:00", "10:00")])
+    _ = w.add_buyer("C", [span("tue", "11:00", "12:00")])
     expect calls(ask_for(w.ann, 2)) == ["A Tue 2 09:00 new", "C Tue 2 11:00 earlier_call"]
   })
 }
 
 test "a restaurant that's resting now isn't chosen for a time when it won't be" {
-  with_week(w => {
-    a = w.add("A", [span("thu", "09:00", "12:00")])
+  with_winery(w => {
+    a = w.add_buyer("A", [span("thu", "09:00", "12:00")])
     expect w.ann.post("{book_visit(w.ann, a)}/cancel", "").status() == 204
     expect calls(ask_for(w.ann, 1)) == []
   })
@@ -204,7 +189,7 @@ test "a restaurant that's resting now isn't chosen for a time when it won't be" 
 // Ann has opened a Chenin and a Syrah at X, in Stellenbosch. A is there too, and wants one wine. B
 // is in Paarl, and wants both of hers.
 fn check_next_call(wanted_at_a: Str, syrah_keeps_hours: KeepingHours, expected: Str) {
-  with_week(w => {
+  with_winery(w => {
     both = [w.chenin, add_wine(w.manager, "Syrah", syrah_keeps_hours)]
     one = if wanted_at_a == "Chenin" { w.chenin } else { add_wine(w.manager, wanted_at_a, 96) }
     (x, a, b) = (
@@ -242,13 +227,13 @@ test "no drive is made for a bottle that won't last the call" {
 }
 
 // Ann has booked A, in Stellenbosch, and then B, in Paarl. Returns the path of the visit to B.
-fn Week.book_a_and_b(self, hours_at_a: [Text] = []) -> Text {
-  _ = book_visit(@ann, @add("A", hours_at_a, "Stellenbosch"))
-  book_visit(@ann, @add("B", area: "Paarl"))
+fn Winery.book_a_and_b(self, hours_at_a: [Text] = []) -> Text {
+  _ = @book_buyer("A", hours_at_a, "Stellenbosch")
+  @book_buyer("B", area: "Paarl")
 }
 
 test "a visit that's under way keeps first place when an earlier booking comes within reach" {
-  with_week(w => {
+  with_winery(w => {
     at_b = w.book_a_and_b([span("mon", "10:30", "12:00")])
     expect w.times() == ["B Mon 1 09:00", "A Mon 1 11:00"]
 
@@ -262,7 +247,7 @@ test "a visit that's under way keeps first place when an earlier booking comes w
 }
 
 test "a pour out of turn puts a visit first, and an opening doesn't" {
-  with_week(w => {
+  with_winery(w => {
     at_b = w.book_a_and_b()
     bottle = created(open_bottle(w.ann, at_b, w.chenin))
     expect w.times() == ["A Mon 1 09:00", "B Mon 1 11:00"]
@@ -272,7 +257,7 @@ test "a pour out of turn puts a visit first, and an opening doesn't" {
 }
 
 test "a wine that's still to be opened at a visit under way is new, and later calls count on it" {
-  with_week(w => {
+  with_winery(w => {
     both = [w.chenin, add_wine(w.manager, "Syrah", 96)]
     visits = ["A", "B"].map(name => book_visit(w.ann, add_restaurant(w.manager, name, both)))
     _ = open_and_pour(w.ann, visits[1], w.chenin)
@@ -285,7 +270,7 @@ test "a wine that's still to be opened at a visit under way is new, and later ca
 }
 
 test "a visit under way keeps its lineup when its restaurant is made inactive" {
-  with_week(w => {
+  with_winery(w => {
     syrah = add_wine(w.manager, "Syrah")
     restaurants = ["A", "B"].map(name => add_restaurant(w.manager, name, [w.chenin, syrah]))
     visits = restaurants.map(id => book_visit(w.ann, id))
@@ -301,10 +286,10 @@ test "a visit under way keeps its lineup when its restaurant is made inactive" {
 }
 
 test "calls are chosen for a day that begins with the visit under way" {
-  with_week(w => {
+  with_winery(w => {
     at_b = w.book_a_and_b()
-    _ = w.add("C", area: "Stellenbosch")
-    _ = w.add("D", area: "Paarl")
+    _ = w.add_buyer("C", area: "Stellenbosch")
+    _ = w.add_buyer("D", area: "Paarl")
     _ = open_and_pour(w.ann, at_b, w.chenin)
     expect calls(ask_for(w.ann, 3))
       == ["B Mon 1 09:00 poured", "A Mon 1 11:00 open", "C Mon 1 12:00 open"]
@@ -312,9 +297,9 @@ test "calls are chosen for a day that begins with the visit under way" {
 }
 
 test "of several visits under way, the earliest booked goes first" {
-  with_week(w => {
+  with_winery(w => {
     at_b = w.book_a_and_b()
-    bottle = open_and_pour(w.ann, book_visit(w.ann, w.add("C", area: "Paarl")), w.chenin)
+    bottle = open_and_pour(w.ann, w.book_buyer("C", area: "Paarl"), w.chenin)
     set_clock(local(1, "09:30"))
     expect pour_from(w.ann, at_b, bottle).status() == 200
     expect w.times() == ["B Mon 1 09:30", "C Mon 1 10:30", "A Mon 1 12:30"]
@@ -322,7 +307,7 @@ test "of several visits under way, the earliest booked goes first" {
 }
 
 test "a visit under way goes first even if another then misses its hours, until it's canceled" {
-  with_week(w => {
+  with_winery(w => {
     at_b = w.book_a_and_b([span("mon", "09:00", "10:00"), span("tue", "09:00", "10:00")])
     _ = open_and_pour(w.ann, at_b, w.chenin)
     expect w.times() == ["B Mon 1 09:00", "A Tue 2 09:00"]
@@ -332,10 +317,9 @@ test "a visit under way goes first even if another then misses its hours, until 
 }
 
 test "visits under way need no drive, from a report or from each other, and stay so overnight" {
-  with_week(w => {
+  with_winery(w => {
     at_b = w.book_a_and_b()
-    (at_c, at_x) =
-      (book_visit(w.ann, w.add("C", area: "Elgin")), book_visit(w.ann, w.add("X", area: "Elgin")))
+    (at_c, at_x) = (w.book_buyer("C", area: "Elgin"), w.book_buyer("X", area: "Elgin"))
     expect pour_from(w.ann, at_c, open_and_pour(w.ann, at_b, w.chenin)).status() == 200
     w.report_at(at_x, "09:30")
     expect w.times() == ["B Mon 1 09:30", "C Mon 1 10:30", "A Mon 1 12:30"]
@@ -347,13 +331,13 @@ test "visits under way need no drive, from a report or from each other, and stay
 
 // Ann has booked A, in Paarl, whose hours on Monday begin at 10:30. B is in Hermanus. Returns the
 // path of her visit.
-fn Week.book_paarl(self, until: Str) -> Text {
-  _ = @add("B", area: "Hermanus")
-  book_visit(@ann, @add("A", [span("mon", "10:30", until)], "Paarl"))
+fn Winery.book_paarl(self, until: Str) -> Text {
+  _ = @add_buyer("B", area: "Hermanus")
+  @book_buyer("A", [span("mon", "10:30", until)], "Paarl")
 }
 
 test "no call is booked that would make a booked visit miss its day" {
-  with_week(w => {
+  with_winery(w => {
     visit = w.book_paarl(until: "11:00")
     expect calls(ask_for(w.ann, 2)) == ["A Mon 1 10:30 new"]
     expect w.manager.get("/visits").int_at("items.size") == 1
@@ -365,35 +349,35 @@ test "no call is booked that would make a booked visit miss its day" {
 }
 
 test "a call may move a booked visit within its day" {
-  with_week(w => {
+  with_winery(w => {
     _ = w.book_paarl(until: "12:00")
     expect calls(ask_for(w.ann, 2)) == ["B Mon 1 09:00 new", "A Mon 1 11:00 earlier_call"]
   })
 }
 
 test "booking stops at the first call that would put any visit off, and keeps those before it" {
-  with_week(w => {
-    _ = book_visit(w.ann, w.add("A", [span("mon", "11:30", "13:00")]))
-    _ = book_visit(w.ann, w.add("B", [span("mon", "12:30", "13:00")]))
+  with_winery(w => {
+    _ = w.book_buyer("A", [span("mon", "11:30", "13:00")])
+    _ = w.book_buyer("B", [span("mon", "12:30", "13:00")])
 
     // D would hold A up until 12:00, which is too late for B. E would do no harm, but isn't next.
-    _ = w.add("C")
-    _ = w.add("D", [span("mon", "11:00", "12:00")])
-    _ = w.add("E", [span("tue", "09:00", "12:00")])
+    _ = w.add_buyer("C")
+    _ = w.add_buyer("D", [span("mon", "11:00", "12:00")])
+    _ = w.add_buyer("E", [span("tue", "09:00", "12:00")])
     expect calls(ask_for(w.ann, 5))
       == ["C Mon 1 09:00 new", "A Mon 1 11:30 earlier_call", "B Mon 1 12:30 earlier_call"]
   })
 }
 
 test "a visit can't be moved past midnight in South Africa, but can past midnight UTC" {
-  with_week(w => {
+  with_winery(w => {
     hours = [
       span("mon", "23:30", "24:00"),
       span("tue", "00:00", "00:30"),
       span("tue", "01:45", "03:00"),
     ]
-    _ = book_visit(w.ann, w.add("A", hours, "Paarl"))
-    _ = w.add("B", area: "Hermanus")
+    _ = w.book_buyer("A", hours, "Paarl")
+    _ = w.add_buyer("B", area: "Hermanus")
 
     set_clock(local(1, "22:00"))
     expect calls(ask_for(w.ann, 2)) == ["A Mon 1 23:30 new"]
@@ -403,9 +387,9 @@ test "a visit can't be moved past midnight in South Africa, but can past midnigh
 }
 
 test "booking your own choice may still put a visit off" {
-  with_week(w => {
+  with_winery(w => {
     _ = w.book_paarl(until: "11:00")
-    _ = book_visit(w.ann, w.add("C", area: "Hermanus"))
+    _ = w.book_buyer("C", area: "Hermanus")
     expect w.times() == ["C Mon 1 09:00", "A Mon 8 10:30"]
   })
 }

@@ -2,6 +2,7 @@
 // their times by `local`, in South African time. Replies give theirs in UTC, two hours earlier.
 import json { Json }
 import server/scenarios { Reply, TestClient, anonymous, as_user, checkpoint, move_clock }
+import ./fields { Price }
 import ./main
 import ./samples { local }
 import ./wine { KeepingHours, Vintage, Wine, WineYear, Year }
@@ -55,9 +56,14 @@ pub fn tastings(reply: Reply, lineup: Str) -> List<Text> {
   List.filled_by(names.size, i => "{names[i]} {sources[i]}")
 }
 
-// Adds a wine whose one vintage is 2025, at R100 a bottle.
-pub fn add_wine(manager: Person, name: Str, keeps_hours: KeepingHours = 48) -> Text {
-  wine = Wine { name, keeps_hours, vintages: [Vintage { year: 2025, bottle_cost: 100 }] }
+// Adds a wine whose one vintage is 2025, and returns its id.
+pub fn add_wine(
+  manager: Person,
+  name: Str,
+  keeps_hours: KeepingHours = 48,
+  bottle_cost: Price = 100,
+) -> Text {
+  wine = Wine { name, keeps_hours, vintages: [Vintage { year: 2025, bottle_cost }] }
   created(manager.post("/wines", json.encode(wine)))
 }
 
@@ -150,28 +156,42 @@ pub fn ordering(wine: Str) -> Text {
   `{"orders":[{"wine":"ID","year":2025,"bottles":12,"amount":1800}]}`.replace("ID", wine)
 }
 
-// Ann is a representative. The Shiraz keeps for 72 hours, and the Rosé for 24.
-pub data Winery { manager: Person, ann: Person, shiraz: Text, rose: Text }
+// The scene that most tests begin with, at 09:00 on Monday 1 March 2027. Ann is a representative,
+// and there are no restaurants yet.
+pub data Winery {
+  manager: Person,
+  ann: Person,
+  chenin: Text,  // keeps for 48 hours, and costs R90
+  shiraz: Text,  // keeps for 72 hours
+  rose: Text,    // keeps for 24 hours
+}
 
 pub fn with_winery(scene: fn(Winery)) {
   with_server(() => {
-    set_clock(local(1, "09:00"))
+    set_clock(local(1, "08:00"))
     manager = log_in("manager")
-    (shiraz, rose) = (add_wine(manager, "Shiraz", 72), add_wine(manager, "Rosé", 24))
-    scene(Winery { manager, ann: add_rep(manager, "ann"), shiraz, rose })
+    winery = Winery {
+      manager,
+      ann: add_rep(manager, "ann"),
+      chenin: add_wine(manager, "Chenin", 48, bottle_cost: 90),
+      shiraz: add_wine(manager, "Shiraz", 72),
+      rose: add_wine(manager, "Rosé", 24),
+    }
+
+    set_clock(local(1, "09:00"))
+    scene(winery)
   })
 }
 
-// Restaurants A and B want only Chenin, which keeps for 48 hours. Ann has booked A and then B, and
-// `at_a` and `at_b` are the paths of those visits.
-pub data TwoCalls { manager: Person, ann: Person, chenin: Text, a: Text, at_a: Text, at_b: Text }
+// Adds a restaurant that wants only Chenin, and returns its id.
+pub fn Winery.add_buyer(self, name: Str, hours: [Text] = [], area: Str = "") -> Text {
+  id = add_restaurant(@manager, name, [@chenin])
+  if area != "" { expect set_area(@manager, id, area).status() == 200 }
+  if not hours.is_empty() { expect set_hours(@manager, id, hours).status() == 200 }
+  id
+}
 
-pub fn with_two_calls(scene: fn(TwoCalls)) {
-  with_server(() => {
-    set_clock(local(1, "09:00"))
-    manager = log_in("manager")
-    (ann, chenin) = (add_rep(manager, "ann"), add_wine(manager, "Chenin"))
-    (a, b) = (add_restaurant(manager, "A", [chenin]), add_restaurant(manager, "B", [chenin]))
-    scene(TwoCalls { manager, ann, chenin, a, at_a: book_visit(ann, a), at_b: book_visit(ann, b) })
-  })
+// Adds one, and books Ann a visit there. Returns the visit's path.
+pub fn Winery.book_buyer(self, name: Str, hours: [Text] = [], area: Str = "") -> Text {
+  book_visit(@ann, @add_buyer(name, hours, area))
 }

@@ -2,8 +2,8 @@ import tasks
 import server/scenarios { move_clock }
 import ../samples { local }
 import ../scene {
-  TwoCalls, add_rep, add_restaurant, book_visit, created, discard_from, open_bottle, pour_from,
-  refusal, with_two_calls, with_winery,
+  Winery, add_rep, add_restaurant, book_visit, created, discard_from, open_bottle, pour_from,
+  refusal, with_winery,
 }
 
 with scenarios
@@ -128,15 +128,16 @@ test "a bottle is only its representative's" {
 }
 
 test "nobody else can pour or report at a visit, not even the manager" {
-  with_two_calls(w => {
-    bottle = created(open_bottle(w.ann, w.at_a, w.chenin))
+  with_winery(w => {
+    at_a = w.book_buyer("A")
+    bottle = created(open_bottle(w.ann, at_a, w.chenin))
     bo = add_rep(w.manager, "bo")
     for (other, expected) in [(w.manager, "403 not_yours"), (bo, "404 not_found")] {
-      expect refusal(pour_from(other, w.at_a, bottle)) == expected
-      expect refusal(other.post("{w.at_a}/report", `{}`)) == expected
+      expect refusal(pour_from(other, at_a, bottle)) == expected
+      expect refusal(other.post("{at_a}/report", `{}`)) == expected
     }
 
-    expect w.ann.get(w.at_a).text_at("status") == "booked"
+    expect w.ann.get(at_a).text_at("status") == "booked"
     expect w.ann.get("/bottles/{bottle}").int_at("remaining_ml") == 750
   })
 }
@@ -232,17 +233,18 @@ test "a bottle's history accounts for all of it" {
   })
 }
 
-// Ann opens a bottle at A at 10:00, and the clock moves on to 14:00. Returns the bottle's id.
-fn TwoCalls.open_in_the_morning(self) -> Text {
+// Ann opens a Chenin at 10:00, and the clock moves on to 14:00. Returns the bottle's id.
+fn Winery.open_in_the_morning(self, visit: Str) -> Text {
   move_clock(1h)
-  bottle = created(open_bottle(@ann, @at_a, @chenin, at: local(1, "10:00")))
+  bottle = created(open_bottle(@ann, visit, @chenin, at: local(1, "10:00")))
   move_clock(4h)
   bottle
 }
 
 test "a discard can be dated from its bottle's opening until now" {
-  with_two_calls(w => {
-    bottle = w.open_in_the_morning()
+  with_winery(w => {
+    at_a = w.book_buyer("A")
+    bottle = w.open_in_the_morning(at_a)
     for time in ["09:30", "15:00"] {
       expect refusal(discard_from(w.ann, bottle, "spilled", 10, local(1, time))) == "400 bad_time"
     }
@@ -262,11 +264,12 @@ test "a discard can be dated from its bottle's opening until now" {
 }
 
 test "a bottle's history is in the order that it was recorded, however it's dated" {
-  with_two_calls(w => {
-    bottle = created(open_bottle(w.ann, w.at_a, w.chenin))
+  with_winery(w => {
+    at_a = w.book_buyer("A")
+    bottle = created(open_bottle(w.ann, at_a, w.chenin))
     move_clock(3h)
     for (ml, time) in [(50, "11:00"), (40, "10:00")] {
-      expect pour_from(w.ann, w.at_a, bottle, ml, local(1, time)).status() == 200
+      expect pour_from(w.ann, at_a, bottle, ml, local(1, time)).status() == 200
     }
 
     for (ml, time) in [(20, "11:30"), (10, "09:30")] {
@@ -281,44 +284,47 @@ test "a bottle's history is in the order that it was recorded, however it's date
 }
 
 test "no pour or discard takes more than is left now, however it's dated" {
-  with_two_calls(w => {
-    bottle = w.open_in_the_morning()
+  with_winery(w => {
+    at_a = w.book_buyer("A")
+    bottle = w.open_in_the_morning(at_a)
     expect discard_from(w.ann, bottle, "spilled", 700).status() == 200
     expect refusal(discard_from(w.ann, bottle, "spilled", 51, local(1, "11:00"))) == "409 too_much"
     expect discard_from(w.ann, bottle, "leftover", at: local(1, "12:00")).int_at("discarded_ml")
       == 750
-    expect refusal(pour_from(w.ann, w.at_a, bottle, 1, local(1, "11:00"))) == "409 too_much"
+    expect refusal(pour_from(w.ann, at_a, bottle, 1, local(1, "11:00"))) == "409 too_much"
   })
 }
 
 test "a late opening is refused if a bottle would have done then, though it's been discarded since" {
-  with_two_calls(w => {
-    expect discard_from(w.ann, w.open_in_the_morning(), each("leftover", "spilled", "spoiled"))
-        .status()
-      == 200
-    late = open_bottle(w.ann, w.at_b, w.chenin, at: local(1, "11:00"))
+  with_winery(w => {
+    (at_a, at_b) = (w.book_buyer("A"), w.book_buyer("B"))
+    bottle = w.open_in_the_morning(at_a)
+    expect discard_from(w.ann, bottle, each("leftover", "spilled", "spoiled")).status() == 200
+    late = open_bottle(w.ann, at_b, w.chenin, at: local(1, "11:00"))
     expect late.status() == 409 and late.text_at("error") == "not_needed"
-    expect open_bottle(w.ann, w.at_b, w.chenin).status() == 201
+    expect open_bottle(w.ann, at_b, w.chenin).status() == 201
   })
 }
 
 test "wine is gone from the very instant of its discard" {
-  with_two_calls(w => {
-    bottle = w.open_in_the_morning()
+  with_winery(w => {
+    (at_a, at_b) = (w.book_buyer("A"), w.book_buyer("B"))
+    bottle = w.open_in_the_morning(at_a)
     spilled = discard_from(w.ann, bottle, "spilled", 700, local(1, "11:00"))
     expect spilled.status() == 200 and spilled.int_at("remaining_ml") == 50
     expect w.ann.get("/bottles/{bottle}").text_at("discards.0.at") == "2027-03-01T09:00:00.000Z"
 
-    early = open_bottle(w.ann, w.at_b, w.chenin, at: local(1, "10:30"))
+    early = open_bottle(w.ann, at_b, w.chenin, at: local(1, "10:30"))
     expect early.status() == 409 and early.text_at("error") == "not_needed"
-    expect open_bottle(w.ann, w.at_b, w.chenin, at: local(1, "11:00")).status() == 201
+    expect open_bottle(w.ann, at_b, w.chenin, at: local(1, "11:00")).status() == 201
   })
 }
 
 test "a corked bottle's replacement can be recorded late" {
-  with_two_calls(w => {
-    expect discard_from(w.ann, w.open_in_the_morning(), "faulty").status() == 200
-    expect open_bottle(w.ann, w.at_a, w.chenin, at: local(1, "10:15")).status() == 201
+  with_winery(w => {
+    at_a = w.book_buyer("A")
+    expect discard_from(w.ann, w.open_in_the_morning(at_a), "faulty").status() == 200
+    expect open_bottle(w.ann, at_a, w.chenin, at: local(1, "10:15")).status() == 201
   })
 }
 

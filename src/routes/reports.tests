@@ -2,8 +2,8 @@ import json
 import server/scenarios { kill, move_clock, start }
 import ../samples { label }
 import ../scene {
-  Person, Winery, add_rep, add_restaurant, add_wine, book_visit, created, declining, open_and_pour,
-  open_bottle, ordering, pour_from, refusal, with_two_calls, with_winery,
+  Person, Winery, add_rep, add_restaurant, book_visit, created, declining, open_and_pour,
+  open_bottle, ordering, pour_from, refusal, with_winery,
 }
 
 with scenarios
@@ -35,18 +35,20 @@ test "a declined vintage is never offered there again, by anyone, but the next o
 }
 
 test "a declined vintage can still be ordered, and stays declined" {
-  with_two_calls(w => {
-    bottle = open_and_pour(w.ann, w.at_a, w.chenin)
-    expect w.ann.post("{w.at_a}/report", declining(w.chenin)).status() == 200
-    expect w.ann.post("{book_visit(w.ann, w.a)}/report", ordering(w.chenin)).status() == 200
+  with_winery(w => {
+    a = w.add_buyer("A")
+    at_a = book_visit(w.ann, a)
+    bottle = open_and_pour(w.ann, at_a, w.chenin)
+    expect w.ann.post("{at_a}/report", declining(w.chenin)).status() == 200
+    expect w.ann.post("{book_visit(w.ann, a)}/report", ordering(w.chenin)).status() == 200
 
-    restaurant = w.ann.get("/restaurants/{w.a}")
+    restaurant = w.ann.get("/restaurants/{a}")
     for list in ["declined", "ordered"] {
       expect restaurant.json_at(list) == json.encode([label(w.chenin)])
     }
 
     expect w.manager.get("/summary").int_at("total.sales") == 1
-    expect refusal(pour_from(w.ann, book_visit(w.ann, w.a), bottle)) == "409 declined"
+    expect refusal(pour_from(w.ann, book_visit(w.ann, a), bottle)) == "409 declined"
   })
 }
 
@@ -79,13 +81,13 @@ test "a report that makes no sense is refused" {
 }
 
 test "a follow-up has to be later than now, and within 366 days" {
-  with_two_calls(w => {
+  with_winery(w => {
+    at_a = w.book_buyer("A")
     for time in ["2027-03-01T08:59:00+02:00", "2028-03-01T09:01:00+02:00"] {
-      expect refusal(w.ann.post("{w.at_a}/report", following_up_at(time))) == "400 bad_time"
+      expect refusal(w.ann.post("{at_a}/report", following_up_at(time))) == "400 bad_time"
     }
 
-    expect w.ann.post("{w.at_a}/report", following_up_at("2028-03-01T08:59:00+02:00")).status()
-      == 200
+    expect w.ann.post("{at_a}/report", following_up_at("2028-03-01T08:59:00+02:00")).status() == 200
   })
 }
 
@@ -105,46 +107,45 @@ fn sell_only(w: Winery, wine: Str, year: Int) {
 
 // Ann poured the 2024 Chenin at restaurant A a week ago, and it has since gone off sale. Bo has
 // booked the next `visit` there.
-data NextWeek { bo: Person, chenin: Text, a: Text, visit: Text }
+data NextWeek { bo: Person, a: Text, visit: Text }
 
 fn next_week(w: Winery, was_canceled: Bool = false) -> NextWeek {
-  chenin = add_wine(w.manager, "Chenin")
-  sell_only(w, chenin, 2024)
-  a = add_restaurant(w.manager, "A", [chenin])
+  sell_only(w, w.chenin, 2024)
+  a = w.add_buyer("A")
   first = book_visit(w.ann, a)
-  _ = open_and_pour(w.ann, first, chenin, 2024)
+  _ = open_and_pour(w.ann, first, w.chenin, 2024)
   if was_canceled {
     expect w.ann.post("{first}/cancel", "").status() == 204
   } else {
     expect w.ann.post("{first}/report", `{}`).status() == 200
   }
 
-  sell_only(w, chenin, 2025)
+  sell_only(w, w.chenin, 2025)
   move_clock(24h * 7)
   bo = add_rep(w.manager, "bo")
-  NextWeek { bo, chenin, a, visit: book_visit(bo, a) }
+  NextWeek { bo, a, visit: book_visit(bo, a) }
 }
 
 test "a vintage that was tasted at an earlier visit can be declined while it's off sale" {
   with_winery(w => {
-    NextWeek { bo, chenin, a, visit } = next_week(w, was_canceled: each(false, true))
-    expect bo.post("{visit}/report", declining(chenin, 2024)).status() == 200
+    NextWeek { bo, a, visit } = next_week(w, was_canceled: each(false, true))
+    expect bo.post("{visit}/report", declining(w.chenin, 2024)).status() == 200
     expect bo.get("/restaurants/{a}").json_at("declined")
-      == `[{"wine":"ID","year":2024}]`.replace("ID", chenin)
+      == `[{"wine":"ID","year":2024}]`.replace("ID", w.chenin)
 
-    sell_only(w, chenin, 2024)
+    sell_only(w, w.chenin, 2024)
     expect w.ann.get(book_visit(w.ann, a)).json_at("lineup") == "[]"
   })
 }
 
 test "that vintage can't be ordered, or declined where it was never poured" {
   with_winery(w => {
-    NextWeek { bo, chenin, visit, .. } = next_week(w)
-    order = ordering(chenin).replace(`"year":2025`, `"year":2024`)
+    NextWeek { bo, visit, .. } = next_week(w)
+    order = ordering(w.chenin).replace(`"year":2025`, `"year":2024`)
     expect refusal(bo.post("{visit}/report", order)) == "400 unknown_vintage"
 
-    at_b = book_visit(bo, add_restaurant(w.manager, "B", [chenin]))
-    expect refusal(bo.post("{at_b}/report", declining(chenin, 2024))) == "400 unknown_vintage"
+    at_b = book_visit(bo, w.add_buyer("B"))
+    expect refusal(bo.post("{at_b}/report", declining(w.chenin, 2024))) == "400 unknown_vintage"
     for path in [visit, at_b] { expect bo.get(path).text_at("status") == "booked" }
   })
 }
