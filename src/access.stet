@@ -4,7 +4,6 @@ import error
 import server/http { SignedIn }
 import server/saved_state { Tx }
 import ./bottle { Bottle }
-import ./hindsight
 import ./state { manager_role, State }
 import ./visit { Visit }
 
@@ -78,9 +77,4 @@ pub fn bottle(state: State, viewer: Viewer, id: Str) -> Bottle {
   found = error.found(state.bottles.get(id))
   if not viewer.sees(found.rep) { fail error.not_found() }
   found
-}
-
-// The manager may date a discard to a time when anyone had the bottle.
-pub fn Viewer.may_discard_at(self, state: State, bottle_id: Str, at: Moment) -> Bool {
-  @is_manager or hindsight.had_bottle(state, @id, bottle_id, at)
 }

@@ -1,10 +1,11 @@
-// Judging what's recorded late, by who had each bottle at the time that it gives, and what it held
-// then.
+// Judging an opening that's recorded late, by the bottles that its representative had at the time
+// that it gives, and what they held then.
 import ./bags
-import ./bottle { Bottle, Discard, Pour }
+import ./bottle { Discard, Pour }
+import ./custody
 import ./lineup { Bag, Sample }
 import ./pour_log
-import ./state { list_key, State }
+import ./state { State }
 import ./terms
 import ./visit { Visit }
 
@@ -85,65 +86,6 @@ proof fn no_discards_left(discards: SpecMap<Text, Discard>, bottle_id: Str, at: 
   claim terms.discarded_since(discards, bottle_id, at) == 0
 }
 
-fn kept_since(state: State, rep: Str, at: Moment) -> List<(Text, Bottle)> {
-  claim every (id, bottle) in result { state.bottles.row(id) == bottle }
-  claim every id: Text {
-    if state.bottles.row(id) is some(bottle)
-        and bottle.rep == rep
-        and (bottle.received_at else at) <= at {
-      result.has((id, bottle))
-    }
-  }
-
-  own = state.bottles.all_with_key(it => it.list, list_key(rep, "unfinished")).to_list()
-    + state.bottles.all_with_key(it => it.list, list_key(rep, "empty")).to_list()
-  prove every id: Text {
-    if state.bottles.row(id) is some(bottle) and bottle.rep == rep { own.has((id, bottle)) }
-  }
-
-  own.filter(((_, bottle)) => (bottle.received_at else at) <= at)
-}
-
-fn given_up_since(state: State, rep: Str, at: Moment) -> List<(Text, Bottle)> {
-  claim every (id, bottle) in result { state.bottles.row(id) == bottle }
-  claim every key: Text {
-    if state.handovers.row(key) is some(handover)
-        and handover.from == rep
-        and (handover.received_at else at) <= at < handover.at
-        and state.bottles.row(handover.bottle) is some(bottle) {
-      result.has((handover.bottle, bottle))
-    }
-  }
-
-  handovers = state.handovers.all_with_key(it => it.from, rep).values()
-  since = handovers.filter(it => (it.received_at else at) <= at < it.at)
-  since.map<(Text, Bottle)>(it => (it.bottle, state.bottle(it.bottle)))
-}
-
-// The bottles that a representative had at that time, and those that they opened later.
-fn bottles_of(state: State, rep: Str, at: Moment) -> List<(Text, Bottle)> {
-  claim every (id, bottle) in result { state.bottles.row(id) == bottle }
-  claim every id: Text {
-    if state.bottles.row(id) is some(bottle) and terms.had_bottle(state, rep, id, at) {
-      result.has((id, bottle))
-    }
-  }
-
-  kept_since(state, rep, at) + given_up_since(state, rep, at)
-}
-
-// Whether a representative had this bottle at that time. Until its first handover, it's its
-// opener's.
-pub fn had_bottle(state: State, rep: Str, id: Str, at: Moment) -> Bool {
-  claim result == terms.had_bottle(state, rep, id, at)
-
-  bottle = state.bottle(id)
-  if bottle.rep == rep and (bottle.received_at else at) <= at { return true }
-
-  handovers = state.handovers.all_with_key(it => it.from, rep).values()
-  handovers.any(it => it.bottle == id and (it.received_at else at) <= at < it.at)
-}
-
 // The bag that an opening of this wine at that time is judged by.
 fn bag_at(state: State, rep: Str, wine_id: Str, at: Moment) -> Bag {
   claim terms.has_every_wine(result, state)
@@ -152,7 +94,7 @@ fn bag_at(state: State, rep: Str, wine_id: Str, at: Moment) -> Bag {
   }
 
   var shelves = bags.empty_bag(state)
-  bottles = bottles_of(state, rep, at)
+  bottles = custody.bottles_of(state, rep, at)
   for done, (id, bottle) in bottles {
     invariant every (earlier, _) in bottles[..done] {
       is_put_back(shelves, state, earlier, wine_id, at)

@@ -1,8 +1,8 @@
 // Recording what's done with bottles. Each function refuses what the rules don't allow.
 import error
 import server/saved_state { Tx }
-import ./access
 import ./bottle { max_unfinished, Discard, DiscardReason, Handover, Pour }
+import ./custody
 import ./fields { Milliliters }
 import ./hindsight
 import ./lineup
@@ -133,7 +133,7 @@ pub fn pour(edit state: State, edit tx: Tx, visit: Visit, pour: Pour) {
   var bottle = error.found(state.bottles.get(pour.bottle))
   if bottle.rep != visit.rep { fail error.not_found() }
   if pour.at < bottle.opened_at { fail bad_time("the bottle wasn't open yet") }
-  if not hindsight.had_bottle(state, visit.rep, pour.bottle, pour.at) { fail not_yours_then() }
+  if not custody.had_bottle(state, visit.rep, pour.bottle, pour.at) { fail not_yours_then() }
 
   if pour.at >= bottle.spoils_at(state.wine(bottle.label.wine)) { fail past_keeping_time() }
 
@@ -195,7 +195,11 @@ pub fn discard(
     fail bad_time("must be between the bottle's opening and now")
   }
 
-  if not access.writer_for(tx).may_discard_at(state, bottle_id, at) { fail not_yours_then() }
+  // A manager may date a discard to a time when anyone had the bottle.
+  is_manager = tx.role >= manager_role
+  if not is_manager and not custody.had_bottle(state, tx.user_id, bottle_id, at) {
+    fail not_yours_then()
+  }
 
   left = Milliliters.of(bottle.remaining_ml) else fail nothing_left()
   ml = amount else left

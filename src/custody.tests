@@ -15,5 +15,8 @@ test "a bottle changes hands at the very instant of its handover" {
 
   (at, holder) =
     each((noon - 1ms, "ann"), (noon, "cy"), (noon + 1h - 1ms, "cy"), (noon + 1h, "ann"))
-  for rep in ["ann", "bo", "cy"] { expect bottles_of(state, rep, at).size == Int(rep == holder) }
+  for rep in ["ann", "bo", "cy"] {
+    expect bottles_of(state, rep, at).size == Int(rep == holder)
+    expect had_bottle(state, rep, "first", at) == (rep == holder)
+  }
 }
