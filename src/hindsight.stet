@@ -124,9 +124,9 @@ spec fn is_put_back(bag: Bag, state: State, id: Text, wine_id: Str, at: Moment) 
   }
 }
 
-fn wines_poured_by(state: State, visit_id: Str, at: Moment) -> List<Text> {
+fn wines_poured_as_of(state: State, visit_id: Str, at: Moment) -> List<Text> {
   claim every id: Text {
-    if terms.was_poured_by(state, visit_id, id, at) { result.has(id) }
+    if terms.has_poured_as_of(state, visit_id, id, at) { result.has(id) }
   }
 
   pours = pour_log.pours_at(state, visit_id).filter(pour => pour.at <= at)
@@ -134,19 +134,25 @@ fn wines_poured_by(state: State, visit_id: Str, at: Moment) -> List<Text> {
 }
 
 // Whether a visit needed a new bottle of this wine at that time.
-pub fn needed_new_bottle(state: State, id: Str, visit: Visit, wine_id: Str, at: Moment) -> Bool {
+pub fn needs_new_bottle_as_of(
+  state: State,
+  id: Str,
+  visit: Visit,
+  wine_id: Str,
+  at: Moment,
+) -> Bool {
   claim if result {
     state.restaurants.row(visit.restaurant) is some(place)
       and place.profile.wines.has(wine_id)
-      and not terms.had_usable(state, wine_id, visit.rep, place, wine_id, at)
-      and terms.places_taken_by(state, id, visit.rep, place, wine_id, at)
+      and not terms.has_usable_as_of(state, wine_id, visit.rep, place, wine_id, at)
+      and terms.places_taken_as_of(state, id, visit.rep, place, wine_id, at)
         < place.profile.lineup_size
   }
 
   restaurant = state.restaurant(visit.restaurant)
-  (shelves, poured) = (bag_at(state, visit.rep, wine_id, at), wines_poured_by(state, id, at))
+  (shelves, poured) = (bag_at(state, visit.rep, wine_id, at), wines_poured_as_of(state, id, at))
   prove every other in restaurant.profile.wines {
-    if terms.had_usable(state, other, visit.rep, restaurant, wine_id, at) {
+    if terms.has_usable_as_of(state, other, visit.rep, restaurant, wine_id, at) {
       shelves.get(other) is some(shelf) and lineup.has_usable(shelf, restaurant, at)
     }
   }

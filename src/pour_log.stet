@@ -25,9 +25,9 @@ pub fn has_pour(state: State, visit_id: Str) -> Bool {
 
 // The vintages that have been poured at a visit.
 pub fn tasted_at(state: State, visit_id: Str) -> List<WineYear> {
-  claim every label in result { terms.was_tasted(state, visit_id, label) }
+  claim every label in result { terms.has_tasted(state, visit_id, label) }
   claim every label: WineYear {
-    if terms.was_tasted(state, visit_id, label) { result.has(label) }
+    if terms.has_tasted(state, visit_id, label) { result.has(label) }
   }
 
   Set.of(pours_at(state, visit_id).map(pour => state.bottle(pour.bottle).label)).keys()
@@ -43,7 +43,7 @@ pub fn ever_tasted_at(state: State, restaurant_id: Str) -> Set<WineYear> {
   ids = state.visits.all_with_key(it => it.restaurant, restaurant_id).keys()
   for done, id in ids {
     invariant every label: WineYear {
-      tasted.has(label) == any earlier in ids[..done] { terms.was_tasted(state, earlier, label) }
+      tasted.has(label) == any earlier in ids[..done] { terms.has_tasted(state, earlier, label) }
     }
 
     tasted.extend(tasted_at(state, id))
@@ -53,9 +53,9 @@ pub fn ever_tasted_at(state: State, restaurant_id: Str) -> Set<WineYear> {
 }
 
 pub fn wines_poured_at(state: State, visit_id: Str) -> List<Text> {
-  claim every id in result { terms.was_poured(state, visit_id, id) }
+  claim every id in result { terms.has_poured(state, visit_id, id) }
   claim every id: Text {
-    if terms.was_poured(state, visit_id, id) { result.has(id) }
+    if terms.has_poured(state, visit_id, id) { result.has(id) }
   }
 
   claim every id: Text { result.count_of(id) <= 1 }

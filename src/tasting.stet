@@ -42,7 +42,7 @@ pub fn open_bottle(
 ) -> Text {
   // A new bottle is opened only when no usable open one will do.
   claim if succeeds and at >= tx.now { terms.is_needed(old state, visit_id, visit, label, at) }
-  claim if succeeds and at < tx.now { terms.was_needed(old state, visit_id, visit, label, at) }
+  claim if succeeds and at < tx.now { terms.is_needed_as_of(old state, visit_id, visit, label, at) }
 
   // Whatever the lineup says to open now can be, while the bag has room.
   claim if at >= tx.now
@@ -74,7 +74,7 @@ pub fn open_bottle(
   }
 
   is_needed = if at < tx.now {
-    hindsight.needed_new_bottle(state, visit_id, visit, label.wine, at)
+    hindsight.needs_new_bottle_as_of(state, visit_id, visit, label.wine, at)
   } else {
     visit_lineup.needs_new_bottle(state, visit_id, visit, label.wine, at)
   }

@@ -61,7 +61,7 @@ pub spec fn is_forecast(day: Day, state: State, now: Moment) -> Bool {
     }
 }
 
-pub spec fn was_tasted(state: State, visit_id: Str, label: WineYear) -> Bool {
+pub spec fn has_tasted(state: State, visit_id: Str, label: WineYear) -> Bool {
   any id: Text {
     state.pours.row(id) is some(pour)
       and pour.visit == visit_id
@@ -74,7 +74,7 @@ pub spec fn has_ever_tasted(state: State, restaurant_id: Str, label: WineYear) -
   any id: Text {
     state.visits.row(id) is some(visit)
       and visit.restaurant == restaurant_id
-      and was_tasted(state, id, label)
+      and has_tasted(state, id, label)
   }
 }
 
@@ -83,8 +83,8 @@ pub spec fn is_on_sale(state: State, label: WineYear) -> Bool {
     and any vintage in wine.vintages { vintage.year == label.year }
 }
 
-pub spec fn was_poured(state: State, visit_id: Str, wine_id: Str) -> Bool {
-  any label: WineYear { label.wine == wine_id and was_tasted(state, visit_id, label) }
+pub spec fn has_poured(state: State, visit_id: Str, wine_id: Str) -> Bool {
+  any label: WineYear { label.wine == wine_id and has_tasted(state, visit_id, label) }
 }
 
 // Whether the restaurant wants the wine, and the vintage is on sale and undecided there.
@@ -167,7 +167,7 @@ pub spec fn places_taken(
 ) -> Int {
   restaurant.profile.wines.count(
     id => id != apart_from
-      and (was_poured(state, visit_id, id) or has_usable(state, id, rep, restaurant, at))
+      and (has_poured(state, visit_id, id) or has_usable(state, id, rep, restaurant, at))
   )
 }
 
@@ -225,7 +225,7 @@ pub spec fn had_bottle(state: State, rep: Str, id: Str, at: Moment) -> Bool {
 
 // Like `has_usable`, but for those of them that the representative had at the time, with what they
 // held then.
-pub spec fn had_usable(
+pub spec fn has_usable_as_of(
   state: State,
   wine_id: Str,
   rep: Str,
@@ -244,7 +244,7 @@ pub spec fn had_usable(
   }
 }
 
-pub spec fn was_poured_by(state: State, visit_id: Str, wine_id: Str, at: Moment) -> Bool {
+pub spec fn has_poured_as_of(state: State, visit_id: Str, wine_id: Str, at: Moment) -> Bool {
   any id: Text {
     state.pours.row(id) is some(pour)
       and pour.visit == visit_id
@@ -255,7 +255,7 @@ pub spec fn was_poured_by(state: State, visit_id: Str, wine_id: Str, at: Moment)
 }
 
 // Like `is_needed`, for an opening that's recorded late.
-pub spec fn was_needed(
+pub spec fn is_needed_as_of(
   state: State,
   visit_id: Str,
   visit: Visit,
@@ -264,12 +264,12 @@ pub spec fn was_needed(
 ) -> Bool {
   state.restaurants.row(visit.restaurant) is some(restaurant)
     and might_buy(state, restaurant, label)
-    and not had_usable(state, label.wine, visit.rep, restaurant, label.wine, at)
-    and places_taken_by(state, visit_id, visit.rep, restaurant, label.wine, at)
+    and not has_usable_as_of(state, label.wine, visit.rep, restaurant, label.wine, at)
+    and places_taken_as_of(state, visit_id, visit.rep, restaurant, label.wine, at)
       < restaurant.profile.lineup_size
 }
 
-pub spec fn places_taken_by(
+pub spec fn places_taken_as_of(
   state: State,
   visit_id: Str,
   rep: Str,
@@ -279,8 +279,8 @@ pub spec fn places_taken_by(
 ) -> Int {
   restaurant.profile.wines.count(
     id => id != opening
-      and (was_poured_by(state, visit_id, id, at)
-        or had_usable(state, id, rep, restaurant, opening, at))
+      and (has_poured_as_of(state, visit_id, id, at)
+        or has_usable_as_of(state, id, rep, restaurant, opening, at))
   )
 }
 
@@ -314,7 +314,7 @@ pub spec fn opens_only_when_needed(before: State, after: State, tx: Tx) -> Bool 
           and bottle.received_at is none
           and may_record(tx, visit, bottle.opened_at)
           and if bottle.opened_at < tx.now {
-            was_needed(before, visit_id, visit, bottle.label, bottle.opened_at)
+            is_needed_as_of(before, visit_id, visit, bottle.label, bottle.opened_at)
           } else {
             is_needed(before, visit_id, visit, bottle.label, bottle.opened_at)
           }

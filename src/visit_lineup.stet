@@ -19,7 +19,7 @@ pub fn lineup_for(state: State, id: Str, visit: Visit, at: Moment) -> Lineup {
         and terms.is_usable(state, bottle, visit.rep, restaurant, at) {
       every label in result.to_open {
         label.wine != bottle.label.wine
-          and (terms.was_poured(state, id, bottle.label.wine)
+          and (terms.has_poured(state, id, bottle.label.wine)
             or any pick in result.from_open { pick.sample.bottle.label.wine == bottle.label.wine })
       }
     }
@@ -29,11 +29,11 @@ pub fn lineup_for(state: State, id: Str, visit: Visit, at: Moment) -> Lineup {
   claim every label in result.to_open {
     state.restaurants.row(visit.restaurant) is some(restaurant)
       and terms.might_buy(state, restaurant, label)
-      and not terms.was_poured(state, id, label.wine)
+      and not terms.has_poured(state, id, label.wine)
   }
 
   claim every pick in result.from_open {
-    not terms.was_poured(state, id, pick.sample.bottle.label.wine)
+    not terms.has_poured(state, id, pick.sample.bottle.label.wine)
   }
 
   // No wine is named twice.

@@ -29,7 +29,7 @@ fn check_vintages(state: State, id: Str, visit: Visit, sent: Report) {
   // poured at this visit, and declined if the restaurant has ever tasted it.
   spec ordered = sent.orders.map(order => WineYear { wine: order.wine, year: order.year })
   spec may_order = every label in ordered {
-    terms.is_on_sale(state, label) or terms.was_tasted(state, id, label)
+    terms.is_on_sale(state, label) or terms.has_tasted(state, id, label)
   }
 
   spec may_decline = every label in sent.declined {

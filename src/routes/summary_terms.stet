@@ -39,7 +39,7 @@ spec fn Cell.of_visit(self, state: State, visit_id: Str, visit: Visit, report: R
 
 // A wine's visits are those at which it was poured, ordered or declined.
 spec fn is_about(state: State, visit_id: Str, report: Report, wine_id: Str) -> Bool {
-  terms.was_poured(state, visit_id, wine_id)
+  terms.has_poured(state, visit_id, wine_id)
     or report.orders.any(order => order.wine == wine_id)
     or report.declined.any(label => label.wine == wine_id)
 }
