@@ -125,7 +125,8 @@ pub fn choose(bag: Bag, restaurant: Restaurant, poured: [Text], at: Moment) -> L
   spec wanted = restaurant.profile.wines
   spec room = max(restaurant.profile.lineup_size - wanted.count(id => poured.has(id)), 0)
 
-  // Each bottle will do, so none is past its keeping time. Its wine is wanted and not yet poured.
+  // Each bottle will do, so none is past its keeping time or of a vintage that's been declined. Its
+  // wine is wanted and not yet poured.
   claim every pick in result.from_open {
     any id in wanted {
       not poured.has(id)
@@ -135,7 +136,8 @@ pub fn choose(bag: Bag, restaurant: Restaurant, poured: [Text], at: Moment) -> L
     }
   }
 
-  // Each vintage to open is one that might be bought. Its wine is wanted and not yet poured.
+  // Each vintage to open is one that might be bought, so none has been declined. Its wine is wanted
+  // and not yet poured.
   claim every label in result.to_open {
     wanted.has(label.wine)
       and not poured.has(label.wine)
@@ -144,10 +146,6 @@ pub fn choose(bag: Bag, restaurant: Restaurant, poured: [Text], at: Moment) -> L
   }
 
   claim every pick in result.from_open { at < pick.spoils_at }
-
-  // No vintage has been declined.
-  claim every pick in result.from_open { not restaurant.declined.has(pick.sample.bottle.label) }
-  claim every label in result.to_open { not restaurant.declined.has(label) }
 
   // A wine is opened only if none of its open bottles will do.
   claim every label in result.to_open {
@@ -170,18 +168,17 @@ pub fn choose(bag: Bag, restaurant: Restaurant, poured: [Text], at: Moment) -> L
   }
 
   // Open bottles take all the places that they can, and the likeliest other wines take the rest.
-  claim result.from_open.size + result.to_open.size <= room
   claim result.from_open.size == min(room, pourable(wanted, bag, restaurant, poured, at).size)
   claim result.to_open.map(label => label.wine)
     == openable(wanted, bag, restaurant, poured, at).first_items(room - result.from_open.size)
 
-  taken = restaurant.profile.wines.count(id => poured.has(id))
-  places = max(restaurant.profile.lineup_size - taken, 0)
+  poured_count = restaurant.profile.wines.count(id => poured.has(id))
+  places_left = max(restaurant.profile.lineup_size - poured_count, 0)
   var from_open = List<Pick>(), to_open = List<WineYear>()
   for done, id in restaurant.profile.wines {
     invariant from_open.size == pourable(wanted[..done], bag, restaurant, poured, at).size
     invariant to_open.map(label => label.wine)
-      == openable(wanted[..done], bag, restaurant, poured, at).first_items(places)
+      == openable(wanted[..done], bag, restaurant, poured, at).first_items(places_left)
 
     // No usable wine has been passed over. Without this, the proof needs a much longer search.
     invariant every wine in wanted[..done] {
@@ -202,7 +199,8 @@ pub fn choose(bag: Bag, restaurant: Restaurant, poured: [Text], at: Moment) -> L
     shelf = bag.get(id) else panic("a bag has a shelf for every wine")
     if shelf.pick(restaurant, at) is some(pick) {
       from_open.push(pick)
-    } else if to_open.size < places and vintage_to_open(id, shelf.wine, restaurant) is some(label) {
+    } else if to_open.size < places_left
+        and vintage_to_open(id, shelf.wine, restaurant) is some(label) {
       to_open.push(label)
     }
   }
@@ -213,13 +211,14 @@ pub fn choose(bag: Bag, restaurant: Restaurant, poured: [Text], at: Moment) -> L
     every id: Text { times_named(from_open, to_open, id) <= 1 }
   }
 
-  from_open.truncate(places)
-  to_open.truncate(places - from_open.size)
+  from_open.truncate(places_left)
+  to_open.truncate(places_left - from_open.size)
   Lineup { from_open, to_open }
 }
 
-// Whether a new bottle of this wine may be opened. A wine that's been poured has its place already,
-// so likelier ones don't keep it from being replaced if it ran dry or turned out to be faulty.
+// Whether a new bottle of this wine may be opened. The caller checks its vintage. A wine that's
+// been poured has its place already, so likelier ones don't keep it from being replaced if it ran
+// dry or turned out to be faulty.
 pub fn may_open(bag: Bag, restaurant: Restaurant, poured: [Text], id: Text, at: Moment) -> Bool {
   spec wanted = restaurant.profile.wines
   claim if result {
@@ -243,6 +242,10 @@ pub fn may_open(bag: Bag, restaurant: Restaurant, poured: [Text], id: Text, at: 
     return choose(bag, restaurant, poured, at).to_open.any(label => label.wine == id)
   }
 
+  // For a replacement, choose the lineup as if this wine hadn't been poured. If that opens
+  // anything, the other poured wines and the open bottles have left a place, and this wine comes
+  // first for it whichever one the lineup names. If it opens nothing, there's no place, or this
+  // wine has no vintage to offer.
   others = poured.filter(other => other != id)
   proof places_are_poured_or_pourable(bag, restaurant, poured, others, id, at)
   restaurant.profile.wines.has(id)
@@ -250,7 +253,8 @@ pub fn may_open(bag: Bag, restaurant: Restaurant, poured: [Text], id: Text, at: 
     and not choose(bag, restaurant, others, at).to_open.is_empty()
 }
 
-// How many of the other wanted wines have been poured, or can be from an open bottle.
+// How many places a new bottle of `apart_from` can't have. They go to the other wanted wines that
+// have been poured, or can be from an open bottle.
 pub spec fn places_taken(
   bag: Bag,
   restaurant: Restaurant,
