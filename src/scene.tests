@@ -12,7 +12,8 @@ pub fn with_server(scene: fn()) {
   scenarios.run(main.main, settings: settings, scene)
 }
 
-pub fn set_clock(to: Moment) { move_clock(to - Moment.from_ms(checkpoint().at)) }
+pub fn now() -> Moment { Moment.from_ms(checkpoint().at) }
+pub fn set_clock(to: Moment) { move_clock(to - now()) }
 
 pub fn credentials(name: Str) -> Text {
   json.object().put("name", name).put("password", "{name} password").finish()
@@ -44,6 +45,8 @@ pub fn created(reply: Reply) -> Text {
   expect reply.status() == 201
   reply.text_at("id")
 }
+
+pub fn time_at(reply: Reply, path: Str) -> Moment { json.decode<Moment>(reply.json_at(path)) }
 
 // One field of each item in a list.
 pub fn column(reply: Reply, list: Str, field: Str) -> List<Text> {

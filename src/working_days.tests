@@ -1,84 +1,22 @@
 // Two representatives work through generated days on the real server. After each step, their
 // boards, their bags and the manager's summary are checked against the books in books.tests.
 import json
-import server/scenarios { Reply, checkpoint, move_clock, power_loss, start }
+import server/scenarios { Reply, move_clock, power_loss, start }
 import ./books {
-  Books, Call, Cost, Discard, Figures, Handover, Item, Label, Money, Order, Profile, Refusals,
-  Report, Restaurant, Scope, Span, Visit, Wine, local_date, weekdays,
+  Books, Cost, Discard, Handover, Label, Money, Order, Profile, Report, Restaurant, Span, Wine,
+  local_date, weekdays,
 }
 import ./scene {
-  Person, add_rep, column, created, discard_from, hand_over, log_in, open_bottle, pour_from,
-  refusal, set_areas, with_server,
+  Person, add_rep, created, discard_from, hand_over, log_in, now, open_bottle, pour_from, refusal,
+  set_areas, time_at, with_server,
 }
-
-type Rep = Int where 0 <= it <= 1
-type Hours = Int where 1 <= it <= 20
-type Choice = Int where 0 <= it <= 4
-type Year = Int where 2024 <= it <= 2025
-
-// From a full bottle, the last three leave a tasting, a drop less than one, and nothing.
-table Amount | ml: Int {
-  tasting    | 60
-  glass      | 200
-  half       | 375
-  most       | 690
-  too_much   | 691
-  bottle     | 750
+import ./working_days/checks {
+  answered_at, calls_on, check_all, check_board, is_accepted, lineup_at,
 }
-
-// When something is said to have happened, in threes of hours after the earliest that it could
-// have.
-type When = now | after(Lateness)
-type Lateness = Int where -1 <= it <= 8
-
-type Reason = spoiled | faulty | spilled | leftover
-
-type Verdict = undecided | declined | ordered(Cents)
-type Cents = Int where 0 <= it <= 1_000_000_000
-
-// A verdict for each vintage, in turn. A follow-up within the hour keeps the restaurant in play.
-data Outcome { verdicts: [Verdict; 3], is_followed_up_soon: Bool }
-
-type WineChange = keeps(Hours) | tasting(Amount) | magnums | on_sale(Year, Cents) | off_sale(Year)
-type RestaurantChange = favors(Choice) | drops(Choice) | places(Choice) | closes | reopens
-
-table Area | typed: Str {
-  paarl    | "Paarl"
-  shouted  | " PAARL "
-  elgin    | "Elgin"
-  tulbagh  | "Tulbagh"
+import ./working_days/steps {
+  Amount, Area, Choice, Giver, Hours, Outcome, Reason, Rep, RestaurantChange, Shift, Site, Step,
+  When, WineChange,
 }
-
-// Some hours of one day of the week, or else of every day. They end at midnight at the latest.
-data Shift { day: Weekday?, from: Hour, length: Choice }
-type Weekday = Int where 0 <= it <= 6
-type Hour = Int where 0 <= it <= 23
-
-data Site { area: Area?, shifts: [Shift?; 2] }
-
-// At a `call`, one visit on the board has its whole lineup poured, and is reported. At `begin`, it
-// has one wine poured, and is left under way. The other steps pay no heed to the board, so many of
-// them should be refused.
-type Step =
-  | call(rep: Rep, visit: Choice, amount: Amount, outcome: Outcome)
-  | book(rep: Rep, restaurant: Choice)
-  | retry(booking: Choice)
-  | open(visit: Choice, wine: Choice, year: Year, when: When)
-  | pour(visit: Choice, bottle: Choice, amount: Amount, when: When)
-  | discard(bottle: Choice, amount: Amount?, reason: Reason, when: When, by_manager: Bool)
-  | report(visit: Choice, outcome: Outcome)
-  | hear_back(rep: Rep, restaurant: Choice, bottle: Choice, is_withdrawn: Bool, outcome: Outcome)
-  | cancel(visit: Choice)
-  | change_wine(wine: Choice, change: WineChange)
-  | change_restaurant(restaurant: Choice, change: RestaurantChange)
-  | wait(Hours)
-  | ask(rep: Rep, more: Choice)
-  | relocate(restaurant: Choice, site: Site)
-  | cover(rep: Rep, areas: [Area?; 2])
-  | begin(rep: Rep, visit: Choice)
-  | hand_over(bottle: Choice, giver: Giver, to: Rep)
-
-type Giver = holder | receiver | manager
 
 const rep_names: List<Text> = ["ann", "bo"]
 
@@ -94,10 +32,6 @@ data Winery {
   books: Books,
   bookings: List<Booking> = [],  // those that were accepted
 }
-
-fn now() -> Moment { Moment.from_ms(checkpoint().at) }
-
-fn time_at(reply: Reply, path: Str) -> Moment { json.decode<Moment>(reply.json_at(path)) }
 
 fn set_up() -> Winery {
   manager = log_in("manager")
@@ -127,105 +61,6 @@ fn set_up() -> Winery {
   }
 
   Winery { manager, reps, logged_in_at: now(), books }
-}
-
-fn lineup_at(reply: Reply, path: Str) -> List<Item> { json.decode<List<Item>>(reply.json_at(path)) }
-
-fn calls_on(board: Reply) -> List<Call> {
-  List.filled_by(board.int_at("visits.size"), i => Call {
-    restaurant: board.text_at("visits.{i}.restaurant.id"),
-    area: board.text_at("visits.{i}.restaurant.area"),
-    expected_at: time_at(board, "visits.{i}.expected_at"),
-    lineup: lineup_at(board, "visits.{i}.lineup"),
-  })
-}
-
-// The server reads its clock at some instant between a request and its reply. A first call that's
-// expected at once says which, and otherwise it makes no difference.
-fn answered_at(calls: [Call], sent_at: Moment) -> Moment {
-  if calls.first()?.expected_at is some(at) and sent_at <= at <= now() { at } else { sent_at }
-}
-
-fn Winery.check_board(self, rep: Text, sent_at: Moment, board: Reply) {
-  calls = calls_on(board)
-  expect calls == @books.board(rep, answered_at(calls, sent_at))
-
-  spoiled = @books.bottles.filter(
-    (_, it) => it.rep == rep and it.left() > 0 and @books.spoils_at(it) <= now()
-  )
-  pour_away = column(board, "pour_away", "id")
-  expect pour_away == spoiled.keys()
-
-  // These are the spec's own rules, in case the books choose as wrongly as the server does.
-  for place, call in calls {
-    (visit, lineup, at) =
-      (@books.visits[board.text_at("visits.{place}.id")], call.lineup, call.expected_at)
-    expect visit.rep == rep and visit.restaurant == call.restaurant and visit.ended_at is none
-    expect at >= sent_at
-    expect @books.restaurants[visit.restaurant].profile.sees_callers(at)
-      or not visit.tasted.is_empty()
-    for item in lineup {
-      expect not @books.restaurants[visit.restaurant].declined.has(item.label())
-      if item.bottle is some(id) { expect @books.will_do(@books.bottles[id], visit, at) }
-    }
-
-    // The first call is made with the bag as it is, so a new bottle means that no open one is
-    // spare.
-    if place == 0 and lineup.any(item => item.source == "new") {
-      for _, bottle in @books.bottles {
-        is_poured = visit.tasted.any(label => label.wine == bottle.label.wine)
-        if @books.will_do(bottle, visit, at) and not is_poured {
-          expect lineup.any(item => item.wine == bottle.label.wine and item.source == "open")
-        }
-      }
-    }
-  }
-}
-
-// Each wine or representative with anything to count has one line, with the costliest waste first.
-fn check_lines(summary: Reply, list: Str, expected: Map<Text, Figures>) {
-  paths = List.filled_by(summary.int_at("{list}.size"), i => "{list}.{i}")
-  lines = Map.of(
-    paths,
-    path => (summary.text_at("{path}.id"), json.decode<Figures>(summary.json_at(path))),
-  )
-  expect lines == expected.filter((_, figures) => figures.bottles_opened + figures.visits > 0)
-  expect lines.size == paths.size and lines.values().map(line => -line.waste_cost).is_sorted()
-}
-
-fn Winery.check_summary(self, query: Str, scope: Scope) {
-  summary = @manager.get("/summary{query}")
-  at = now()
-  expect json.decode<Figures>(summary.json_at("total")) == @books.figures(scope, at)
-
-  by_wine = Map.of(@books.wines.keys(), wine => (wine, @books.figures(Scope { ..scope, wine }, at)))
-  check_lines(summary, "by_wine", by_wine)
-
-  by_rep = Map.of(@reps.keys(), rep => (rep, @books.figures(Scope { ..scope, rep }, at)))
-  check_lines(summary, "by_rep", by_rep)
-}
-
-// The period begins and ends at the very instant of an opening or a report.
-fn Winery.check_summaries(self) {
-  @check_summary("", Scope { from: Moment.epoch(), to: now() + 1h })
-
-  openings = @books.bottles.values().map(bottle => bottle.opened_at)
-  times = (openings + @books.visits.values().filter_map(visit => visit.ended_at)).sorted()
-  if times.is_empty() { return }
-  (from, to) = (times[times.size / 4], times[times.size * 3 / 4])
-  @check_summary("?from={from}&to={to}", Scope { from, to })
-}
-
-// A request is accepted unless there's cause to refuse it, and then its refusal names a true cause.
-fn is_accepted(reply: Reply, status: Int, refusals: Refusals) -> Bool {
-  causes = refusals.filter(it => it.1).map<Text>(it => it.0)
-  if causes.is_empty() {
-    expect reply.status() == status
-  } else {
-    expect causes.has(refusal(reply))
-  }
-
-  causes.is_empty()
 }
 
 fn Winery.new_booking(self, rep: Text, path: Text, body: Text) -> Booking {
@@ -258,7 +93,7 @@ fn Winery.ask(edit self, rep: Text, count: Int) -> Reply {
     @books.book(id, rep, place, time_at(board, "visits.{call}.booked_at"))
   }
 
-  @check_board(rep, booking.at, board)
+  check_board(@books, rep, booking.at, board)
   board
 }
 
@@ -295,7 +130,7 @@ fn Winery.retry(self, choice: Choice) {
   booking = recent[choice % recent.size]
   (sent_at, reply) = (now(), booking.send())
   expect reply.status() == if booking.visit is none { 200 } else { 201 }
-  id = booking.visit else return @check_board(booking.rep, sent_at, reply)
+  id = booking.visit else return check_board(@books, booking.rep, sent_at, reply)
   visit = @books.visits[id]
   expect reply.text_at("id") == id
   expect lineup_at(reply, "lineup")
@@ -519,22 +354,6 @@ fn Winery.play(edit self, step: Step) {
   }
 }
 
-fn Winery.check(self) {
-  for rep, client in @reps { @check_board(rep, now(), client.get("/calls")) }
-  for id, visit in @books.booked() {
-    expect lineup_at(@reps[visit.rep].get("/visits/{id}"), "lineup") == @books.lineup(visit, now())
-  }
-
-  for rep, client in @reps {
-    bag = client.get("/bottles?status=unfinished&limit=200")
-    ids = column(bag, "items", "id")
-    expect ids.reversed()
-      == @books.bottles.filter((_, it) => it.rep == rep and it.left() > 0).keys()
-  }
-
-  @check_summaries()
-}
-
 fn check_days(steps: [Step]) {
   with_server(() => {
     var winery = set_up()
@@ -543,12 +362,12 @@ fn check_days(steps: [Step]) {
 
       // The odd seconds keep a check clear of the instant at which a bottle spoils.
       move_clock(10s)
-      winery.check()
+      check_all(winery.books, winery.manager, winery.reps)
     }
 
     power_loss()
     start([])
-    winery.check()
+    check_all(winery.books, winery.manager, winery.reps)
   })
 }
 
