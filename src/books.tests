@@ -1,5 +1,5 @@
-// The books that working_days.tests checks the server against. They're kept from the words of
-// SPEC.md, README.md and NOTES.md, with none of the server's code.
+// The books that the tests in working_days/ check the server against. They're kept from the words
+// of SPEC.md, README.md and NOTES.md, with none of the server's code.
 import json { Json }
 import time
 

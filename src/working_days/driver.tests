@@ -2,20 +2,18 @@
 // boards, their bags and the manager's summary are checked against the books in books.tests.
 import json
 import server/scenarios { Reply, move_clock, power_loss, start }
-import ./books {
+import ../books {
   Books, Cost, Discard, Handover, Label, Money, Order, Profile, Report, Restaurant, Span, Wine,
   local_date, weekdays,
 }
-import ./scene {
+import ../scene {
   Person, add_rep, created, discard_from, hand_over, log_in, now, open_bottle, pour_from, refusal,
   set_areas, time_at, with_server,
 }
-import ./working_days/checks {
-  answered_at, calls_on, check_all, check_board, is_accepted, lineup_at,
-}
-import ./working_days/steps {
-  Amount, Area, Choice, Giver, Hours, Outcome, Reason, Rep, RestaurantChange, Shift, Site, Step,
-  When, WineChange,
+import ./checks { answered_at, calls_on, check_all, check_board, is_accepted, lineup_at }
+import ./steps {
+  Amount, Area, Choice, Giver, Outcome, Reason, Rep, RestaurantChange, Shift, Site, Step, When,
+  WineChange,
 }
 
 const rep_names: List<Text> = ["ann", "bo"]
@@ -25,15 +23,16 @@ data Booking { rep: Text, phone: Person, path: Text, body: Text, at: Moment, vis
 
 fn Booking.send(self) -> Reply { @phone.post(@path, @body) }
 
-data Winery {
+// Sends each step to the server, and enters those that are accepted in the books.
+data Driver {
   manager: Person,
-  reps: Map<Text, Person>,
+  reps: Map<Text, Person>,  // by id
   logged_in_at: Moment,
   books: Books,
   bookings: List<Booking> = [],  // those that were accepted
 }
 
-fn set_up() -> Winery {
+fn set_up() -> Driver {
   manager = log_in("manager")
   var reps = Map<Text, Person>(), books = Books {}
   for name in rep_names {
@@ -60,15 +59,15 @@ fn set_up() -> Winery {
     books.restaurants[id] = Restaurant { profile }
   }
 
-  Winery { manager, reps, logged_in_at: now(), books }
+  Driver { manager, reps, logged_in_at: now(), books }
 }
 
-fn Winery.new_booking(self, rep: Text, path: Text, body: Text) -> Booking {
+fn Driver.new_booking(self, rep: Text, path: Text, body: Text) -> Booking {
   phone = @reps[rep].with_key("booking-{@bookings.size}")
   Booking { rep, phone, path, body, at: now() }
 }
 
-fn Winery.ask(edit self, rep: Text, count: Int) -> Reply {
+fn Driver.ask(edit self, rep: Text, count: Int) -> Reply {
   had = calls_on(@reps[rep].get("/calls"))
   booking = @new_booking(rep, "/calls", json.object().put("count", count).finish())
   board = booking.send()
@@ -113,7 +112,7 @@ fn Outcome.report(self, labels: [Label]) -> Report {
   Report { orders, declined, follow_up_at: if @is_followed_up_soon { now() + 1h } else { none } }
 }
 
-fn Winery.book(edit self, rep: Text, restaurant: Text) {
+fn Driver.book(edit self, rep: Text, restaurant: Text) {
   booking = @new_booking(rep, "/restaurants/{restaurant}/visits", "")
   reply = booking.send()
   if is_accepted(reply, 201, @books.booking_refusals(rep, restaurant)) {
@@ -123,7 +122,7 @@ fn Winery.book(edit self, rep: Text, restaurant: Text) {
 }
 
 // A key lasts for a day. Until then, a retry books nothing, and its lineups are today's.
-fn Winery.retry(self, choice: Choice) {
+fn Driver.retry(self, choice: Choice) {
   recent = @bookings.filter(booking => now() < booking.at + 23h)
   if recent.is_empty() { return }
 
@@ -142,7 +141,7 @@ fn When.time(self, earliest: Moment) -> Moment? {
 }
 
 // Returns the bottle's id, or none if it's refused.
-fn Winery.open(edit self, visit_id: Text, label: Label, when: When) -> Text? {
+fn Driver.open(edit self, visit_id: Text, label: Label, when: When) -> Text? {
   visit = @books.visits[visit_id]
   (at, sent_at) = (when.time(visit.booked_at), now())
   reply = open_bottle(@reps[visit.rep], "/visits/{visit_id}", label.wine, label.year, at)
@@ -157,7 +156,7 @@ fn Winery.open(edit self, visit_id: Text, label: Label, when: When) -> Text? {
 }
 
 // Returns false if it's refused.
-fn Winery.pour(edit self, visit_id: Text, bottle: Text, ml: Int, when: When) -> Bool {
+fn Driver.pour(edit self, visit_id: Text, bottle: Text, ml: Int, when: When) -> Bool {
   visit = @books.visits[visit_id]
   (at, sent_at) = (when.time(visit.booked_at), now())
   reply = pour_from(@reps[visit.rep], "/visits/{visit_id}", bottle, ml, at)
@@ -170,7 +169,7 @@ fn Winery.pour(edit self, visit_id: Text, bottle: Text, ml: Int, when: When) -> 
   true
 }
 
-fn Winery.discard(edit self, id: Text, amount: Int?, reason: Reason, when: When, by_manager: Bool) {
+fn Driver.discard(edit self, id: Text, amount: Int?, reason: Reason, when: When, by_manager: Bool) {
   bottle = @books.bottles[id]
   (at, sent_at) = (when.time(bottle.opened_at), now())
   client = if by_manager { @manager } else { @reps[bottle.rep] }
@@ -185,7 +184,7 @@ fn Winery.discard(edit self, id: Text, amount: Int?, reason: Reason, when: When,
   @books.discard(Discard { bottle: id, ml, reason: reason.name, at: discarded_at })
 }
 
-fn Winery.hand_over(edit self, id: Text, giver: Giver, to: Rep) {
+fn Driver.hand_over(edit self, id: Text, giver: Giver, to: Rep) {
   (bottle, receiver) = (@books.bottles[id], @reps.keys()[to])
   rep: Text? = match giver {
     :holder => bottle.rep
@@ -204,7 +203,7 @@ fn Winery.hand_over(edit self, id: Text, giver: Giver, to: Rep) {
   @books.hand_over(Handover { bottle: id, to: receiver, at: now() })
 }
 
-fn Winery.report_on(edit self, id: Text, labels: [Label], outcome: Outcome) {
+fn Driver.report_on(edit self, id: Text, labels: [Label], outcome: Outcome) {
   (visit, report) = (@books.visits[id], outcome.report(labels))
   reply = @reps[visit.rep].post("/visits/{id}/report", json.encode(report))
   if is_accepted(reply, 200, @books.report_refusals(visit, report)) {
@@ -212,19 +211,19 @@ fn Winery.report_on(edit self, id: Text, labels: [Label], outcome: Outcome) {
   }
 }
 
-fn Winery.report(edit self, id: Text, outcome: Outcome) {
+fn Driver.report(edit self, id: Text, outcome: Outcome) {
   @report_on(id, Set.of(@books.visits[id].tasted).keys(), outcome)
 }
 
 // A restaurant gives its verdict on a vintage that it needn't have tasted, at this visit or any.
-fn Winery.hear_back(edit self, rep: Text, restaurant: Text, label: Label, outcome: Outcome) {
+fn Driver.hear_back(edit self, rep: Text, restaurant: Text, label: Label, outcome: Outcome) {
   @book(rep, restaurant)
   for id, visit in @books.booked() {
     if visit.restaurant == restaurant { @report_on(id, [label], outcome) }
   }
 }
 
-fn Winery.cancel(edit self, id: Text) {
+fn Driver.cancel(edit self, id: Text) {
   visit = @books.visits[id]
   reply = @reps[visit.rep].post("/visits/{id}/cancel", "")
   if is_accepted(reply, 204, [("409 visit_ended", visit.ended_at is not none)]) {
@@ -234,7 +233,7 @@ fn Winery.cancel(edit self, id: Text) {
 
 // Pours up to `wines` of the lineup at one visit on the board, and returns the visit's id. A visit
 // that's made out of turn has the lineup that it shows when it's read by itself.
-fn Winery.taste(edit self, rep: Text, choice: Choice, amount: Amount, wines: Size) -> Text? {
+fn Driver.taste(edit self, rep: Text, choice: Choice, amount: Amount, wines: Size) -> Text? {
   board = @ask(rep, 2)
   if board.int_at("visits.size") == 0 { return none }
 
@@ -249,7 +248,7 @@ fn Winery.taste(edit self, rep: Text, choice: Choice, amount: Amount, wines: Siz
   visit
 }
 
-fn Winery.change_wine(edit self, id: Text, change: WineChange) {
+fn Driver.change_wine(edit self, id: Text, change: WineChange) {
   edit wine = @books.wines[id]
   match change {
     :keeps(hours) => wine.keeps_hours = 3 * hours
@@ -265,7 +264,7 @@ fn Winery.change_wine(edit self, id: Text, change: WineChange) {
   expect @manager.patch("/wines/{id}", json.encode(wine)).status() == 200
 }
 
-fn Winery.change_restaurant(edit self, id: Text, change: RestaurantChange) {
+fn Driver.change_restaurant(edit self, id: Text, change: RestaurantChange) {
   var profile = copy @books.restaurants[id].profile
   match change {
     :favors(wine) => profile.wines = [@wine(wine)] + profile.wines.filter(it => it != @wine(wine))
@@ -285,20 +284,20 @@ fn Shift.spans(self) -> List<Span> {
   days.map(day => Span { day, from, to })
 }
 
-fn Winery.relocate(edit self, id: Text, site: Site) {
+fn Driver.relocate(edit self, id: Text, site: Site) {
   edit profile = @books.restaurants[id].profile
   profile.area = site.area?.typed else " "
   profile.hours = site.shifts.filter_map(it => it).flat_map(shift => shift.spans())
   expect @manager.patch("/restaurants/{id}", json.encode(profile)).status() == 200
 }
 
-fn Winery.cover(edit self, rep: Text, areas: [Area?]) {
+fn Driver.cover(edit self, rep: Text, areas: [Area?]) {
   @books.areas[rep] = areas.filter_map(it => it).map<Text>(area => area.typed)
   expect set_areas(@manager, rep, @books.areas[rep]).status() == 200
 }
 
 // A session lasts 30 days, so everyone logs in again after a fortnight.
-fn Winery.wait(edit self, time: Duration) {
+fn Driver.wait(edit self, time: Duration) {
   move_clock(time)
   if now() < @logged_in_at + 24h * 14 { return }
 
@@ -312,14 +311,14 @@ fn chosen(ids: [Text], choice: Choice) -> Text? {
 }
 
 // The last choice is the oldest visit, which has usually ended, and the others are booked ones.
-fn Winery.visit(self, choice: Choice) -> Text? {
+fn Driver.visit(self, choice: Choice) -> Text? {
   if choice == 4 { @books.visits.keys().first() } else { chosen(@books.booked().keys(), choice) }
 }
 
-fn Winery.bottle(self, choice: Choice) -> Text? { chosen(@books.bottles.keys(), choice) }
-fn Winery.wine(self, choice: Choice) -> Text { @books.wines.keys()[choice % @books.wines.size] }
+fn Driver.bottle(self, choice: Choice) -> Text? { chosen(@books.bottles.keys(), choice) }
+fn Driver.wine(self, choice: Choice) -> Text { @books.wines.keys()[choice % @books.wines.size] }
 
-fn Winery.play(edit self, step: Step) {
+fn Driver.play(edit self, step: Step) {
   (reps, restaurants) = (@reps.keys(), @books.restaurants.keys())
   match step {
     :call(rep, visit, amount, outcome) => {
@@ -354,158 +353,20 @@ fn Winery.play(edit self, step: Step) {
   }
 }
 
-fn check_days(steps: [Step]) {
+// Plays the steps on a new server, and checks it after each one and after a power failure.
+pub fn check_days(steps: [Step]) {
   with_server(() => {
-    var winery = set_up()
+    var driver = set_up()
     for step in steps {
-      winery.play(step)
+      driver.play(step)
 
       // The odd seconds keep a check clear of the instant at which a bottle spoils.
       move_clock(10s)
-      check_all(winery.books, winery.manager, winery.reps)
+      check_all(driver.books, driver.manager, driver.reps)
     }
 
     power_loss()
     start([])
-    check_all(winery.books, winery.manager, winery.reps)
+    check_all(driver.books, driver.manager, driver.reps)
   })
-}
-
-test "the server agrees with the books through any run of working days" (steps: [Step; 100])
-    with scenarios {
-  set_time_limit(5m)
-  check_days(steps)
-}
-
-// Here every restaurant has a site from the start, and boards keep being asked for and worked off.
-type Errand =
-  | ask(more: Choice)
-  | book(restaurant: Choice)
-  | begin(visit: Choice)
-  | call(visit: Choice)
-  | cancel(visit: Choice)
-  | other(Step)
-
-fn Errand.step(self) -> Step {
-  undecided = Outcome { verdicts: [:undecided; 3], is_followed_up_soon: true }
-  match self {
-    :ask(more) => :ask(0, more)
-    :book(restaurant) => :book(0, restaurant)
-    :begin(visit) => :begin(0, visit)
-    :call(visit) => :call(0, visit, :tasting, undecided)
-    :cancel(visit) => :cancel(visit)
-    :other(step) => step
-  }
-}
-
-test "boards follow areas and hours" (sites: [Site; 5], errands: [(Errand, Errand, Hours); 20])
-    with scenarios {
-  set_time_limit(5m)
-  map: List<Step> = List.filled_by(5, i => Step.relocate(i, sites[i]))
-  check_days(
-    map + errands.flat_map(((first, second, hours)) => [
-      first.step(),
-      second.step(),
-      Step.wait(hours),
-    ])
-  )
-}
-
-// Here each restaurant sees callers for just one of the next few hours, so a call easily crowds out
-// another. Ann books one or two, and asks for more. They're all canceled before the next day.
-data TightDay { slots: [(Area?, Choice); 5], own: [Choice; 2], more: Choice }
-
-fn TightDay.steps(self) -> List<Step> {
-  map = List.filled_by(5, i => {
-    (area, delay) = @slots[i]
-    Step.relocate(i, Site {
-      area,
-      shifts: [Shift { day: none, from: 11 + delay, length: 0 }, none],
-    })
-  })
-
-  map
-    + @own.map(restaurant => Step.book(0, restaurant))
-    + [Step.ask(0, @more)]
-    + List.filled(5, Step.cancel(0))
-    + List.filled(2, Step.wait(12))
-}
-
-test "asking for calls never puts a visit off" (days: [TightDay; 6]) with scenarios {
-  set_time_limit(5m)
-  check_days(days.flat_map(day => day.steps()))
-}
-
-// Those days seldom bring several records of one wine together. Here, they're all for two wines at
-// one visit, and are sent ten hours after its booking, before any bottle has spoiled.
-type Record =
-  | open(wine: FirstTwo, time: Soon?)
-  | pour(bottle: FirstTwo, amount: Amount, time: Soon?)
-  | discard(bottle: FirstTwo, amount: Amount?, reason: Reason, time: Soon?)
-
-type FirstTwo = Int where 0 <= it <= 1
-type Soon = Int where 0 <= it <= 3
-
-fn dated(time: Soon?) -> When {
-  if time is some(lateness) { :after(lateness) } else { :now }
-}
-
-fn Record.step(self) -> Step {
-  match self {
-    :open(wine, time) => :open(0, wine, 2025, dated(time))
-    :pour(bottle, amount, time) => :pour(0, bottle, amount, dated(time))
-    :discard(bottle, amount, reason, time) =>
-      :discard(bottle, amount, reason, dated(time), by_manager: false)
-  }
-}
-
-test "wine can be recorded in any order" (places: FirstTwo, records: [Record; 60]) with scenarios {
-  set_time_limit(5m)
-  morning: List<Step> = [:change_restaurant(0, :places(places)), :book(0, 0), :wait(10)]
-  check_days(morning + records.map(record => record.step()))
-}
-
-// Here each of them has a visit booked, and bottles go back and forth between records that are
-// dated before, between and after the handovers.
-type Exchange =
-  | open(visit: FirstTwo, wine: FirstTwo, when: When)
-  | pour(visit: FirstTwo, bottle: FirstTwo, amount: Amount, when: When)
-  | discard(bottle: Choice, reason: Reason, when: When, by_manager: Bool)
-  | hand_over(bottle: Choice, to: Rep)
-  | wait
-
-fn Exchange.step(self) -> Step {
-  match self {
-    :open(visit, wine, when) => :open(visit, 2 + wine, 2025, when)
-    :pour(visit, bottle, amount, when) => :pour(visit, bottle, amount, when)
-    :discard(bottle, reason, when, by_manager) => :discard(bottle, none, reason, when, by_manager)
-    :hand_over(bottle, to) => :hand_over(bottle, :holder, to)
-    :wait => :wait(2)
-  }
-}
-
-test "late records are judged by who had each bottle" (places: FirstTwo, exchanges: [Exchange; 60])
-    with scenarios {
-  set_time_limit(5m)
-  morning: List<Step> = [
-    :change_restaurant(0, :favors(2)),
-    :change_restaurant(0, :places(places)),
-    :book(0, 0),
-    :book(1, 1),
-    :wait(4),
-  ]
-
-  check_days(morning + exchanges.map(exchange => exchange.step()))
-}
-
-test "a late opening gains no place from a pour that came after it" with scenarios {
-  check_days([
-    :change_restaurant(0, :places(0)),
-    :book(0, 0),
-    :book(1, 1),
-    :open(0, 3, 2025, :now),
-    :hand_over(0, :holder, 0),
-    :pour(1, 0, :tasting, :now),
-    :open(1, 3, 2025, :after(0)),
-  ])
 }
