@@ -1,7 +1,7 @@
 // Days that are all about the order and the times of Ann's board.
 import server/scenarios
 import ./driver { check_days }
-import ./steps { Area, Choice, Hours, Outcome, Shift, Site, Step }
+import ./steps { Area, Choice, Hours, Outcome, Shift, Site, Step, ann, newest, starting_hour }
 
 with scenarios
 
@@ -17,10 +17,10 @@ type Errand =
 fn Errand.step(self) -> Step {
   undecided = Outcome { verdicts: [:undecided; 3], is_followed_up_soon: true }
   match self {
-    :ask(more) => :ask(0, more)
-    :book(restaurant) => :book(0, restaurant)
-    :begin(visit) => :begin(0, visit)
-    :call(visit) => :call(0, visit, :tasting, undecided)
+    :ask(more) => :ask(ann, more)
+    :book(restaurant) => :book(ann, restaurant)
+    :begin(visit) => :begin(ann, visit)
+    :call(visit) => :call(ann, visit, :tasting, undecided)
     :cancel(visit) => :cancel(visit)
     :other(step) => step
   }
@@ -47,15 +47,15 @@ fn TightDay.steps(self) -> List<Step> {
     (area, delay) = @slots[i]
     Step.relocate(i, Site {
       area,
-      shifts: [Shift { day: none, from: 11 + delay, length: 0 }, none],
+      shifts: [Shift { day: none, from: starting_hour + delay, extension: 0 }, none],
     })
   })
 
   map
-    + @own.map(restaurant => Step.book(0, restaurant))
-    + [Step.ask(0, @more)]
-    + List.filled(5, Step.cancel(0))
-    + List.filled(2, Step.wait(12))
+    + @own.map(restaurant => Step.book(ann, restaurant))
+    + [Step.ask(ann, @more)]
+    + List.filled(5, Step.cancel(newest))
+    + List.filled(2, Step.wait(12))  // to the same hour tomorrow
 }
 
 test "asking for calls never puts a visit off" (days: [TightDay; 6]) {

@@ -269,7 +269,7 @@ fn Driver.change_restaurant(edit self, id: Text, change: RestaurantChange) {
   match change {
     :favors(wine) => profile.wines = [@wine(wine)] + profile.wines.filter(it => it != @wine(wine))
     :drops(wine) => profile.wines.retain(it => it != @wine(wine))
-    :places(choice) => profile.lineup_size = choice + 1
+    :places(places) => profile.lineup_size = places
     :closes => profile.is_active = false
     :reopens => profile.is_active = true
   }
@@ -279,7 +279,7 @@ fn Driver.change_restaurant(edit self, id: Text, change: RestaurantChange) {
 }
 
 fn Shift.spans(self) -> List<Span> {
-  (from, to) = ("{@from.zero_pad(2)}:00", "{min(@from + 1 + 2 * @length, 24).zero_pad(2)}:00")
+  (from, to) = ("{@from.zero_pad(2)}:00", "{min(@from + 1 + 2 * @extension, 24).zero_pad(2)}:00")
   days: List<Text> = if @day is some(day) { [weekdays[day]] } else { weekdays }
   days.map(day => Span { day, from, to })
 }

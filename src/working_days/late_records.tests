@@ -1,7 +1,10 @@
 // Days of openings, pours and discards that are dated out of order.
 import server/scenarios
 import ./driver { check_days }
-import ./steps { Amount, Choice, Reason, Rep, Step, When }
+import ./steps {
+  Amount, Choice, Reason, Rep, Step, When, ann, bo, favors_12h, favors_96h, keeps_48h, keeps_96h,
+  newest, second_newest,
+}
 
 with scenarios
 
@@ -13,6 +16,7 @@ type Record =
   | discard(bottle: FirstTwo, amount: Amount?, reason: Reason, time: Soon?)
 
 type FirstTwo = Int where 0 <= it <= 1
+type OneOrTwo = Int where 1 <= it <= 2
 type Soon = Int where 0 <= it <= 3
 
 fn dated(time: Soon?) -> When {
@@ -21,16 +25,20 @@ fn dated(time: Soon?) -> When {
 
 fn Record.step(self) -> Step {
   match self {
-    :open(wine, time) => :open(0, wine, 2025, dated(time))
-    :pour(bottle, amount, time) => :pour(0, bottle, amount, dated(time))
+    :open(wine, time) => :open(newest, wine, 2025, dated(time))
+    :pour(bottle, amount, time) => :pour(newest, bottle, amount, dated(time))
     :discard(bottle, amount, reason, time) =>
       :discard(bottle, amount, reason, dated(time), by_manager: false)
   }
 }
 
-test "wine can be recorded in any order" (places: FirstTwo, records: [Record; 60]) {
+test "wine can be recorded in any order" (places: OneOrTwo, records: [Record; 60]) {
   set_time_limit(5m)
-  morning: List<Step> = [:change_restaurant(0, :places(places)), :book(0, 0), :wait(10)]
+  morning: List<Step> = [
+    :change_restaurant(favors_12h, :places(places)),
+    :book(ann, favors_12h),
+    :wait(10),
+  ]
   check_days(morning + records.map(record => record.step()))
 }
 
@@ -43,9 +51,12 @@ type Exchange =
   | hand_over(bottle: Choice, to: Rep)
   | wait
 
+// No bottle of these spoils until it has had time to change hands.
+const long_keepers: [Choice; 2] = [keeps_48h, keeps_96h]
+
 fn Exchange.step(self) -> Step {
   match self {
-    :open(visit, wine, when) => :open(visit, 2 + wine, 2025, when)
+    :open(visit, wine, when) => :open(visit, long_keepers[wine], 2025, when)
     :pour(visit, bottle, amount, when) => :pour(visit, bottle, amount, when)
     :discard(bottle, reason, when, by_manager) => :discard(bottle, none, reason, when, by_manager)
     :hand_over(bottle, to) => :hand_over(bottle, :holder, to)
@@ -54,29 +65,33 @@ fn Exchange.step(self) -> Step {
 }
 
 test "late records are judged by who had each bottle" (
-  places: FirstTwo,
+  places: OneOrTwo,
   exchanges: [Exchange; 60],
 ) {
   set_time_limit(5m)
   morning: List<Step> = [
-    :change_restaurant(0, :favors(2)),
-    :change_restaurant(0, :places(places)),
-    :book(0, 0),
-    :book(1, 1),
+    :change_restaurant(favors_12h, :favors(keeps_48h)),
+    :change_restaurant(favors_12h, :places(places)),
+    :book(ann, favors_12h),
+    :book(bo, favors_96h),
     :wait(4),
   ]
 
   check_days(morning + exchanges.map(exchange => exchange.step()))
 }
 
+// Ann's visit has one place, and Bo's bottle is only handed to her and poured there after the time
+// that her opening gives. The place then belonged to a likelier wine, so the books refuse it.
 test "a late opening gains no place from a pour that came after it" {
+  (anns_visit, bos_visit) = (second_newest, newest)
+  at_booking = When.after(0)
   check_days([
-    :change_restaurant(0, :places(0)),
-    :book(0, 0),
-    :book(1, 1),
-    :open(0, 3, 2025, :now),
-    :hand_over(0, :holder, 0),
-    :pour(1, 0, :tasting, :now),
-    :open(1, 3, 2025, :after(0)),
+    :change_restaurant(favors_12h, :places(1)),
+    :book(ann, favors_12h),
+    :book(bo, favors_96h),
+    :open(bos_visit, keeps_96h, 2025, :now),
+    :hand_over(bottle: newest, giver: :holder, to: ann),
+    :pour(anns_visit, bottle: newest, amount: :tasting, when: :now),
+    :open(anns_visit, keeps_96h, 2025, at_booking),
   ])
 }

@@ -1,9 +1,30 @@
 // The steps that generated working days are made of. driver.tests plays them.
 
 pub type Rep = Int where 0 <= it <= 1
-pub type Hours = Int where 1 <= it <= 20
+pub const ann: Rep = 0
+pub const bo: Rep = 1
+
+// One of a few things, by its position. These name the ones that tests choose by hand.
 pub type Choice = Int where 0 <= it <= 4
+
+// Wines are in the order of their keeping times, which are 12, 24, 48 and 96 hours.
+pub const keeps_48h: Choice = 2
+pub const keeps_96h: Choice = 3
+
+// The first two of the five restaurants want every wine, and differ on which is likeliest.
+pub const favors_12h: Choice = 0
+pub const favors_96h: Choice = 1
+
+// Bottles and booked visits are counted back from the newest.
+pub const newest: Choice = 0
+pub const second_newest: Choice = 1
+
+// Every run begins at this hour of a Monday, in South African time.
+pub const starting_hour: Hour = 11
+
+pub type Hours = Int where 1 <= it <= 20
 pub type Year = Int where 2024 <= it <= 2025
+pub type Places = Int where 1 <= it <= 5
 
 // From a full bottle, the last three leave a tasting, a drop less than one, and nothing.
 pub table Amount | ml: Int {
@@ -35,7 +56,7 @@ pub type WineChange =
   | on_sale(Year, Cents)
   | off_sale(Year)
 
-pub type RestaurantChange = favors(Choice) | drops(Choice) | places(Choice) | closes | reopens
+pub type RestaurantChange = favors(Choice) | drops(Choice) | places(Places) | closes | reopens
 
 pub table Area | typed: Str {
   paarl        | "Paarl"
@@ -44,8 +65,9 @@ pub table Area | typed: Str {
   tulbagh      | "Tulbagh"
 }
 
-// Some hours of one day of the week, or else of every day. They end at midnight at the latest.
-pub data Shift { day: Weekday?, from: Hour, length: Choice }
+// Some hours of one day of the week, or else of every day. There's one hour, and two more for each
+// `extension`, but they end at midnight at the latest.
+pub data Shift { day: Weekday?, from: Hour, extension: Choice }
 pub type Weekday = Int where 0 <= it <= 6
 pub type Hour = Int where 0 <= it <= 23
 
