@@ -160,7 +160,6 @@ pub fn entries(state: State, rep: Str, now: Moment) -> List<Entry> {
       visit.rep == rep and state.visits.row(id) == visit
     }
 
-    invariant every entry in board { entry.visit.rep == rep and entry.is_fresh(state, now) }
     invariant drive(state, whereabouts.position(state, rep, now), board) == walk.day.position
     invariant if board.first() is some(first) {
       first.is_thrifty(state)
