@@ -5,7 +5,7 @@ import server/scenarios { anonymous, kill, move_clock, start }
 import ./samples { local }
 import ./scene {
   Person, Winery, add_rep, add_restaurant, ask_for, book_visit, column, created, discard_from,
-  hand_over, open_and_pour, open_bottle, pour_from, refusal, set_clock, with_winery,
+  hand_over, open_and_pour, open_bottle, pour_from, refusal, set_clock, time_at, with_winery,
 }
 
 with scenarios
@@ -96,7 +96,7 @@ test "a bottle can be handed on and back, until it spoils" {
     expect w.ann.get("/bottles").int_at("items.0.remaining_ml") == 690
 
     give(w.ann, bottle, "bo")
-    set_clock(json.decode<Moment>(bo.get("/bottles/{bottle}").json_at("spoils_at")))
+    set_clock(time_at(bo.get("/bottles/{bottle}"), "spoils_at"))
     expect column(bo.get("/calls"), "pour_away", "id") == [bottle]
     expect column(w.ann.get("/calls"), "pour_away", "id").is_empty()
     expect refusal(hand_over(bo, bottle, "cy")) == "409 spoiled"
